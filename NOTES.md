@@ -1,0 +1,16 @@
+# Notes
+
+## Open questions about the spec
+- **Does "depth grid" mean distances?** The spec gives no focal length or baseline, and says that shifts are written. So the grid holds shifts, in whole pixels, and the daemon turns them into distances.
+- **How closely must the two views agree?** They have to pick exactly the same shift. Many matchers allow a difference of one pixel, which leaves fewer unknown pixels on sloping surfaces, but lets two left pixels claim one right pixel.
+- **Are the shifts next to the winner "alternatives"?** The winner has to be strictly cheaper than them, but needs no margin over them, since a true shift of 7.5 makes both 7 and 8 good. It needs the margin over every other shift.
+- **How large can a frame be?** The spec gives no limit. Shifts are written in 16 bits, so the width, the height and the number of shifts are each at most 65,535.
+
+## Rules that must always hold
+1. A shift is reported only when it clearly beats the alternatives.
+2. A shift is reported only when both views agree on it.
+3. No match points outside the other image.
+4. Summed costs never wrap around.
+5. An undersized workspace is refused with the exact size needed, and a refused call changes none of the daemon's buffers.
+6. No frame crashes or hangs the daemon, and no call allocates.
+7. What the buffers held before a call has no effect on its answer.
