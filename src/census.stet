@@ -1,0 +1,47 @@
+// Describes each pixel by its pattern: which of its 24 neighbors in a 5 by 5 window are darker than
+// it is. This is the census transform. A pattern doesn't change with a camera's gain or exposure.
+
+// How far a window reaches from its center. A pixel that's nearer than this to an edge of the image
+// has no pattern.
+pub const radius = 2
+const window_size = 2 * radius + 1
+
+// A row of patterns is stored as three planes, one after another, each with one byte of every
+// pattern. That lets a vector compare 32 patterns at a time.
+pub const plane_count = 3
+
+// Writes the pattern of each pixel in the middle one of five rows, which start `stride` bytes apart
+// in `pixels`. Each plane is a third of `patterns`, and gets `columns` bytes at its start.
+pub simd fn describe_row(pixels: [u8], stride: Size, columns: Size, edit patterns: [u8]) {
+  require pixels.size >= 2 * radius * stride + columns + 2 * radius
+  require patterns.size >= plane_count * columns
+
+  plane_size = patterns.size / plane_count
+  centers = pixels[radius * stride + radius..]
+  patterns.fill(0)
+  for bit in 0..8 * plane_count {
+    place = if bit < 12 { bit } else { bit + 1 }  // The center isn't its own neighbor.
+    neighbors = pixels[place / window_size * stride + place % window_size..]
+    start = bit / 8 * plane_size
+    mark_darker(neighbors, centers, u8(1) << (bit % 8), edit patterns[start..start + columns])
+  }
+}
+
+inline fn mark_darker(neighbors: [u8], centers: [u8], mask: u8, edit plane: [u8]) {
+  require neighbors.size >= plane.size, centers.size >= plane.size
+
+  for x in 0..plane.size {
+    plane[x] |= if neighbors[x] < centers[x] { mask } else { 0 }
+  }
+}
+
+// Puts a row's patterns in order from right to left. A larger shift looks farther to the left in
+// the right image, so its patterns then lie in the order of their shifts.
+pub fn mirror_row(columns: Size, edit patterns: [u8]) {
+  require patterns.size >= plane_count * columns
+
+  plane_size = patterns.size / plane_count
+  for plane in 0..plane_count {
+    patterns[plane * plane_size..plane * plane_size + columns].reverse()
+  }
+}
