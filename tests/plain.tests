@@ -16,3 +16,64 @@ pub fn pattern(picture: Picture, x: Int, y: Int) -> List<Bool> {
 
   darker
 }
+
+// A number for each shift in view at each pixel that has a pattern, by the pixel's (x, y).
+pub type Volume = Map<(Int, Int), List<Int>>
+
+// Counts the neighbors on which each left pixel differs from the right pixel at each shift.
+pub fn costs(left: Picture, right: Picture, shift_count: Int) -> Volume {
+  var volume = Volume()
+  for y in 2..left.height - 2 {
+    var right_patterns = Map<Int, List<Bool>>()
+    for x in 2..left.width - 2 {
+      right_patterns[x] = pattern(right, x, y)
+      here = pattern(left, x, y)
+      var row = List<Int>()
+      for shift in 0..shift_count {
+        there = right_patterns.get(x - shift) else break
+        var differences = 0
+        for i, is_darker in here { differences += Int(is_darker != there[i]) }
+        row.push(differences)
+      }
+
+      volume[(x, y)] = row
+    }
+  }
+
+  volume
+}
+
+// Adds up the path costs of all eight directions, as in Hirschmüller's semi-global matching.
+pub fn totals(volume: Volume, step: Int, jump: Int) -> Volume {
+  var sums = Volume()
+  for pixel, row in volume { sums[pixel] = List.filled(row.size, 0) }
+  for (dx, dy) in [(1, 0), (-1, 0), (0, 1), (0, -1), (1, 1), (-1, -1), (1, -1), (-1, 1)] {
+    for (start_x, start_y), _ in volume {
+      if volume.has((start_x - dx, start_y - dy)) { continue }
+      var x = start_x, y = start_y, path = List<Int>()
+      while volume.get((x, y)) is some(row) {
+        path = extend_path(path, row, step, jump)
+        edit sum = sums.get((x, y)) else panic("every pixel has a sum")
+        for shift, cost in path { sum[shift] += cost }
+        (x, y) = (x + dx, y + dy)
+      }
+    }
+  }
+
+  sums
+}
+
+fn extend_path(take before: List<Int>, row: [Int], step: Int, jump: Int) -> List<Int> {
+  lowest = before.min() else 0
+
+  // A shift that has just come into view starts level with the best.
+  while before.size < row.size { before.push(lowest) }
+  List.filled_by(row.size, shift => {
+    var cheapest = min(before[shift], lowest + jump)
+    for neighbor in [shift - 1, shift + 1] {
+      if before.get(neighbor) is some(cost) { cheapest = min(cheapest, cost + step) }
+    }
+
+    row[shift] + cheapest - lowest
+  })
+}

@@ -1,0 +1,81 @@
+import ./census
+import /tests/plain { Picture, Volume }
+import /tests/scenes
+
+// Adds what one sweep finds to each pixel's totals.
+fn add_sweep(
+  grid: Grid,
+  penalties: Penalties,
+  sweep: Sweep,
+  left: Picture,
+  right: Picture,
+  edit totals: Volume,
+) {
+  var slots = List.filled(slots_size(grid), u8(7)), scratch = List.filled(scratch_size(grid), u8(7))
+  var left_patterns = List.filled(3 * grid.plane_size(), u8(7))
+  var right_patterns = List.filled(3 * grid.plane_size(), u8(7))
+  var costs = List.filled(grid.lanes(), u8(7)), sums = List.filled(grid.lanes(), u8(7))
+  begin_sweep(grid, edit slots)
+  for row in 0..grid.rows {
+    y = if sweep is :down { row } else { grid.rows - 1 - row }
+    census.describe_row(left.pixels[y * left.width..], left.width, grid.columns, edit left_patterns)
+    census.describe_row(
+      right.pixels[y * left.width..],
+      left.width,
+      grid.columns,
+      edit right_patterns,
+    )
+    census.mirror_row(grid.columns, edit right_patterns)
+    for column in 0..grid.columns {
+      x = if sweep is :down { column } else { grid.columns - 1 - column }
+      advance(
+        grid,
+        penalties,
+        sweep,
+        x,
+        y,
+        left_patterns,
+        right_patterns,
+        edit slots,
+        edit scratch,
+        edit costs,
+        edit sums,
+      )
+      edit total = totals.get_or_insert((x + 2, y + 2), List.filled(grid.shifts_in_view(x), 0))
+      for shift in 0..total.size { total[shift] += 4 * Int(costs[shift]) + Int(sums[shift]) }
+    }
+  }
+}
+
+fn has_plain_totals(left: Picture, right: Picture, shift_count: Int, penalties: Penalties) -> Bool {
+  grid = Grid(left.width - 4, left.height - 4, shift_count)
+  var totals = Volume()
+  add_sweep(grid, penalties, :down, left, right, edit totals)
+  add_sweep(grid, penalties, :up, left, right, edit totals)
+  totals == plain.totals(plain.costs(left, right, shift_count), penalties.step, penalties.jump)
+}
+
+type Small = Int where 1 <= it <= 9
+
+test "two sweeps give the plain totals" (
+  columns: Small,
+  rows: Small,
+  shift_count: Small,
+  penalties: Penalties,
+  seed: u32,
+) {
+  left = scenes.dots(columns + 4, rows + 4, seed)
+  right = scenes.dots(columns + 4, rows + 4, u64(seed) + 1)
+  expect has_plain_totals(left, right, shift_count, penalties)
+}
+
+test "paths cross from one block of shifts to the next" {
+  (left, right) = (scenes.dots(74, 7, 1), scenes.dots(74, 7, 2))
+  expect has_plain_totals(left, right, each(31, 32, 33, 64, 65), Penalties { step: 5, jump: 40 })
+}
+
+test "the highest penalties don't wrap around" {
+  // One shift is right everywhere, so the others pay for a jump on every path.
+  picture = scenes.dots(30, 24, 1)
+  expect has_plain_totals(picture, picture, 8, Penalties { step: 63, jump: 63 })
+}
