@@ -77,3 +77,36 @@ fn extend_path(take before: List<Int>, row: [Int], step: Int, jump: Int) -> List
     row[shift] + cheapest - lowest
   })
 }
+
+pub data Match { shift: Int, confidence: Int }
+
+// Returns the cheapest shift, if it's the only one, with its lead over those more than a pixel
+// away.
+fn winner(by_shift: [Int]) -> Match? {
+  best = try by_shift.min()
+  if by_shift.count(total => total == best) > 1 { return none }
+  shift = try by_shift.find(best)
+  var others = List<Int>()
+  for other, total in by_shift {
+    if (other - shift).abs() > 1 { others.push(total) }
+  }
+
+  rival = try others.min()
+  Match { shift, confidence: rival - best }
+}
+
+// Returns what's reported for the left pixel (x, y), given every pixel's totals.
+pub fn reported(sums: Volume, x: Int, y: Int, min_confidence: Int) -> Match? {
+  left = try winner(try sums.get((x, y)))
+  var right_totals = List<Int>()
+  loop {
+    shift = right_totals.size
+    total = sums.get((x - left.shift + shift, y))?.get(shift) else break
+    right_totals.push(total)
+  }
+
+  right = try winner(right_totals)
+  if right.shift != left.shift { return none }
+  if left.confidence < min_confidence or right.confidence < min_confidence { return none }
+  Match { shift: left.shift, confidence: min(left.confidence, right.confidence) }
+}

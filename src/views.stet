@@ -1,0 +1,172 @@
+// Picks a shift for each pixel of the left view and of the right, and reports those that both views
+// pick clearly. The views share their totals: left pixel x at a shift is the same match as right
+// pixel x - shift at that shift.
+
+import ./grid { Grid, Position, block_size }
+
+// The shift of a pixel that has none. No real shift is this large.
+pub const unknown: u16 = 65_535
+
+// With a minimum of 0, a tie would be reported.
+pub type Confidence = u16 where it >= 1
+
+// Stands for the total of a shift that's out of view. It's more than any real one.
+const absent: u16 = 65_535
+
+// Totals take two bytes, so a vector holds half a block of them.
+const half_block = block_size / 2
+type Totals = [u16; half_block]
+
+// A pixel's lowest total, and its rival's. The rival is the cheapest shift that ties with the
+// winner or is more than a pixel from it, and its total is `absent` if there's none.
+data Choice { total: u16, rival: u16 }
+
+// How clearly a choice won. A winner that had no rival hasn't beaten anything.
+fn Choice.lead(self) -> u16 {
+  if @rival != absent and @rival > @total { @rival - @total } else { 0 }
+}
+
+// Returns how sure a match is, given the choices of its left and right pixels, or none if it
+// mustn't be reported. The right pixel has chosen this very match if it has the same total and no
+// tie.
+fn verdict(left: Choice, right: Choice, min_confidence: Confidence) -> u16? {
+  confidence = min(left.lead(), right.lead())
+  if left.total == right.total and confidence >= min_confidence { confidence } else { none }
+}
+
+// A row's tally has these planes, each with a 16-bit number for every pixel. A right pixel meets
+// its shifts one at a time, from the largest down, and keeps the latest total, the lowest of the
+// earlier ones, and its rival so far. Its planes are mirrored, like its patterns.
+const latest_plane = 0
+const earlier_plane = 1
+const rival_plane = 2
+const left_total_plane = 3
+const plane_count = 4
+
+inline fn place(grid: Grid, plane: Int, pixel: Int) -> Int {
+  2 * (plane * grid.plane_size() + pixel)
+}
+
+pub inline fn tally_size(grid: Grid) -> Int { place(grid, plane_count, 0) }
+
+// Gets ready for a row, by making every total absent.
+pub fn begin_row(edit tally: [u8]) { tally.fill(0xff) }
+
+// Shows the totals of the left pixel x to both views. A row's pixels have to come from right to
+// left. `down` and `up` are the two sweeps' penalties. The left view's shift and rival are kept in
+// `shifts` and `confidences` until the row is cross-checked.
+pub inline fn observe(
+  grid: Grid,
+  x: Position,
+  costs: [u8],
+  down: [u8],
+  up: [u8],
+  edit tally: [u8],
+  edit shifts: [u16],
+  edit confidences: [u16],
+) {
+  require x < grid.columns, tally.size == tally_size(grid)
+  require costs.size == grid.lanes(), down.size == grid.lanes(), up.size == grid.lanes()
+  require shifts.size == grid.columns, confidences.size == grid.columns
+
+  // Each lane keeps its lowest total, that total's shift, and its second lowest.
+  var lowest = [absent; half_block], second = [absent; half_block], at_shift = [u16(0); half_block]
+  in_view = u16(grid.shifts_in_view(x))
+  for half in 0..2 * grid.blocks {
+    at = half * half_block
+    var shift = [u16(0); half_block], totals = [u16(0); half_block]
+    for k in 0..half_block { shift[k] = u16(at) + u16(k) }
+    for k in 0..half_block {
+      sum = total(costs[at + k], down[at + k], up[at + k])
+      totals[k] = if shift[k] < in_view { sum } else { absent }
+    }
+
+    for k in 0..half_block {
+      at_shift[k] = if totals[k] < lowest[k] { shift[k] } else { at_shift[k] }
+      second[k] = min(second[k], max(lowest[k], totals[k]))
+      lowest[k] = min(lowest[k], totals[k])
+    }
+
+    show_right_view(grid, grid.columns - 1 - x + at, totals, edit tally)
+  }
+
+  var best = absent, winner: u16 = unknown, rival = absent
+  for k in 0..half_block { best = min(best, lowest[k]) }
+  for k in 0..half_block {
+    winner = min(winner, if lowest[k] == best { at_shift[k] } else { unknown })
+  }
+
+  // The winner and its neighbors are in different lanes, so a lane has at most one to pass over.
+  for k in 0..half_block {
+    distance = max(at_shift[k], winner) - min(at_shift[k], winner)
+    reach: u16 = if lowest[k] == best { 0 } else { 1 }
+    rival = min(rival, if distance <= reach { second[k] } else { lowest[k] })
+  }
+
+  tally.store_le16(place(grid, left_total_plane, x), best)
+  shifts[x] = winner
+  confidences[x] = rival
+}
+
+// A shift's cost on all eight paths. Each path has the patterns' cost and a penalty of its own.
+inline fn total(cost: u8, down: u8, up: u8) -> u16 { 8 * u16(cost) + u16(down) + u16(up) }
+
+// Gives the next total to each of the right pixels that start at `mirrored`.
+inline fn show_right_view(grid: Grid, mirrored: Size, totals: Totals, edit tally: [u8]) {
+  latest = load_totals(tally, place(grid, latest_plane, mirrored))
+  var earlier = load_totals(tally, place(grid, earlier_plane, mirrored))
+  var rival = load_totals(tally, place(grid, rival_plane, mirrored))
+  for k in 0..half_block {
+    best = min(earlier[k], latest[k])
+    is_beside_winner = (latest[k] < earlier[k]) & (latest[k] < totals[k])
+    challenger = if is_beside_winner { absent } else { totals[k] }
+    rival[k] = if totals[k] < best { earlier[k] } else { min(rival[k], challenger) }
+    earlier[k] = best
+  }
+
+  store_totals(totals, place(grid, latest_plane, mirrored), edit tally)
+  store_totals(earlier, place(grid, earlier_plane, mirrored), edit tally)
+  store_totals(rival, place(grid, rival_plane, mirrored), edit tally)
+}
+
+inline fn load_totals(tally: [u8], at: Size) -> Totals {
+  var totals = [u16(0); half_block]
+  for k in 0..half_block { totals[k] = tally.load_le16(at + 2 * k) }
+  totals
+}
+
+inline fn store_totals(totals: Totals, at: Size, edit tally: [u8]) {
+  for k in 0..half_block { tally.store_le16(at + 2 * k, totals[k]) }
+}
+
+// Finishes a row whose pixels have all been observed, leaving each with its shift and confidence.
+pub fn cross_check(
+  grid: Grid,
+  min_confidence: Confidence,
+  tally: [u8],
+  edit shifts: [u16],
+  edit confidences: [u16],
+) {
+  require tally.size == tally_size(grid)
+  require shifts.size == grid.columns, confidences.size == grid.columns
+
+  for x in 0..grid.columns {
+    left = Choice {
+      total: tally.load_le16(place(grid, left_total_plane, x)),
+      rival: confidences[x],
+    }
+
+    right = right_choice(grid, x - shifts[x], tally)
+    match verdict(left, right, min_confidence) {
+      some(confidence) => confidences[x] = confidence
+      none => (shifts[x], confidences[x]) = (unknown, 0)
+    }
+  }
+}
+
+inline fn right_choice(grid: Grid, x: Position, tally: [u8]) -> Choice {
+  mirrored = grid.columns - 1 - x
+  latest = tally.load_le16(place(grid, latest_plane, mirrored))
+  earlier = tally.load_le16(place(grid, earlier_plane, mirrored))
+  Choice { total: min(latest, earlier), rival: tally.load_le16(place(grid, rival_plane, mirrored)) }
+}
