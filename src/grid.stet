@@ -29,3 +29,13 @@ pub inline fn Grid.shifts_in_view(self, x: Position) -> Side { min(x + 1, @shift
 
 // The size of a row's patterns. Each plane has room after it for the lanes that are out of view.
 pub inline fn Grid.plane_size(self) -> Int { @columns + @lanes() }
+
+pub inline fn load_block(bytes: [u8], at: Size) -> Block {
+  var block = [u8(0); block_size]
+  for k in 0..block_size { block[k] = bytes[at + k] }
+  block
+}
+
+pub inline fn store_block(block: Block, at: Size, edit bytes: [u8]) {
+  for k in 0..block_size { bytes[at + k] = block[k] }
+}

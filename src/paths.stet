@@ -4,7 +4,7 @@
 // Each pixel lies on four lines: a row, a column and two diagonals. A sweep down the image follows
 // each line one way, and a sweep back up follows it the other, which makes eight paths.
 
-import ./grid { Block, Grid, Position, block_size }
+import ./grid { Block, Grid, Position, block_size, load_block, store_block }
 
 // The four penalties of a sweep are added up in one byte, which is what limits each of them.
 pub const max_penalty = 63
@@ -31,43 +31,54 @@ inline fn slot_start(grid: Grid, line: Int) -> Int { gap_size + line * (grid.lan
 
 inline fn line_count(grid: Grid) -> Int { lines_per_pixel * (grid.columns + grid.rows) }
 
-pub inline fn slots_size(grid: Grid) -> Int { slot_start(grid, line_count(grid)) }
+// A sweep's state has the slots, and then scratch space for the current pixel. That has a plane for
+// each line's new costs, one for the patterns' costs, and one for the sums of the four penalties.
+const costs_plane = lines_per_pixel
+const sums_plane = costs_plane + 1
 
-pub inline fn scratch_size(grid: Grid) -> Int { lines_per_pixel * grid.lanes() }
+inline fn slots_size(grid: Grid) -> Int { slot_start(grid, line_count(grid)) }
+
+inline fn scratch_size(grid: Grid) -> Int { (sums_plane + 1) * grid.lanes() }
+
+pub inline fn state_size(grid: Grid) -> Int { slots_size(grid) + scratch_size(grid) }
+
+// For each shift of the latest pixel, the number of bits in which its patterns differ.
+pub inline fn costs(grid: Grid, state: [u8]) -> [u8] {
+  state[slots_size(grid) + costs_plane * grid.lanes()..][..grid.lanes()]
+}
+
+// For each shift of the latest pixel, the sum of its penalties on the sweep's four paths.
+pub inline fn sums(grid: Grid, state: [u8]) -> [u8] {
+  state[slots_size(grid) + sums_plane * grid.lanes()..][..grid.lanes()]
+}
 
 // Gets ready for a sweep. A path starts with no preference among the shifts.
-pub fn begin_sweep(grid: Grid, edit slots: [u8]) {
-  require slots.size == slots_size(grid)
+pub fn begin_sweep(grid: Grid, edit state: [u8]) {
+  require state.size == state_size(grid)
 
-  slots.fill(255)
+  state.fill(255)
   for line in 0..line_count(grid) {
     start = slot_start(grid, line)
-    slots[start..start + grid.lanes()].fill(0)
+    state[start..start + grid.lanes()].fill(0)
   }
 }
 
-// Moves the four paths of a sweep on to the pixel (x, y), whose row's patterns are `left` and,
-// mirrored, `right`. For each shift, it writes the patterns' cost and the sum of the four
-// penalties.
+// Moves the four paths of a sweep on to the pixel (x, y). `patterns` has those of the left row, and
+// then those of the right row, mirrored.
 pub inline fn advance(
   grid: Grid,
   penalties: Penalties,
   sweep: Sweep,
   x: Position,
   y: Position,
-  left: [u8],
-  right: [u8],
-  edit slots: [u8],
-  edit scratch: [u8],
-  edit costs: [u8],
-  edit sums: [u8],
+  patterns: [u8],
+  edit state: [u8],
 ) {
   require x < grid.columns, y < grid.rows
-  require left.size == 3 * grid.plane_size(), right.size == 3 * grid.plane_size()
-  require slots.size == slots_size(grid), scratch.size == scratch_size(grid)
-  require costs.size == grid.lanes(), sums.size == grid.lanes()
+  require patterns.size == 6 * grid.plane_size(), state.size == state_size(grid)
 
   lanes = grid.lanes()
+  scratch = slots_size(grid)
   span = grid.columns + grid.rows
   along_row = slot_start(grid, y)
   along_column = slot_start(grid, span + x)
@@ -78,17 +89,22 @@ pub inline fn advance(
   var lowest = [[u8(255); block_size]; lines_per_pixel]
   for block in 0..grid.blocks {
     at = block * block_size
-    cost = block_costs(grid, x, at, left, right)
+    cost = block_costs(grid, x, at, patterns)
     var sum = [u8(0); block_size]
     for line in 0..lines_per_pixel {
-      penalty = arrival_penalties(slots, starts[line] + at, penalties)
-      for k in 0..block_size { scratch[line * lanes + at + k] = cost[k] + penalty[k] }
-      for k in 0..block_size { lowest[line][k] = min(lowest[line][k], cost[k] + penalty[k]) }
-      for k in 0..block_size { sum[k] += penalty[k] }
+      penalty = arrival_penalties(state, starts[line] + at, penalties)
+      var path = copy cost
+      for k in 0..block_size {
+        path[k] += penalty[k]
+        sum[k] += penalty[k]
+        lowest[line][k] = min(lowest[line][k], path[k])
+      }
+
+      store_block(path, scratch + line * lanes + at, edit state)
     }
 
-    for k in 0..block_size { costs[at + k] = cost[k] }
-    for k in 0..block_size { sums[at + k] = sum[k] }
+    store_block(cost, scratch + costs_plane * lanes + at, edit state)
+    store_block(sum, scratch + sums_plane * lanes + at, edit state)
   }
 
   var floors = [u8(255); lines_per_pixel]
@@ -101,9 +117,9 @@ pub inline fn advance(
   for block in 0..grid.blocks {
     at = block * block_size
     for line in 0..lines_per_pixel {
-      for k in 0..block_size {
-        slots[starts[line] + at + k] = scratch[line * lanes + at + k].saturating_sub(floors[line])
-      }
+      var path = load_block(state, scratch + line * lanes + at)
+      for k in 0..block_size { path[k] = path[k].saturating_sub(floors[line]) }
+      store_block(path, starts[line] + at, edit state)
     }
   }
 
@@ -112,17 +128,18 @@ pub inline fn advance(
   if x + 1 < grid.shift_count {
     match sweep {
       :down => {
-        slots[along_row + x + 1] = 0
-        slots[falling + x + 1] = 0
+        state[along_row + x + 1] = 0
+        state[falling + x + 1] = 0
       }
-      :up => slots[rising + x + 1] = 0
+      :up => state[rising + x + 1] = 0
     }
   }
 }
 
 // For the block of shifts that starts at `at`, counts the bits in which the patterns differ.
-inline fn block_costs(grid: Grid, x: Position, at: Size, left: [u8], right: [u8]) -> Block {
+inline fn block_costs(grid: Grid, x: Position, at: Size, patterns: [u8]) -> Block {
   size = grid.plane_size()
+  (left, right) = (patterns[..3 * size], patterns[3 * size..])
   mirrored = grid.columns - 1 - x + at
   in_view = u8((grid.shifts_in_view(x) - at).clamp(0, block_size))
   (low, middle, high) = (left[x], left[size + x], left[2 * size + x])

@@ -11,38 +11,22 @@ fn add_sweep(
   right: Picture,
   edit totals: Volume,
 ) {
-  var slots = List.filled(slots_size(grid), u8(7)), scratch = List.filled(scratch_size(grid), u8(7))
-  var left_patterns = List.filled(3 * grid.plane_size(), u8(7))
-  var right_patterns = List.filled(3 * grid.plane_size(), u8(7))
-  var costs = List.filled(grid.lanes(), u8(7)), sums = List.filled(grid.lanes(), u8(7))
-  begin_sweep(grid, edit slots)
+  size = 3 * grid.plane_size()
+  var state = List.filled(state_size(grid), u8(7)), patterns = List.filled(2 * size, u8(7))
+  begin_sweep(grid, edit state)
   for row in 0..grid.rows {
     y = if sweep is :down { row } else { grid.rows - 1 - row }
-    census.describe_row(left.pixels[y * left.width..], left.width, grid.columns, edit left_patterns)
-    census.describe_row(
-      right.pixels[y * left.width..],
-      left.width,
-      grid.columns,
-      edit right_patterns,
-    )
-    census.mirror_row(grid.columns, edit right_patterns)
+    start = y * left.width
+    census.describe_row(left.pixels[start..], left.width, grid.columns, edit patterns[..size])
+    census.describe_row(right.pixels[start..], left.width, grid.columns, edit patterns[size..])
+    census.mirror_row(grid.columns, edit patterns[size..])
     for column in 0..grid.columns {
       x = if sweep is :down { column } else { grid.columns - 1 - column }
-      advance(
-        grid,
-        penalties,
-        sweep,
-        x,
-        y,
-        left_patterns,
-        right_patterns,
-        edit slots,
-        edit scratch,
-        edit costs,
-        edit sums,
-      )
+      advance(grid, penalties, sweep, x, y, patterns, edit state)
       edit total = totals.get_or_insert((x + 2, y + 2), List.filled(grid.shifts_in_view(x), 0))
-      for shift in 0..total.size { total[shift] += 4 * Int(costs[shift]) + Int(sums[shift]) }
+      for shift in 0..total.size {
+        total[shift] += 4 * Int(costs(grid, state)[shift]) + Int(sums(grid, state)[shift])
+      }
     }
   }
 }

@@ -110,3 +110,13 @@ pub fn reported(sums: Volume, x: Int, y: Int, min_confidence: Int) -> Match? {
   if left.confidence < min_confidence or right.confidence < min_confidence { return none }
   Match { shift: left.shift, confidence: min(left.confidence, right.confidence) }
 }
+
+pub data Rules { shift_count: Int, step: Int, jump: Int, min_confidence: Int }
+
+// Returns what's reported for each pixel of the left picture, row by row.
+pub fn matches(left: Picture, right: Picture, rules: Rules) -> List<Match?> {
+  sums = totals(costs(left, right, rules.shift_count), rules.step, rules.jump)
+  List.filled_by(left.pixels.size, i => {
+    reported(sums, i % left.width, i / left.width, rules.min_confidence)
+  })
+}

@@ -9,3 +9,31 @@ pub fn dots(width: Int, height: Int, seed: u64, levels: Int = 256) -> Picture {
   for _ in 0..width * height { pixels.push(u8(rng.below(levels))) }
   Picture { width, height, pixels }
 }
+
+// A crate that stands in front of a wall. Its position is in the left picture.
+pub data Crate { from_x: Int, to_x: Int, from_y: Int, to_y: Int, shift: Int }
+
+pub fn Crate.covers(self, x: Int, y: Int) -> Bool { @from_x <= x < @to_x and @from_y <= y < @to_y }
+
+// The left and right pictures of a dotted crate in front of a dotted wall.
+pub fn crate_and_wall(
+  width: Int,
+  height: Int,
+  wall_shift: Int,
+  crate: Crate,
+  seed: u64,
+  levels: Int = 256,
+) -> (Picture, Picture) {
+  wall = dots(width + wall_shift, height, seed, levels)
+  face = dots(width + crate.shift, height, ~seed, levels)
+  var left = List<u8>(), right = List<u8>()
+  for y in 0..height {
+    for x in 0..width {
+      left.push(if crate.covers(x, y) { face.at(x, y) } else { wall.at(x, y) })
+      sees_crate = crate.covers(x + crate.shift, y)
+      right.push(if sees_crate { face.at(x + crate.shift, y) } else { wall.at(x + wall_shift, y) })
+    }
+  }
+
+  (Picture { width, height, pixels: left }, Picture { width, height, pixels: right })
+}

@@ -1,0 +1,122 @@
+// Matches a whole frame in the caller's workspace. A sweep down the image saves each pixel's
+// penalties, and a sweep back up adds its own to them and picks the shifts, a row at a time.
+
+import ./census
+import ./grid { Grid, Position, block_size, load_block, store_block }
+import ./paths { Penalties }
+import ./views { Confidence }
+
+// The pixels on each side of the grid that have no pattern.
+pub const border = census.radius
+
+// An image's pixels, whose rows start `stride` bytes apart.
+pub data Rows { pixels: [u8], stride: Size }
+
+// Two images that are as large as the grid with its border, and the settings to match them by.
+pub data Job {
+  grid: Grid,
+  left: Rows,
+  right: Rows,
+  penalties: Penalties,
+  min_confidence: Confidence,
+}
+
+// The workspace has every row's saved penalties, a sweep's state, and one row's patterns and tally.
+pub fn workspace_size(grid: Grid) -> Int {
+  saved_size(grid) + paths.state_size(grid) + patterns_size(grid) + views.tally_size(grid)
+}
+
+inline fn saved_size(grid: Grid) -> Int { grid.rows * saved_row_size(grid) }
+
+inline fn saved_row_size(grid: Grid) -> Int { grid.columns * grid.lanes() }
+
+inline fn patterns_size(grid: Grid) -> Int { 2 * census.plane_count * grid.plane_size() }
+
+// Writes the shift and confidence of each pixel in the grid, and leaves the border as it is.
+pub fn run(job: Job, edit workspace: [u8], edit shifts: [u16], edit confidences: [u16]) {
+  state = saved_size(job.grid)
+  patterns = state + paths.state_size(job.grid)
+  tally = patterns + patterns_size(job.grid)
+  end = tally + views.tally_size(job.grid)
+  sweep_down(
+    job,
+    edit workspace[..state],
+    edit workspace[state..patterns],
+    edit workspace[patterns..tally],
+  )
+  sweep_up(
+    job,
+    workspace[..state],
+    edit workspace[state..patterns],
+    edit workspace[patterns..tally],
+    edit workspace[tally..end],
+    edit shifts,
+    edit confidences,
+  )
+}
+
+simd fn sweep_down(job: Job, edit saved: [u8], edit state: [u8], edit patterns: [u8]) {
+  require saved.size == saved_size(job.grid), state.size == paths.state_size(job.grid)
+  require patterns.size == patterns_size(job.grid)
+
+  grid = job.grid
+  paths.begin_sweep(grid, edit state)
+  for y in 0..grid.rows {
+    describe_rows(job, y, edit patterns)
+    edit row = saved[y * saved_row_size(grid)..][..saved_row_size(grid)]
+    for x in 0..grid.columns {
+      paths.advance(grid, job.penalties, :down, x, y, patterns, edit state)
+      edit down = row[x * grid.lanes()..][..grid.lanes()]
+      sums = paths.sums(grid, state)
+      for block in 0..grid.blocks {
+        store_block(load_block(sums, block * block_size), block * block_size, edit down)
+      }
+    }
+  }
+}
+
+simd fn sweep_up(
+  job: Job,
+  saved: [u8],
+  edit state: [u8],
+  edit patterns: [u8],
+  edit tally: [u8],
+  edit shifts: [u16],
+  edit confidences: [u16],
+) {
+  require saved.size == saved_size(job.grid), state.size == paths.state_size(job.grid)
+  require patterns.size == patterns_size(job.grid), tally.size == views.tally_size(job.grid)
+
+  grid = job.grid
+  paths.begin_sweep(grid, edit state)
+  for y in reverse 0..grid.rows {
+    describe_rows(job, y, edit patterns)
+    row = saved[y * saved_row_size(grid)..][..saved_row_size(grid)]
+    start = (y + border) * (grid.columns + 2 * border) + border
+    edit row_shifts = shifts[start..start + grid.columns]
+    edit row_confidences = confidences[start..start + grid.columns]
+    views.begin_row(edit tally)
+    for x in reverse 0..grid.columns {
+      paths.advance(grid, job.penalties, :up, x, y, patterns, edit state)
+      down = row[x * grid.lanes()..][..grid.lanes()]
+      (costs, up) = (paths.costs(grid, state), paths.sums(grid, state))
+      views.observe(grid, x, costs, down, up, edit tally, edit row_shifts, edit row_confidences)
+    }
+
+    views.cross_check(grid, job.min_confidence, tally, edit row_shifts, edit row_confidences)
+  }
+}
+
+// Writes the patterns of the left image's row y, and then those of the right's, mirrored.
+fn describe_rows(job: Job, y: Position, edit patterns: [u8]) {
+  (left, right, columns) = (job.left, job.right, job.grid.columns)
+  half = patterns.size / 2
+  census.describe_row(left.pixels[y * left.stride..], left.stride, columns, edit patterns[..half])
+  census.describe_row(
+    right.pixels[y * right.stride..],
+    right.stride,
+    columns,
+    edit patterns[half..],
+  )
+  census.mirror_row(columns, edit patterns[half..])
+}

@@ -1,0 +1,56 @@
+import sim
+import /tests/plain { Match, Picture, Rules }
+import /tests/scenes { Crate }
+
+fn matches(left: Picture, right: Picture, rules: Rules) -> List<Match?> {
+  job = Job {
+    grid: Grid(left.width - 4, left.height - 4, rules.shift_count),
+    left: Rows { pixels: left.pixels, stride: left.width },
+    right: Rows { pixels: right.pixels, stride: right.width },
+    penalties: Penalties { step: u8(rules.step), jump: u8(rules.jump) },
+    min_confidence: u16(rules.min_confidence),
+  }
+
+  size = left.pixels.size
+  var workspace = scenes.dots(workspace_size(job.grid), 1, 9).pixels
+  var shifts = List.filled(size, views.unknown), confidences = List.filled(size, u16(0))
+  run(job, edit workspace, edit shifts, edit confidences)
+  List.filled_by(size, i => {
+    if shifts[i] == views.unknown { return none }
+    Match { shift: shifts[i], confidence: confidences[i] }
+  })
+}
+
+type Width = Int where 5 <= it <= 20
+type Height = Int where 5 <= it <= 10
+type Shift = Int where 0 <= it <= 9
+
+test "a frame's matches are the plain ones" (
+  width: Width,
+  height: Height,
+  far: Shift,
+  near: Shift,
+  penalties: Penalties,
+  seed: u64,
+) {
+  crate = Crate { from_x: 9, to_x: 16, from_y: 3, to_y: 8, shift: near }
+  (left, right) = scenes.crate_and_wall(width, height, far, crate, seed, sim.one_of([2, 256]))
+  rules = Rules {
+    shift_count: 1 + Sim.below(20),
+    step: penalties.step,
+    jump: penalties.jump,
+    min_confidence: sim.one_of([1, 20, 130]),
+  }
+
+  expect matches(left, right, rules) == plain.matches(left, right, rules)
+}
+
+test "so are those of shifts on both sides of a block's edge" {
+  crate = Crate { from_x: 66, to_x: 82, from_y: 0, to_y: 8, shift: 64 }
+  (left, right) = scenes.crate_and_wall(90, 8, 31, crate, 1)
+  rules = Rules { shift_count: each(32, 33, 64, 65), step: 12, jump: 60, min_confidence: 1 }
+  found = matches(left, right, rules)
+  expect found == plain.matches(left, right, rules)
+  expect found.any(pixel => pixel?.shift == 31)
+  expect found.any(pixel => pixel?.shift == 64) == (rules.shift_count == 65)
+}
