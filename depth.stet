@@ -1,1 +1,99 @@
 // Finds how far each pixel of a left image is shifted in a right image, by semi-global matching.
+//
+// Every number that comes from the caller is a plain Int, and is checked here, so that a bad one is
+// a Problem that C can handle and not a stopped call.
+
+import ./src/grid { Grid, Side }
+import ./src/matcher { Job, Rows, border }
+import ./src/paths { Penalties }
+import ./src/views
+
+// The shift of a pixel that's hidden, ambiguous or within two pixels of an edge. Its confidence
+// is 0.
+export const unknown: u16 = views.unknown
+
+// An 8-bit grayscale image, whose rows start `stride` bytes apart. The last row needs no padding.
+pub data Image { pixels: [u8], stride: Int }
+
+// Two images of one size, aligned so that each point of the scene is on the same row in both.
+pub data Frame { width: Int, height: Int, left: Image, right: Image }
+
+pub data Settings {
+  // Shifts from 0 to shift_count - 1 are tried. From 1 to 65,535.
+  shift_count: Int,
+  // What a path pays to change its shift by one pixel. From 0 to jump_penalty.
+  step_penalty: Int,
+  // What a path pays to change its shift by more. At most 63.
+  jump_penalty: Int,
+  // The lead in summed cost that a shift needs over the alternatives. From 1 to 65,535.
+  min_confidence: Int,
+}
+
+// Why a call was refused. If several apply, it's the first of them.
+pub type Problem =
+  // The width or the height isn't from 1 to 65,535.
+  | bad_size
+  | bad_shift_count
+  | bad_penalties
+  | bad_min_confidence
+  // An image's stride is less than the width, or it has too few bytes for its rows.
+  | bad_image
+  // The shifts or the confidences have fewer than width * height items.
+  | output_too_small
+  // Holds the exact number of bytes that's needed.
+  | workspace_too_small(Int)
+
+// Returns settings that suit most scenes.
+export fn default_settings(shift_count: Int) -> Settings {
+  Settings { shift_count, step_penalty: 12, jump_penalty: 60, min_confidence: 130 }
+}
+
+// Returns the exact number of bytes of workspace that `match_frame` needs.
+export fn workspace_size(width: Int, height: Int, shift_count: Int) -> Int fails Problem {
+  grid = inner_grid(width, height, shift_count) else return 0
+  matcher.workspace_size(grid)
+}
+
+// Writes the shift and confidence of the left pixel (x, y) at y * width + x. A shift says that the
+// pixel matches the right pixel (x - shift, y). The workspace may hold anything, at any alignment.
+// A call that's refused writes nothing.
+export fn match_frame(
+  frame: Frame,
+  settings: Settings,
+  edit workspace: [u8],
+  edit shifts: [u16],
+  edit confidences: [u16],
+) fails Problem {
+  needed = workspace_size(frame.width, frame.height, settings.shift_count)
+  (step, jump) = (settings.step_penalty, settings.jump_penalty)
+  if not 0 <= step <= jump <= paths.max_penalty { fail :bad_penalties }
+  if not 1 <= settings.min_confidence <= 65_535 { fail :bad_min_confidence }
+  if not frame.left.holds(frame.width, frame.height) { fail :bad_image }
+  if not frame.right.holds(frame.width, frame.height) { fail :bad_image }
+  pixel_count = frame.width * frame.height
+  if shifts.size < pixel_count or confidences.size < pixel_count { fail :output_too_small }
+  if workspace.size < needed { fail :workspace_too_small(needed) }
+
+  shifts[..pixel_count].fill(unknown)
+  confidences[..pixel_count].fill(0)
+  job = Job {
+    grid: inner_grid(frame.width, frame.height, settings.shift_count) else return,
+    left: Rows { pixels: frame.left.pixels, stride: frame.left.stride },
+    right: Rows { pixels: frame.right.pixels, stride: frame.right.stride },
+    penalties: Penalties { step: u8(step), jump: u8(jump) },
+    min_confidence: u16(settings.min_confidence),
+  }
+
+  matcher.run(job, edit workspace, edit shifts, edit confidences)
+}
+
+// Returns the pixels that have a pattern, or none if the frame is all border.
+fn inner_grid(width: Int, height: Int, shift_count: Int) -> Grid? fails Problem {
+  if Side.of(width) is none or Side.of(height) is none { fail :bad_size }
+  count = Side.of(shift_count) else fail :bad_shift_count
+  Grid(try Side.of(width - 2 * border), try Side.of(height - 2 * border), count)
+}
+
+fn Image.holds(self, width: Side, height: Side) -> Bool {
+  @stride >= width and i128(height - 1) * i128(@stride) + i128(width) <= i128(@pixels.size)
+}

@@ -1,0 +1,143 @@
+import ./tests/plain { Picture, Rules }
+import ./tests/scenes { Crate }
+
+fn frame_of(left: Picture, right: Picture) -> Frame {
+  Frame {
+    width: left.width,
+    height: left.height,
+    left: Image { pixels: left.pixels, stride: left.width },
+    right: Image { pixels: right.pixels, stride: right.width },
+  }
+}
+
+// The caller's memory. It starts full of junk.
+data Buffers { workspace: List<u8>, shifts: List<u16>, confidences: List<u16> }
+
+fn Buffers.new(workspace_size: Int, pixel_count: Int, junk: u8 = 7) -> Buffers {
+  Buffers {
+    workspace: List.filled(workspace_size, junk),
+    shifts: List.filled(pixel_count, u16(junk)),
+    confidences: List.filled(pixel_count, u16(junk)),
+  }
+}
+
+fn Buffers.fill_from(edit self, frame: Frame, settings: Settings) {
+  match_frame(frame, settings, edit @workspace, edit @shifts, edit @confidences)
+}
+
+fn matched(frame: Frame, settings: Settings, junk: u8 = 7) -> Buffers {
+  size = workspace_size(frame.width, frame.height, settings.shift_count)
+  var buffers = Buffers(size, frame.width * frame.height, junk)
+  buffers.fill_from(frame, settings)
+  buffers
+}
+
+// Returns why a call is refused, and expects that it wrote nothing.
+fn refusal(frame: Frame, settings: Settings, before: Buffers = Buffers(20_000, 120)) -> Problem? {
+  var buffers = copy before
+  buffers.fill_from(frame, settings) catch problem {
+    expect buffers == before
+    return problem
+  }
+
+  none
+}
+
+const picture = scenes.dots(12, 10, 1)
+const usual = default_settings(8)
+
+type Length = Int where 1 <= it <= 16
+type Padding = Int where 0 <= it <= 3
+
+fn padded(source: Picture, padding: Int) -> List<u8> {
+  var pixels = List<u8>()
+  for y in 0..source.height {
+    if y > 0 { pixels.grow_by(padding, 0xee) }
+    pixels.extend(source.pixels[y * source.width..][..source.width])
+  }
+
+  pixels
+}
+
+test "any small frame gets the plain answers" (
+  width: Length,
+  height: Length,
+  shift_count: Length,
+  padding: (Padding, Padding),
+  junk: u8,
+  seed: u64,
+) {
+  crate = Crate { from_x: 8, to_x: 14, from_y: 3, to_y: 9, shift: 4 }
+  (left, right) = scenes.crate_and_wall(width, height, 1, crate, seed)
+  (left_pixels, right_pixels) = (padded(left, padding.0), padded(right, padding.1))
+  frame = Frame {
+    width,
+    height,
+    left: Image { pixels: left_pixels, stride: width + padding.0 },
+    right: Image { pixels: right_pixels, stride: width + padding.1 },
+  }
+
+  found = matched(
+    frame,
+    Settings { shift_count, step_penalty: 9, jump_penalty: 41, min_confidence: 50 },
+    junk,
+  )
+  expected =
+    plain.matches(left, right, Rules { shift_count, step: 9, jump: 41, min_confidence: 50 })
+  expect found.shifts == expected.map(pixel => u16(pixel?.shift else 65_535))
+  expect found.confidences == expected.map(pixel => u16(pixel?.confidence else 0))
+}
+
+test "an undersized workspace is refused with the size that's just enough" {
+  frame = frame_of(picture, picture)
+  needed = workspace_size(12, 10, 8)
+  short = Buffers(each(0, 1, needed - 1), 120)
+  expect refusal(frame, usual, short) == :workspace_too_small(needed)
+  expect refusal(frame, usual, Buffers(needed, 120)) is none
+}
+
+test "the spare room in larger buffers is left alone" {
+  needed = workspace_size(12, 10, 8)
+  var buffers = Buffers(needed + 2, 122)
+  buffers.fill_from(frame_of(picture, picture), usual)
+  expect buffers.workspace[needed..] == [7, 7]
+  expect buffers.shifts[120..] == [7, 7] and buffers.confidences[120..] == [7, 7]
+}
+
+test "sizes are limited to 16 bits" {
+  frame = frame_of(picture, picture)
+  bad = each(Int.min_value(), -1, 0, 65_536, Int.max_value())
+  expect refusal(Frame { ..frame, width: bad }, usual) == :bad_size
+  expect refusal(Frame { ..frame, height: bad }, usual) == :bad_size
+  expect refusal(frame, Settings { ..usual, shift_count: bad }) == :bad_shift_count
+  expect refusal(frame, Settings { ..usual, min_confidence: bad }) == :bad_min_confidence
+  expect workspace_size(65_535, 65_535, 65_535) > 65_531 * 65_531 * 65_531
+}
+
+test "penalties have to be in order and in range" {
+  frame = frame_of(picture, picture)
+  (step_penalty, jump_penalty) = each((-1, 5), (6, 5), (5, 64), (261, 261))
+  expect refusal(frame, Settings { ..usual, step_penalty, jump_penalty }) == :bad_penalties
+  expect refusal(frame, Settings { ..usual, step_penalty: 0, jump_penalty: 0 }) is none
+  expect refusal(frame, Settings { ..usual, step_penalty: 63, jump_penalty: 63 }) is none
+}
+
+test "an image that doesn't hold its rows is refused" {
+  frame = frame_of(picture, picture)
+  (size, stride) = each((119, 12), (120, 11), (120, 13), (120, -12), (120, Int.max_value()))
+  image = Image { pixels: picture.pixels[..size], stride }
+  expect refusal(Frame { ..frame, left: image }, usual) == :bad_image
+  expect refusal(Frame { ..frame, right: image }, usual) == :bad_image
+}
+
+test "a short output is refused" {
+  frame = frame_of(picture, picture)
+  (enough, short) = (Buffers(20_000, 120), List.filled(119, u16(7)))
+  expect refusal(frame, usual, Buffers { ..enough, shifts: short }) == :output_too_small
+  expect refusal(frame, usual, Buffers { ..enough, confidences: short }) == :output_too_small
+}
+
+test "a frame that's all border needs no workspace" {
+  (width, height) = each((1, 1), (4, 9), (9, 4))
+  expect workspace_size(width, height, 8) == 0
+}
