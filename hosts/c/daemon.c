@@ -1,0 +1,72 @@
+// A small perception daemon. It takes one frame of a simulated aisle, draws its depth as text, and
+// says how far away the thing straight ahead is.
+#include <stdio.h>
+#include <stdlib.h>
+#include "cameras.h"
+#include "depth.h"
+
+enum { WIDTH = 640, HEIGHT = 480, PIXELS = WIDTH * HEIGHT, SHIFT_COUNT = 64 };
+
+static const double FOCAL_LENGTH = 500;  // In pixels.
+static const double BASELINE = 0.12;     // The meters between the cameras.
+
+static const Surface aisle[] = {
+  {.x = 0, .y = 0, .width = 800, .height = 480, .shift = 7},                      // The far wall.
+  {.x = 0, .y = 260, .width = 800, .height = 220, .shift = 7, .slope = 0.2},      // The floor.
+  {.x = 480, .y = 40, .width = 110, .height = 285, .shift = 20},                  // A rack.
+  {.x = 240, .y = 180, .width = 170, .height = 245, .shift = 40},                 // A crate.
+};
+
+static uint8_t left[PIXELS], right[PIXELS];
+static uint16_t shifts[PIXELS], confidences[PIXELS];
+
+static double meters(uint16_t shift) { return FOCAL_LENGTH * BASELINE / shift; }
+
+// Draws each known pixel's distance in whole meters, up to 9, and each unknown one as a dot.
+static void draw(void) {
+  for (int y = 15; y < HEIGHT; y += 30) {
+    for (int x = 5; x < WIDTH; x += 10) {
+      uint16_t shift = shifts[y * WIDTH + x];
+      putchar(shift == depth_unknown ? '.' : '0' + (int)fmin(meters(shift), 9));
+    }
+    putchar('\n');
+  }
+}
+
+int main(void) {
+  // A daemon sets up its workspace once, and uses it for every frame.
+  depth_Settings settings = depth_default_settings(SHIFT_COUNT);
+  depth_IntOrProblem size = depth_workspace_size(WIDTH, HEIGHT, settings.shift_count);
+  if (size.kind != depth_IntOrProblem_ok) {
+    fprintf(stderr, "The frame's size was refused, with problem %d.\n", size.failed.kind);
+    return 1;
+  }
+  depth_MutableBytes workspace = {malloc((size_t)size.ok), (size_t)size.ok};
+  if (!workspace.data) {
+    perror("workspace");
+    return 1;
+  }
+
+  Scene scene = {WIDTH, HEIGHT, aisle, sizeof aisle / sizeof *aisle, .noise = 4};
+  capture(&scene, LEFT, left);
+  capture(&scene, RIGHT, right);
+
+  depth_Frame frame = {
+    .width = WIDTH,
+    .height = HEIGHT,
+    .left = {.pixels = {left, PIXELS}, .stride = WIDTH},
+    .right = {.pixels = {right, PIXELS}, .stride = WIDTH},
+  };
+  depth_NothingOrProblem result = depth_match_frame(
+    &frame, &settings, workspace, (depth_MutableU16Slice){shifts, PIXELS}, (depth_MutableU16Slice){confidences, PIXELS});
+  free(workspace.data);
+  if (result.kind != depth_NothingOrProblem_ok) {
+    fprintf(stderr, "The frame was refused, with problem %d.\n", result.failed.kind);
+    return 1;
+  }
+
+  draw();
+  int ahead = HEIGHT / 2 * WIDTH + WIDTH / 2;
+  if (shifts[ahead] == depth_unknown) puts("Straight ahead: unknown.");
+  else printf("Straight ahead: %.2f m, with confidence %d.\n", meters(shifts[ahead]), confidences[ahead]);
+}
