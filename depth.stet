@@ -45,7 +45,7 @@ pub type Problem =
 
 // Returns settings that suit most scenes.
 export fn default_settings(shift_count: Int) -> Settings {
-  Settings { shift_count, step_penalty: 12, jump_penalty: 60, min_confidence: 130 }
+  Settings { shift_count, step_penalty: 20, jump_penalty: 60, min_confidence: 130 }
 }
 
 // Returns the exact number of bytes of workspace that `match_frame` needs.

@@ -141,3 +141,27 @@ test "a frame that's all border needs no workspace" {
   (width, height) = each((1, 1), (4, 9), (9, 4))
   expect workspace_size(width, height, 8) == 0
 }
+
+// hosts/c/check.c expects the same number from the built library.
+test "the plain matcher's fingerprint" {
+  var state = 1, left = List<u8>(), fingerprint = 0
+  for _ in 0..1200 {
+    state = state * 48_271 % 2_147_483_647
+    left.push(u8(state % 7))
+  }
+
+  right = List.filled_by(1200, i => left[(i + if i % 100 < 20 { 66 } else { 15 + i / 400 }) % 1200])
+  found = plain.matches(
+    Picture { width: 100, height: 12, pixels: left },
+    Picture { width: 100, height: 12, pixels: right },
+    Rules { shift_count: 70, step: 12, jump: 60, min_confidence: 1 },
+  )
+
+  for pixel in found {
+    both = (pixel?.shift else 65_535) * 1000 + (pixel?.confidence else 0)
+    fingerprint = (fingerprint * 48_271 + both) % 2_147_483_647
+  }
+
+  expect found.count(pixel => pixel is not none) > 300
+  expect fingerprint == 215_382_555
+}

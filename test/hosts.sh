@@ -2,12 +2,19 @@
 # Builds the library for C, and runs its callers. It runs in the package's folder.
 set -eu
 
-stet build --lib c depth.stet -o dist/c
-
+# compile PROGRAM LIBRARY_FOLDER
 compile() {
-  cc -O2 -Wall -Wextra -Werror -iquote dist/c "hosts/c/$1.c" dist/c/libdepth.a -lm -o "dist/$1"
+  cc -O2 -Wall -Wextra -Werror -iquote "$2" "hosts/c/$1.c" "$2/libdepth.a" -lm -o "$2/$1"
 }
 
-compile daemon
-dist/daemon > dist/daemon.txt
+stet build --lib c depth.stet -o dist/c
+compile daemon dist/c
+dist/c/daemon > dist/daemon.txt
 grep '^Straight ahead: 1.50 m' dist/daemon.txt
+compile check dist/c
+dist/c/check
+
+# A processor that has AVX-512 would otherwise never run the code that most others do.
+stet build --lib c --no-avx512 depth.stet -o dist/c-narrow
+compile check dist/c-narrow
+dist/c-narrow/check

@@ -1,0 +1,179 @@
+// Tests the built library from C, on scenes whose true shifts are known, and at its size limits.
+#include <stdio.h>
+#include <stdlib.h>
+#include <string.h>
+#include <sys/mman.h>
+#include <unistd.h>
+#include "cameras.h"
+#include "depth.h"
+
+static int failures;
+
+static void expect(bool is_true, const char *what) {
+  if (is_true) return;
+  printf("FAILED: %s\n", what);
+  failures++;
+}
+
+// Returns junk that ends at a page which can't be touched, so that going past its end is a crash.
+static void *allocate(size_t size) {
+  size_t page = (size_t)sysconf(_SC_PAGESIZE), room = (size + page - 1) / page * page;
+  uint8_t *memory = mmap(NULL, room + page, PROT_READ | PROT_WRITE, MAP_PRIVATE | MAP_ANONYMOUS, -1, 0);
+  if (memory == MAP_FAILED || mprotect(memory + room, page, PROT_NONE)) {
+    perror("check");
+    exit(1);
+  }
+  return memset(memory + room - size, 0xa5, size);
+}
+
+typedef struct { uint16_t *shifts, *confidences; } Answer;
+
+// Matches a frame in the workspace that a refusal asks for, and checks the rules that hold for any
+// frame. The memory is left for the process's end to free.
+static Answer match(int width, int height, const uint8_t *left, const uint8_t *right, depth_Settings settings) {
+  size_t pixels = (size_t)width * height;
+  depth_Frame frame = {width, height, {{left, pixels}, width}, {{right, pixels}, width}};
+  depth_MutableU16Slice shifts = {allocate(2 * pixels), pixels}, confidences = {allocate(2 * pixels), pixels};
+
+  depth_NothingOrProblem result = depth_match_frame(&frame, &settings, (depth_MutableBytes){NULL, 0}, shifts, confidences);
+  if (result.kind != depth_NothingOrProblem_failed || result.failed.kind != depth_Problem_workspace_too_small) {
+    puts("FAILED: an empty workspace is refused");
+    exit(1);
+  }
+  size_t needed = (size_t)result.failed.workspace_too_small;
+  uint8_t *workspace = allocate(needed);
+  result = depth_match_frame(&frame, &settings, (depth_MutableBytes){workspace, needed - 1}, shifts, confidences);
+  expect(result.kind == depth_NothingOrProblem_failed, "one byte too few is refused");
+  result = depth_match_frame(&frame, &settings, (depth_MutableBytes){workspace, needed}, shifts, confidences);
+  expect(result.kind == depth_NothingOrProblem_ok, "the size that was asked for is enough");
+
+  bool is_inside = true, is_unshared = true, is_confident = true;
+  int *claimed_in_row = calloc((size_t)width, sizeof(int));
+  for (size_t i = 0; i < pixels; i++) {
+    int x = (int)(i % width), row = (int)(i / width) + 1, shift = shifts.data[i];
+    is_confident &= shift == depth_unknown ? confidences.data[i] == 0 : confidences.data[i] >= settings.min_confidence;
+    if (shift == depth_unknown) continue;
+    is_inside &= shift <= x && shift < settings.shift_count;
+    if (!is_inside) break;
+    is_unshared &= claimed_in_row[x - shift] != row;
+    claimed_in_row[x - shift] = row;
+  }
+  free(claimed_in_row);
+  expect(is_inside, "no match points outside the right image");
+  expect(is_unshared, "no two left pixels match the same right pixel");
+  expect(is_confident, "a known pixel has the minimum confidence, and an unknown one has 0");
+  return (Answer){shifts.data, confidences.data};
+}
+
+// Percentages, of the pixels inside the border.
+typedef struct {
+  double found;   // Of those that both cameras see, how many got their shift to within a pixel.
+  double wrong;   // Of those that both cameras see, how many got another shift.
+  double ghosts;  // Of those that are hidden from the right camera, how many got a shift.
+  double filled;  // Of those on blank surfaces, how many got their shift to within a pixel.
+} Score;
+
+static double percent(double part, double whole) { return whole > 0 ? 100 * part / whole : 0; }
+
+static Score score(const char *name, Scene scene, int shift_count) {
+  size_t pixels = (size_t)scene.width * scene.height;
+  uint8_t *left = allocate(pixels), *right = allocate(pixels);
+  capture(&scene, LEFT, left);
+  capture(&scene, RIGHT, right);
+  Answer answer = match(scene.width, scene.height, left, right, depth_default_settings(shift_count));
+
+  double seen = 0, hidden = 0, found = 0, wrong = 0, ghosts = 0, blank = 0, filled = 0;
+  for (int y = 2; y < scene.height - 2; y++) {
+    for (int x = 2; x < scene.width - 2; x++) {
+      const Surface *surface = surface_at(&scene, LEFT, x, y);
+      double truth = shift_at(surface, y);
+      int shift = answer.shifts[(size_t)y * scene.width + x];
+      bool is_seen = x >= truth && surface_at(&scene, RIGHT, x - truth, y) == surface;
+      bool is_known = shift != depth_unknown, is_right = is_known && fabs(shift - truth) <= 1;
+      seen += is_seen;
+      found += is_seen && is_right;
+      wrong += is_seen && is_known && !is_right;
+      hidden += !is_seen;
+      ghosts += !is_seen && is_known;
+      blank += surface->finish == BLANK;
+      filled += surface->finish == BLANK && is_right;
+    }
+  }
+
+  Score result = {percent(found, seen), percent(wrong, seen), percent(ghosts, hidden), percent(filled, blank)};
+  printf("%-22s found %6.2f%%, wrong %.2f%%, ghosts %.2f%%\n", name, result.found, result.wrong, result.ghosts);
+  return result;
+}
+
+static Score score_wall(const char *name, Surface wall, double noise) {
+  wall.width = 800;
+  wall.height = 240;
+  return score(name, (Scene){320, 240, &wall, 1, noise}, 64);
+}
+
+static void check_scenes(void) {
+  Surface aisle[] = {
+    {.width = 1500, .height = 720, .shift = 9},
+    {.x = 400, .y = 200, .width = 300, .height = 400, .shift = 100},
+    {.x = 900, .y = 0, .width = 30, .height = 720, .shift = 33},
+  };
+  Score crate = score("crate and post", (Scene){1280, 720, aisle, 3, 4}, 128);
+  expect(crate.found > 95 && crate.wrong < 0.2, "near and far things get their shifts");
+  expect(crate.ghosts < 1, "what they hide is unknown");
+
+  Score floor = score_wall("sloping floor", (Surface){.shift = 5, .slope = 0.2}, 4);
+  expect(floor.found > 85 && floor.wrong < 0.1, "a floor gets its shifts");
+
+  Surface labeled[] = {
+    {.width = 400, .height = 120, .shift = 20},
+    {.x = 150, .y = 40, .width = 24, .height = 24, .shift = 20.001, .finish = BLANK},
+  };
+  expect(score("blank label", (Scene){320, 120, labeled, 2, 0}, 64).filled == 100, "a small blank patch is filled in");
+
+  // These can't be matched, so even a right answer would be a guess.
+  struct { const char *name; Surface wall; double noise, allowed; } hopeless[] = {
+    {"blank wall", {.shift = 17, .finish = BLANK}, 0, 0},
+    {"stripes", {.shift = 17, .finish = STRIPED}, 0, 0},
+    {"noisy blank wall", {.shift = 17, .finish = BLANK}, 4, 0.5},
+    {"noisy stripes", {.shift = 17, .finish = STRIPED}, 4, 1},
+    {"wall that's too near", {.shift = 90}, 4, 1},
+  };
+  for (size_t i = 0; i < sizeof hopeless / sizeof *hopeless; i++) {
+    Score guesses = score_wall(hopeless[i].name, hopeless[i].wall, hopeless[i].noise);
+    expect(guesses.found + guesses.wrong <= hopeless[i].allowed && guesses.ghosts <= hopeless[i].allowed, hopeless[i].name);
+  }
+}
+
+static void check_limits(void) {
+  Surface wall = {.width = 200000, .height = 65535, .shift = 5};
+  expect(score("widest frame", (Scene){65535, 12, &wall, 1, 0}, 32).found > 95, "the widest frame is matched");
+  expect(score("tallest frame", (Scene){40, 65535, &wall, 1, 0}, 32).found > 85, "the tallest frame is matched");
+  wall.shift = 3000;
+  expect(score("most shifts", (Scene){4000, 16, &wall, 1, 0}, 65535).found > 90, "a large shift is found");
+}
+
+// Stet's tests run vector code a lane at a time. This checks the real instructions against the plain
+// matcher, which gets the same fingerprint for the same frame in depth.tests.
+static void check_fingerprint(void) {
+  enum { WIDTH = 100, HEIGHT = 12 };
+  uint8_t left[WIDTH * HEIGHT], right[WIDTH * HEIGHT];
+  uint64_t state = 1, fingerprint = 0;
+  for (int i = 0; i < WIDTH * HEIGHT; i++) {
+    state = state * 48271 % 2147483647;
+    left[i] = state % 7;
+  }
+  for (int i = 0; i < WIDTH * HEIGHT; i++) right[i] = left[(i + (i % WIDTH < 20 ? 66 : 15 + i / WIDTH / 4)) % (WIDTH * HEIGHT)];
+
+  Answer answer = match(WIDTH, HEIGHT, left, right, (depth_Settings){70, 12, 60, 1});
+  for (int i = 0; i < WIDTH * HEIGHT; i++) {
+    fingerprint = (fingerprint * 48271 + answer.shifts[i] * 1000 + answer.confidences[i]) % 2147483647;
+  }
+  expect(fingerprint == 215382555, "the vector code gives the plain matcher's answers");
+}
+
+int main(void) {
+  check_scenes();
+  check_limits();
+  check_fingerprint();
+  return failures > 0;
+}
