@@ -12,6 +12,7 @@ compile daemon dist/c
 dist/c/daemon > dist/daemon.txt
 grep '^Straight ahead: 1.50 m' dist/daemon.txt
 compile check dist/c
+compile bench dist/c
 dist/c/check
 
 # A processor that has AVX-512 would otherwise never run the code that most others do.
