@@ -31,11 +31,18 @@ pub inline fn Grid.shifts_in_view(self, x: Position) -> Side { min(x + 1, @shift
 pub inline fn Grid.plane_size(self) -> Int { @columns + @lanes() }
 
 pub inline fn load_block(bytes: [u8], at: Size) -> Block {
+  require at + block_size <= bytes.size
+
   var block = [u8(0); block_size]
   for k in 0..block_size { block[k] = bytes[at + k] }
   block
 }
 
 pub inline fn store_block(block: Block, at: Size, edit bytes: [u8]) {
+  require at + block_size <= bytes.size
+  claim every i in 0..bytes.size {
+    bytes[i] == if at <= i < at + block_size { block[i - at] } else { (old bytes)[i] }
+  }
+
   for k in 0..block_size { bytes[at + k] = block[k] }
 }

@@ -4,11 +4,12 @@
 // Each pixel lies on four lines: a row, a column and two diagonals. A sweep down the image follows
 // each line one way, and a sweep back up follows it the other, which makes eight paths.
 
-import ./grid { Block, Grid, Position, block_size, load_block, store_block }
+import ./grid { Block, BlockCount, Grid, Position, block_size, load_block, store_block }
 
 // The four penalties of a sweep are added up in one byte, which is what limits each of them.
 pub const max_penalty = 63
 pub type Penalty = u8 where it <= max_penalty
+type PenaltyBlock = [Penalty; block_size]
 
 // What a path pays to change its shift by one pixel, and by more.
 pub data Penalties { step: Penalty, jump: Penalty } where step <= jump
@@ -31,25 +32,35 @@ inline fn slot_start(grid: Grid, line: Int) -> Int { gap_size + line * (grid.lan
 
 inline fn line_count(grid: Grid) -> Int { lines_per_pixel * (grid.columns + grid.rows) }
 
-// A sweep's state has the slots, and then scratch space for the current pixel. That has a plane for
-// each line's new costs, one for the patterns' costs, and one for the sums of the four penalties.
-const costs_plane = lines_per_pixel
-const sums_plane = costs_plane + 1
-
+// A sweep's state has the slots, and then scratch space for the current pixel. That has the four
+// paths' new costs for one block after another, then the patterns' costs, and then the sums of the
+// four penalties.
 inline fn slots_size(grid: Grid) -> Int { slot_start(grid, line_count(grid)) }
 
-inline fn scratch_size(grid: Grid) -> Int { (sums_plane + 1) * grid.lanes() }
+inline fn new_costs_start(block: Size, line: Size) -> Int {
+  (block * lines_per_pixel + line) * block_size
+}
+
+inline fn costs_start(grid: Grid) -> Int { lines_per_pixel * grid.lanes() }
+
+inline fn sums_start(grid: Grid) -> Int { costs_start(grid) + grid.lanes() }
+
+inline fn scratch_size(grid: Grid) -> Int { sums_start(grid) + grid.lanes() }
 
 pub inline fn state_size(grid: Grid) -> Int { slots_size(grid) + scratch_size(grid) }
 
 // For each shift of the latest pixel, the number of bits in which its patterns differ.
 pub inline fn costs(grid: Grid, state: [u8]) -> [u8] {
-  state[slots_size(grid) + costs_plane * grid.lanes()..][..grid.lanes()]
+  require state.size == state_size(grid)
+
+  state[slots_size(grid) + costs_start(grid)..][..grid.lanes()]
 }
 
 // For each shift of the latest pixel, the sum of its penalties on the sweep's four paths.
 pub inline fn sums(grid: Grid, state: [u8]) -> [u8] {
-  state[slots_size(grid) + sums_plane * grid.lanes()..][..grid.lanes()]
+  require state.size == state_size(grid)
+
+  state[slots_size(grid) + sums_start(grid)..][..grid.lanes()]
 }
 
 // Gets ready for a sweep. A path starts with no preference among the shifts.
@@ -77,8 +88,6 @@ pub inline fn advance(
   require x < grid.columns, y < grid.rows
   require patterns.size == 6 * grid.plane_size(), state.size == state_size(grid)
 
-  lanes = grid.lanes()
-  scratch = slots_size(grid)
   span = grid.columns + grid.rows
   along_row = slot_start(grid, y)
   along_column = slot_start(grid, span + x)
@@ -86,42 +95,9 @@ pub inline fn advance(
   rising = slot_start(grid, 3 * span + x + y)
   starts = [along_row, along_column, falling, rising]
 
-  var lowest = [[u8(255); block_size]; lines_per_pixel]
-  for block in 0..grid.blocks {
-    at = block * block_size
-    cost = block_costs(grid, x, at, patterns)
-    var sum = [u8(0); block_size]
-    for line in 0..lines_per_pixel {
-      penalty = arrival_penalties(state, starts[line] + at, penalties)
-      var path = copy cost
-      for k in 0..block_size {
-        path[k] += penalty[k]
-        sum[k] += penalty[k]
-        lowest[line][k] = min(lowest[line][k], path[k])
-      }
-
-      store_block(path, scratch + line * lanes + at, edit state)
-    }
-
-    store_block(cost, scratch + costs_plane * lanes + at, edit state)
-    store_block(sum, scratch + sums_plane * lanes + at, edit state)
-  }
-
-  var floors = [u8(255); lines_per_pixel]
-  for line in 0..lines_per_pixel {
-    var floor: u8 = 255
-    for k in 0..block_size { floor = min(floor, lowest[line][k]) }
-    floors[line] = floor
-  }
-
-  for block in 0..grid.blocks {
-    at = block * block_size
-    for line in 0..lines_per_pixel {
-      var path = load_block(state, scratch + line * lanes + at)
-      for k in 0..block_size { path[k] = path[k].saturating_sub(floors[line]) }
-      store_block(path, starts[line] + at, edit state)
-    }
-  }
+  split = slots_size(grid)
+  floors = extend_paths(grid, penalties, x, patterns, starts, state[..split], edit state[split..])
+  save_paths(grid, floors, state[split..], starts, edit state[..split])
 
   // A path that's heading right sees one more shift at its next pixel. That shift starts level with
   // the best, or else a blank wall would seem to have the shift that came into view first.
@@ -132,6 +108,101 @@ pub inline fn advance(
         state[falling + x + 1] = 0
       }
       :up => state[rising + x + 1] = 0
+    }
+  }
+}
+
+// Fills the scratch space from the slots at `starts`, and returns each path's lowest new cost.
+inline fn extend_paths(
+  grid: Grid,
+  penalties: Penalties,
+  x: Position,
+  patterns: [u8],
+  starts: [Int; lines_per_pixel],
+  slots: [u8],
+  edit scratch: [u8],
+) -> Floors {
+  require scratch.size == scratch_size(grid)
+  claim are_floors(result, scratch, grid.blocks)
+
+  var lowest = [[u8(255); block_size]; lines_per_pixel]
+  for block in 0..grid.blocks {
+    invariant every b in 0..block, line in 0..lines_per_pixel, k in 0..block_size {
+      lowest[line][k] <= scratch[new_costs_start(b, line) + k]
+    }
+
+    at = block * block_size
+    cost = block_costs(grid, x, at, patterns)
+    var paid: [PenaltyBlock; lines_per_pixel] = [[0; block_size]; lines_per_pixel]
+    for line in 0..lines_per_pixel {
+      invariant every l in 0..lines_per_pixel, b in 0..block + Int(l < line), k in 0..block_size {
+        lowest[l][k] <= scratch[new_costs_start(b, l) + k]
+      }
+
+      paid[line] = arrival_penalties(slots, starts[line] + at, penalties)
+      var path = copy cost
+      for k in 0..block_size { path[k] += paid[line][k] }
+      store_block(path, new_costs_start(block, line), edit scratch)
+      lowest[line] = lower_of(lowest[line], path)
+    }
+
+    var sum = [u8(0); block_size]
+    for k in 0..block_size { sum[k] = paid[0][k] + paid[1][k] + paid[2][k] + paid[3][k] }
+    store_block(cost, costs_start(grid) + at, edit scratch)
+    store_block(sum, sums_start(grid) + at, edit scratch)
+  }
+
+  [floor(lowest[0]), floor(lowest[1]), floor(lowest[2]), floor(lowest[3])]
+}
+
+inline fn lower_of(a: Block, b: Block) -> Block {
+  claim every k in 0..block_size { result[k] == min(a[k], b[k]) }
+
+  var lower = [u8(0); block_size]
+  for k in 0..block_size { lower[k] = min(a[k], b[k]) }
+  lower
+}
+
+inline fn floor(block: Block) -> u8 {
+  claim every k in 0..block_size { result <= block[k] }
+
+  var lowest: u8 = 255
+  for k in 0..block_size { lowest = min(lowest, block[k]) }
+  lowest
+}
+
+type Floors = [u8; lines_per_pixel]
+
+spec fn are_floors(floors: Floors, scratch: [u8], blocks: BlockCount) -> Bool {
+  require scratch.size >= blocks * lines_per_pixel * block_size
+
+  every block in 0..blocks, line in 0..lines_per_pixel, k in 0..block_size {
+    floors[line] <= scratch[new_costs_start(block, line) + k]
+  }
+}
+
+// Writes each path's new costs back to its slot. Taking off the lowest keeps them within a byte,
+// however long the path is.
+inline fn save_paths(
+  grid: Grid,
+  floors: Floors,
+  scratch: [u8],
+  starts: [Int; lines_per_pixel],
+  edit slots: [u8],
+) {
+  require scratch.size == scratch_size(grid)
+  proved require are_floors(floors, scratch, grid.blocks)
+
+  for block in 0..grid.blocks {
+    for line in 0..lines_per_pixel {
+      var path = load_block(scratch, new_costs_start(block, line))
+      for k in 0..block_size {
+        // A plain `-` would keep a guard here, in one of the hottest loops.
+        prove floors[line] <= path[k]
+        path[k] -%= floors[line]
+      }
+
+      store_block(path, starts[line] + block * block_size, edit slots)
     }
   }
 }
@@ -156,8 +227,8 @@ inline fn block_costs(grid: Grid, x: Position, at: Size, patterns: [u8]) -> Bloc
 }
 
 // For a block of a slot, finds the cheapest of keeping a shift, stepping to it and jumping to it.
-inline fn arrival_penalties(slots: [u8], at: Size, penalties: Penalties) -> Block {
-  var penalty = [u8(0); block_size]
+inline fn arrival_penalties(slots: [u8], at: Size, penalties: Penalties) -> PenaltyBlock {
+  var penalty: PenaltyBlock = [0; block_size]
   for k in 0..block_size {
     neighbor = min(slots[at + k - 1], slots[at + k + 1])
     penalty[k] = min(slots[at + k], min(neighbor, penalties.jump - penalties.step) + penalties.step)
