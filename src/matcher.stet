@@ -99,6 +99,11 @@ simd fn sweep_up(
     for x in reverse 0..grid.columns {
       paths.advance(grid, job.penalties, :up, x, y, patterns, edit state)
       down = row[x * grid.lanes()..][..grid.lanes()]
+
+      // The saved penalties are too large for the cache, so fetch those of the row above early.
+      above = (y - 1) * saved_row_size(grid) + x * grid.lanes()
+      for block in 0..grid.blocks { saved.prefetch(above + block * block_size) }
+
       (costs, up) = (paths.costs(grid, state), paths.sums(grid, state))
       views.observe(grid, x, costs, down, up, edit tally, edit row_shifts, edit row_confidences)
     }
