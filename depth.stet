@@ -3,6 +3,8 @@
 // Every number that comes from the caller is a plain Int, and is checked here, so that a bad one is
 // a Problem that C can handle and not a stopped call.
 
+must not panic
+
 import ./src/grid { Grid, Side }
 import ./src/matcher { Job, Rows, border }
 import ./src/paths { Penalties }
@@ -64,6 +66,11 @@ export fn match_frame(
   edit shifts: [u16],
   edit confidences: [u16],
 ) fails Problem {
+  // No frame crashes or hangs the daemon, and no sum overflows.
+  claim never panics
+  claim terminates
+  claim never allocates
+
   needed = workspace_size(frame.width, frame.height, settings.shift_count)
   (step, jump) = (settings.step_penalty, settings.jump_penalty)
   if not 0 <= step <= jump <= paths.max_penalty { fail :bad_penalties }
@@ -84,7 +91,7 @@ export fn match_frame(
     min_confidence: u16(settings.min_confidence),
   }
 
-  matcher.run(job, edit workspace, edit shifts, edit confidences)
+  matcher.run(job, edit workspace, edit shifts[..pixel_count], edit confidences[..pixel_count])
 }
 
 // Returns the pixels that have a pattern, or none if the frame is all border.

@@ -12,6 +12,10 @@ pub const border = census.radius
 // An image's pixels, whose rows start `stride` bytes apart.
 pub data Rows { pixels: [u8], stride: Size }
 
+spec fn Rows.covers(self, grid: Grid) -> Bool {
+  (grid.rows + 2 * border - 1) * @stride + grid.columns + 2 * border <= @pixels.size
+}
+
 // Two images that are as large as the grid with its border, and the settings to match them by.
 pub data Job {
   grid: Grid,
@@ -19,6 +23,13 @@ pub data Job {
   right: Rows,
   penalties: Penalties,
   min_confidence: Confidence,
+}
+
+pub spec fn Job.has_pixels(self) -> Bool { @left.covers(@grid) and @right.covers(@grid) }
+
+// The number of pixels in the grid with its border.
+pub spec fn pixel_count(grid: Grid) -> Int {
+  (grid.columns + 2 * border) * (grid.rows + 2 * border)
 }
 
 // The workspace has every row's saved penalties, a sweep's state, and one row's patterns and tally.
@@ -34,6 +45,10 @@ inline fn patterns_size(grid: Grid) -> Int { 2 * census.plane_count * grid.plane
 
 // Writes the shift and confidence of each pixel in the grid, and leaves the border as it is.
 pub fn run(job: Job, edit workspace: [u8], edit shifts: [u16], edit confidences: [u16]) {
+  require workspace.size >= workspace_size(job.grid)
+  proved require job.has_pixels()
+  proved require shifts.size == pixel_count(job.grid), confidences.size == shifts.size
+
   state = saved_size(job.grid)
   patterns = state + paths.state_size(job.grid)
   tally = patterns + patterns_size(job.grid)
@@ -58,6 +73,7 @@ pub fn run(job: Job, edit workspace: [u8], edit shifts: [u16], edit confidences:
 simd fn sweep_down(job: Job, edit saved: [u8], edit state: [u8], edit patterns: [u8]) {
   require saved.size == saved_size(job.grid), state.size == paths.state_size(job.grid)
   require patterns.size == patterns_size(job.grid)
+  proved require job.has_pixels()
 
   grid = job.grid
   paths.begin_sweep(grid, edit state)
@@ -86,6 +102,8 @@ simd fn sweep_up(
 ) {
   require saved.size == saved_size(job.grid), state.size == paths.state_size(job.grid)
   require patterns.size == patterns_size(job.grid), tally.size == views.tally_size(job.grid)
+  proved require job.has_pixels()
+  proved require shifts.size == pixel_count(job.grid), confidences.size == shifts.size
 
   grid = job.grid
   paths.begin_sweep(grid, edit state)
@@ -97,6 +115,8 @@ simd fn sweep_up(
     edit row_confidences = confidences[start..start + grid.columns]
     views.begin_row(edit tally)
     for x in reverse 0..grid.columns {
+      invariant every done in x..grid.columns { row_shifts[done] < grid.shifts_in_view(done) }
+
       paths.advance(grid, job.penalties, :up, x, y, patterns, edit state)
       down = row[x * grid.lanes()..][..grid.lanes()]
 
@@ -114,6 +134,9 @@ simd fn sweep_up(
 
 // Writes the patterns of the left image's row y, and then those of the right's, mirrored.
 fn describe_rows(job: Job, y: Position, edit patterns: [u8]) {
+  require y < job.grid.rows, patterns.size == patterns_size(job.grid)
+  proved require job.has_pixels()
+
   (left, right, columns) = (job.left, job.right, job.grid.columns)
   half = patterns.size / 2
   census.describe_row(left.pixels[y * left.stride..], left.stride, columns, edit patterns[..half])

@@ -37,7 +37,7 @@ inline fn line_count(grid: Grid) -> Int { lines_per_pixel * (grid.columns + grid
 // four penalties.
 inline fn slots_size(grid: Grid) -> Int { slot_start(grid, line_count(grid)) }
 
-inline fn new_costs_start(block: Size, line: Size) -> Int {
+inline fn new_costs_start(block: Position, line: Position) -> Int {
   (block * lines_per_pixel + line) * block_size
 }
 

@@ -68,11 +68,15 @@ pub inline fn observe(
   require x < grid.columns, tally.size == tally_size(grid)
   require costs.size == grid.lanes(), down.size == grid.lanes(), up.size == grid.lanes()
   require shifts.size == grid.columns, confidences.size == grid.columns
+  claim shifts[x] < grid.shifts_in_view(x)
+  claim every other in 0..shifts.size { other == x or shifts[other] == (old shifts)[other] }
 
   // Each lane keeps its lowest total, that total's shift, and its second lowest.
   var lowest = [absent; half_block], second = [absent; half_block], at_shift = [u16(0); half_block]
   in_view = u16(grid.shifts_in_view(x))
   for half in 0..2 * grid.blocks {
+    invariant every k in 0..half_block { at_shift[k] < in_view }
+
     at = half * half_block
     var shift = [u16(0); half_block], totals = [u16(0); half_block]
     for k in 0..half_block { shift[k] = u16(at) + u16(k) }
@@ -149,8 +153,11 @@ pub fn cross_check(
 ) {
   require tally.size == tally_size(grid)
   require shifts.size == grid.columns, confidences.size == grid.columns
+  proved require every x in 0..grid.columns { shifts[x] < grid.shifts_in_view(x) }
 
   for x in 0..grid.columns {
+    invariant shifts[x..] == (old shifts)[x..]
+
     left = Choice {
       total: tally.load_le16(place(grid, left_total_plane, x)),
       rival: confidences[x],
