@@ -71,6 +71,18 @@ export fn match_frame(
   claim terminates
   claim never allocates
 
+  // A call that's otherwise valid is refused exactly when its workspace is undersized.
+  claim if is_valid(frame, settings, min(shifts.size, confidences.size)) {
+    size = workspace_size(frame.width, frame.height, settings.shift_count)
+    if workspace.size < size { fails Problem.workspace_too_small(size) } else { succeeds }
+  } else {
+    fails
+  }
+
+  claim if fails {
+    workspace == old workspace and shifts == old shifts and confidences == old confidences
+  }
+
   needed = workspace_size(frame.width, frame.height, settings.shift_count)
   (step, jump) = (settings.step_penalty, settings.jump_penalty)
   if not 0 <= step <= jump <= paths.max_penalty { fail :bad_penalties }
@@ -92,6 +104,22 @@ export fn match_frame(
   }
 
   matcher.run(job, edit workspace, edit shifts[..pixel_count], edit confidences[..pixel_count])
+}
+
+spec fn is_valid(frame: Frame, settings: Settings, output_size: Int) -> Bool {
+  (width, height) = (frame.width, frame.height)
+  1 <= width <= 65_535
+    and 1 <= height <= 65_535
+    and 1 <= settings.shift_count <= 65_535
+    and 0 <= settings.step_penalty <= settings.jump_penalty <= 63
+    and 1 <= settings.min_confidence <= 65_535
+    and is_whole(frame.left, width, height)
+    and is_whole(frame.right, width, height)
+    and output_size >= width * height
+}
+
+spec fn is_whole(image: Image, width: Int, height: Int) -> Bool {
+  image.stride >= width and image.pixels.size >= (height - 1) * image.stride + width
 }
 
 // Returns the pixels that have a pattern, or none if the frame is all border.
