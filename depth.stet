@@ -83,6 +83,19 @@ export fn match_frame(
     workspace == old workspace and shifts == old shifts and confidences == old confidences
   }
 
+  // No match points outside the right image, and none has less than the minimum confidence.
+  claim if succeeds {
+    every i in 0..frame.width * frame.height {
+      if shifts[i] == unknown {
+        confidences[i] == 0
+      } else {
+        shifts[i] <= i % frame.width
+          and shifts[i] < settings.shift_count
+          and confidences[i] >= settings.min_confidence
+      }
+    }
+  }
+
   needed = workspace_size(frame.width, frame.height, settings.shift_count)
   (step, jump) = (settings.step_penalty, settings.jump_penalty)
   if not 0 <= step <= jump <= paths.max_penalty { fail :bad_penalties }

@@ -32,6 +32,15 @@ pub spec fn pixel_count(grid: Grid) -> Int {
   (grid.columns + 2 * border) * (grid.rows + 2 * border)
 }
 
+// Whether each pixel of the frame is unknown, or has a confident match inside the right image.
+pub spec fn is_sound(job: Job, shifts: [u16], confidences: [u16]) -> Bool {
+  width = job.grid.columns + 2 * border
+  shifts.size == confidences.size and every i in 0..shifts.size {
+    limit = min(i % width + 1, job.grid.shift_count)
+    views.is_sound(shifts[i], confidences[i], limit, job.min_confidence)
+  }
+}
+
 // The workspace has every row's saved penalties, a sweep's state, and one row's patterns and tally.
 pub fn workspace_size(grid: Grid) -> Int {
   saved_size(grid) + paths.state_size(grid) + patterns_size(grid) + views.tally_size(grid)
@@ -48,6 +57,8 @@ pub fn run(job: Job, edit workspace: [u8], edit shifts: [u16], edit confidences:
   require workspace.size >= workspace_size(job.grid)
   proved require job.has_pixels()
   proved require shifts.size == pixel_count(job.grid), confidences.size == shifts.size
+  proved require is_sound(job, shifts, confidences)
+  claim is_sound(job, shifts, confidences)
 
   state = saved_size(job.grid)
   patterns = state + paths.state_size(job.grid)
@@ -104,32 +115,65 @@ simd fn sweep_up(
   require patterns.size == patterns_size(job.grid), tally.size == views.tally_size(job.grid)
   proved require job.has_pixels()
   proved require shifts.size == pixel_count(job.grid), confidences.size == shifts.size
+  proved require is_sound(job, shifts, confidences)
+  claim is_sound(job, shifts, confidences)
 
   grid = job.grid
+  width = grid.columns + 2 * border
   paths.begin_sweep(grid, edit state)
   for y in reverse 0..grid.rows {
+    invariant is_sound(job, shifts, confidences)
+
     describe_rows(job, y, edit patterns)
-    row = saved[y * saved_row_size(grid)..][..saved_row_size(grid)]
-    start = (y + border) * (grid.columns + 2 * border) + border
-    edit row_shifts = shifts[start..start + grid.columns]
-    edit row_confidences = confidences[start..start + grid.columns]
-    views.begin_row(edit tally)
-    for x in reverse 0..grid.columns {
-      invariant every done in x..grid.columns { row_shifts[done] < grid.shifts_in_view(done) }
-
-      paths.advance(grid, job.penalties, :up, x, y, patterns, edit state)
-      down = row[x * grid.lanes()..][..grid.lanes()]
-
-      // The saved penalties are too large for the cache, so fetch those of the row above early.
-      above = (y - 1) * saved_row_size(grid) + x * grid.lanes()
-      for block in 0..grid.blocks { saved.prefetch(above + block * block_size) }
-
-      (costs, up) = (paths.costs(grid, state), paths.sums(grid, state))
-      views.observe(grid, x, costs, down, up, edit tally, edit row_shifts, edit row_confidences)
-    }
-
-    views.cross_check(grid, job.min_confidence, tally, edit row_shifts, edit row_confidences)
+    start = (y + border) * width + border
+    end = start + grid.columns
+    prove every i in start..end { i % width == i - start + border }
+    finish_row(
+      job,
+      y,
+      saved,
+      patterns,
+      edit state,
+      edit tally,
+      edit shifts[start..end],
+      edit confidences[start..end],
+    )
   }
+}
+
+// Takes row y of the sweep up, and writes its shifts and confidences.
+inline fn finish_row(
+  job: Job,
+  y: Position,
+  saved: [u8],
+  patterns: [u8],
+  edit state: [u8],
+  edit tally: [u8],
+  edit shifts: [u16],
+  edit confidences: [u16],
+) {
+  require y < job.grid.rows, shifts.size == job.grid.columns, confidences.size == shifts.size
+  require saved.size == saved_size(job.grid), state.size == paths.state_size(job.grid)
+  require patterns.size == patterns_size(job.grid), tally.size == views.tally_size(job.grid)
+  claim views.is_sound_row(job.grid, job.min_confidence, shifts, confidences)
+
+  grid = job.grid
+  row = saved[y * saved_row_size(grid)..][..saved_row_size(grid)]
+  views.begin_row(edit tally)
+  for x in reverse 0..grid.columns {
+    invariant every done in x..grid.columns { shifts[done] < grid.shifts_in_view(done) }
+
+    // The saved penalties are too large for the cache, so fetch those of the row above early.
+    above = (y - 1) * saved_row_size(grid) + x * grid.lanes()
+    for block in 0..grid.blocks { saved.prefetch(above + block * block_size) }
+
+    paths.advance(grid, job.penalties, :up, x, y, patterns, edit state)
+    down = row[x * grid.lanes()..][..grid.lanes()]
+    (costs, up) = (paths.costs(grid, state), paths.sums(grid, state))
+    views.observe(grid, x, costs, down, up, edit tally, edit shifts, edit confidences)
+  }
+
+  views.cross_check(grid, job.min_confidence, tally, edit shifts, edit confidences)
 }
 
 // Writes the patterns of the left image's row y, and then those of the right's, mirrored.
