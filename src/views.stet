@@ -13,23 +13,37 @@ pub type Confidence = u16 where it >= 1
 // Stands for the total of a shift that's out of view. It's more than any real one.
 const absent: u16 = 65_535
 
-// Totals take two bytes, so a vector holds half a block of them.
+// Lanes take two bytes, so a vector holds half a block of them.
 const half_block = block_size / 2
-type Totals = [u16; half_block]
+type Lanes = [u16; half_block]
 
 // A pixel's lowest total, and its rival's. The rival is the cheapest shift that ties with the
 // winner or is more than a pixel from it, and its total is `absent` if there's none.
 data Choice { total: u16, rival: u16 }
+
+spec fn is_rival(shift: Int, sum: Int, winner: Int, winning_sum: Int) -> Bool {
+  (shift - winner).abs() > 1 or (shift != winner and sum == winning_sum)
+}
 
 // How clearly a choice won. A winner that had no rival hasn't beaten anything.
 fn Choice.lead(self) -> u16 {
   if @rival != absent and @rival > @total { @rival - @total } else { 0 }
 }
 
+spec fn wins_by(choice: Choice, margin: Int) -> Bool {
+  choice.rival != absent and choice.total + margin <= choice.rival
+}
+
 // Returns how sure a match is, given the choices of its left and right pixels, or none if it
 // mustn't be reported. The right pixel has chosen this very match if it has the same total and no
 // tie.
 fn verdict(left: Choice, right: Choice, min_confidence: Confidence) -> u16? {
+  claim (result is not none)
+    == (left.total == right.total
+      and wins_by(left, min_confidence)
+      and wins_by(right, min_confidence))
+  claim if result is some(confidence) { confidence == min(left.rival, right.rival) - left.total }
+
   confidence = min(left.lead(), right.lead())
   if left.total == right.total and confidence >= min_confidence { confidence } else { none }
 }
@@ -71,52 +85,141 @@ pub inline fn observe(
   claim shifts[x] < grid.shifts_in_view(x)
   claim every other in 0..shifts.size { other == x or shifts[other] == (old shifts)[other] }
 
-  // Each lane keeps its lowest total, that total's shift, and its second lowest.
-  var lowest = [absent; half_block], second = [absent; half_block], at_shift = [u16(0); half_block]
+  (winner, choice) = choose(grid, x, costs, down, up, edit tally)
+  tally.store_le16(place(grid, left_total_plane, x), choice.total)
+  shifts[x] = winner
+  confidences[x] = choice.rival
+}
+
+// Returns the left view's shift and choice for pixel x, and passes its totals to the right view.
+inline fn choose(
+  grid: Grid,
+  x: Position,
+  costs: [u8],
+  down: [u8],
+  up: [u8],
+  edit tally: [u8],
+) -> (u16, Choice) {
+  require x < grid.columns, tally.size == tally_size(grid)
+  require costs.size == grid.lanes(), down.size == grid.lanes(), up.size == grid.lanes()
+
+  // The winner is the cheapest shift, and the rival is no dearer than any shift that ties with it
+  // or is more than a pixel from it.
+  spec sums = range_list(0, grid.lanes()).map(d => 8 * costs[d] + down[d] + up[d])
+  claim result.0 < grid.shifts_in_view(x) and result.1.total == sums[result.0]
+  claim every d in 0..grid.shifts_in_view(x) {
+    sums[d] >= result.1.total
+      and if is_rival(d, sums[d], result.0, result.1.total) { sums[d] >= result.1.rival }
+  }
+
+  var leaders = Leaders {}
   in_view = u16(grid.shifts_in_view(x))
   for half in 0..2 * grid.blocks {
-    invariant every k in 0..half_block { at_shift[k] < in_view }
+    invariant every k in 0..half_block {
+      shift = leaders.shift[k]
+      shift < in_view
+        and leaders.lowest[k] <= leaders.second[k]
+        and (leaders.lowest[k] == absent
+          or (shift % half_block == k and sums[shift] == leaders.lowest[k]))
+    }
+
+    invariant every d in 0..min(half * half_block, in_view) {
+      k = d % half_block
+      leaders.lowest[k] <= sums[d] and (leaders.shift[k] == d or leaders.second[k] <= sums[d])
+    }
 
     at = half * half_block
-    var shift = [u16(0); half_block], totals = [u16(0); half_block]
-    for k in 0..half_block { shift[k] = u16(at) + u16(k) }
+    var shifts = [u16(0); half_block], totals = [u16(0); half_block]
+    for k in 0..half_block { shifts[k] = u16(at) + u16(k) }
     for k in 0..half_block {
       sum = total(costs[at + k], down[at + k], up[at + k])
-      totals[k] = if shift[k] < in_view { sum } else { absent }
+      totals[k] = if shifts[k] < in_view { sum } else { absent }
     }
 
-    for k in 0..half_block {
-      at_shift[k] = if totals[k] < lowest[k] { shift[k] } else { at_shift[k] }
-      second[k] = min(second[k], max(lowest[k], totals[k]))
-      lowest[k] = min(lowest[k], totals[k])
+    prove every k in 0..half_block {
+      totals[k] == if at + k < in_view { sums[at + k] } else { absent }
     }
 
+    leaders.add(shifts, totals)
     show_right_view(grid, grid.columns - 1 - x + at, totals, edit tally)
   }
 
-  var best = absent, winner: u16 = unknown, rival = absent
-  for k in 0..half_block { best = min(best, lowest[k]) }
-  for k in 0..half_block {
-    winner = min(winner, if lowest[k] == best { at_shift[k] } else { unknown })
+  prove leaders.lowest[0] <= sums[0] < absent
+  leaders.choice()
+}
+
+// For each lane, its lowest total so far, that total's shift, and its second lowest total.
+type Leaders {
+  lowest: Lanes = [absent; half_block],
+  shift: Lanes = [0; half_block],
+  second: Lanes = [absent; half_block],
+}
+
+inline fn Leaders.add(edit self, shifts: Lanes, totals: Lanes) {
+  claim every k in 0..half_block {
+    before = old self
+    if totals[k] < before.lowest[k] {
+      @lowest[k] == totals[k]
+        and @shift[k] == shifts[k]
+        and @second[k] == min(before.second[k], before.lowest[k])
+    } else {
+      @lowest[k] == before.lowest[k]
+        and @shift[k] == before.shift[k]
+        and @second[k] == min(before.second[k], totals[k])
+    }
   }
 
-  // The winner and its neighbors are in different lanes, so a lane has at most one to pass over.
   for k in 0..half_block {
-    distance = max(at_shift[k], winner) - min(at_shift[k], winner)
-    reach: u16 = if lowest[k] == best { 0 } else { 1 }
-    rival = min(rival, if distance <= reach { second[k] } else { lowest[k] })
+    @shift[k] = if totals[k] < @lowest[k] { shifts[k] } else { @shift[k] }
+    @second[k] = min(@second[k], max(@lowest[k], totals[k]))
+    @lowest[k] = min(@lowest[k], totals[k])
+  }
+}
+
+// Picks the winner from among the lanes. It and its neighbors are all in different lanes, so a lane
+// whose lowest total can't be the rival offers its second lowest.
+inline fn Leaders.choice(self) -> (u16, Choice) {
+  claim any k in 0..half_block { @shift[k] == result.0 and @lowest[k] == result.1.total }
+  claim every k in 0..half_block {
+    offer = if is_rival(@shift[k], @lowest[k], result.0, result.1.total) {
+      @lowest[k]
+    } else {
+      @second[k]
+    }
+
+    @lowest[k] >= result.1.total and result.1.rival <= offer
   }
 
-  tally.store_le16(place(grid, left_total_plane, x), best)
-  shifts[x] = winner
-  confidences[x] = rival
+  best = least(@lowest)
+  var winners = [u16(0); half_block], rivals = [u16(0); half_block]
+  for k in 0..half_block {
+    winners[k] = if @lowest[k] == best { @shift[k] } else { unknown }
+  }
+
+  winner = least(winners)
+  for k in 0..half_block {
+    distance = max(@shift[k], winner) - min(@shift[k], winner)
+    reach: u16 = if @lowest[k] == best { 0 } else { 1 }
+    rivals[k] = if distance <= reach { @second[k] } else { @lowest[k] }
+  }
+
+  (winner, Choice { total: best, rival: least(rivals) })
+}
+
+inline fn least(numbers: Lanes) -> u16 {
+  claim every k in 0..half_block { result <= numbers[k] }
+  claim any k in 0..half_block { result == numbers[k] }
+
+  var lowest = u16.max_value()
+  for k in 0..half_block { lowest = min(lowest, numbers[k]) }
+  lowest
 }
 
 // A shift's cost on all eight paths. Each path has the patterns' cost and a penalty of its own.
 inline fn total(cost: u8, down: u8, up: u8) -> u16 { 8 * u16(cost) + u16(down) + u16(up) }
 
 // Gives the next total to each of the right pixels that start at `mirrored`.
-inline fn show_right_view(grid: Grid, mirrored: Size, totals: Totals, edit tally: [u8]) {
+inline fn show_right_view(grid: Grid, mirrored: Size, totals: Lanes, edit tally: [u8]) {
   latest = load_totals(tally, place(grid, latest_plane, mirrored))
   var earlier = load_totals(tally, place(grid, earlier_plane, mirrored))
   var rival = load_totals(tally, place(grid, rival_plane, mirrored))
@@ -133,13 +236,13 @@ inline fn show_right_view(grid: Grid, mirrored: Size, totals: Totals, edit tally
   store_totals(rival, place(grid, rival_plane, mirrored), edit tally)
 }
 
-inline fn load_totals(tally: [u8], at: Size) -> Totals {
+inline fn load_totals(tally: [u8], at: Size) -> Lanes {
   var totals = [u16(0); half_block]
   for k in 0..half_block { totals[k] = tally.load_le16(at + 2 * k) }
   totals
 }
 
-inline fn store_totals(totals: Totals, at: Size, edit tally: [u8]) {
+inline fn store_totals(totals: Lanes, at: Size, edit tally: [u8]) {
   for k in 0..half_block { tally.store_le16(at + 2 * k, totals[k]) }
 }
 
