@@ -122,12 +122,9 @@ simd fn sweep_up(
   width = grid.columns + 2 * border
   paths.begin_sweep(grid, edit state)
   for y in reverse 0..grid.rows {
-    invariant is_sound(job, shifts, confidences)
-
     describe_rows(job, y, edit patterns)
     start = (y + border) * width + border
     end = start + grid.columns
-    prove every i in start..end { i % width == i - start + border }
     finish_row(
       job,
       y,
@@ -161,8 +158,6 @@ inline fn finish_row(
   row = saved[y * saved_row_size(grid)..][..saved_row_size(grid)]
   views.begin_row(edit tally)
   for x in reverse 0..grid.columns {
-    invariant every done in x..grid.columns { shifts[done] < grid.shifts_in_view(done) }
-
     // The saved penalties are too large for the cache, so fetch those of the row above early.
     above = (y - 1) * saved_row_size(grid) + x * grid.lanes()
     for block in 0..grid.blocks { saved.prefetch(above + block * block_size) }

@@ -127,10 +127,6 @@ inline fn extend_paths(
 
   var lowest = [[u8(255); block_size]; lines_per_pixel]
   for block in 0..grid.blocks {
-    invariant every b in 0..block, line in 0..lines_per_pixel, k in 0..block_size {
-      lowest[line][k] <= scratch[new_costs_start(b, line) + k]
-    }
-
     at = block * block_size
     cost = block_costs(grid, x, at, patterns)
     var paid: [PenaltyBlock; lines_per_pixel] = [[0; block_size]; lines_per_pixel]

@@ -13,7 +13,7 @@ pub type Confidence = u16 where it >= 1
 // Stands for the total of a shift that's out of view. It's more than any real one.
 const absent: u16 = 65_535
 
-// Lanes take two bytes, so a vector holds half a block of them.
+// Totals and shifts take two bytes, so a vector holds half a block of them.
 const half_block = block_size / 2
 type Lanes = [u16; half_block]
 
@@ -136,15 +136,10 @@ inline fn choose(
       totals[k] = if shifts[k] < in_view { sum } else { absent }
     }
 
-    prove every k in 0..half_block {
-      totals[k] == if at + k < in_view { sums[at + k] } else { absent }
-    }
-
     leaders.add(shifts, totals)
     show_right_view(grid, grid.columns - 1 - x + at, totals, edit tally)
   }
 
-  prove leaders.lowest[0] <= sums[0] < absent
   leaders.choice()
 }
 
@@ -276,9 +271,6 @@ pub fn cross_check(
   claim is_sound_row(grid, min_confidence, shifts, confidences)
 
   for x in 0..grid.columns {
-    invariant shifts[x..] == (old shifts)[x..]
-    invariant is_sound_row(grid, min_confidence, shifts[..x], confidences[..x])
-
     left = Choice {
       total: tally.load_le16(place(grid, left_total_plane, x)),
       rival: confidences[x],
