@@ -30,7 +30,8 @@ const gap_size = block_size
 
 inline fn slot_start(grid: Grid, line: Int) -> Int { gap_size + line * (grid.lanes() + gap_size) }
 
-inline fn line_count(grid: Grid) -> Int { lines_per_pixel * (grid.columns + grid.rows) }
+// The rows and columns come first, and then the two kinds of diagonal, with as many slots for each.
+inline fn line_count(grid: Grid) -> Int { 3 * (grid.columns + grid.rows) }
 
 // A sweep's state has the slots, and then scratch space for the current pixel. That has the four
 // paths' new costs for one block after another, then the patterns' costs, and then the sums of the
@@ -90,9 +91,9 @@ pub inline fn advance(
 
   span = grid.columns + grid.rows
   along_row = slot_start(grid, y)
-  along_column = slot_start(grid, span + x)
-  falling = slot_start(grid, 2 * span + grid.rows + x - y)
-  rising = slot_start(grid, 3 * span + x + y)
+  along_column = slot_start(grid, grid.rows + x)
+  falling = slot_start(grid, span + grid.rows + x - y)
+  rising = slot_start(grid, 2 * span + x + y)
   starts = [along_row, along_column, falling, rising]
 
   split = slots_size(grid)
