@@ -25,7 +25,13 @@ pub fn Grid.new(columns: Side, rows: Side, shift_count: Side) -> Grid {
 pub inline fn Grid.lanes(self) -> Int { @blocks * block_size }
 
 // How many shifts, counting from 0, keep a match for column x inside the right image.
-pub inline fn Grid.shifts_in_view(self, x: Position) -> Side { min(x + 1, @shift_count) }
+pub inline fn Grid.shifts_in_view(self, x: Position) -> Side {
+  claim every shift: Size {
+    (shift < result) == (shift < @shift_count and x - shift >= 0)
+  }
+
+  min(x + 1, @shift_count)
+}
 
 // The size of a row's patterns. Each plane has room after it for the lanes that are out of view.
 pub inline fn Grid.plane_size(self) -> Int { @columns + @lanes() }
