@@ -14,3 +14,12 @@
 5. An undersized workspace is refused with the exact size needed, and a refused call changes none of the daemon's buffers.
 6. No frame crashes or hangs the daemon, and no call allocates.
 7. What the buffers held before a call has no effect on its answer.
+
+## Other rules
+- A pixel within two of an image's edge has no whole neighborhood. In the left image it's unknown, and in the right image nothing matches it. A frame that's all such pixels is accepted, and needs no workspace.
+- A shift that has no alternative more than a pixel away hasn't beaten anything, and is unknown. So it takes at least three shifts to report any.
+- Both views choose from the same sums, which are made along paths through the left image.
+- A shift that comes into view partway along a path starts level with the best, so the image's left edge doesn't favor small shifts on a blank or striped wall.
+- A small blank patch takes the shift of the surface around it.
+- The number of shifts may be more than the width. Those that can't fit are ignored, and take no workspace.
+- Room in the buffers beyond what's needed is left as it was.
