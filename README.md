@@ -40,7 +40,7 @@ int main(void) {
 ```
 - `shifts[y * WIDTH + x]` is `depth_unknown`, or says that the left pixel (x, y) matches the right pixel (x - shift, y). Its distance is the focal length in pixels, times the baseline, over the shift. A shift of 0 is too far away to measure. **Unknown doesn't mean empty.**
 - A confidence is how much cheaper the shift was than any that's more than a pixel from it, in whichever view that lead was smaller. It's 0 for an unknown pixel, and never over 696. By default a shift needs 130. Raise `min_confidence` for fewer mistakes, or lower it for fewer unknown pixels.
-- An undersized workspace is refused with `depth_Problem_workspace_too_small`, and `result.failed.workspace_too_small` has the bytes needed. For a camera's frame, that's about one for each pixel and shift, with the shifts rounded up to a multiple of 32.
+- An undersized workspace is refused with `depth_Problem_workspace_too_small`, and `result.failed.workspace_too_small` has the bytes needed. For a camera's frame, that's about one for each pixel and shift. Exactly, it's `r*c*n + 3*(c + r)*(n + 32) + 14*c + 20*n + 32`, where c and r are the width and height less 4, and n is the smaller of c and the number of shifts, rounded up to a multiple of 32. It's 0 if c or r is under 1.
 - The workspace and the two outputs mustn't overlap each other or an image. That's checked on every call, and aborts the process.
 
 On one core of a shared Xeon, hosts/c/bench.c takes 25 to 40 ms for 640 by 480 pixels and 64 shifts, in a 20 MB workspace. It takes about 120 ms for 1280 by 720 and 128 shifts, in 118 MB.

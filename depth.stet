@@ -52,6 +52,8 @@ export fn default_settings(shift_count: Int) -> Settings {
 
 // Returns the exact number of bytes of workspace that `match_frame` needs.
 export fn workspace_size(width: Int, height: Int, shift_count: Int) -> Int fails Problem {
+  claim if succeeds { result == bytes_needed(width, height, shift_count) }
+
   grid = inner_grid(width, height, shift_count) else return 0
   matcher.workspace_size(grid)
 }
@@ -73,7 +75,7 @@ export fn match_frame(
 
   // A call that's otherwise valid is refused exactly when its workspace is undersized.
   claim if is_valid(frame, settings, min(shifts.size, confidences.size)) {
-    size = workspace_size(frame.width, frame.height, settings.shift_count)
+    size = bytes_needed(frame.width, frame.height, settings.shift_count)
     if workspace.size < size { fails Problem.workspace_too_small(size) } else { succeeds }
   } else {
     fails
@@ -117,6 +119,15 @@ export fn match_frame(
   }
 
   matcher.run(job, edit workspace, edit shifts[..pixel_count], edit confidences[..pixel_count])
+}
+
+// The size that README.md gives. It's written out in numbers, and takes nothing from the code that
+// lays out the workspace, so that a slip there can't change both.
+spec fn bytes_needed(width: Int, height: Int, shift_count: Int) -> Int {
+  (columns, rows) = (width - 4, height - 4)
+  if columns < 1 or rows < 1 { return 0 }
+  lanes = (min(shift_count, columns) + 31) / 32 * 32
+  rows * columns * lanes + 3 * (columns + rows) * (lanes + 32) + 14 * columns + 20 * lanes + 32
 }
 
 spec fn is_valid(frame: Frame, settings: Settings, output_size: Int) -> Bool {

@@ -96,6 +96,22 @@ test "an undersized workspace is refused with the size that's just enough" {
   expect refusal(frame, usual, Buffers(needed, 120)) is none
 }
 
+test workspace_size {
+  5, 5, 1        => 1102
+  36, 5, 32      => 8480
+  36, 5, 65_535  => 8480
+  37, 5, 33      => 13_678
+  640, 480, 64   => 19_705_576
+  1280, 720, 128 => 117_919_464
+}
+
+test "every byte that's asked for is used" {
+  // A byte that's never written would keep its junk, and differ between the two runs.
+  source = scenes.dots(each(5, 40), each(5, 8), 1)
+  (frame, settings) = (frame_of(source, source), default_settings(each(3, 33, 99)))
+  expect matched(frame, settings, 0x00) == matched(frame, settings, 0xff)
+}
+
 test "the spare room in larger buffers is left alone" {
   needed = workspace_size(12, 10, 8)
   var buffers = Buffers(needed + 2, 122)
