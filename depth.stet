@@ -52,7 +52,11 @@ export fn default_settings(shift_count: Int) -> Settings {
 
 // Returns the exact number of bytes of workspace that `match_frame` needs.
 export fn workspace_size(width: Int, height: Int, shift_count: Int) -> Int fails Problem {
-  claim if succeeds { result == bytes_needed(width, height, shift_count) }
+  claim if size_problem(width, height, shift_count) is some(first) {
+    fails first
+  } else {
+    succeeds and result == bytes_needed(width, height, shift_count)
+  }
 
   grid = inner_grid(width, height, shift_count) else return 0
   matcher.workspace_size(grid)
@@ -73,12 +77,12 @@ export fn match_frame(
   claim terminates
   claim never allocates
 
-  // A call that's otherwise valid is refused exactly when its workspace is undersized.
-  claim if is_valid(frame, settings, min(shifts.size, confidences.size)) {
+  // A call is refused exactly when it has a problem, and is told the first that it has.
+  claim if first_problem(frame, settings, min(shifts.size, confidences.size)) is some(first) {
+    fails first
+  } else {
     size = bytes_needed(frame.width, frame.height, settings.shift_count)
     if workspace.size < size { fails Problem.workspace_too_small(size) } else { succeeds }
-  } else {
-    fails
   }
 
   claim if fails {
@@ -130,16 +134,22 @@ spec fn bytes_needed(width: Int, height: Int, shift_count: Int) -> Int {
   rows * columns * lanes + 3 * (columns + rows) * (lanes + 32) + 14 * columns + 20 * lanes + 32
 }
 
-spec fn is_valid(frame: Frame, settings: Settings, output_size: Int) -> Bool {
+spec fn size_problem(width: Int, height: Int, shift_count: Int) -> Problem? {
+  if not (1 <= width <= 65_535 and 1 <= height <= 65_535) { return :bad_size }
+  if not 1 <= shift_count <= 65_535 { return :bad_shift_count }
+  none
+}
+
+// Looks for each Problem but the last, in the order that they're declared.
+spec fn first_problem(frame: Frame, settings: Settings, output_size: Int) -> Problem? {
   (width, height) = (frame.width, frame.height)
-  1 <= width <= 65_535
-    and 1 <= height <= 65_535
-    and 1 <= settings.shift_count <= 65_535
-    and 0 <= settings.step_penalty <= settings.jump_penalty <= 63
-    and 1 <= settings.min_confidence <= 65_535
-    and is_whole(frame.left, width, height)
-    and is_whole(frame.right, width, height)
-    and output_size >= width * height
+  if size_problem(width, height, settings.shift_count) is some(problem) { return problem }
+  if not 0 <= settings.step_penalty <= settings.jump_penalty <= 63 { return :bad_penalties }
+  if not 1 <= settings.min_confidence <= 65_535 { return :bad_min_confidence }
+  if not is_whole(frame.left, width, height) { return :bad_image }
+  if not is_whole(frame.right, width, height) { return :bad_image }
+  if output_size < width * height { return :output_too_small }
+  none
 }
 
 spec fn is_whole(image: Image, width: Int, height: Int) -> Bool {

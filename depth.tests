@@ -153,6 +153,29 @@ test "a short output is refused" {
   expect refusal(frame, usual, Buffers { ..enough, confidences: short }) == :output_too_small
 }
 
+test "of several reasons for a refusal, the first is given" {
+  reasons: List<Problem> = [
+    :bad_size,
+    :bad_shift_count,
+    :bad_penalties,
+    :bad_min_confidence,
+    :bad_image,
+    :output_too_small,
+    :workspace_too_small(5008),
+  ]
+
+  // The call has this reason and all of the later ones.
+  first = each(0..7)
+  var frame = frame_of(picture, picture), settings = copy usual
+  if first <= 0 { frame.height = 0 }
+  if first <= 1 { settings.shift_count = 0 }
+  if first <= 2 { settings.jump_penalty = 64 }
+  if first <= 3 { settings.min_confidence = 0 }
+  if first <= 4 { frame.right.stride = 11 }
+  buffers = Buffers(0, if first <= 5 { 119 } else { 120 })
+  expect refusal(frame, settings, buffers) == reasons[first]
+}
+
 test "a frame that's all border needs no workspace" {
   (width, height) = each((1, 1), (4, 9), (9, 4))
   expect workspace_size(width, height, 8) == 0
