@@ -178,6 +178,15 @@ spec fn are_floors(floors: Floors, scratch: [u8], blocks: BlockCount) -> Bool {
   }
 }
 
+// Whether four slots are in order, with a gap on each side of each one.
+spec fn are_apart(starts: [Int; lines_per_pixel], lanes: Int, size: Int) -> Bool {
+  0 < starts[0]
+    and starts[0] + lanes < starts[1]
+    and starts[1] + lanes < starts[2]
+    and starts[2] + lanes < starts[3]
+    and starts[3] + lanes < size
+}
+
 // Writes each path's new costs back to its slot. Taking off the lowest keeps them within a byte,
 // however long the path is.
 inline fn save_paths(
@@ -189,9 +198,20 @@ inline fn save_paths(
 ) {
   require scratch.size == scratch_size(grid)
   proved require are_floors(floors, scratch, grid.blocks)
+  proved require are_apart(starts, grid.lanes(), slots.size)
+
+  // Each saved cost is the exact difference, so the `-%=` below never wraps around.
+  claim every line in 0..lines_per_pixel, block in 0..grid.blocks, k in 0..block_size {
+    slots[starts[line] + block * block_size + k]
+      == scratch[new_costs_start(block, line) + k] - floors[line]
+  }
 
   for block in 0..grid.blocks {
     for line in 0..lines_per_pixel {
+      invariant every l in 0..lines_per_pixel, b in 0..block + Int(l < line), k in 0..block_size {
+        slots[starts[l] + b * block_size + k] == scratch[new_costs_start(b, l) + k] - floors[l]
+      }
+
       var path = load_block(scratch, new_costs_start(block, line))
       for k in 0..block_size {
         // A plain `-` would keep a guard here, in one of the hottest loops.
