@@ -12,10 +12,14 @@ compile daemon dist/c
 dist/c/daemon > dist/daemon.txt
 grep '^Straight ahead: 1.50 m' dist/daemon.txt
 compile check dist/c
+compile compare dist/c
 compile bench dist/c
 dist/c/check
+dist/c/compare
 
 # A processor that has AVX-512 would otherwise never run the code that most others do.
 stet build --lib c --no-avx512 depth.stet -o dist/c-narrow
 compile check dist/c-narrow
+compile compare dist/c-narrow
 dist/c-narrow/check
+dist/c-narrow/compare

@@ -1,30 +1,8 @@
 // Tests the built library from C, on scenes whose true shifts are known, and at its size limits.
-#include <stdio.h>
-#include <stdlib.h>
-#include <string.h>
-#include <sys/mman.h>
-#include <unistd.h>
 #include "cameras.h"
 #include "depth.h"
-
-static int failures;
-
-static void expect(bool is_true, const char *what) {
-  if (is_true) return;
-  printf("FAILED: %s\n", what);
-  failures++;
-}
-
-// Returns junk that ends at a page which can't be touched, so that going past its end is a crash.
-static void *allocate(size_t size) {
-  size_t page = (size_t)sysconf(_SC_PAGESIZE), room = (size + page - 1) / page * page;
-  uint8_t *memory = mmap(NULL, room + page, PROT_READ | PROT_WRITE, MAP_PRIVATE | MAP_ANONYMOUS, -1, 0);
-  if (memory == MAP_FAILED || mprotect(memory + room, page, PROT_NONE)) {
-    perror("check");
-    exit(1);
-  }
-  return memset(memory + room - size, 0xa5, size);
-}
+#include "plain.h"
+#include "testing.h"
 
 typedef struct { uint16_t *shifts, *confidences; } Answer;
 
@@ -152,23 +130,32 @@ static void check_limits(void) {
   expect(score("most shifts", (Scene){4000, 16, &wall, 1, 0}, 65535).found > 90, "a large shift is found");
 }
 
+static uint64_t fingerprint(Answer answer, int pixels) {
+  uint64_t hash = 0;
+  for (int i = 0; i < pixels; i++) hash = (hash * 48271 + answer.shifts[i] * 1000 + answer.confidences[i]) % 2147483647;
+  return hash;
+}
+
 // Stet's tests run vector code a lane at a time. This checks the real instructions against the plain
 // matcher, which gets the same fingerprint for the same frame in depth.tests.
 static void check_fingerprint(void) {
   enum { WIDTH = 100, HEIGHT = 12 };
   uint8_t left[WIDTH * HEIGHT], right[WIDTH * HEIGHT];
-  uint64_t state = 1, fingerprint = 0;
+  uint64_t state = 1;
   for (int i = 0; i < WIDTH * HEIGHT; i++) {
     state = state * 48271 % 2147483647;
     left[i] = state % 7;
   }
   for (int i = 0; i < WIDTH * HEIGHT; i++) right[i] = left[(i + (i % WIDTH < 20 ? 66 : 15 + i / WIDTH / 4)) % (WIDTH * HEIGHT)];
 
-  Answer answer = match(WIDTH, HEIGHT, left, right, (depth_Settings){70, 12, 60, 1});
-  for (int i = 0; i < WIDTH * HEIGHT; i++) {
-    fingerprint = (fingerprint * 48271 + answer.shifts[i] * 1000 + answer.confidences[i]) % 2147483647;
-  }
-  expect(fingerprint == 215382555, "the vector code gives the plain matcher's answers");
+  depth_Settings settings = {70, 12, 60, 1};
+  Answer answer = match(WIDTH, HEIGHT, left, right, settings);
+  expect(fingerprint(answer, WIDTH * HEIGHT) == 215382555, "the vector code gives the plain matcher's answers");
+
+  depth_Frame frame = {WIDTH, HEIGHT, {{left, sizeof left}, WIDTH}, {{right, sizeof right}, WIDTH}};
+  Answer plain = {allocate(2 * WIDTH * HEIGHT), allocate(2 * WIDTH * HEIGHT)};
+  plain_match(&frame, &settings, plain.shifts, plain.confidences);
+  expect(fingerprint(plain, WIDTH * HEIGHT) == 215382555, "the plain matchers in C and in Stet agree");
 }
 
 int main(void) {

@@ -1,0 +1,87 @@
+// Compares the built library with the plain matcher, pixel for pixel, on generated frames. Stet's own
+// tests run vector code a lane at a time, so they can't show what the real instructions do.
+#include "depth.h"
+#include "plain.h"
+#include "testing.h"
+
+static uint64_t state = 1;
+
+static int below(int limit) {
+  state = state * 48271 % 2147483647;
+  return (int)(state % (uint64_t)limit);
+}
+
+#define ONE_OF(...) ((int[]){__VA_ARGS__}[below(sizeof((int[]){__VA_ARGS__}) / sizeof(int))])
+
+// Random dots from black to white, in the padding too. Few shades make many ties.
+static uint8_t *dots(size_t size, int shades) {
+  uint8_t *pixels = allocate(size);
+  for (size_t i = 0; i < size; i++) pixels[i] = below(shades) * 255 / (shades - 1);
+  return pixels;
+}
+
+// Upright bands that each have their own shift, with some pixels that don't match. Each image has
+// its own padding.
+static depth_Frame any_frame(int width, int height, int shift_count) {
+  int left_stride = width + ONE_OF(0, 1, 3, 32, 61), right_stride = width + ONE_OF(0, 1, 3, 32, 61);
+  size_t left_size = (size_t)(height - 1) * left_stride + width, right_size = (size_t)(height - 1) * right_stride + width;
+  int shades = ONE_OF(2, 7, 256), percent_unmatched = ONE_OF(0, 0, 5, 30, 100);
+  uint8_t *left = dots(left_size, shades), *right = dots(right_size, shades);
+  for (int x = 0, shift = 0; x < width; x++) {
+    int largest = smaller(shift_count - 1, x);
+    if (below(24) == 0) shift = below(3) == 0 ? largest : below(largest + 1);
+    for (int y = 0; y < height; y++) {
+      if (below(100) >= percent_unmatched) left[y * left_stride + x] = right[y * right_stride + x - shift];
+    }
+  }
+  return (depth_Frame){width, height, {{left, left_size}, left_stride}, {{right, right_size}, right_stride}};
+}
+
+static depth_Settings any_settings(int shift_count) {
+  int jump = below(2) ? below(64) : ONE_OF(0, 60, 63);
+  int step = below(2) ? below(jump + 1) : ONE_OF(0, jump);
+  return (depth_Settings){shift_count, step, jump, ONE_OF(1, 1, 20, 130)};
+}
+
+static long frame_count, pixel_count, known_count;
+
+static void compare(int width, int height, depth_Settings settings) {
+  depth_Frame frame = any_frame(width, height, (int)settings.shift_count);
+  size_t pixels = (size_t)width * height;
+  depth_MutableU16Slice shifts = {allocate(2 * pixels), pixels}, confidences = {allocate(2 * pixels), pixels};
+
+  // The workspace holds junk, and its spare bytes move its start to any alignment.
+  size_t size = (size_t)depth_workspace_size(width, height, settings.shift_count).ok + below(64);
+  depth_MutableBytes workspace = {dots(size, 256), size};
+  depth_NothingOrProblem result = depth_match_frame(&frame, &settings, workspace, shifts, confidences);
+  expect(result.kind == depth_NothingOrProblem_ok, "a valid frame is accepted");
+
+  uint16_t *plain_shifts = allocate(2 * pixels), *plain_confidences = allocate(2 * pixels);
+  plain_match(&frame, &settings, plain_shifts, plain_confidences);
+  for (size_t i = 0; i < pixels; i++) {
+    known_count += shifts.data[i] != depth_unknown;
+    if (shifts.data[i] == plain_shifts[i] && confidences.data[i] == plain_confidences[i]) continue;
+    printf("FAILED: frame %ld (%d x %d, %d shifts) has shift %d and confidence %d at (%zu, %zu), not %d and %d\n",
+      frame_count, width, height, (int)settings.shift_count, shifts.data[i], confidences.data[i], i % width, i / width,
+      plain_shifts[i], plain_confidences[i]);
+    exit(1);
+  }
+  frame_count++;
+  pixel_count += pixels;
+}
+
+int main(void) {
+  // Each width leaves a different remainder after its last whole vector.
+  for (int width = 1; width <= 300; width++) {
+    compare(width, 1 + width % 13, any_settings(1 + below(width)));
+    compare(width, 5 + width % 11, any_settings(ONE_OF(1, 2, 3, 15, 16, 17, 31, 32, 33, 63, 64, 65, 128, 65535)));
+  }
+  compare(640, 480, depth_default_settings(64));
+  compare(1100, 8, any_settings(65535));
+  compare(65535, 6, any_settings(33));
+  compare(12, 65535, any_settings(8));
+
+  printf("%ld frames got the plain answers, with %ld of %ld pixels known\n", frame_count, known_count, pixel_count);
+  expect(known_count > pixel_count / 10, "enough pixels are known for the comparison to mean something");
+  return failures > 0;
+}
