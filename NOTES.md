@@ -1,6 +1,7 @@
 # Notes
 
 ## Open questions about the spec
+- **Should a large blank patch be unknown?** The spec says that ambiguous pixels are, but a path carries its shift across a blank patch for any distance. So an overexposed doorway is reported as part of the wall, with a high confidence. The answers are left that way, as the owner asked, and README.md warns of it.
 - **Does "depth grid" mean distances?** The spec gives no focal length or baseline, and says that shifts are written. So the grid holds shifts, in whole pixels, and the daemon turns them into distances.
 - **How closely must the two views agree?** They have to pick exactly the same shift. Many matchers allow a difference of one pixel, which leaves fewer unknown pixels on sloping surfaces, but lets two left pixels claim one right pixel.
 - **Are the shifts next to the winner "alternatives"?** The winner has to be strictly cheaper than them, but needs no margin over them, since a true shift of 7.5 makes both 7 and 8 good. It needs the margin over every other shift.
@@ -20,6 +21,6 @@
 - A shift that has no alternative more than a pixel away hasn't beaten anything, and is unknown. So it takes at least three shifts to report any.
 - Both views choose from the same sums, which are made along paths through the left image.
 - A shift that comes into view partway along a path starts level with the best, so the image's left edge doesn't favor small shifts on a blank or striped wall.
-- A small blank patch takes the shift of the surface around it.
+- A blank patch of any size can take the shift of the textured surface around it, with a high confidence, whatever its real distance. That includes an overexposed doorway.
 - The number of shifts may be more than the width. Those that can't fit are ignored, and take no workspace.
 - Room in the buffers beyond what's needed is left as it was.

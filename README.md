@@ -1,5 +1,5 @@
 # Depth from two cameras
-A library for C that matches aligned left and right grayscale images, and writes each left pixel's shift and confidence into your buffers. Hidden and ambiguous pixels are marked unknown. It allocates nothing, starts no threads and keeps nothing between calls.
+A library for C that matches aligned left and right grayscale images, and writes each left pixel's shift and confidence into your buffers. Hidden and ambiguous pixels are marked unknown, apart from [blank patches](#blank-patches-get-a-guess). It allocates nothing, starts no threads and keeps nothing between calls.
 
 It compares 5 by 5 neighborhood patterns at each shift, sums those costs along eight directions (semi-global matching), and picks the cheapest shift in each view.
 
@@ -44,6 +44,11 @@ int main(void) {
 - The workspace and the two outputs mustn't overlap each other or an image. That's checked on every call, and aborts the process.
 
 On one core of a shared Xeon, hosts/c/bench.c takes 25 to 40 ms for 640 by 480 pixels and 64 shifts, in a 20 MB workspace. It takes about 120 ms for 1280 by 720 and 128 shifts, in 118 MB.
+
+## Blank patches get a guess
+**A blank patch of any size can take the shift of the textured surface around it, and isn't marked unknown.** In a 640 by 480 frame, an overexposed doorway of 240 by 150 pixels in a textured wall got the wall's shift on 80% to 100% of its pixels, depending on the scene. So did every pixel of one that filled most of the frame. An opening can therefore look like a wall, and a blank obstacle may look as far away as what surrounds it.
+
+The confidence won't warn you. It's often above 230 there, and can be over 400, as high as that of a good match. If this matters, find the overexposed and featureless areas in the left image yourself, and treat their shifts as unknown.
 
 ## What's proved
 For every frame and all settings:

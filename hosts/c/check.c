@@ -122,6 +122,29 @@ static void check_scenes(void) {
   }
 }
 
+// This is the hazard that README.md warns of. If these answers change, the warning has to as well.
+static void check_overexposed_doorway(int width, int height) {
+  enum { WIDTH = 640, HEIGHT = 480, SHIFT = 20, DOOR_X = 50, DOOR_Y = 20 };
+  Surface wall = {.width = 800, .height = HEIGHT, .shift = SHIFT};
+  Scene scene = {WIDTH, HEIGHT, &wall, 1, 4};
+  uint8_t *left = allocate(WIDTH * HEIGHT), *right = allocate(WIDTH * HEIGHT);
+  capture(&scene, LEFT, left);
+  capture(&scene, RIGHT, right);
+  for (int y = DOOR_Y; y < DOOR_Y + height; y++) {
+    memset(left + y * WIDTH + DOOR_X, 255, (size_t)width);
+    memset(right + y * WIDTH + DOOR_X - SHIFT, 255, (size_t)width);
+  }
+
+  Answer answer = match(WIDTH, HEIGHT, left, right, depth_default_settings(64));
+  int like_wall = 0;
+  for (int y = DOOR_Y; y < DOOR_Y + height; y++) {
+    for (int x = DOOR_X; x < DOOR_X + width; x++) {
+      like_wall += answer.shifts[y * WIDTH + x] == SHIFT && answer.confidences[y * WIDTH + x] > 230;
+    }
+  }
+  expect(like_wall == width * height, "a large blank patch takes the shift around it, with a high confidence");
+}
+
 static void check_limits(void) {
   Surface wall = {.width = 200000, .height = 65535, .shift = 5};
   expect(score("widest frame", (Scene){65535, 12, &wall, 1, 0}, 32).found > 95, "the widest frame is matched");
@@ -160,6 +183,8 @@ static void check_fingerprint(void) {
 
 int main(void) {
   check_scenes();
+  check_overexposed_doorway(240, 150);
+  check_overexposed_doorway(560, 440);
   check_limits();
   check_fingerprint();
   return failures > 0;
