@@ -4,7 +4,7 @@ set -eu
 
 # compile PROGRAM LIBRARY_FOLDER
 compile() {
-  cc -O2 -Wall -Wextra -Werror -iquote "$2" "hosts/c/$1.c" "$2/libdepth.a" -lm -o "$2/$1"
+  cc -O2 -Wall -Wextra -Werror -iquote "$2" "hosts/c/$1.c" "$2/libdepth.a" -lm -pthread -o "$2/$1"
 }
 
 stet build --lib c depth.stet -o dist/c
@@ -13,9 +13,11 @@ dist/c/daemon > dist/daemon.txt
 grep '^Straight ahead: 1.50 m' dist/daemon.txt
 compile check dist/c
 compile compare dist/c
+compile sharing dist/c
 compile bench dist/c
 dist/c/check
 dist/c/compare
+dist/c/sharing
 
 # A processor that has AVX-512 would otherwise never run the code that most others do.
 stet build --lib c --no-avx512 depth.stet -o dist/c-narrow
