@@ -3,6 +3,7 @@
 
 import ./census
 import ./grid { Grid, Position, block_size, load_block, store_block }
+import ./model { Model, Photo }
 import ./paths { Penalties }
 import ./views { Confidence }
 
@@ -26,6 +27,19 @@ pub data Job {
 }
 
 pub spec fn Job.has_pixels(self) -> Bool { @left.covers(@grid) and @right.covers(@grid) }
+
+pub spec fn Job.model(self) -> Model {
+  Model {
+    left: Photo { pixels: @left.pixels, stride: @left.stride },
+    right: Photo { pixels: @right.pixels, stride: @right.stride },
+    columns: @grid.columns,
+    rows: @grid.rows,
+    shift_count: @grid.shift_count,
+    step_penalty: @penalties.step,
+    jump_penalty: @penalties.jump,
+    min_confidence: @min_confidence,
+  }
+}
 
 // The number of pixels in the grid with its border.
 pub spec fn pixel_count(grid: Grid) -> Int {
@@ -175,6 +189,7 @@ inline fn finish_row(
 fn describe_rows(job: Job, y: Position, edit patterns: [u8]) {
   require y < job.grid.rows, patterns.size == patterns_size(job.grid)
   proved require job.has_pixels()
+  claim paths.gives_costs(job.model(), job.grid, y, patterns)
 
   (left, right, columns) = (job.left, job.right, job.grid.columns)
   half = patterns.size / 2
@@ -186,4 +201,31 @@ fn describe_rows(job: Job, y: Position, edit patterns: [u8]) {
     edit patterns[half..],
   )
   census.mirror_row(columns, edit patterns[half..])
+
+  spec model = job.model()
+  spec size = job.grid.plane_size()
+  proof census.rows_start_anywhere(left.pixels, left.stride, y, columns)
+  proof census.rows_start_anywhere(right.pixels, right.stride, y, columns)
+  prove every plane in 0..3, x in 0..columns {
+    census.is_pattern_byte(patterns[plane * size + x], model.left, x, y, plane)
+  }
+
+  prove every plane in 0..3, x in 0..columns {
+    census.is_pattern_byte(
+      patterns[half + plane * size + columns - 1 - x],
+      model.right,
+      x,
+      y,
+      plane,
+    )
+  }
+
+  prove every x in 0..columns, shift in 0..x + 1 {
+    paths.differences(job.grid, patterns, x, shift) == model.cost(x, y, shift)
+  } by {
+    at = half + columns - 1 - x + shift
+    here = [patterns[x], patterns[size + x], patterns[2 * size + x]]
+    there = [patterns[at], patterns[size + at], patterns[2 * size + at]]
+    census.bits_give_cost(model, x, y, shift, here, there)
+  }
 }

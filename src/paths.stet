@@ -5,6 +5,7 @@
 // each line one way, and a sweep back up follows it the other, which makes eight paths.
 
 import ./grid { Block, BlockCount, Grid, Position, block_size, load_block, store_block }
+import ./model { Model }
 
 // The four penalties of a sweep are added up in one byte, which is what limits each of them.
 pub const max_penalty = 63
@@ -224,6 +225,23 @@ inline fn save_paths(
   }
 }
 
+// The number of bits in which the left pattern at x differs from the right one at a shift.
+pub spec fn differences(grid: Grid, patterns: [u8], x: Int, shift: Int) -> Int {
+  require patterns.size == 6 * grid.plane_size(), 0 <= shift <= x < grid.columns
+
+  (size, mirrored) = (grid.plane_size(), grid.columns - 1 - x + shift)
+  (patterns[x] ^ patterns[3 * size + mirrored]).count_ones()
+    + (patterns[size + x] ^ patterns[4 * size + mirrored]).count_ones()
+    + (patterns[2 * size + x] ^ patterns[5 * size + mirrored]).count_ones()
+}
+
+// Whether comparing these patterns gives the model's costs for row y.
+pub spec fn gives_costs(model: Model, grid: Grid, y: Int, patterns: [u8]) -> Bool {
+  patterns.size == 6 * grid.plane_size() and every x in 0..grid.columns, shift in 0..x + 1 {
+    differences(grid, patterns, x, shift) == model.cost(x, y, shift)
+  }
+}
+
 // For the block of shifts that starts at `at`, counts the bits in which the patterns differ.
 inline fn block_costs(grid: Grid, x: Position, at: Size, patterns: [u8]) -> Block {
   size = grid.plane_size()
@@ -233,11 +251,11 @@ inline fn block_costs(grid: Grid, x: Position, at: Size, patterns: [u8]) -> Bloc
   (low, middle, high) = (left[x], left[size + x], left[2 * size + x])
   var cost = [u8(0); block_size]
   for k in 0..block_size {
-    differences = u8((low ^ right[mirrored + k]).count_ones())
+    count = u8((low ^ right[mirrored + k]).count_ones())
       + u8((middle ^ right[size + mirrored + k]).count_ones())
       + u8((high ^ right[2 * size + mirrored + k]).count_ones())
 
-    cost[k] = if u8(k) < in_view { differences } else { out_of_view_cost }
+    cost[k] = if u8(k) < in_view { count } else { out_of_view_cost }
   }
 
   cost
