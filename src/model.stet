@@ -37,3 +37,14 @@ pub spec fn Model.cost(self, x: Int, y: Int, shift: Int) -> Int {
 
   range_list(0, 24).count(neighbor => @differs(x, y, shift, neighbor))
 }
+
+// The lowest of some numbers, or 0 if there are none.
+pub spec fn lowest_of(numbers: [Int]) -> Int {
+  opaque
+
+  claim every i in 0..numbers.size { result <= numbers[i] }
+  claim numbers.size == 0 or any i in 0..numbers.size { result == numbers[i] }
+
+  last = numbers.last() else return 0
+  if numbers.size == 1 { last } else { min(lowest_of(numbers[..numbers.size - 1]), last) }
+}

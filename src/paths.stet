@@ -4,8 +4,10 @@
 // Each pixel lies on four lines: a row, a column and two diagonals. A sweep down the image follows
 // each line one way, and a sweep back up follows it the other, which makes eight paths.
 
+part proofs/paths
+
 import ./grid { Block, BlockCount, Grid, Position, block_size, load_block, store_block }
-import ./model { Model }
+import ./model { Model, lowest_of }
 
 // The four penalties of a sweep are added up in one byte, which is what limits each of them.
 pub const max_penalty = 63
@@ -90,16 +92,28 @@ pub inline fn advance(
   require x < grid.columns, y < grid.rows
   require patterns.size == 6 * grid.plane_size(), state.size == state_size(grid)
 
+  spec before = (old state)[..slots_size(grid)]
+  claim is_advanced(grid, penalties, sweep, x, y, patterns, before, state)
+  claim every d in 0..grid.lanes() {
+    costs(grid, state)[d] == lane_cost(grid, patterns, x, d)
+      and sums(grid, state)[d] == penalty_sum(before, slot_starts(grid, x, y), d, penalties)
+  }
+
   span = grid.columns + grid.rows
   along_row = slot_start(grid, y)
   along_column = slot_start(grid, grid.rows + x)
   falling = slot_start(grid, span + grid.rows + x - y)
   rising = slot_start(grid, 2 * span + x + y)
   starts = [along_row, along_column, falling, rising]
+  prove starts[..] == slot_starts(grid, x, y)
 
   split = slots_size(grid)
   floors = extend_paths(grid, penalties, x, patterns, starts, state[..split], edit state[split..])
   save_paths(grid, floors, state[split..], starts, edit state[..split])
+  prove every line in 0..lines_per_pixel, d in 0..grid.lanes() {
+    path = new_costs(grid, penalties, x, patterns, before, starts[line])
+    state[starts[line] + d] == path[d] - lowest_of(path)
+  }
 
   // A path that's heading right sees one more shift at its next pixel. That shift starts level with
   // the best, or else a blank wall would seem to have the shift that came into view first.
@@ -125,21 +139,54 @@ inline fn extend_paths(
   edit scratch: [u8],
 ) -> Floors {
   require scratch.size == scratch_size(grid)
+  proved require patterns.size == 6 * grid.plane_size(), x < grid.columns
+  proved require are_apart(starts, grid.lanes(), slots.size)
   claim are_floors(result, scratch, grid.blocks)
+
+  spec paths = range_list(0, lines_per_pixel)
+    .map(line => new_costs(grid, penalties, x, patterns, slots, starts[line]))
+  claim every line in 0..lines_per_pixel { result[line] == lowest_of(paths[line]) }
+  claim every line in 0..lines_per_pixel, d in 0..grid.lanes() {
+    scratch[new_cost_at(line, d)] == paths[line][d]
+  }
+
+  claim every d in 0..grid.lanes() {
+    scratch[costs_start(grid) + d] == lane_cost(grid, patterns, x, d)
+      and scratch[sums_start(grid) + d] == penalty_sum(slots, starts, d, penalties)
+  }
 
   var lowest = [[u8(255); block_size]; lines_per_pixel]
   for block in 0..grid.blocks {
+    invariant every d in 0..block * block_size {
+      scratch[costs_start(grid) + d] == lane_cost(grid, patterns, x, d)
+        and scratch[sums_start(grid) + d] == penalty_sum(slots, starts, d, penalties)
+    }
+
     at = block * block_size
     cost = block_costs(grid, x, at, patterns)
     var paid: [PenaltyBlock; lines_per_pixel] = [[0; block_size]; lines_per_pixel]
     for line in 0..lines_per_pixel {
-      invariant every l in 0..lines_per_pixel, b in 0..block + Int(l < line), k in 0..block_size {
-        lowest[l][k] <= scratch[new_costs_start(b, l) + k]
+      invariant every l in 0..lines_per_pixel, d in 0..(block + Int(l < line)) * block_size {
+        lowest[l][d % block_size] <= paths[l][d]
+      }
+
+      invariant every l in 0..lines_per_pixel, d in 0..(block + Int(l < line)) * block_size {
+        scratch[new_cost_at(l, d)] == paths[l][d]
+      }
+
+      invariant every l in 0..lines_per_pixel, k in 0..block_size {
+        lowest[l][k] >= min(255, lowest_of(paths[l]))
+      }
+
+      invariant every l in 0..line, k in 0..block_size {
+        paid[l][k] == arrival_penalty(slots, starts[l] + at + k, penalties)
       }
 
       paid[line] = arrival_penalties(slots, starts[line] + at, penalties)
       var path = copy cost
       for k in 0..block_size { path[k] += paid[line][k] }
+      prove every k in 0..block_size { path[k] == paths[line][at + k] }
+      prove every k in 0..block_size { path[k] >= lowest_of(paths[line]) }
       store_block(path, new_costs_start(block, line), edit scratch)
       lowest[line] = lower_of(lowest[line], path)
     }
@@ -150,6 +197,8 @@ inline fn extend_paths(
     store_block(sum, sums_start(grid) + at, edit scratch)
   }
 
+  prove every l in 0..lines_per_pixel, d in 0..grid.lanes() { floor(lowest[l]) <= paths[l][d] }
+  prove every l in 0..lines_per_pixel { floor(lowest[l]) == lowest_of(paths[l]) }
   [floor(lowest[0]), floor(lowest[1]), floor(lowest[2]), floor(lowest[3])]
 }
 
@@ -163,6 +212,7 @@ inline fn lower_of(a: Block, b: Block) -> Block {
 
 inline fn floor(block: Block) -> u8 {
   claim every k in 0..block_size { result <= block[k] }
+  claim any k in 0..block_size { result == block[k] }
 
   var lowest: u8 = 255
   for k in 0..block_size { lowest = min(lowest, block[k]) }
@@ -174,18 +224,9 @@ type Floors = [u8; lines_per_pixel]
 spec fn are_floors(floors: Floors, scratch: [u8], blocks: BlockCount) -> Bool {
   require scratch.size >= blocks * lines_per_pixel * block_size
 
-  every block in 0..blocks, line in 0..lines_per_pixel, k in 0..block_size {
-    floors[line] <= scratch[new_costs_start(block, line) + k]
+  every line in 0..lines_per_pixel, d in 0..blocks * block_size {
+    floors[line] <= scratch[new_cost_at(line, d)]
   }
-}
-
-// Whether four slots are in order, with a gap on each side of each one.
-spec fn are_apart(starts: [Int; lines_per_pixel], lanes: Int, size: Int) -> Bool {
-  0 < starts[0]
-    and starts[0] + lanes < starts[1]
-    and starts[1] + lanes < starts[2]
-    and starts[2] + lanes < starts[3]
-    and starts[3] + lanes < size
 }
 
 // Writes each path's new costs back to its slot. Taking off the lowest keeps them within a byte,
@@ -202,18 +243,25 @@ inline fn save_paths(
   proved require are_apart(starts, grid.lanes(), slots.size)
 
   // Each saved cost is the exact difference, so the `-%=` below never wraps around.
-  claim every line in 0..lines_per_pixel, block in 0..grid.blocks, k in 0..block_size {
-    slots[starts[line] + block * block_size + k]
-      == scratch[new_costs_start(block, line) + k] - floors[line]
+  claim every line in 0..lines_per_pixel, d in 0..grid.lanes() {
+    slots[starts[line] + d] == scratch[new_cost_at(line, d)] - floors[line]
+  }
+
+  claim every i in 0..slots.size {
+    is_in_slots(i, starts, grid.lanes()) or slots[i] == (old slots)[i]
   }
 
   for block in 0..grid.blocks {
     for line in 0..lines_per_pixel {
-      invariant every l in 0..lines_per_pixel, b in 0..block + Int(l < line), k in 0..block_size {
-        slots[starts[l] + b * block_size + k] == scratch[new_costs_start(b, l) + k] - floors[l]
+      invariant every l in 0..lines_per_pixel, d in 0..(block + Int(l < line)) * block_size {
+        slots[starts[l] + d] == scratch[new_cost_at(l, d)] - floors[l]
       }
 
       var path = load_block(scratch, new_costs_start(block, line))
+      prove every k in 0..block_size {
+        path[k] == scratch[new_cost_at(line, block * block_size + k)]
+      }
+
       for k in 0..block_size {
         // A plain `-` would keep a guard here, in one of the hottest loops.
         prove floors[line] <= path[k]
@@ -244,6 +292,9 @@ pub spec fn gives_costs(model: Model, grid: Grid, y: Int, patterns: [u8]) -> Boo
 
 // For the block of shifts that starts at `at`, counts the bits in which the patterns differ.
 inline fn block_costs(grid: Grid, x: Position, at: Size, patterns: [u8]) -> Block {
+  proved require patterns.size == 6 * grid.plane_size(), x < grid.columns
+  claim every k in 0..block_size { result[k] == lane_cost(grid, patterns, x, at + k) }
+
   size = grid.plane_size()
   (left, right) = (patterns[..3 * size], patterns[3 * size..])
   mirrored = grid.columns - 1 - x + at
@@ -263,6 +314,9 @@ inline fn block_costs(grid: Grid, x: Position, at: Size, patterns: [u8]) -> Bloc
 
 // For a block of a slot, finds the cheapest of keeping a shift, stepping to it and jumping to it.
 inline fn arrival_penalties(slots: [u8], at: Size, penalties: Penalties) -> PenaltyBlock {
+  proved require 0 < at < slots.size - block_size
+  claim every k in 0..block_size { result[k] == arrival_penalty(slots, at + k, penalties) }
+
   var penalty: PenaltyBlock = [0; block_size]
   for k in 0..block_size {
     neighbor = min(slots[at + k - 1], slots[at + k + 1])
