@@ -1,6 +1,8 @@
 // Matches a whole frame in the caller's workspace. A sweep down the image saves each pixel's
 // penalties, and a sweep back up adds its own to them and picks the shifts, a row at a time.
 
+part proofs/matcher
+
 import ./census
 import ./grid { Grid, Position, block_size, load_block, store_block }
 import ./model { Model, Photo }
@@ -99,20 +101,60 @@ simd fn sweep_down(job: Job, edit saved: [u8], edit state: [u8], edit patterns: 
   require saved.size == saved_size(job.grid), state.size == paths.state_size(job.grid)
   require patterns.size == patterns_size(job.grid)
   proved require job.has_pixels()
+  claim has_saved_rows(job.model(), job.grid, job.grid.rows, saved)
 
   grid = job.grid
+  spec model = job.model()
   paths.begin_sweep(grid, edit state)
   for y in 0..grid.rows {
+    invariant paths.is_ready(model, grid, :down, 0, y, state)
+    invariant has_saved_rows(model, grid, y, saved)
+
     describe_rows(job, y, edit patterns)
-    edit row = saved[y * saved_row_size(grid)..][..saved_row_size(grid)]
-    for x in 0..grid.columns {
-      paths.advance(grid, job.penalties, :down, x, y, patterns, edit state)
-      edit down = row[x * grid.lanes()..][..grid.lanes()]
-      sums = paths.sums(grid, state)
-      for block in 0..grid.blocks {
-        store_block(load_block(sums, block * block_size), block * block_size, edit down)
-      }
-    }
+    spec before = saved
+    save_row(
+      job,
+      y,
+      patterns,
+      edit state,
+      edit saved[y * saved_row_size(grid)..][..saved_row_size(grid)],
+    )
+    proof saves_another_row(model, grid, y, before, saved)
+  }
+}
+
+// Takes row y of the sweep down, and saves each pixel's penalties in `row`.
+inline fn save_row(job: Job, y: Position, patterns: [u8], edit state: [u8], edit row: [u8]) {
+  require y < job.grid.rows, row.size == saved_row_size(job.grid)
+  require patterns.size == patterns_size(job.grid), state.size == paths.state_size(job.grid)
+  proved require paths.gives_costs(job.model(), job.grid, y, patterns)
+  proved require paths.is_ready(job.model(), job.grid, :down, 0, y, state)
+  claim paths.is_ready(job.model(), job.grid, :down, 0, y + 1, state)
+  claim has_saved_pixels(job.model(), job.grid, y, job.grid.columns, row)
+
+  grid = job.grid
+  spec model = job.model()
+  for x in 0..grid.columns {
+    invariant paths.is_ready(model, grid, :down, x, y, state)
+    invariant has_saved_pixels(model, grid, y, x, row)
+
+    paths.advance(grid, job.penalties, :down, x, y, patterns, edit state)
+    spec before = row
+    copy_lanes(grid, paths.sums(grid, state), edit row[x * grid.lanes()..][..grid.lanes()])
+    proof saves_another_pixel(model, grid, x, y, before, row)
+  }
+
+  proof paths.turns_to_next_row(model, grid, y, state)
+}
+
+inline fn copy_lanes(grid: Grid, from: [u8], edit to: [u8]) {
+  require from.size == grid.lanes(), to.size == grid.lanes()
+  claim to == from
+
+  for block in 0..grid.blocks {
+    invariant every i in 0..block * block_size { to[i] == from[i] }
+
+    store_block(load_block(from, block * block_size), block * block_size, edit to)
   }
 }
 

@@ -38,6 +38,56 @@ pub spec fn Model.cost(self, x: Int, y: Int, shift: Int) -> Int {
   range_list(0, 24).count(neighbor => @differs(x, y, shift, neighbor))
 }
 
+pub spec fn Model.has_pixel(self, x: Int, y: Int) -> Bool { 0 <= x < @columns and 0 <= y < @rows }
+
+// How many shifts, counting from 0, keep a match for column x inside the right image.
+pub spec fn Model.shifts_in_view(self, x: Int) -> Int { min(x + 1, @shift_count) }
+
+// Each shift's cost at (x, y), on the straight path that gets there by moves of (dx, dy).
+pub spec fn Model.path(self, x: Int, y: Int, dx: Int, dy: Int) -> List<Int> {
+  opaque
+
+  require dx != 0 or dy != 0
+  decreases 2 + (if dx > 0 { x } else { @columns - x }) + (if dy > 0 { y } else { @rows - y })
+  claim result.size == if @has_pixel(x, y) { max(@shifts_in_view(x), 0) } else { 0 }
+
+  if not @has_pixel(x, y) { return [] }
+  before = @path(x - dx, y - dy, dx, dy)
+  range_list(0, @shifts_in_view(x)).map(shift => @cost(x, y, shift) + @penalty(before, x, shift))
+}
+
+// The cheapest of keeping a shift, stepping to it and jumping to it, for a path that arrives at
+// column x with the costs `before`.
+pub spec fn Model.penalty(self, before: [Int], x: Int, shift: Int) -> Int {
+  opaque
+
+  step = min(@lag(before, x, shift - 1), @lag(before, x, shift + 1)) + @step_penalty
+  min(@lag(before, x, shift), min(step, @jump_penalty))
+}
+
+// How far a shift is behind the path's best. One that has just come into view is level with it, and
+// one that's out of view is no better than a jump.
+spec fn Model.lag(self, before: [Int], x: Int, shift: Int) -> Int {
+  if 0 <= shift < before.size { return before[shift] - lowest_of(before) }
+  if 0 <= shift < @shifts_in_view(x) { 0 } else { @jump_penalty }
+}
+
+// A shift's summed cost: its costs on all eight paths.
+pub spec fn Model.total(self, x: Int, y: Int, shift: Int) -> Int {
+  opaque
+
+  require @has_pixel(x, y), 0 <= shift < @shifts_in_view(x)
+
+  @path(x, y, 1, 0)[shift]
+    + @path(x, y, -1, 0)[shift]
+    + @path(x, y, 0, 1)[shift]
+    + @path(x, y, 0, -1)[shift]
+    + @path(x, y, 1, 1)[shift]
+    + @path(x, y, -1, -1)[shift]
+    + @path(x, y, 1, -1)[shift]
+    + @path(x, y, -1, 1)[shift]
+}
+
 // The lowest of some numbers, or 0 if there are none.
 pub spec fn lowest_of(numbers: [Int]) -> Int {
   opaque

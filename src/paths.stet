@@ -4,7 +4,7 @@
 // Each pixel lies on four lines: a row, a column and two diagonals. A sweep down the image follows
 // each line one way, and a sweep back up follows it the other, which makes eight paths.
 
-part proofs/paths
+part proofs/paths, proofs/sweeps
 
 import ./grid { Block, BlockCount, Grid, Position, block_size, load_block, store_block }
 import ./model { Model, lowest_of }
@@ -70,9 +70,25 @@ pub inline fn sums(grid: Grid, state: [u8]) -> [u8] {
 // Gets ready for a sweep. A path starts with no preference among the shifts.
 pub fn begin_sweep(grid: Grid, edit state: [u8]) {
   require state.size == state_size(grid)
+  claim every model: Model {
+    if model.columns == grid.columns and model.rows == grid.rows {
+      is_ready(model, grid, :down, 0, 0, state)
+        and is_ready(model, grid, :up, grid.columns - 1, grid.rows - 1, state)
+    }
+  } by {
+    slots = state[..slots_size(grid)]
+    level_slots_are_ready(model, grid, :down, 0, 0, slots)
+    level_slots_are_ready(model, grid, :up, grid.columns - 1, grid.rows - 1, slots)
+  }
 
   state.fill(255)
   for line in 0..line_count(grid) {
+    invariant every i in start_of(grid, line) - gap_size..state.size { state[i] == 255 }
+    invariant every slot in 0..line {
+      start_of(grid, slot) + grid.lanes() < start_of(grid, line)
+        and is_level(state, start_of(grid, slot), grid.lanes())
+    }
+
     start = slot_start(grid, line)
     state[start..start + grid.lanes()].fill(0)
   }
@@ -92,8 +108,38 @@ pub inline fn advance(
   require x < grid.columns, y < grid.rows
   require patterns.size == 6 * grid.plane_size(), state.size == state_size(grid)
 
+  claim every model: Model {
+    if is_model_of(model, grid, penalties)
+        and gives_costs(model, grid, y, patterns)
+        and is_ready(model, grid, sweep, x, y, old state) {
+      is_ready(model, grid, sweep, x + heading(sweep, 0).0, y, state)
+        and are_costs(model, x, y, costs(grid, state))
+        and are_sums(model, sweep, x, y, sums(grid, state))
+    }
+  } by {
+    (before, after) = ((old state)[..slots_size(grid)], state[..slots_size(grid)])
+    move = Move { model, grid, penalties, sweep, x, y, patterns, before, after }
+    move_is_right(move)
+    sums_are_right(move, sums(grid, state))
+  }
+
+  move_slots(grid, penalties, sweep, x, y, patterns, edit state)
+}
+
+inline fn move_slots(
+  grid: Grid,
+  penalties: Penalties,
+  sweep: Sweep,
+  x: Position,
+  y: Position,
+  patterns: [u8],
+  edit state: [u8],
+) {
+  require x < grid.columns, y < grid.rows
+  require patterns.size == 6 * grid.plane_size(), state.size == state_size(grid)
+
   spec before = (old state)[..slots_size(grid)]
-  claim is_advanced(grid, penalties, sweep, x, y, patterns, before, state)
+  claim is_advanced(grid, penalties, sweep, x, y, patterns, before, state[..slots_size(grid)])
   claim every d in 0..grid.lanes() {
     costs(grid, state)[d] == lane_cost(grid, patterns, x, d)
       and sums(grid, state)[d] == penalty_sum(before, slot_starts(grid, x, y), d, penalties)
