@@ -2,6 +2,8 @@
 // pick clearly. The views share their totals: left pixel x at a shift is the same match as right
 // pixel x - shift at that shift.
 
+part proofs/views
+
 import ./grid { Grid, Position, block_size }
 
 // The shift of a pixel that has none. No real shift is this large.
@@ -103,14 +105,12 @@ inline fn choose(
   require x < grid.columns, tally.size == tally_size(grid)
   require costs.size == grid.lanes(), down.size == grid.lanes(), up.size == grid.lanes()
 
-  // The winner is the cheapest shift, and the rival is no dearer than any shift that ties with it
-  // or is more than a pixel from it.
-  spec sums = range_list(0, grid.lanes()).map(d => 8 * costs[d] + down[d] + up[d])
-  claim result.0 < grid.shifts_in_view(x) and result.1.total == sums[result.0]
-  claim every d in 0..grid.shifts_in_view(x) {
-    sums[d] >= result.1.total
-      and if is_rival(d, sums[d], result.0, result.1.total) { sums[d] >= result.1.rival }
-  }
+  // The winner is the cheapest shift, and the rival is the cheapest that ties with it or is more
+  // than a pixel from it.
+  spec sums = totals_in_view(grid, x, costs, down, up)
+  claim result.0 < grid.shifts_in_view(x)
+  claim is_choice(sums, result.0, result.1.total, result.1.rival)
+  claim is_shown(grid, grid.columns - 1 - x, grid.lanes(), sums, old tally, tally)
 
   var leaders = Leaders {}
   in_view = u16(grid.shifts_in_view(x))
@@ -120,13 +120,26 @@ inline fn choose(
       shift < in_view
         and leaders.lowest[k] <= leaders.second[k]
         and (leaders.lowest[k] == absent
-          or (shift % half_block == k and sums[shift] == leaders.lowest[k]))
+          or (shift < half * half_block
+            and shift % half_block == k
+            and sums[shift] == leaders.lowest[k]))
     }
 
     invariant every d in 0..min(half * half_block, in_view) {
       k = d % half_block
       leaders.lowest[k] <= sums[d] and (leaders.shift[k] == d or leaders.second[k] <= sums[d])
     }
+
+    invariant every k in 0..half_block {
+      leaders.second[k] == absent or any d in 0..sums.size {
+        d % half_block == k
+          and d != leaders.shift[k]
+          and d < half * half_block
+          and sums[d] == leaders.second[k]
+      }
+    }
+
+    invariant is_shown(grid, grid.columns - 1 - x, half * half_block, sums, old tally, tally)
 
     at = half * half_block
     var shifts = [u16(0); half_block], totals = [u16(0); half_block]
@@ -136,6 +149,7 @@ inline fn choose(
       totals[k] = if shifts[k] < in_view { sum } else { absent }
     }
 
+    prove every k in 0..half_block { totals[k] == (sums.get(at + k) else Int(absent)) }
     leaders.add(shifts, totals)
     show_right_view(grid, grid.columns - 1 - x + at, totals, edit tally)
   }
@@ -176,14 +190,10 @@ inline fn Leaders.add(edit self, shifts: Lanes, totals: Lanes) {
 inline fn Leaders.choice(self) -> (u16, Choice) {
   claim any k in 0..half_block { @shift[k] == result.0 and @lowest[k] == result.1.total }
   claim every k in 0..half_block {
-    offer = if is_rival(@shift[k], @lowest[k], result.0, result.1.total) {
-      @lowest[k]
-    } else {
-      @second[k]
-    }
-
-    @lowest[k] >= result.1.total and result.1.rival <= offer
+    @lowest[k] >= result.1.total and result.1.rival <= @offer(k, result.0, result.1.total)
   }
+
+  claim any k in 0..half_block { result.1.rival == @offer(k, result.0, result.1.total) }
 
   best = least(@lowest)
   var winners = [u16(0); half_block], rivals = [u16(0); half_block]
@@ -201,6 +211,12 @@ inline fn Leaders.choice(self) -> (u16, Choice) {
   (winner, Choice { total: best, rival: least(rivals) })
 }
 
+spec fn Leaders.offer(self, k: Int, winner: Int, best: Int) -> Int {
+  require 0 <= k < half_block
+
+  if is_rival(@shift[k], @lowest[k], winner, best) { @lowest[k] } else { @second[k] }
+}
+
 inline fn least(numbers: Lanes) -> u16 {
   claim every k in 0..half_block { result <= numbers[k] }
   claim any k in 0..half_block { result == numbers[k] }
@@ -215,6 +231,9 @@ inline fn total(cost: u8, down: u8, up: u8) -> u16 { 8 * u16(cost) + u16(down) +
 
 // Gives the next total to each of the right pixels that start at `mirrored`.
 inline fn show_right_view(grid: Grid, mirrored: Size, totals: Lanes, edit tally: [u8]) {
+  proved require tally.size == tally_size(grid), mirrored + half_block <= grid.plane_size()
+  claim is_shown(grid, mirrored, half_block, totals[..].map(sum => Int(sum)), old tally, tally)
+
   latest = load_totals(tally, place(grid, latest_plane, mirrored))
   var earlier = load_totals(tally, place(grid, earlier_plane, mirrored))
   var rival = load_totals(tally, place(grid, rival_plane, mirrored))
@@ -232,12 +251,21 @@ inline fn show_right_view(grid: Grid, mirrored: Size, totals: Lanes, edit tally:
 }
 
 inline fn load_totals(tally: [u8], at: Size) -> Lanes {
+  proved require at % 2 == 0
+  claim every k in 0..half_block { result[k] == number_at(tally, at / 2 + k) }
+
   var totals = [u16(0); half_block]
   for k in 0..half_block { totals[k] = tally.load_le16(at + 2 * k) }
   totals
 }
 
 inline fn store_totals(totals: Lanes, at: Size, edit tally: [u8]) {
+  proved require at % 2 == 0
+  claim every i in 0..tally.size / 2 {
+    k = i - at / 2
+    number_at(tally, i) == if 0 <= k < half_block { totals[k] } else { number_at(old tally, i) }
+  }
+
   for k in 0..half_block { tally.store_le16(at + 2 * k, totals[k]) }
 }
 
