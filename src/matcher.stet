@@ -7,7 +7,7 @@ import ./census
 import ./grid { Grid, Position, block_size, load_block, store_block }
 import ./model { Model, Photo }
 import ./paths { Penalties }
-import ./views { Confidence }
+import ./views { Confidence, Row }
 
 // The pixels on each side of the grid that have no pattern.
 pub const border = census.radius
@@ -169,7 +169,7 @@ simd fn sweep_up(
 ) {
   require saved.size == saved_size(job.grid), state.size == paths.state_size(job.grid)
   require patterns.size == patterns_size(job.grid), tally.size == views.tally_size(job.grid)
-  proved require job.has_pixels()
+  proved require job.has_pixels(), has_saved_rows(job.model(), job.grid, job.grid.rows, saved)
   proved require shifts.size == pixel_count(job.grid), confidences.size == shifts.size
   proved require is_sound(job, shifts, confidences)
   claim is_sound(job, shifts, confidences)
@@ -178,6 +178,8 @@ simd fn sweep_up(
   width = grid.columns + 2 * border
   paths.begin_sweep(grid, edit state)
   for y in reverse 0..grid.rows {
+    invariant paths.is_ready(job.model(), grid, :up, grid.columns - 1, y - 1, state)
+
     describe_rows(job, y, edit patterns)
     start = (y + border) * width + border
     end = start + grid.columns
@@ -208,12 +210,24 @@ inline fn finish_row(
   require y < job.grid.rows, shifts.size == job.grid.columns, confidences.size == shifts.size
   require saved.size == saved_size(job.grid), state.size == paths.state_size(job.grid)
   require patterns.size == patterns_size(job.grid), tally.size == views.tally_size(job.grid)
+  proved require has_saved_rows(job.model(), job.grid, job.grid.rows, saved)
+  proved require paths.gives_costs(job.model(), job.grid, y, patterns)
+  proved require paths.is_ready(job.model(), job.grid, :up, job.grid.columns - 1, y, state)
+  claim paths.is_ready(job.model(), job.grid, :up, job.grid.columns - 1, y - 1, state)
   claim views.is_sound_row(job.grid, job.min_confidence, shifts, confidences)
+  claim every x in 0..job.grid.columns { job.model().is_answer(x, y, shifts[x], confidences[x]) }
 
   grid = job.grid
+  spec model = job.model()
   row = saved[y * saved_row_size(grid)..][..saved_row_size(grid)]
   views.begin_row(edit tally)
+  prove row == chunk(saved, saved_row_size(grid), y)
+  prove has_saved_pixels(model, grid, y, grid.columns, row)
+  proof views.row_starts_unobserved(model, grid, y, Row { tally, shifts, rivals: confidences })
   for x in reverse 0..grid.columns {
+    invariant paths.is_ready(model, grid, :up, x - 1, y, state)
+    invariant Row { tally, shifts, rivals: confidences }.is_observed(model, grid, x, y)
+
     // The saved penalties are too large for the cache, so fetch those of the row above early.
     above = (y - 1) * saved_row_size(grid) + x * grid.lanes()
     for block in 0..grid.blocks { saved.prefetch(above + block * block_size) }
@@ -221,9 +235,13 @@ inline fn finish_row(
     paths.advance(grid, job.penalties, :up, x, y, patterns, edit state)
     down = row[x * grid.lanes()..][..grid.lanes()]
     (costs, up) = (paths.costs(grid, state), paths.sums(grid, state))
+    prove down == chunk(row, grid.lanes(), x)
+    proof paths.sweeps_give_totals(model, x, y, costs, down, up)
+    prove views.totals_in_view(grid, x, costs, down, up) == model.left_totals(x, y)
     views.observe(grid, x, costs, down, up, edit tally, edit shifts, edit confidences)
   }
 
+  proof paths.turns_to_next_row(model, grid, y, state)
   views.cross_check(grid, job.min_confidence, tally, edit shifts, edit confidences)
 }
 

@@ -88,6 +88,53 @@ pub spec fn Model.total(self, x: Int, y: Int, shift: Int) -> Int {
     + @path(x, y, -1, 1)[shift]
 }
 
+// The totals that the left pixel (x, y) chooses from, by shift.
+pub spec fn Model.left_totals(self, x: Int, y: Int) -> List<Int> {
+  if not @has_pixel(x, y) { return [] }
+  range_list(0, @shifts_in_view(x)).map(shift => @total(x, y, shift))
+}
+
+// The same for the right pixel (x, y), which each shift pairs with the left pixel (x + shift, y).
+pub spec fn Model.right_totals(self, x: Int, y: Int) -> List<Int> {
+  if not @has_pixel(x, y) { return [] }
+  range_list(0, min(@columns - x, @shift_count)).map(shift => @total(x + shift, y, shift))
+}
+
+// Whether a shift clearly beats the alternatives. It has to be cheaper than every other, and
+// cheaper by `margin` than those more than a pixel away, of which there has to be at least one.
+pub spec fn beats_all(totals: [Int], shift: Int, margin: Int) -> Bool {
+  opaque
+
+  0 <= shift < totals.size
+    and (shift - 2 >= 0 or shift + 2 < totals.size)
+    and every other in 0..totals.size {
+      lead = totals[other] - totals[shift]
+      other == shift or lead >= if (other - shift).abs() > 1 { margin } else { 1 }
+    }
+}
+
+// Whether a shift clearly wins both at the left pixel (x, y) and at the right pixel it points to.
+pub spec fn Model.both_views_pick(self, x: Int, y: Int, shift: Int, margin: Int) -> Bool {
+  beats_all(@left_totals(x, y), shift, margin)
+    and beats_all(@right_totals(x - shift, y), shift, margin)
+}
+
+// Whether this is what has to be written for a pixel. It's unknown (65,535) exactly when both views
+// pick no shift by the minimum. Otherwise its confidence is the largest margin that they pick it
+// by.
+pub spec fn Model.is_answer(self, x: Int, y: Int, shift: Int, confidence: Int) -> Bool {
+  opaque
+
+  if shift == 65_535 {
+    confidence == 0
+      and every other in 0..@shift_count { not @both_views_pick(x, y, other, @min_confidence) }
+  } else {
+    confidence >= @min_confidence
+      and @both_views_pick(x, y, shift, confidence)
+      and not @both_views_pick(x, y, shift, confidence + 1)
+  }
+}
+
 // The lowest of some numbers, or 0 if there are none.
 pub spec fn lowest_of(numbers: [Int]) -> Int {
   opaque

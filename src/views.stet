@@ -2,9 +2,10 @@
 // pick clearly. The views share their totals: left pixel x at a shift is the same match as right
 // pixel x - shift at that shift.
 
-part proofs/views
+part proofs/views, proofs/rows
 
 import ./grid { Grid, Position, block_size }
+import ./model { Model, beats_all }
 
 // The shift of a pixel that has none. No real shift is this large.
 pub const unknown: u16 = 65_535
@@ -66,7 +67,11 @@ inline fn place(grid: Grid, plane: Int, pixel: Int) -> Int {
 pub inline fn tally_size(grid: Grid) -> Int { place(grid, plane_count, 0) }
 
 // Gets ready for a row, by making every total absent.
-pub fn begin_row(edit tally: [u8]) { tally.fill(0xff) }
+pub fn begin_row(edit tally: [u8]) {
+  claim every byte in tally { byte == 0xff }
+
+  tally.fill(0xff)
+}
 
 // Shows the totals of the left pixel x to both views. A row's pixels have to come from right to
 // left. `down` and `up` are the two sweeps' penalties. The left view's shift and rival are kept in
@@ -87,8 +92,29 @@ pub inline fn observe(
   claim shifts[x] < grid.shifts_in_view(x)
   claim every other in 0..shifts.size { other == x or shifts[other] == (old shifts)[other] }
 
+  spec before = Row { tally: old tally, shifts: old shifts, rivals: old confidences }
+  claim every model: Model, y: Int {
+    if model.has_pixel(x, y)
+        and totals_in_view(grid, x, costs, down, up) == model.left_totals(x, y)
+        and before.is_observed(model, grid, x + 1, y) {
+      Row { tally, shifts, rivals: confidences }.is_observed(model, grid, x, y)
+    }
+  } by {
+    observes_another_pixel(model, grid, x, y, before, Row { tally, shifts, rivals: confidences })
+  }
+
   (winner, choice) = choose(grid, x, costs, down, up, edit tally)
+  spec shown = tally
   tally.store_le16(place(grid, left_total_plane, x), choice.total)
+  prove every i in 0..tally.size / 2 {
+    number_at(tally, i)
+      == if i == left_total_plane * grid.plane_size() + x {
+        choice.total
+      } else {
+        number_at(shown, i)
+      }
+  }
+
   shifts[x] = winner
   confidences[x] = choice.rival
 }
@@ -298,7 +324,26 @@ pub fn cross_check(
   proved require every x in 0..grid.columns { shifts[x] < grid.shifts_in_view(x) }
   claim is_sound_row(grid, min_confidence, shifts, confidences)
 
+  spec row = Row { tally, shifts: old shifts, rivals: old confidences }
+  claim every model: Model, x: Position, y: Int {
+    if x < grid.columns
+        and row.is_observed(model, grid, 0, y)
+        and model.min_confidence == min_confidence {
+      model.is_answer(x, y, shifts[x], confidences[x])
+    }
+  } by {
+    verdict_is_answer(model, grid, x, y, row, shifts[x], confidences[x])
+  }
+
   for x in 0..grid.columns {
+    invariant every u in 0..x {
+      row.is_verdict(grid, u, min_confidence, shifts[u], confidences[u])
+    }
+
+    invariant every u in x..grid.columns {
+      shifts[u] == row.shifts[u] and confidences[u] == row.rivals[u]
+    }
+
     left = Choice {
       total: tally.load_le16(place(grid, left_total_plane, x)),
       rival: confidences[x],

@@ -332,3 +332,24 @@ pub proof fn turns_to_next_row(model: Model, grid: Grid, y: Int, state: [u8]) {
     is_ready(model, grid, :up, grid.columns - 1, y - 1, state)
   }
 }
+
+proof fn paths_add_penalties(model: Model, sweep: Sweep, x: Int, y: Int, d: Int) {
+  require model.has_pixel(x, y), 0 <= d < model.shifts_in_view(x)
+  claim every line in 0..lines_per_pixel {
+    (dx, dy) = heading(sweep, line)
+    model.path(x, y, dx, dy)[d]
+      == model.cost(x, y, d) + model.penalty(arriving(model, sweep, line, x, y), x, d)
+  }
+}
+
+// Each of the eight paths has the pattern's cost, and one of the two sweeps has its penalty.
+pub proof fn sweeps_give_totals(model: Model, x: Int, y: Int, costs: [u8], down: [u8], up: [u8]) {
+  require model.has_pixel(x, y), are_costs(model, x, y, costs)
+  require are_sums(model, :down, x, y, down), are_sums(model, :up, x, y, up)
+  claim every d in 0..model.shifts_in_view(x) {
+    8 * costs[d] + down[d] + up[d] == model.total(x, y, d)
+  } by {
+    paths_add_penalties(model, :down, x, y, d)
+    paths_add_penalties(model, :up, x, y, d)
+  }
+}

@@ -123,7 +123,7 @@ proof fn tracks_the_rival(totals: [Int], from: Int) {
 }
 
 // A right pixel that has met all of its shifts has made the right choice.
-pub proof fn track_ends_in_choice(totals: [Int]) {
+proof fn track_ends_in_choice(totals: [Int]) {
   require totals.size > 0, every d in 0..totals.size { totals[d] < absent }
   claim is_choice(totals, leader(totals, 0), tracked(totals, 0).best(), tracked(totals, 0).rival)
 
@@ -131,7 +131,13 @@ pub proof fn track_ends_in_choice(totals: [Int]) {
   tracks_the_rival(totals, 0)
 }
 
-spec fn totals_in_view(grid: Grid, x: Position, costs: [u8], down: [u8], up: [u8]) -> List<Int> {
+pub spec fn totals_in_view(
+  grid: Grid,
+  x: Position,
+  costs: [u8],
+  down: [u8],
+  up: [u8],
+) -> List<Int> {
   require costs.size == grid.lanes(), down.size == grid.lanes(), up.size == grid.lanes()
 
   range_list(0, grid.shifts_in_view(x)).map(d => 8 * costs[d] + down[d] + up[d])
