@@ -7,6 +7,7 @@ must not panic
 
 import ./src/grid { Grid, Side }
 import ./src/matcher { Job, Rows, border }
+import ./src/model { Model, Photo }
 import ./src/paths { Penalties }
 import ./src/views
 
@@ -89,6 +90,14 @@ export fn match_frame(
     workspace == old workspace and shifts == old shifts and confidences == old confidences
   }
 
+  // A pixel gets a shift exactly when that clearly beats the alternatives in both views, going by
+  // the sums that src/model.stet defines. Its confidence is the smaller of its two leads.
+  claim if succeeds {
+    every i in 0..frame.width * frame.height {
+      model_of(frame, settings).is_answer_at(i, shifts[i], confidences[i])
+    }
+  }
+
   // No match points outside the right image, and none has less than the minimum confidence.
   claim if succeeds {
     every i in 0..frame.width * frame.height {
@@ -114,6 +123,13 @@ export fn match_frame(
 
   shifts[..pixel_count].fill(unknown)
   confidences[..pixel_count].fill(0)
+  spec model = model_of(frame, settings)
+  prove every i in 0..pixel_count {
+    if model.columns < 1 or model.rows < 1 { model.is_answer_at(i, unknown, 0) }
+  } by {
+    matcher.border_is_unknown(model, i)
+  }
+
   job = Job {
     grid: inner_grid(frame.width, frame.height, settings.shift_count) else return,
     left: Rows { pixels: frame.left.pixels, stride: frame.left.stride },
@@ -122,7 +138,22 @@ export fn match_frame(
     min_confidence: u16(settings.min_confidence),
   }
 
+  prove job.model() == model
   matcher.run(job, edit workspace, edit shifts[..pixel_count], edit confidences[..pixel_count])
+}
+
+// The model leaves out the two pixels at each edge, and the shifts that can't fit between them.
+spec fn model_of(frame: Frame, settings: Settings) -> Model {
+  Model {
+    left: Photo { pixels: frame.left.pixels, stride: frame.left.stride },
+    right: Photo { pixels: frame.right.pixels, stride: frame.right.stride },
+    columns: frame.width - 4,
+    rows: frame.height - 4,
+    shift_count: min(settings.shift_count, frame.width - 4),
+    step_penalty: settings.step_penalty,
+    jump_penalty: settings.jump_penalty,
+    min_confidence: settings.min_confidence,
+  }
 }
 
 // The size that README.md gives. It's written out in numbers, and takes nothing from the code that

@@ -73,8 +73,9 @@ pub fn run(job: Job, edit workspace: [u8], edit shifts: [u16], edit confidences:
   require workspace.size >= workspace_size(job.grid)
   proved require job.has_pixels()
   proved require shifts.size == pixel_count(job.grid), confidences.size == shifts.size
-  proved require is_sound(job, shifts, confidences)
+  proved require every i in 0..shifts.size { shifts[i] == views.unknown and confidences[i] == 0 }
   claim is_sound(job, shifts, confidences)
+  claim every i in 0..shifts.size { job.model().is_answer_at(i, shifts[i], confidences[i]) }
 
   state = saved_size(job.grid)
   patterns = state + paths.state_size(job.grid)
@@ -171,18 +172,21 @@ simd fn sweep_up(
   require patterns.size == patterns_size(job.grid), tally.size == views.tally_size(job.grid)
   proved require job.has_pixels(), has_saved_rows(job.model(), job.grid, job.grid.rows, saved)
   proved require shifts.size == pixel_count(job.grid), confidences.size == shifts.size
-  proved require is_sound(job, shifts, confidences)
+  proved require every i in 0..shifts.size { shifts[i] == views.unknown and confidences[i] == 0 }
   claim is_sound(job, shifts, confidences)
+  claim every i in 0..shifts.size { job.model().is_answer_at(i, shifts[i], confidences[i]) }
 
   grid = job.grid
   width = grid.columns + 2 * border
   paths.begin_sweep(grid, edit state)
   for y in reverse 0..grid.rows {
     invariant paths.is_ready(job.model(), grid, :up, grid.columns - 1, y - 1, state)
+    invariant has_answers(job.model(), y, shifts, confidences)
 
     describe_rows(job, y, edit patterns)
     start = (y + border) * width + border
     end = start + grid.columns
+    spec before = (shifts, confidences)
     finish_row(
       job,
       y,
@@ -193,6 +197,11 @@ simd fn sweep_up(
       edit shifts[start..end],
       edit confidences[start..end],
     )
+    proof answers_another_row(job.model(), y, before.0, before.1, shifts, confidences)
+  }
+
+  prove every i in 0..shifts.size { job.model().is_answer_at(i, shifts[i], confidences[i]) } by {
+    border_is_unknown(job.model(), i)
   }
 }
 

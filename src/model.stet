@@ -135,6 +135,14 @@ pub spec fn Model.is_answer(self, x: Int, y: Int, shift: Int, confidence: Int) -
   }
 }
 
+// The same for the pixel at an index of the outputs, which count the border too.
+pub spec fn Model.is_answer_at(self, index: Int, shift: Int, confidence: Int) -> Bool {
+  opaque
+
+  width = @columns + 4
+  width > 0 and @is_answer(index % width - 2, index / width - 2, shift, confidence)
+}
+
 // The lowest of some numbers, or 0 if there are none.
 pub spec fn lowest_of(numbers: [Int]) -> Int {
   opaque

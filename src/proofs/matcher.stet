@@ -61,3 +61,81 @@ proof fn saves_another_row(model: Model, grid: Grid, y: Int, before: [u8], after
   earlier_chunks_stay(before, after, size, y)
   prove chunk(after, size, y) == after[y * size..][..size]
 }
+
+spec fn is_inside(model: Model, from_row: Int, index: Int) -> Bool {
+  opaque
+
+  width = model.columns + 2 * border
+  width > 0
+    and model.has_pixel(index % width - border, index / width - border)
+    and index / width - border >= from_row
+}
+
+// Whether the rows from `from_row` on have their answers, and all other pixels are unknown.
+spec fn has_answers(model: Model, from_row: Int, shifts: [u16], confidences: [u16]) -> Bool {
+  shifts.size == confidences.size and every i in 0..shifts.size {
+    if is_inside(model, from_row, i) {
+      model.is_answer_at(i, shifts[i], confidences[i])
+    } else {
+      shifts[i] == views.unknown and confidences[i] == 0
+    }
+  }
+}
+
+pub proof fn border_is_unknown(model: Model, index: Int) {
+  require model.columns + 2 * border > 0
+  claim if model.columns < 1 or model.rows < 1 or not is_inside(model, 0, index) {
+    model.is_answer_at(index, views.unknown, 0)
+  }
+}
+
+proof fn locates_index(model: Model, y: Int, index: Int, shift: Int, confidence: Int) {
+  require model.columns > 0, 0 <= y < model.rows, index >= 0
+
+  spec width = model.columns + 2 * border
+  spec x = index - (y + border) * width - border
+  claim if 0 <= x < model.columns {
+    is_inside(model, y, index)
+      and model.is_answer_at(index, shift, confidence) == model.is_answer(x, y, shift, confidence)
+  } else {
+    is_inside(model, y, index) == is_inside(model, y + 1, index)
+  }
+
+  prove if 0 <= x < model.columns { index / width == y + border }
+  prove if index / width == y + border { index % width == x + border }
+}
+
+proof fn answers_another_row(
+  model: Model,
+  y: Int,
+  old_shifts: [u16],
+  old_confidences: [u16],
+  shifts: [u16],
+  confidences: [u16],
+) {
+  spec start = (y + border) * (model.columns + 2 * border) + border
+
+  require model.columns > 0,
+    0 <= y < model.rows,
+    has_answers(model, y + 1, old_shifts, old_confidences)
+  require shifts.size == old_shifts.size, confidences.size == shifts.size
+  require every i in 0..shifts.size {
+    if start <= i < start + model.columns {
+      model.is_answer(i - start, y, shifts[i], confidences[i])
+    } else {
+      shifts[i] == old_shifts[i] and confidences[i] == old_confidences[i]
+    }
+  }
+
+  claim has_answers(model, y, shifts, confidences)
+
+  prove every i in 0..shifts.size {
+    if start <= i < start + model.columns {
+      is_inside(model, y, i) and model.is_answer_at(i, shifts[i], confidences[i])
+    } else {
+      is_inside(model, y, i) == is_inside(model, y + 1, i)
+    }
+  } by {
+    locates_index(model, y, i, shifts[i], confidences[i])
+  }
+}
