@@ -1,0 +1,128 @@
+// What must never happen to the robot. `match_frame` claims that it writes the model's answers, so
+// these hold for it too. They'd also catch a mistake that the code and the model share.
+
+import ./src/model { Model, beats_all, lowest_of }
+import ./src/views { unknown }
+
+pub spec data Answer { shift: Int, confidence: Int }
+
+// The images and settings allow just one answer, so what the buffers held can't affect it.
+pub proof fn has_one_answer(model: Model, index: Int, a: Answer, b: Answer) {
+  require model.min_confidence >= 1
+  require model.is_answer_at(index, a.shift, a.confidence),
+    model.is_answer_at(index, b.shift, b.confidence)
+  claim a == b
+
+  (x, y) = (index % (model.columns + 4) - 2, index / (model.columns + 4) - 2)
+  prove model.is_answer(x, y, a.shift, a.confidence)
+    and model.is_answer(x, y, b.shift, b.confidence)
+  if a.shift != unknown { no_answer_is_weaker(model, x, y, a, b) }
+  if b.shift != unknown { no_answer_is_weaker(model, x, y, b, a) }
+}
+
+// One point is never seen in two places: no two left pixels match the same right pixel.
+pub proof fn no_right_pixel_is_shared(model: Model, right_x: Int, y: Int, a: Answer, b: Answer) {
+  require model.min_confidence >= 1
+  require a.shift != unknown, model.is_answer(right_x + a.shift, y, a.shift, a.confidence)
+  require b.shift != unknown, model.is_answer(right_x + b.shift, y, b.shift, b.confidence)
+  claim a.shift == b.shift
+
+  has_one_winner(model.right_totals(right_x, y), a.shift, a.confidence, b.shift, b.confidence)
+}
+
+// Both ends of a match have their whole neighborhoods inside the images.
+pub proof fn matches_stay_inside(model: Model, x: Int, y: Int, shift: Int, confidence: Int) {
+  require shift != unknown, model.is_answer(x, y, shift, confidence)
+  claim model.has_pixel(x, y) and model.has_pixel(x - shift, y)
+}
+
+// A right camera that's covered or blinded, and sees one shade, gives no depth at all.
+pub proof fn blind_camera_matches_nothing(
+  model: Model,
+  x: Int,
+  y: Int,
+  shift: Int,
+  confidence: Int,
+) {
+  require has_valid_settings(model), is_right_blank(model), model.is_answer(x, y, shift, confidence)
+  claim shift == unknown
+
+  if shift != unknown {
+    matches_stay_inside(model, x, y, shift, confidence)
+    prove every dx in -1..2, dy in -1..2 {
+      if dx != 0 or dy != 0 { is_flat(model.path(x, y, dx, dy), model.cost(x, y, 0)) }
+    } by {
+      blank_paths_are_flat(model, x, y, dx, dy)
+    }
+
+    prove is_flat(model.left_totals(x, y), 8 * model.cost(x, y, 0))
+  }
+}
+
+// A confidence is never over 696.
+pub proof fn confidence_is_limited(model: Model, x: Int, y: Int, shift: Int, confidence: Int) {
+  require has_valid_settings(model), model.is_answer(x, y, shift, confidence)
+  claim confidence <= 696
+
+  if shift != unknown {
+    matches_stay_inside(model, x, y, shift, confidence)
+    prove every d in 0..model.shifts_in_view(x) { 0 <= model.total(x, y, d) <= 696 } by {
+      prove every dx in -1..2, dy in -1..2 {
+        if dx != 0 or dy != 0 { 0 <= model.path(x, y, dx, dy)[d] <= 24 + 63 }
+      }
+    }
+
+    far = if shift >= 2 { shift - 2 } else { shift + 2 }
+    prove model.left_totals(x, y)[far] - model.left_totals(x, y)[shift] >= confidence
+  }
+}
+
+spec fn has_valid_settings(model: Model) -> Bool {
+  0 <= model.step_penalty <= model.jump_penalty <= 63 and model.min_confidence >= 1
+}
+
+spec fn is_right_blank(model: Model) -> Bool {
+  every x in 0..model.columns + 4, y in 0..model.rows + 4 {
+    model.right.at(x, y) == model.right.at(0, 0)
+  }
+}
+
+spec fn is_flat(costs: [Int], level: Int) -> Bool {
+  every d in 0..costs.size { costs[d] == level }
+}
+
+proof fn has_one_winner(totals: [Int], a: Int, a_margin: Int, b: Int, b_margin: Int) {
+  require a_margin >= 1,
+    b_margin >= 1,
+    beats_all(totals, a, a_margin),
+    beats_all(totals, b, b_margin)
+  claim a == b
+}
+
+proof fn no_answer_is_weaker(model: Model, x: Int, y: Int, a: Answer, b: Answer) {
+  require model.min_confidence >= 1, a.shift != unknown
+  require model.is_answer(x, y, a.shift, a.confidence), model.is_answer(x, y, b.shift, b.confidence)
+  claim b.shift == a.shift and b.confidence >= a.confidence
+
+  prove model.both_views_pick(x, y, a.shift, model.min_confidence)
+  prove b.shift != unknown
+
+  has_one_winner(model.left_totals(x, y), a.shift, a.confidence, b.shift, b.confidence)
+  prove if b.confidence < a.confidence { model.both_views_pick(x, y, a.shift, b.confidence + 1) }
+}
+
+proof fn blank_paths_are_flat(model: Model, x: Int, y: Int, dx: Int, dy: Int) {
+  require has_valid_settings(model), is_right_blank(model), dx != 0 or dy != 0
+  decreases 2
+    + (if dx > 0 { x } else { model.columns - x })
+    + (if dy > 0 { y } else { model.rows - y })
+  claim is_flat(model.path(x, y, dx, dy), model.cost(x, y, 0))
+
+  if model.has_pixel(x, y) {
+    blank_paths_are_flat(model, x - dx, y - dy, dx, dy)
+    before = model.path(x - dx, y - dy, dx, dy)
+    prove every d in 0..model.shifts_in_view(x) { model.penalty(before, x, d) == 0 }
+    prove every u in 0..model.columns, n in 0..24 { not model.right.is_darker(u, y, n) }
+    prove every d in 0..model.shifts_in_view(x) { model.cost(x, y, d) == model.cost(x, y, 0) }
+  }
+}
