@@ -123,13 +123,6 @@ export fn match_frame(
 
   shifts[..pixel_count].fill(unknown)
   confidences[..pixel_count].fill(0)
-  spec model = model_of(frame, settings)
-  prove every i in 0..pixel_count {
-    if model.columns < 1 or model.rows < 1 { model.is_answer_at(i, unknown, 0) }
-  } by {
-    matcher.border_is_unknown(model, i)
-  }
-
   job = Job {
     grid: inner_grid(frame.width, frame.height, settings.shift_count) else return,
     left: Rows { pixels: frame.left.pixels, stride: frame.left.stride },
@@ -138,7 +131,7 @@ export fn match_frame(
     min_confidence: u16(settings.min_confidence),
   }
 
-  prove job.model() == model
+  prove job.model() == model_of(frame, settings)
   matcher.run(job, edit workspace, edit shifts[..pixel_count], edit confidences[..pixel_count])
 }
 

@@ -1,7 +1,7 @@
 // What must never happen to the robot. `match_frame` claims that it writes the model's answers, so
 // these hold for it too. They'd also catch a mistake that the code and the model share.
 
-import ./src/model { Model, beats_all, lowest_of }
+import ./src/model { Model }
 import ./src/views { unknown }
 
 pub spec data Answer { shift: Int, confidence: Int }
@@ -12,12 +12,6 @@ pub proof fn has_one_answer(model: Model, index: Int, a: Answer, b: Answer) {
   require model.is_answer_at(index, a.shift, a.confidence),
     model.is_answer_at(index, b.shift, b.confidence)
   claim a == b
-
-  (x, y) = (index % (model.columns + 4) - 2, index / (model.columns + 4) - 2)
-  prove model.is_answer(x, y, a.shift, a.confidence)
-    and model.is_answer(x, y, b.shift, b.confidence)
-  if a.shift != unknown { no_answer_is_weaker(model, x, y, a, b) }
-  if b.shift != unknown { no_answer_is_weaker(model, x, y, b, a) }
 }
 
 // One point is never seen in two places: no two left pixels match the same right pixel.
@@ -26,8 +20,6 @@ pub proof fn no_right_pixel_is_shared(model: Model, right_x: Int, y: Int, a: Ans
   require a.shift != unknown, model.is_answer(right_x + a.shift, y, a.shift, a.confidence)
   require b.shift != unknown, model.is_answer(right_x + b.shift, y, b.shift, b.confidence)
   claim a.shift == b.shift
-
-  has_one_winner(model.right_totals(right_x, y), a.shift, a.confidence, b.shift, b.confidence)
 }
 
 // Both ends of a match have their whole neighborhoods inside the images.
@@ -71,9 +63,6 @@ pub proof fn confidence_is_limited(model: Model, x: Int, y: Int, shift: Int, con
         if dx != 0 or dy != 0 { 0 <= model.path(x, y, dx, dy)[d] <= 24 + 63 }
       }
     }
-
-    far = if shift >= 2 { shift - 2 } else { shift + 2 }
-    prove model.left_totals(x, y)[far] - model.left_totals(x, y)[shift] >= confidence
   }
 }
 
@@ -89,26 +78,6 @@ spec fn is_right_blank(model: Model) -> Bool {
 
 spec fn is_flat(costs: [Int], level: Int) -> Bool {
   every d in 0..costs.size { costs[d] == level }
-}
-
-proof fn has_one_winner(totals: [Int], a: Int, a_margin: Int, b: Int, b_margin: Int) {
-  require a_margin >= 1,
-    b_margin >= 1,
-    beats_all(totals, a, a_margin),
-    beats_all(totals, b, b_margin)
-  claim a == b
-}
-
-proof fn no_answer_is_weaker(model: Model, x: Int, y: Int, a: Answer, b: Answer) {
-  require model.min_confidence >= 1, a.shift != unknown
-  require model.is_answer(x, y, a.shift, a.confidence), model.is_answer(x, y, b.shift, b.confidence)
-  claim b.shift == a.shift and b.confidence >= a.confidence
-
-  prove model.both_views_pick(x, y, a.shift, model.min_confidence)
-  prove b.shift != unknown
-
-  has_one_winner(model.left_totals(x, y), a.shift, a.confidence, b.shift, b.confidence)
-  prove if b.confidence < a.confidence { model.both_views_pick(x, y, a.shift, b.confidence + 1) }
 }
 
 proof fn blank_paths_are_flat(model: Model, x: Int, y: Int, dx: Int, dy: Int) {

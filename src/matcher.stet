@@ -108,8 +108,8 @@ simd fn sweep_down(job: Job, edit saved: [u8], edit state: [u8], edit patterns: 
   spec model = job.model()
   paths.begin_sweep(grid, edit state)
   for y in 0..grid.rows {
-    invariant paths.is_ready(model, grid, :down, 0, y, state)
-    invariant has_saved_rows(model, grid, y, saved)
+    // The paths have reached this row, and the rows above it are saved.
+    invariant paths.is_ready(model, grid, :down, 0, y, state), has_saved_rows(model, grid, y, saved)
 
     describe_rows(job, y, edit patterns)
     spec before = saved
@@ -136,16 +136,15 @@ inline fn save_row(job: Job, y: Position, patterns: [u8], edit state: [u8], edit
   grid = job.grid
   spec model = job.model()
   for x in 0..grid.columns {
-    invariant paths.is_ready(model, grid, :down, x, y, state)
-    invariant has_saved_pixels(model, grid, y, x, row)
+    // The paths have reached this pixel, and the pixels to its left are saved.
+    invariant paths.is_ready(model, grid, :down, x, y, state),
+      has_saved_pixels(model, grid, y, x, row)
 
     paths.advance(grid, job.penalties, :down, x, y, patterns, edit state)
     spec before = row
     copy_lanes(grid, paths.sums(grid, state), edit row[x * grid.lanes()..][..grid.lanes()])
     proof saves_another_pixel(model, grid, x, y, before, row)
   }
-
-  proof paths.turns_to_next_row(model, grid, y, state)
 }
 
 inline fn copy_lanes(grid: Grid, from: [u8], edit to: [u8]) {
@@ -153,8 +152,6 @@ inline fn copy_lanes(grid: Grid, from: [u8], edit to: [u8]) {
   claim to == from
 
   for block in 0..grid.blocks {
-    invariant every i in 0..block * block_size { to[i] == from[i] }
-
     store_block(load_block(from, block * block_size), block * block_size, edit to)
   }
 }
@@ -180,13 +177,13 @@ simd fn sweep_up(
   width = grid.columns + 2 * border
   paths.begin_sweep(grid, edit state)
   for y in reverse 0..grid.rows {
-    invariant paths.is_ready(job.model(), grid, :up, grid.columns - 1, y - 1, state)
-    invariant has_answers(job.model(), y, shifts, confidences)
+    // The paths have come up through row y, and the rows from there down have their answers.
+    invariant paths.is_ready(job.model(), grid, :up, grid.columns - 1, y - 1, state),
+      has_answers(job.model(), y, shifts, confidences)
 
     describe_rows(job, y, edit patterns)
     start = (y + border) * width + border
     end = start + grid.columns
-    spec before = (shifts, confidences)
     finish_row(
       job,
       y,
@@ -197,7 +194,6 @@ simd fn sweep_up(
       edit shifts[start..end],
       edit confidences[start..end],
     )
-    proof answers_another_row(job.model(), y, before.0, before.1, shifts, confidences)
   }
 
   prove every i in 0..shifts.size { job.model().is_answer_at(i, shifts[i], confidences[i]) } by {
@@ -232,7 +228,6 @@ inline fn finish_row(
   views.begin_row(edit tally)
   prove row == chunk(saved, saved_row_size(grid), y)
   prove has_saved_pixels(model, grid, y, grid.columns, row)
-  proof views.row_starts_unobserved(model, grid, y, Row { tally, shifts, rivals: confidences })
   for x in reverse 0..grid.columns {
     invariant paths.is_ready(model, grid, :up, x - 1, y, state)
     invariant Row { tally, shifts, rivals: confidences }.is_observed(model, grid, x, y)

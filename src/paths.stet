@@ -77,18 +77,14 @@ pub fn begin_sweep(grid: Grid, edit state: [u8]) {
     }
   } by {
     slots = state[..slots_size(grid)]
+
+    // Slots that are all level suit the first pixel of either sweep.
     level_slots_are_ready(model, grid, :down, 0, 0, slots)
     level_slots_are_ready(model, grid, :up, grid.columns - 1, grid.rows - 1, slots)
   }
 
   state.fill(255)
   for line in 0..line_count(grid) {
-    invariant every i in start_of(grid, line) - gap_size..state.size { state[i] == 255 }
-    invariant every slot in 0..line {
-      start_of(grid, slot) + grid.lanes() < start_of(grid, line)
-        and is_level(state, start_of(grid, slot), grid.lanes())
-    }
-
     start = slot_start(grid, line)
     state[start..start + grid.lanes()].fill(0)
   }
@@ -108,6 +104,7 @@ pub inline fn advance(
   require x < grid.columns, y < grid.rows
   require patterns.size == 6 * grid.plane_size(), state.size == state_size(grid)
 
+  // A sweep that has followed the model's paths so far goes on doing so.
   claim every model: Model {
     if is_model_of(model, grid, penalties)
         and gives_costs(model, grid, y, patterns)
@@ -126,6 +123,7 @@ pub inline fn advance(
   move_slots(grid, penalties, sweep, x, y, patterns, edit state)
 }
 
+// Does the work of `advance`. Its claims are about the state's bytes, and leave the model out.
 inline fn move_slots(
   grid: Grid,
   penalties: Penalties,
@@ -232,7 +230,6 @@ inline fn extend_paths(
       var path = copy cost
       for k in 0..block_size { path[k] += paid[line][k] }
       prove every k in 0..block_size { path[k] == paths[line][at + k] }
-      prove every k in 0..block_size { path[k] >= lowest_of(paths[line]) }
       store_block(path, new_costs_start(block, line), edit scratch)
       lowest[line] = lower_of(lowest[line], path)
     }
@@ -244,7 +241,6 @@ inline fn extend_paths(
   }
 
   prove every l in 0..lines_per_pixel, d in 0..grid.lanes() { floor(lowest[l]) <= paths[l][d] }
-  prove every l in 0..lines_per_pixel { floor(lowest[l]) == lowest_of(paths[l]) }
   [floor(lowest[0]), floor(lowest[1]), floor(lowest[2]), floor(lowest[3])]
 }
 

@@ -92,6 +92,7 @@ pub inline fn observe(
   claim shifts[x] < grid.shifts_in_view(x)
   claim every other in 0..shifts.size { other == x or shifts[other] == (old shifts)[other] }
 
+  // Given the model's totals, both views' choices take in one more pixel.
   spec before = Row { tally: old tally, shifts: old shifts, rivals: old confidences }
   claim every model: Model, y: Int {
     if model.has_pixel(x, y)
@@ -324,6 +325,7 @@ pub fn cross_check(
   proved require every x in 0..grid.columns { shifts[x] < grid.shifts_in_view(x) }
   claim is_sound_row(grid, min_confidence, shifts, confidences)
 
+  // A row that was shown the model's totals gets the model's answers.
   spec row = Row { tally, shifts: old shifts, rivals: old confidences }
   claim every model: Model, x: Position, y: Int {
     if x < grid.columns
@@ -338,10 +340,6 @@ pub fn cross_check(
   for x in 0..grid.columns {
     invariant every u in 0..x {
       row.is_verdict(grid, u, min_confidence, shifts[u], confidences[u])
-    }
-
-    invariant every u in x..grid.columns {
-      shifts[u] == row.shifts[u] and confidences[u] == row.rivals[u]
     }
 
     left = Choice {

@@ -8,8 +8,6 @@ pub proof fn rows_start_anywhere(pixels: [u8], stride: Int, y: Int, columns: Int
   spec rest = Photo { pixels: pixels[y * stride..], stride }
   spec whole = Photo { pixels, stride }
   claim every x in 0..columns, n in 0..24 { rest.is_darker(x, 0, n) == whole.is_darker(x, y, n) }
-
-  prove every x in 0..columns + 4, row in 0..5 { rest.at(x, row) == whole.at(x, y + row) }
 }
 
 proof fn counts_differing_bits(a: u8, b: u8) {
@@ -41,6 +39,4 @@ pub proof fn bits_give_cost(model: Model, x: Int, y: Int, shift: Int, a: [u8; 3]
   } by {
     byte_gives_cost(model, x, y, shift, plane, a[plane], b[plane])
   }
-
-  prove range_list(0, 24) == range_list(0, 8) + range_list(8, 16) + range_list(16, 24)
 }

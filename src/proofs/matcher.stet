@@ -26,14 +26,6 @@ spec fn chunk(bytes: [u8], size: Int, index: Int) -> [u8] {
   if 0 <= start <= start + size <= bytes.size { bytes[start..start + size] } else { [] }
 }
 
-proof fn earlier_chunks_stay(before: [u8], after: [u8], size: Int, count: Int) {
-  require size >= 0, count >= 0, count * size <= before.size, before.size == after.size
-  require every i in 0..count * size { after[i] == before[i] }
-  claim every index in 0..count { chunk(after, size, index) == chunk(before, size, index) } by {
-    prove 0 <= index * size and index * size + size <= count * size
-  }
-}
-
 proof fn saves_another_pixel(model: Model, grid: Grid, x: Int, y: Int, before: [u8], after: [u8]) {
   spec start = x * grid.lanes()
 
@@ -43,9 +35,6 @@ proof fn saves_another_pixel(model: Model, grid: Grid, x: Int, y: Int, before: [
   require paths.are_sums(model, :down, x, y, after[start..][..grid.lanes()])
 
   claim has_saved_pixels(model, grid, y, x + 1, after)
-
-  earlier_chunks_stay(before, after, grid.lanes(), x)
-  prove chunk(after, grid.lanes(), x) == after[start..][..grid.lanes()]
 }
 
 proof fn saves_another_row(model: Model, grid: Grid, y: Int, before: [u8], after: [u8]) {
@@ -57,9 +46,6 @@ proof fn saves_another_row(model: Model, grid: Grid, y: Int, before: [u8], after
   require has_saved_pixels(model, grid, y, grid.columns, after[y * size..][..size])
 
   claim has_saved_rows(model, grid, y + 1, after)
-
-  earlier_chunks_stay(before, after, size, y)
-  prove chunk(after, size, y) == after[y * size..][..size]
 }
 
 spec fn is_inside(model: Model, from_row: Int, index: Int) -> Bool {
@@ -82,60 +68,9 @@ spec fn has_answers(model: Model, from_row: Int, shifts: [u16], confidences: [u1
   }
 }
 
-pub proof fn border_is_unknown(model: Model, index: Int) {
+proof fn border_is_unknown(model: Model, index: Int) {
   require model.columns + 2 * border > 0
   claim if model.columns < 1 or model.rows < 1 or not is_inside(model, 0, index) {
     model.is_answer_at(index, views.unknown, 0)
-  }
-}
-
-proof fn locates_index(model: Model, y: Int, index: Int, shift: Int, confidence: Int) {
-  require model.columns > 0, 0 <= y < model.rows, index >= 0
-
-  spec width = model.columns + 2 * border
-  spec x = index - (y + border) * width - border
-  claim if 0 <= x < model.columns {
-    is_inside(model, y, index)
-      and model.is_answer_at(index, shift, confidence) == model.is_answer(x, y, shift, confidence)
-  } else {
-    is_inside(model, y, index) == is_inside(model, y + 1, index)
-  }
-
-  prove if 0 <= x < model.columns { index / width == y + border }
-  prove if index / width == y + border { index % width == x + border }
-}
-
-proof fn answers_another_row(
-  model: Model,
-  y: Int,
-  old_shifts: [u16],
-  old_confidences: [u16],
-  shifts: [u16],
-  confidences: [u16],
-) {
-  spec start = (y + border) * (model.columns + 2 * border) + border
-
-  require model.columns > 0,
-    0 <= y < model.rows,
-    has_answers(model, y + 1, old_shifts, old_confidences)
-  require shifts.size == old_shifts.size, confidences.size == shifts.size
-  require every i in 0..shifts.size {
-    if start <= i < start + model.columns {
-      model.is_answer(i - start, y, shifts[i], confidences[i])
-    } else {
-      shifts[i] == old_shifts[i] and confidences[i] == old_confidences[i]
-    }
-  }
-
-  claim has_answers(model, y, shifts, confidences)
-
-  prove every i in 0..shifts.size {
-    if start <= i < start + model.columns {
-      is_inside(model, y, i) and model.is_answer_at(i, shifts[i], confidences[i])
-    } else {
-      is_inside(model, y, i) == is_inside(model, y + 1, i)
-    }
-  } by {
-    locates_index(model, y, i, shifts[i], confidences[i])
   }
 }

@@ -37,16 +37,6 @@ pub proof fn row_starts_unobserved(model: Model, grid: Grid, y: Int, row: Row) {
   require row.fits(model, grid, y), row.tally.size == tally_size(grid)
   require every byte in row.tally { byte == 0xff }
   claim row.is_observed(model, grid, grid.columns, y)
-
-  prove every i in 0..row.tally.size / 2 { number_at(row.tally, i) == absent }
-  prove every x in 0..grid.columns {
-    row.track(grid, x) == tracked(model.right_totals(x, y), grid.columns - x)
-  }
-}
-
-proof fn tracks_another(totals: [Int], d: Int) {
-  require d >= 0
-  claim tracked(totals, d) == tracked(totals, d + 1).next(totals.get(d) else Int(absent))
 }
 
 proof fn observes_another_pixel(model: Model, grid: Grid, x: Int, y: Int, before: Row, after: Row) {
@@ -67,17 +57,6 @@ proof fn observes_another_pixel(model: Model, grid: Grid, x: Int, y: Int, before
   }
 
   claim after.is_observed(model, grid, x, y)
-
-  prove every u in x..grid.columns { after.has_left_choice(model, grid, u, y) }
-  prove every u in 0..grid.columns {
-    after.track(grid, u) == tracked(model.right_totals(u, y), max(x - u, 0))
-  } by {
-    prove before.track(grid, u) == tracked(model.right_totals(u, y), max(x + 1 - u, 0))
-    if u <= x {
-      prove model.right_totals(u, y).get(x - u) == totals.get(x - u)
-      tracks_another(model.right_totals(u, y), x - u)
-    }
-  }
 }
 
 // Whether this is what the cross-check makes of a left pixel's choice and its right pixel's.
@@ -113,14 +92,6 @@ proof fn choice_decides(
   claim beats_all(totals, shift, margin)
     == (shift == winner and rival != absent and best + margin <= rival)
   claim if totals.get(shift) == best and best < rival { shift == winner }
-
-  prove 0 <= winner < totals.size and totals[winner] == best
-
-  if beats_all(totals, shift, margin) {
-    prove shift == winner
-    far = if shift >= 2 { shift - 2 } else { shift + 2 }
-    prove rival <= totals[far] < absent
-  }
 }
 
 proof fn views_pick(model: Model, grid: Grid, x: Int, y: Int, row: Row, shift: Int, margin: Int) {
@@ -136,17 +107,13 @@ proof fn views_pick(model: Model, grid: Grid, x: Int, y: Int, row: Row, shift: I
       and right.rival != absent
       and best + margin <= min(row.rivals[x], right.rival))
 
-  prove row.has_left_choice(model, grid, x, y)
   choice_decides(model.left_totals(x, y), row.shifts[x], best, row.rivals[x], shift, margin)
   if shift == row.shifts[x] {
-    prove shift < model.shifts_in_view(x) and model.total(x, y, shift) == best
     totals = model.right_totals(x - shift, y)
     prove every d in 0..totals.size { totals[d] < absent } by {
       prove row.has_left_choice(model, grid, x - shift + d, y)
-      prove totals[d] == model.left_totals(x - shift + d, y)[d]
     }
 
-    prove right == tracked(totals, 0) and totals[shift] == best
     track_ends_in_choice(totals)
     choice_decides(totals, leader(totals, 0), right.best(), right.rival, shift, margin)
   }
@@ -165,8 +132,6 @@ proof fn verdict_is_answer(
   require model.min_confidence >= 1,
     row.is_verdict(grid, x, model.min_confidence, shift, confidence)
   claim model.is_answer(x, y, shift, confidence)
-
-  prove row.has_left_choice(model, grid, x, y) and row.shifts[x] < grid.shift_count
 
   if shift == unknown {
     prove every other in 0..model.shift_count {

@@ -174,10 +174,6 @@ proof fn costs_are_right(m: Move, line: Int) {
   prove every d in 0..path.size {
     lane_cost(m.grid, m.patterns, m.x, d) == m.model.cost(m.x, m.y, d)
   }
-
-  prove every d in 0..path.size { lanes[d] == path[d] }
-  prove every d in path.size..lanes.size { lanes[d] >= out_of_view_cost }
-  prove lowest_of(path) <= path[0] <= 24 + max_penalty
 }
 
 proof fn line_moves_on(m: Move, line: Int) {
@@ -192,9 +188,6 @@ proof fn line_moves_on(m: Move, line: Int) {
   (slot, start, lanes) = (slot_of(m.grid, line, m.x, m.y), m.start(line), m.grid.lanes())
   starts = slot_starts(m.grid, m.x, m.y)
   prove starts[line] == start
-  prove slot_of(m.grid, line, m.x + way.0, m.y + way.1) == slot
-  prove not is_in_slots(start - 1, starts, lanes) and not is_in_slots(start + lanes, starts, lanes)
-  prove m.after[start - 1] == 255 and m.after[start + lanes] == 255
   path = m.model.path(m.x, m.y, way.0, way.1)
   prove holds_path(m.after, start, lanes, path, m.model.shifts_in_view(m.x + way.0))
 }
@@ -213,28 +206,6 @@ proof fn other_slots_stay(m: Move, slot: Int, path: [Int], in_view: Int) {
   } by {
     slots_are_apart(m.grid, slot, slot_of(m.grid, line, m.x, m.y))
   }
-
-  prove every i in start - 1..start + lanes + 1 { m.after[i] == m.before[i] }
-}
-
-// A pixel that's next on its line after a move either follows the pixel that was taken, or was
-// already waiting in a slot of its own.
-proof fn next_pixels(
-  model: Model,
-  grid: Grid,
-  sweep: Sweep,
-  line: Int,
-  u: Int,
-  v: Int,
-  x: Int,
-  y: Int,
-) {
-  require model.columns == grid.columns, model.rows == grid.rows, 0 <= line < lines_per_pixel
-  require model.has_pixel(x, y), model.has_pixel(u, v)
-  require is_next(model, sweep, line, u, v, x + heading(sweep, 0).0, y)
-  require (u - x, v - y) != heading(sweep, line)
-  claim is_next(model, sweep, line, u, v, x, y)
-  claim every l in 0..lines_per_pixel { slot_of(grid, line, u, v) != slot_of(grid, l, x, y) }
 }
 
 proof fn move_is_right(m: Move) {
@@ -248,11 +219,8 @@ proof fn move_is_right(m: Move) {
     }
   } by {
     if (u - x, v - y) == heading(sweep, line) {
-      next_is_awaited(m, line, x, y)
       line_moves_on(m, line)
     } else {
-      next_pixels(model, grid, sweep, line, u, v, x, y)
-      next_is_awaited(m, line, u, v)
       path = arriving(model, sweep, line, u, v)
       other_slots_stay(m, slot_of(grid, line, u, v), path, model.shifts_in_view(u))
     }
@@ -264,8 +232,6 @@ proof fn next_is_awaited(m: Move, line: Int, u: Int, v: Int) {
   require all_await(m.model, m.grid, m.sweep, m.x, m.y, m.before)
   require (u == m.x and v == m.y) or is_next(m.model, m.sweep, line, u, v, m.x, m.y)
   claim awaits(m.model, m.grid, m.sweep, line, u, v, m.before)
-
-  prove is_next(m.model, m.sweep, line, u, v, m.x, m.y)
 }
 
 proof fn sums_are_right(m: Move, found: [u8]) {
@@ -283,8 +249,6 @@ proof fn sums_are_right(m: Move, found: [u8]) {
       == m.model.penalty(arriving(m.model, m.sweep, line, m.x, m.y), m.x, d)
   } by {
     next_is_awaited(m, line, m.x, m.y)
-    path = arriving(m.model, m.sweep, line, m.x, m.y)
-    penalties_are_right(m.model, m.penalties, m.before, starts[line], m.grid.lanes(), path, m.x)
   }
 }
 
@@ -312,13 +276,6 @@ proof fn level_slots_are_ready(
   }
 
   claim all_await(model, grid, sweep, x, y, slots)
-
-  prove every line in 0..lines_per_pixel, u in 0..grid.columns, v in 0..grid.rows {
-    if is_next(model, sweep, line, u, v, x, y) { awaits(model, grid, sweep, line, u, v, slots) }
-  } by {
-    prove arriving(model, sweep, line, u, v).size == 0
-    prove is_level(slots, start_of(grid, slot_of(grid, line, u, v)), grid.lanes())
-  }
 }
 
 // A sweep that has gone past the end of a row is ready for the start of the next.

@@ -98,7 +98,6 @@ proof fn tracks_the_best(totals: [Int], from: Int) {
     == if from + 1 < totals.size { totals[leader(totals, from + 1)] } else { absent }
 
   if from + 1 < totals.size { tracks_the_best(totals, from + 1) }
-  prove track == tracked(totals, from + 1).next(totals[from])
 }
 
 proof fn tracks_the_rival(totals: [Int], from: Int) {
@@ -115,7 +114,6 @@ proof fn tracks_the_rival(totals: [Int], from: Int) {
     is_rival(d, totals[d], winner, totals[winner]) and totals[d] == rival
   }
 
-  prove tracked(totals, from) == tracked(totals, from + 1).next(totals[from])
   if from + 1 < totals.size {
     tracks_the_best(totals, from + 1)
     tracks_the_rival(totals, from + 1)
