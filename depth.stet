@@ -90,6 +90,15 @@ export fn match_frame(
     workspace == old workspace and shifts == old shifts and confidences == old confidences
   }
 
+  // Spare room in the buffers is left as it was.
+  claim if succeeds {
+    used = bytes_needed(frame.width, frame.height, settings.shift_count)
+    pixels = frame.width * frame.height
+    workspace[used..] == (old workspace)[used..]
+      and shifts[pixels..] == (old shifts)[pixels..]
+      and confidences[pixels..] == (old confidences)[pixels..]
+  }
+
   // A pixel gets a shift exactly when that clearly beats the alternatives in both views, going by
   // the sums that src/model.stet defines. Its confidence is the smaller of its two leads.
   claim if succeeds {
