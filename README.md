@@ -51,17 +51,29 @@ On one core of a shared Xeon, hosts/c/bench.c takes 25 to 40 ms for 640 by 480 p
 The confidence won't warn you. It's often above 230 there, and can be over 400, as high as that of a good match. If this matters, find the overexposed and featureless areas in the left image yourself, and treat their shifts as unknown.
 
 ## What's proved
-For every frame and all settings:
-- No match points outside the right image. Each pixel is either unknown, or has a shift that was asked for and at least the minimum confidence.
+src/model.stet defines the patterns, the eight paths' summed costs and each pixel's answer, in exact arithmetic and without the library's code. For every frame and all settings:
+- An accepted call writes the model's answer for every pixel. So **a pixel gets a shift exactly when that shift clearly beats the alternatives in both views.** In each view it has to be cheaper than every other shift, and cheaper by `min_confidence` than those more than a pixel away, of which there has to be one. Its confidence is the smaller of the two leads.
+- No match points outside the right image, or has a shift that wasn't asked for.
 - Summed costs never wrap around. A match never panics, reads or writes outside its buffers, allocates or loops forever.
-- A call that's otherwise valid is refused exactly when its workspace is smaller than `depth_workspace_size` says, and the refusal carries that size. Any refused call leaves the buffers as they were.
-- The left view picks a shift with the lowest sum, and never overstates its lead over a tie or over a shift that's more than a pixel away.
-- Given both views' choices, a match is accepted exactly when they have the same sum and each leads by the minimum.
+- A call is refused exactly when it has one of the problems that depth.h lists, and is told the first of them. An undersized workspace is refused with the size in the formula above, which is also what `depth_workspace_size` returns.
+- A refused call leaves the buffers as they were, and an accepted one leaves their spare room as it was.
+
+proved.stet shows that these follow from the model:
+- A frame has just one answer, so what the buffers held before can't affect it.
+- No two left pixels match the same right pixel, and neither end of a match is within two pixels of an edge.
+- If the right image is all one shade, as from a blinded camera, every pixel is unknown.
+- No confidence is over 696.
+
+The proofs stop at the Stet source. They don't cover the machine code or the generated C header, and they assume Stet's standard library, and that your pointers and sizes are true. Nor do they say that a shift is the scene's real one, as blank patches show.
+
+## What's checked at run time
+That the buffers don't overlap. The header checks it on every call.
 
 ## What's only tested
-The patterns, the values of the sums, the right view's choice, and the code that carries the choices to the cross-check. So as a whole, "a shift is reported only when it clearly beats the alternatives and both views agree" is tested, as is that old contents of the buffers don't matter.
-
-- Generated frames are compared, pixel for pixel, with the plain matcher in tests/plain.tests.
-- hosts/c/check.c runs the built library, with and without AVX-512, on simulated scenes whose true shifts are known. It finds 99% of a scene of upright things and 89% of a sloping floor. Sensor noise can still win by chance: under 0.1% of a blank or striped wall gets a shift, and about 0.2% of a wall that's nearer than the largest shift.
+- **That the built vector code gives those answers.** hosts/c/compare.c compares it, pixel for pixel, with a plain matcher in C on 604 generated frames. They include every width up to 300, 640 by 480, the widest and the tallest, with padded rows and workspaces at any alignment. It runs on builds with and without AVX-512, as far as the testing machine has it. The code for ARM, and for x86 without AVX2, hasn't been run.
+- **That the model is ordinary semi-global matching.** Stet's tests also compare the library with the plain matcher in tests/plain.tests.
+- **That the workspace has no idle bytes,** in that a call writes all of those that it asks for.
+- **That threads can call it at the same time,** each with its own buffers (hosts/c/sharing.c).
+- **How often the shifts are the real ones.** hosts/c/check.c uses the default settings on simulated scenes. It finds 99% of a scene of upright things and 89% of a sloping floor. Sensor noise can still win by chance: under 0.1% of a blank or striped wall that fills the frame gets a shift, and about 0.2% of a wall that's nearer than the largest shift.
 
 No real camera's images have been tried, so check the default settings against yours.
