@@ -119,9 +119,8 @@ pub spec fn Model.both_views_pick(self, x: Int, y: Int, shift: Int, margin: Int)
     and beats_all(@right_totals(x - shift, y), shift, margin)
 }
 
-// Whether this is what has to be written for a pixel. It's unknown (65,535) exactly when both views
-// pick no shift by the minimum. Otherwise its confidence is the largest margin that they pick it
-// by.
+// Whether this is what has to be written for a pixel. It's unknown (65,535) exactly when no shift
+// wins by the minimum in both views. Otherwise its confidence is the smaller of the two leads.
 pub spec fn Model.is_answer(self, x: Int, y: Int, shift: Int, confidence: Int) -> Bool {
   opaque
 
