@@ -1,5 +1,5 @@
 # Depth from two cameras
-A library for C that matches aligned left and right grayscale images, and writes each left pixel's shift and confidence into your buffers. Hidden and ambiguous pixels are marked unknown, apart from [blank patches](#blank-patches-get-a-guess). It allocates nothing, starts no threads and keeps nothing between calls.
+A library for C that matches aligned left and right grayscale images, and writes each left pixel's shift and confidence into your buffers. Most hidden and ambiguous pixels are marked unknown, but [some scenes get a confident wrong shift](#where-a-shift-can-be-wrong). It allocates nothing, starts no threads and keeps nothing between calls.
 
 It compares 5 by 5 neighborhood patterns at each shift, sums those costs along eight directions (semi-global matching), and picks the cheapest shift in each view.
 
@@ -45,10 +45,18 @@ int main(void) {
 
 On one core of a shared Xeon, hosts/c/bench.c takes 25 to 40 ms for 640 by 480 pixels and 64 shifts, in a 20 MB workspace. It takes about 120 ms for 1280 by 720 and 128 shifts, in 118 MB.
 
-## Blank patches get a guess
+## Where a shift can be wrong
+These figures are for simulated 640 by 480 frames, with 64 shifts and the default settings. A wrong shift's confidence can be over 400, as high as that of a good match, so **a high confidence doesn't rule these out.**
+
+### Stripes
+**A pattern that repeats, such as a corrugated wall, can be matched to the wrong stripe.** That happens when another stripe's shift is nearer to a whole number of pixels than the true one is. A wall with a stripe every 9.4 pixels and a true shift of 30.6 got the shift 40 on over 80% of its pixels. In a trial of 200 walls, with stripes 5 to 30 pixels apart and random shifts, a third were wrong on over 10% of their pixels.
+
+Stripes can also take the shift around them. Nearly half of a striped crate at shift 40 got the shift 4, from the wall behind it.
+
+### Blank patches
 **A blank patch of any size can take the shift of the textured surface around it, and isn't marked unknown.** In a 640 by 480 frame, an overexposed doorway of 240 by 150 pixels in a textured wall got the wall's shift on 80% to 100% of its pixels, depending on the scene. So did every pixel of one that filled most of the frame. An opening can therefore look like a wall, and a blank obstacle may look as far away as what surrounds it.
 
-The confidence won't warn you. It's often above 230 there, and can be over 400, as high as that of a good match. If this matters, find the overexposed and featureless areas in the left image yourself, and treat their shifts as unknown.
+The confidence is often above 230 there. If this matters, find the overexposed and featureless areas in the left image yourself, and treat their shifts as unknown.
 
 ## What's proved
 src/model.stet defines the patterns, the eight paths' summed costs and each pixel's answer, in exact arithmetic and without the library's code. For every frame and all settings:
@@ -64,7 +72,7 @@ proved.stet shows that these follow from the model:
 - If the right image is all one shade, as from a blinded camera, every pixel is unknown.
 - No confidence is over 696.
 
-The proofs stop at the Stet source. They don't cover the machine code or the generated C header, and they assume Stet's standard library, and that your pointers and sizes are true. Nor do they say that a shift is the scene's real one, as blank patches show.
+The proofs stop at the Stet source. They don't cover the machine code or the generated C header, and they assume Stet's standard library, and that your pointers and sizes are true. Nor do they say that a shift is the scene's real one, and [it may not be](#where-a-shift-can-be-wrong).
 
 ## What's checked at run time
 That the buffers don't overlap. The header checks it on every call.
@@ -74,6 +82,6 @@ That the buffers don't overlap. The header checks it on every call.
 - **That the model is ordinary semi-global matching.** Stet's tests also compare the library with the plain matcher in tests/plain.tests.
 - **That the workspace has no idle bytes,** in that a call writes all of those that it asks for.
 - **That threads can call it at the same time,** each with its own buffers (hosts/c/sharing.c).
-- **How often the shifts are the real ones.** hosts/c/check.c uses the default settings on simulated scenes. It finds 99% of a scene of upright things and 89% of a sloping floor. Sensor noise can still win by chance: under 0.1% of a blank or striped wall that fills the frame gets a shift, and about 0.2% of a wall that's nearer than the largest shift.
+- **How often the shifts are the real ones.** hosts/c/check.c uses the default settings on simulated scenes. It finds 99% of a scene of upright things and 89% of a sloping floor. Sensor noise can still win by chance: under 0.1% of a blank wall that fills the frame gets a shift, and about 0.2% of a wall that's nearer than the largest shift.
 
 No real camera's images have been tried, so check the default settings against yours.

@@ -14,6 +14,7 @@ typedef struct {
   int x, y, width, height;
   double shift, slope;
   Finish finish;
+  double period;  // The pixels from one stripe to the next.
 } Surface;
 
 typedef struct {
@@ -63,7 +64,7 @@ static inline double brightness(const Scene *scene, Camera camera, int x, int y)
   if (!surface || surface->finish == BLANK) return 128;
 
   double across = x + (camera == RIGHT ? shift_at(surface, y) : 0) - surface->x;
-  if (surface->finish == STRIPED) return 128 + 60 * sin(fmod(across, 12) * M_PI / 6);
+  if (surface->finish == STRIPED) return 128 + 60 * sin(fmod(across, surface->period) * 2 * M_PI / surface->period);
 
   unsigned seed = (unsigned)(surface - scene->surfaces);
   return 128 + 70 * (blotches(across, y, 2, seed) + blotches(across, y, 5, seed) + blotches(across, y, 13, seed));

@@ -53,13 +53,16 @@ typedef struct {
 
 static double percent(double part, double whole) { return whole > 0 ? 100 * part / whole : 0; }
 
-static Score score(const char *name, Scene scene, int shift_count) {
+static Answer match_scene(Scene scene, int shift_count) {
   size_t pixels = (size_t)scene.width * scene.height;
   uint8_t *left = allocate(pixels), *right = allocate(pixels);
   capture(&scene, LEFT, left);
   capture(&scene, RIGHT, right);
-  Answer answer = match(scene.width, scene.height, left, right, depth_default_settings(shift_count));
+  return match(scene.width, scene.height, left, right, depth_default_settings(shift_count));
+}
 
+static Score score(const char *name, Scene scene, int shift_count) {
+  Answer answer = match_scene(scene, shift_count);
   double seen = 0, hidden = 0, found = 0, wrong = 0, ghosts = 0, blank = 0, filled = 0;
   for (int y = 2; y < scene.height - 2; y++) {
     for (int x = 2; x < scene.width - 2; x++) {
@@ -111,9 +114,9 @@ static void check_scenes(void) {
   // These can't be matched, so even a right answer would be a guess.
   struct { const char *name; Surface wall; double noise, allowed; } hopeless[] = {
     {"blank wall", {.shift = 17, .finish = BLANK}, 0, 0},
-    {"stripes", {.shift = 17, .finish = STRIPED}, 0, 0},
+    {"stripes", {.shift = 17, .finish = STRIPED, .period = 12}, 0, 0},
     {"noisy blank wall", {.shift = 17, .finish = BLANK}, 4, 0.5},
-    {"noisy stripes", {.shift = 17, .finish = STRIPED}, 4, 1},
+    {"noisy stripes", {.shift = 17, .finish = STRIPED, .period = 12}, 4, 1},
     {"wall that's too near", {.shift = 90}, 4, 1},
   };
   for (size_t i = 0; i < sizeof hopeless / sizeof *hopeless; i++) {
@@ -122,7 +125,35 @@ static void check_scenes(void) {
   }
 }
 
-// This is the hazard that README.md warns of. If these answers change, the warning has to as well.
+// The checks from here to check_limits pin the hazards that README.md warns of. If their answers
+// change, the warnings have to as well.
+
+// The percentage of an area's pixels that get a shift, in a 640 by 480 frame with 64 shifts.
+static double percent_given(const char *name, int shift, Surface area, const Surface *surfaces, int surface_count) {
+  Scene scene = {640, 480, surfaces, surface_count, 4};
+  Answer answer = match_scene(scene, 64);
+  int count = 0;
+  for (int y = area.y; y < area.y + area.height; y++) {
+    for (int x = area.x; x < area.x + area.width; x++) count += answer.shifts[y * scene.width + x] == shift;
+  }
+
+  double result = percent(count, area.width * area.height);
+  printf("%-22s shift %d on %.2f%%\n", name, shift, result);
+  return result;
+}
+
+static void check_stripes(void) {
+  // The true shift is between two whole pixels, and the next stripe's is exactly 40.
+  Surface shutter = {.width = 800, .height = 480, .shift = 30.6, .finish = STRIPED, .period = 9.4};
+  Surface frame = {.width = 640, .height = 480};
+  expect(percent_given("striped wall", 40, frame, &shutter, 1) > 80, "stripes can match the wrong stripe");
+
+  // The wall's shift is three stripes from the crate's.
+  Surface crate = {.x = 200, .y = 150, .width = 240, .height = 150, .shift = 40, .finish = STRIPED, .period = 12};
+  Surface aisle[] = {{.width = 800, .height = 480, .shift = 4}, crate};
+  expect(percent_given("striped crate", 4, crate, aisle, 2) > 45, "stripes can take the shift around them");
+}
+
 static void check_overexposed_doorway(int width, int height) {
   enum { WIDTH = 640, HEIGHT = 480, SHIFT = 20, DOOR_X = 50, DOOR_Y = 20 };
   Surface wall = {.width = 800, .height = HEIGHT, .shift = SHIFT};
@@ -183,6 +214,7 @@ static void check_fingerprint(void) {
 
 int main(void) {
   check_scenes();
+  check_stripes();
   check_overexposed_doorway(240, 150);
   check_overexposed_doorway(560, 440);
   check_limits();
