@@ -53,6 +53,11 @@ These figures are for simulated 640 by 480 frames, with 64 shifts and the defaul
 
 Stripes can also take the shift around them. Nearly half of a striped crate at shift 40 got the shift 4, from the wall behind it.
 
+### Small and thin things
+**A small obstacle can be reported as the wall behind it,** even if it has a good texture. The wall's shift went to over 90% of a box of 8 by 8 pixels, and to a third of a post that's 4 pixels wide.
+
+Larger things are missed if they can't be matched. The wall's shift went to over a third of a 32 by 32 box that was nearer than the largest shift, and to over a quarter of an 8-pixel post that only the left camera saw. A small area that's hidden from the right camera is filled in the same way.
+
 ### Blank patches
 **A blank patch of any size can take the shift of the textured surface around it, and isn't marked unknown.** In a 640 by 480 frame, an overexposed doorway of 240 by 150 pixels in a textured wall got the wall's shift on 80% to 100% of its pixels, depending on the scene. So did every pixel of one that filled most of the frame. An opening can therefore look like a wall, and a blank obstacle may look as far away as what surrounds it.
 

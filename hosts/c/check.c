@@ -154,6 +154,27 @@ static void check_stripes(void) {
   expect(percent_given("striped crate", 4, crate, aisle, 2) > 45, "stripes can take the shift around them");
 }
 
+static void check_small_things(void) {
+  enum { WALL_SHIFT = 7 };
+  Surface wall = {.width = 800, .height = 480, .shift = WALL_SHIFT};
+
+  // Each has the least percentage of it that's reported as the wall.
+  struct { const char *name; Surface thing; double missed; } things[] = {
+    {"small box", {.x = 300, .y = 200, .width = 8, .height = 8, .shift = 40}, 90},
+    {"thin post", {.x = 300, .width = 4, .height = 480, .shift = 40}, 30},
+    {"box that's too near", {.x = 300, .y = 200, .width = 32, .height = 32, .shift = 90}, 33},
+    {"post in one view", {.x = 20, .width = 8, .height = 480, .shift = 60}, 25},
+  };
+  for (size_t i = 0; i < sizeof things / sizeof *things; i++) {
+    Surface aisle[] = {wall, things[i].thing};
+    expect(percent_given(things[i].name, WALL_SHIFT, things[i].thing, aisle, 2) > things[i].missed, things[i].name);
+  }
+
+  Surface box = things[0].thing, hidden = box, aisle[] = {wall, box};
+  hidden.x -= (int)box.shift - WALL_SHIFT;
+  expect(percent_given("small hidden area", WALL_SHIFT, hidden, aisle, 2) > 90, "a small hidden area is filled in");
+}
+
 static void check_overexposed_doorway(int width, int height) {
   enum { WIDTH = 640, HEIGHT = 480, SHIFT = 20, DOOR_X = 50, DOOR_Y = 20 };
   Surface wall = {.width = 800, .height = HEIGHT, .shift = SHIFT};
@@ -215,6 +236,7 @@ static void check_fingerprint(void) {
 int main(void) {
   check_scenes();
   check_stripes();
+  check_small_things();
   check_overexposed_doorway(240, 150);
   check_overexposed_doorway(560, 440);
   check_limits();
