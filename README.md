@@ -63,6 +63,9 @@ Larger things are missed if they can't be matched. The wall's shift went to over
 
 The confidence is often above 230 there. If this matters, find the overexposed and featureless areas in the left image yourself, and treat their shifts as unknown.
 
+### Chance
+A few scattered pixels get a shift where there's nothing to match, so don't act on one pixel alone. That's under 0.1% of a noisy blank wall that fills the frame, and about 0.2% of a wall that's too near for the largest shift. Fewer shifts make it worse: the blank wall gets about 1% with 8 shifts, and 10% with 4. A blinded left camera can give a few as well, and so can either camera if it's covered but noisy.
+
 ## What's proved
 src/model.stet defines the patterns, the eight paths' summed costs and each pixel's answer, in exact arithmetic and without the library's code. For every frame and all settings:
 - An accepted call writes the model's answer for every pixel. So **a pixel gets a shift exactly when that shift clearly beats the alternatives in both views.** In each view it has to be cheaper than every other shift, and cheaper by `min_confidence` than those more than a pixel away, of which there has to be one. Its confidence is the smaller of the two leads.
@@ -74,7 +77,7 @@ src/model.stet defines the patterns, the eight paths' summed costs and each pixe
 proved.stet shows that these follow from the model:
 - A frame has just one answer, so what the buffers held before can't affect it.
 - No two left pixels match the same right pixel, and neither end of a match is within two pixels of an edge.
-- If the right image is all one shade, as from a blinded camera, every pixel is unknown.
+- If the right image is all exactly one shade, as from a blinded camera, every pixel is unknown. That isn't so for the left image.
 - No confidence is over 696.
 
 The proofs stop at the Stet source. They don't cover the machine code or the generated C header, and they assume Stet's standard library, and that your pointers and sizes are true. Nor do they say that a shift is the scene's real one, and [it may not be](#where-a-shift-can-be-wrong).
@@ -87,6 +90,6 @@ That the buffers don't overlap. The header checks it on every call.
 - **That the model is ordinary semi-global matching.** Stet's tests also compare the library with the plain matcher in tests/plain.tests.
 - **That the workspace has no idle bytes,** in that a call writes all of those that it asks for.
 - **That threads can call it at the same time,** each with its own buffers (hosts/c/sharing.c).
-- **How often the shifts are the real ones.** hosts/c/check.c uses the default settings on simulated scenes. It finds 99% of a scene of upright things and 89% of a sloping floor. Sensor noise can still win by chance: under 0.1% of a blank wall that fills the frame gets a shift, and about 0.2% of a wall that's nearer than the largest shift.
+- **How often the shifts are the real ones.** hosts/c/check.c uses the default settings on simulated scenes. It finds 99% of a scene of upright things and 89% of a sloping floor. It also has a case of each [wrong shift](#where-a-shift-can-be-wrong) above.
 
 No real camera's images have been tried, so check the default settings against yours.

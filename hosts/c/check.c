@@ -142,6 +142,12 @@ static double percent_given(const char *name, int shift, Surface area, const Sur
   return result;
 }
 
+static double percent_known(Answer answer, int pixels) {
+  int count = 0;
+  for (int i = 0; i < pixels; i++) count += answer.shifts[i] != depth_unknown;
+  return percent(count, pixels);
+}
+
 static void check_stripes(void) {
   // The true shift is between two whole pixels, and the next stripe's is exactly 40.
   Surface shutter = {.width = 800, .height = 480, .shift = 30.6, .finish = STRIPED, .period = 9.4};
@@ -173,6 +179,21 @@ static void check_small_things(void) {
   Surface box = things[0].thing, hidden = box, aisle[] = {wall, box};
   hidden.x -= (int)box.shift - WALL_SHIFT;
   expect(percent_given("small hidden area", WALL_SHIFT, hidden, aisle, 2) > 90, "a small hidden area is filled in");
+}
+
+static void check_chance_matches(void) {
+  enum { WIDTH = 640, HEIGHT = 480, PIXELS = WIDTH * HEIGHT };
+  Surface blank = {.width = 800, .height = HEIGHT, .finish = BLANK}, wall = {.width = 800, .height = HEIGHT, .shift = 7};
+  double with_8 = percent_known(match_scene((Scene){WIDTH, HEIGHT, &blank, 1, 4}, 8), PIXELS);
+  double with_4 = percent_known(match_scene((Scene){WIDTH, HEIGHT, &blank, 1, 4}, 4), PIXELS);
+  expect(0.5 < with_8 && with_8 < 1.5 && 9 < with_4 && with_4 < 11, "noise wins more often among fewer shifts");
+
+  // Glare covers all of the left image, and part of the right.
+  uint8_t *left = memset(allocate(PIXELS), 255, PIXELS), *right = allocate(PIXELS);
+  capture(&(Scene){WIDTH, HEIGHT, &wall, 1, 4}, RIGHT, right);
+  for (int y = 0; y < HEIGHT; y++) memset(right + y * WIDTH + 400, 255, WIDTH - 400);
+  double blinded = percent_known(match(WIDTH, HEIGHT, left, right, depth_default_settings(64)), PIXELS);
+  expect(0 < blinded && blinded < 0.1, "a blinded left camera can still give a few shifts");
 }
 
 static void check_overexposed_doorway(int width, int height) {
@@ -237,6 +258,7 @@ int main(void) {
   check_scenes();
   check_stripes();
   check_small_things();
+  check_chance_matches();
   check_overexposed_doorway(240, 150);
   check_overexposed_doorway(560, 440);
   check_limits();
