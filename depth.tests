@@ -96,6 +96,10 @@ test "an undersized workspace is refused with the size that's just enough" {
   expect refusal(frame, usual, Buffers(needed, 120)) is none
 }
 
+// README.md's figures were measured with these, and callers filter by the confidences they give.
+expect default_settings(64)
+  == Settings { shift_count: 64, step_penalty: 20, jump_penalty: 60, min_confidence: 130 }
+
 test workspace_size {
   5, 5, 1        => 1102
   36, 5, 32      => 8480

@@ -99,11 +99,11 @@ static void check_scenes(void) {
     {.x = 900, .y = 0, .width = 30, .height = 720, .shift = 33},
   };
   Score crate = score("crate and post", (Scene){1280, 720, aisle, 3, 4}, 128);
-  expect(crate.found > 95 && crate.wrong < 0.2, "near and far things get their shifts");
+  expect(crate.found > 98.5 && crate.wrong < 0.2, "near and far things get their shifts");
   expect(crate.ghosts < 1, "what they hide is unknown");
 
   Score floor = score_wall("sloping floor", (Surface){.shift = 5, .slope = 0.2}, 4);
-  expect(floor.found > 85 && floor.wrong < 0.1, "a floor gets its shifts");
+  expect(floor.found > 88.5 && floor.wrong < 0.1, "a floor gets its shifts");
 
   Surface labeled[] = {
     {.width = 400, .height = 120, .shift = 20},
@@ -115,9 +115,9 @@ static void check_scenes(void) {
   struct { const char *name; Surface wall; double noise, allowed; } hopeless[] = {
     {"blank wall", {.shift = 17, .finish = BLANK}, 0, 0},
     {"stripes", {.shift = 17, .finish = STRIPED, .period = 12}, 0, 0},
-    {"noisy blank wall", {.shift = 17, .finish = BLANK}, 4, 0.5},
-    {"noisy stripes", {.shift = 17, .finish = STRIPED, .period = 12}, 4, 1},
-    {"wall that's too near", {.shift = 90}, 4, 1},
+    {"noisy blank wall", {.shift = 17, .finish = BLANK}, 4, 0.1},
+    {"noisy stripes", {.shift = 17, .finish = STRIPED, .period = 12}, 4, 0.1},
+    {"wall that's too near", {.shift = 90}, 4, 0.25},
   };
   for (size_t i = 0; i < sizeof hopeless / sizeof *hopeless; i++) {
     Score guesses = score_wall(hopeless[i].name, hopeless[i].wall, hopeless[i].noise);
