@@ -125,20 +125,31 @@ static void check_scenes(void) {
   }
 }
 
-// The checks from here to check_limits pin the hazards that README.md warns of. If their answers
-// change, the warnings have to as well.
+// Percentages, of all of a surface's pixels in the left image.
+typedef struct {
+  double found;      // How many got their shift to within a pixel.
+  double wrong;      // How many got another shift.
+  double like_wall;  // How many got exactly the shift of the scene's first surface.
+} Shares;
 
-// The percentage of an area's pixels that get a shift, in a 640 by 480 frame with 64 shifts.
-static double percent_given(const char *name, int shift, Surface area, const Surface *surfaces, int surface_count) {
+// Matches a 640 by 480 frame with 64 shifts, and says what became of one surface in it.
+static Shares shares(const char *name, Surface surface, const Surface *surfaces, int surface_count) {
   Scene scene = {640, 480, surfaces, surface_count, 4};
   Answer answer = match_scene(scene, 64);
-  int count = 0;
-  for (int y = area.y; y < area.y + area.height; y++) {
-    for (int x = area.x; x < area.x + area.width; x++) count += answer.shifts[y * scene.width + x] == shift;
+  double all = 0, found = 0, wrong = 0, like_wall = 0;
+  for (int y = surface.y; y < surface.y + surface.height; y++) {
+    for (int x = surface.x; x < smaller(surface.x + surface.width, scene.width); x++) {
+      int shift = answer.shifts[y * scene.width + x];
+      bool is_right = fabs(shift - shift_at(&surface, y)) <= 1;
+      all++;
+      found += is_right;
+      wrong += shift != depth_unknown && !is_right;
+      like_wall += shift == surfaces[0].shift;
+    }
   }
 
-  double result = percent(count, area.width * area.height);
-  printf("%-22s shift %d on %.2f%%\n", name, shift, result);
+  Shares result = {percent(found, all), percent(wrong, all), percent(like_wall, all)};
+  printf("%-22s found %6.2f%%, wrong %.2f%%\n", name, result.found, result.wrong);
   return result;
 }
 
@@ -148,37 +159,42 @@ static double percent_known(Answer answer, int pixels) {
   return percent(count, pixels);
 }
 
+static void check_good_surfaces(void) {
+  Surface wall = {.width = 800, .height = 480, .shift = 7}, floor = {.width = 800, .height = 480, .shift = 5, .slope = 0.1};
+  expect(shares("textured wall", wall, &wall, 1).like_wall > 96.5, "a textured wall is found");
+  expect(shares("floor", floor, &floor, 1).found > 88, "a floor is found");
+}
+
 static void check_stripes(void) {
   // The true shift is between two whole pixels, and the next stripe's is exactly 40.
   Surface shutter = {.width = 800, .height = 480, .shift = 30.6, .finish = STRIPED, .period = 9.4};
-  Surface frame = {.width = 640, .height = 480};
-  expect(percent_given("striped wall", 40, frame, &shutter, 1) > 80, "stripes can match the wrong stripe");
+  expect(shares("striped wall", shutter, &shutter, 1).wrong < 0.1, "stripes seldom match the wrong stripe");
 
   // The wall's shift is three stripes from the crate's.
   Surface crate = {.x = 200, .y = 150, .width = 240, .height = 150, .shift = 40, .finish = STRIPED, .period = 12};
   Surface aisle[] = {{.width = 800, .height = 480, .shift = 4}, crate};
-  expect(percent_given("striped crate", 4, crate, aisle, 2) > 45, "stripes can take the shift around them");
+  expect(shares("striped crate", crate, aisle, 2).wrong < 1.5, "stripes seldom take the shift around them");
 }
 
 static void check_small_things(void) {
   enum { WALL_SHIFT = 7 };
   Surface wall = {.width = 800, .height = 480, .shift = WALL_SHIFT};
 
-  // Each has the least percentage of it that's reported as the wall.
+  // Each has a limit on the percentage of it that's reported as the wall.
   struct { const char *name; Surface thing; double missed; } things[] = {
-    {"small box", {.x = 300, .y = 200, .width = 8, .height = 8, .shift = 40}, 90},
-    {"thin post", {.x = 300, .width = 4, .height = 480, .shift = 40}, 30},
-    {"box that's too near", {.x = 300, .y = 200, .width = 32, .height = 32, .shift = 90}, 33},
-    {"post in one view", {.x = 20, .width = 8, .height = 480, .shift = 60}, 25},
+    {"small box", {.x = 300, .y = 200, .width = 8, .height = 8, .shift = 40}, 10},
+    {"thin post", {.x = 300, .width = 4, .height = 480, .shift = 40}, 3},
+    {"box that's too near", {.x = 300, .y = 200, .width = 32, .height = 32, .shift = 90}, 4},
+    {"post in one view", {.x = 20, .width = 8, .height = 480, .shift = 60}, 3},
   };
   for (size_t i = 0; i < sizeof things / sizeof *things; i++) {
     Surface aisle[] = {wall, things[i].thing};
-    expect(percent_given(things[i].name, WALL_SHIFT, things[i].thing, aisle, 2) > things[i].missed, things[i].name);
+    expect(shares(things[i].name, things[i].thing, aisle, 2).like_wall < things[i].missed, things[i].name);
   }
 
   Surface box = things[0].thing, hidden = box, aisle[] = {wall, box};
   hidden.x -= (int)box.shift - WALL_SHIFT;
-  expect(percent_given("small hidden area", WALL_SHIFT, hidden, aisle, 2) > 90, "a small hidden area is filled in");
+  expect(shares("small hidden area", hidden, aisle, 2).like_wall < 50, "most of a small hidden area isn't filled in");
 }
 
 static void check_chance_matches(void) {
@@ -193,7 +209,7 @@ static void check_chance_matches(void) {
   capture(&(Scene){WIDTH, HEIGHT, &wall, 1, 4}, RIGHT, right);
   for (int y = 0; y < HEIGHT; y++) memset(right + y * WIDTH + 400, 255, WIDTH - 400);
   double blinded = percent_known(match(WIDTH, HEIGHT, left, right, depth_default_settings(64)), PIXELS);
-  expect(0 < blinded && blinded < 0.1, "a blinded left camera can still give a few shifts");
+  expect(blinded == 0, "a blinded left camera gives no shifts");
 }
 
 static void check_overexposed_doorway(int width, int height) {
@@ -209,13 +225,11 @@ static void check_overexposed_doorway(int width, int height) {
   }
 
   Answer answer = match(WIDTH, HEIGHT, left, right, depth_default_settings(64));
-  int like_wall = 0;
-  for (int y = DOOR_Y; y < DOOR_Y + height; y++) {
-    for (int x = DOOR_X; x < DOOR_X + width; x++) {
-      like_wall += answer.shifts[y * WIDTH + x] == SHIFT && answer.confidences[y * WIDTH + x] > 230;
-    }
+  int known = 0;
+  for (int y = DOOR_Y + 2; y < DOOR_Y + height - 2; y++) {
+    for (int x = DOOR_X + 2; x < DOOR_X + width - 2; x++) known += answer.shifts[y * WIDTH + x] != depth_unknown;
   }
-  expect(like_wall == width * height, "a large blank patch takes the shift around it, with a high confidence");
+  expect(known == 0, "an overexposed doorway is unknown, but for its outer two pixels");
 }
 
 static void check_limits(void) {
@@ -256,6 +270,7 @@ static void check_fingerprint(void) {
 
 int main(void) {
   check_scenes();
+  check_good_surfaces();
   check_stripes();
   check_small_things();
   check_chance_matches();
