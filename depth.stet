@@ -30,6 +30,9 @@ pub data Settings {
   jump_penalty: Int,
   // The lead in summed cost that a shift needs over the alternatives. From 1 to 65,535.
   min_confidence: Int,
+  // The lead that a shift needs in its patterns' cost alone, summed over the 5 by 5 pixels around
+  // its own. From 0 to 600. With 0, a shift needs none, and a blank patch can get one.
+  min_support: Int,
 }
 
 // Why a call was refused. If several apply, it's the first of them.
@@ -39,6 +42,7 @@ pub type Problem =
   | bad_shift_count
   | bad_penalties
   | bad_min_confidence
+  | bad_min_support
   // An image's stride is less than the width, or it has too few bytes for its rows.
   | bad_image
   // The shifts or the confidences have fewer than width * height items.
@@ -48,7 +52,7 @@ pub type Problem =
 
 // Returns settings that suit most scenes.
 export fn default_settings(shift_count: Int) -> Settings {
-  Settings { shift_count, step_penalty: 20, jump_penalty: 60, min_confidence: 130 }
+  Settings { shift_count, step_penalty: 20, jump_penalty: 60, min_confidence: 130, min_support: 40 }
 }
 
 // Returns the exact number of bytes of workspace that `match_frame` needs.
@@ -124,6 +128,7 @@ export fn match_frame(
   (step, jump) = (settings.step_penalty, settings.jump_penalty)
   if not 0 <= step <= jump <= paths.max_penalty { fail :bad_penalties }
   if not 1 <= settings.min_confidence <= 65_535 { fail :bad_min_confidence }
+  if not 0 <= settings.min_support <= 600 { fail :bad_min_support }
   if not frame.left.holds(frame.width, frame.height) { fail :bad_image }
   if not frame.right.holds(frame.width, frame.height) { fail :bad_image }
   pixel_count = frame.width * frame.height
@@ -179,6 +184,7 @@ spec fn first_problem(frame: Frame, settings: Settings, output_size: Int) -> Pro
   if size_problem(width, height, settings.shift_count) is some(problem) { return problem }
   if not 0 <= settings.step_penalty <= settings.jump_penalty <= 63 { return :bad_penalties }
   if not 1 <= settings.min_confidence <= 65_535 { return :bad_min_confidence }
+  if not 0 <= settings.min_support <= 600 { return :bad_min_support }
   if not is_whole(frame.left, width, height) { return :bad_image }
   if not is_whole(frame.right, width, height) { return :bad_image }
   if output_size < width * height { return :output_too_small }

@@ -79,7 +79,7 @@ test "any small frame gets the plain answers" (
 
   found = matched(
     frame,
-    Settings { shift_count, step_penalty: 9, jump_penalty: 41, min_confidence: 50 },
+    Settings { shift_count, step_penalty: 9, jump_penalty: 41, min_confidence: 50, min_support: 0 },
     junk,
   )
   expected =
@@ -97,8 +97,13 @@ test "an undersized workspace is refused with the size that's just enough" {
 }
 
 // README.md's figures were measured with these, and callers filter by the confidences they give.
-expect default_settings(64)
-  == Settings { shift_count: 64, step_penalty: 20, jump_penalty: 60, min_confidence: 130 }
+expect default_settings(64) == Settings {
+  shift_count: 64,
+  step_penalty: 20,
+  jump_penalty: 60,
+  min_confidence: 130,
+  min_support: 40,
+}
 
 test workspace_size {
   5, 5, 1        => 1102
@@ -142,6 +147,13 @@ test "penalties have to be in order and in range" {
   expect refusal(frame, Settings { ..usual, step_penalty: 63, jump_penalty: 63 }) is none
 }
 
+test "the minimum support is from 0 to 600" {
+  frame = frame_of(picture, picture)
+  bad = each(Int.min_value(), -1, 601, 65_576, Int.max_value())
+  expect refusal(frame, Settings { ..usual, min_support: bad }) == :bad_min_support
+  expect refusal(frame, Settings { ..usual, min_support: each(0, 600) }) is none
+}
+
 test "an image that doesn't hold its rows is refused" {
   frame = frame_of(picture, picture)
   (size, stride) = each((119, 12), (120, 11), (120, 13), (120, -12), (120, Int.max_value()))
@@ -163,20 +175,22 @@ test "of several reasons for a refusal, the first is given" {
     :bad_shift_count,
     :bad_penalties,
     :bad_min_confidence,
+    :bad_min_support,
     :bad_image,
     :output_too_small,
     :workspace_too_small(5008),
   ]
 
   // The call has this reason and all of the later ones.
-  first = each(0..7)
+  first = each(0..8)
   var frame = frame_of(picture, picture), settings = copy usual
   if first <= 0 { frame.height = 0 }
   if first <= 1 { settings.shift_count = 0 }
   if first <= 2 { settings.jump_penalty = 64 }
   if first <= 3 { settings.min_confidence = 0 }
-  if first <= 4 { frame.right.stride = 11 }
-  buffers = Buffers(0, if first <= 5 { 119 } else { 120 })
+  if first <= 4 { settings.min_support = each(-1, 601) }
+  if first <= 5 { frame.right.stride = 11 }
+  buffers = Buffers(0, if first <= 6 { 119 } else { 120 })
   expect refusal(frame, settings, buffers) == reasons[first]
 }
 

@@ -258,7 +258,7 @@ static void check_fingerprint(void) {
   }
   for (int i = 0; i < WIDTH * HEIGHT; i++) right[i] = left[(i + (i % WIDTH < 20 ? 66 : 15 + i / WIDTH / 4)) % (WIDTH * HEIGHT)];
 
-  depth_Settings settings = {70, 12, 60, 1};
+  depth_Settings settings = {70, 12, 60, 1, 0};
   Answer answer = match(WIDTH, HEIGHT, left, right, settings);
   expect(fingerprint(answer, WIDTH * HEIGHT) == 215382555, "the vector code gives the plain matcher's answers");
 

@@ -40,7 +40,8 @@ static depth_Frame any_frame(int width, int height, int shift_count) {
 static depth_Settings any_settings(int shift_count) {
   int jump = below(2) ? below(64) : ONE_OF(0, 60, 63);
   int step = below(2) ? below(jump + 1) : ONE_OF(0, jump);
-  return (depth_Settings){shift_count, step, jump, ONE_OF(1, 1, 20, 130)};
+  int min_support = below(3) ? ONE_OF(0, 1, 40) : below(601);
+  return (depth_Settings){shift_count, step, jump, ONE_OF(1, 1, 20, 130), min_support};
 }
 
 static long frame_count, pixel_count, known_count;
