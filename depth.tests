@@ -63,6 +63,7 @@ test "any small frame gets the plain answers" (
   width: Length,
   height: Length,
   shift_count: Length,
+  min_support: u8,
   padding: (Padding, Padding),
   junk: u8,
   seed: u64,
@@ -77,15 +78,61 @@ test "any small frame gets the plain answers" (
     right: Image { pixels: right_pixels, stride: width + padding.1 },
   }
 
-  found = matched(
-    frame,
-    Settings { shift_count, step_penalty: 9, jump_penalty: 41, min_confidence: 50, min_support: 0 },
-    junk,
-  )
-  expected =
-    plain.matches(left, right, Rules { shift_count, step: 9, jump: 41, min_confidence: 50 })
+  settings = Settings {
+    shift_count,
+    step_penalty: 9,
+    jump_penalty: 41,
+    min_confidence: 50,
+    min_support,
+  }
+
+  found = matched(frame, settings, junk)
+  rules = Rules { shift_count, step: 9, jump: 41, min_confidence: 50, min_support }
+  expected = plain.matches(left, right, rules)
   expect found.shifts == expected.map(pixel => u16(pixel?.shift else 65_535))
   expect found.confidences == expected.map(pixel => u16(pixel?.confidence else 0))
+}
+
+fn digits(rows: [Str]) -> Picture {
+  pixels = rows.join("").bytes.map(digit => digit - '0')
+  Picture { width: rows[0].size, height: rows.size, pixels }
+}
+
+test "a shift stays, with its confidence, until more support is asked for than it has" {
+  left = digits([
+    "98796170732117",
+    "11930062054035",
+    "44286212113066",
+    "34622736469073",
+    "46485722184790",
+    "81550782478205",
+  ])
+  right = digits([
+    "79617099768980",
+    "93006212420715",
+    "28621231617092",
+    "62273626958348",
+    "48572237244063",
+    "55078262678660",
+  ])
+
+  // Both views pick shift 2 in columns 4 to 11 of rows 2 and 3, and nothing elsewhere.
+  confidences = [[129, 108, 69, 79, 5, 22, 50, 14], [170, 150, 138, 97, 84, 71, 63, 5]]
+  supports = [[338, 289, 221, 169, 142, 63, 15, -25], [342, 291, 224, 171, 143, 62, 10, -30]]
+  for min_support in 0..=600 {
+    var expected = List.filled(14 * 6, (unknown, u16(0)))
+    for row in 0..2 {
+      for column in 0..8 {
+        if min_support == 0 or supports[row][column] >= min_support {
+          expected[(row + 2) * 14 + column + 4] = (2, u16(confidences[row][column]))
+        }
+      }
+    }
+
+    settings = Settings { ..default_settings(5), min_confidence: 1, min_support }
+    found = matched(frame_of(left, right), settings)
+    expect List.filled_by(14 * 6, i => (found.shifts[i], found.confidences[i])) == expected
+  }
 }
 
 test "an undersized workspace is refused with the size that's just enough" {

@@ -34,12 +34,14 @@ test "a frame's matches are the plain ones" (
   seed: u64,
 ) {
   crate = Crate { from_x: 9, to_x: 16, from_y: 3, to_y: 8, shift: near }
-  (left, right) = scenes.crate_and_wall(width, height, far, crate, seed, sim.one_of([2, 256]))
+  (clear, right) = scenes.crate_and_wall(width, height, far, crate, seed, sim.one_of([2, 256]))
+  left = scenes.with_glare(clear, Sim.below(20), Sim.below(4))
   rules = Rules {
     shift_count: 1 + Sim.below(20),
     step: penalties.step,
     jump: penalties.jump,
     min_confidence: sim.one_of([1, 20, 130]),
+    min_support: sim.one_of([0, 1, 40, Sim.below(300)]),
   }
 
   expect matches(left, right, rules) == plain.matches(left, right, rules)
@@ -48,7 +50,14 @@ test "a frame's matches are the plain ones" (
 test "so are those of shifts on both sides of a block's edge" {
   crate = Crate { from_x: 66, to_x: 82, from_y: 0, to_y: 8, shift: 64 }
   (left, right) = scenes.crate_and_wall(90, 8, 31, crate, 1)
-  rules = Rules { shift_count: each(32, 33, 64, 65), step: 12, jump: 60, min_confidence: 1 }
+  rules = Rules {
+    shift_count: each(32, 33, 64, 65),
+    step: 12,
+    jump: 60,
+    min_confidence: 1,
+    min_support: each(0, 40),
+  }
+
   found = matches(left, right, rules)
   expect found == plain.matches(left, right, rules)
   expect found.any(pixel => pixel?.shift == 31)

@@ -80,22 +80,27 @@ fn extend_path(take before: List<Int>, row: [Int], step: Int, jump: Int) -> List
 
 pub data Match { shift: Int, confidence: Int }
 
+// Returns the lowest cost of the shifts that are more than a pixel from this one.
+fn lowest_apart(by_shift: [Int], shift: Int) -> Int? {
+  var others = List<Int>()
+  for other, cost in by_shift {
+    if (other - shift).abs() > 1 { others.push(cost) }
+  }
+
+  others.min()
+}
+
 // Returns the cheapest shift, if it's the only one, with its lead over those more than a pixel
 // away.
 fn winner(by_shift: [Int]) -> Match? {
   best = try by_shift.min()
   if by_shift.count(total => total == best) > 1 { return none }
   shift = try by_shift.find(best)
-  var others = List<Int>()
-  for other, total in by_shift {
-    if (other - shift).abs() > 1 { others.push(total) }
-  }
-
-  rival = try others.min()
+  rival = try lowest_apart(by_shift, shift)
   Match { shift, confidence: rival - best }
 }
 
-// Returns what's reported for the left pixel (x, y), given every pixel's totals.
+// Returns what both views pick for the left pixel (x, y), given every pixel's totals.
 pub fn reported(sums: Volume, x: Int, y: Int, min_confidence: Int) -> Match? {
   left = try winner(try sums.get((x, y)))
   var right_totals = List<Int>()
@@ -111,12 +116,37 @@ pub fn reported(sums: Volume, x: Int, y: Int, min_confidence: Int) -> Match? {
   Match { shift: left.shift, confidence: min(left.confidence, right.confidence) }
 }
 
-pub data Rules { shift_count: Int, step: Int, jump: Int, min_confidence: Int }
+// Returns a shift's cost at the pixel nearest to (x, y) that has one.
+fn nearest_cost(left: Picture, volume: Volume, x: Int, y: Int, shift: Int) -> Int {
+  nearest = (x.clamp(2 + shift, left.width - 3), y.clamp(2, left.height - 3))
+  volume.get(nearest)?.get(shift) else panic("the shift is in view somewhere")
+}
+
+// Returns the support of a shift at the left pixel (x, y), or none if it has no alternative.
+pub fn support(left: Picture, volume: Volume, x: Int, y: Int, shift: Int) -> Int? {
+  var local_costs = List.filled(try volume.get((x, y))?.size, 0), shades = Set<u8>()
+  for v in y - 2..=y + 2 {
+    for u in x - 2..=x + 2 {
+      shades.add(left.at(u, v))
+      for d in 0..local_costs.size { local_costs[d] += nearest_cost(left, volume, u, v, d) }
+    }
+  }
+
+  rival = try lowest_apart(local_costs, shift)
+  if shades.size == 1 { 0 } else { rival - local_costs[shift] }
+}
+
+pub data Rules { shift_count: Int, step: Int, jump: Int, min_confidence: Int, min_support: Int = 0 }
 
 // Returns what's reported for each pixel of the left picture, row by row.
 pub fn matches(left: Picture, right: Picture, rules: Rules) -> List<Match?> {
-  sums = totals(costs(left, right, rules.shift_count), rules.step, rules.jump)
+  volume = costs(left, right, rules.shift_count)
+  sums = totals(volume, rules.step, rules.jump)
   List.filled_by(left.pixels.size, i => {
-    reported(sums, i % left.width, i / left.width, rules.min_confidence)
+    (x, y) = (i % left.width, i / left.width)
+    found = try reported(sums, x, y, rules.min_confidence)
+    if rules.min_support == 0 { return found }
+    lead = try support(left, volume, x, y, found.shift)
+    if lead >= rules.min_support { found } else { none }
   })
 }

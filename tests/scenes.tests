@@ -37,3 +37,12 @@ pub fn crate_and_wall(
 
   (Picture { width, height, pixels: left }, Picture { width, height, pixels: right })
 }
+
+// The same picture with glare, which turns a square of 7 by 7 pixels white from (x, y) on.
+pub fn with_glare(take picture: Picture, x: Int, y: Int) -> Picture {
+  for v in y..min(y + 7, picture.height) {
+    for u in x..min(x + 7, picture.width) { picture.pixels[v * picture.width + u] = 255 }
+  }
+
+  picture
+}

@@ -20,8 +20,16 @@ static uint8_t *dots(size_t size, int shades) {
   return pixels;
 }
 
-// Upright bands that each have their own shift, with some pixels that don't match. Each image has
-// its own padding.
+// Half of the patches have a speck, so that some neighborhoods are one shade but for a single pixel.
+static void add_blank_patch(uint8_t *pixels, int width, int height, int stride) {
+  int columns = smaller(5 + below(4), width), rows = smaller(5 + below(4), height), shade = ONE_OF(0, 128, 255);
+  int x = below(width - columns + 1), y = below(height - rows + 1), speck = below(columns * rows);
+  for (int row = 0; row < rows; row++) memset(pixels + (y + row) * stride + x, shade, (size_t)columns);
+  if (below(2)) pixels[(y + speck / columns) * stride + x + speck % columns] ^= 1;
+}
+
+// Upright bands that each have their own shift, with some pixels that don't match, and some
+// blank patches in the left image. Each image has its own padding.
 static depth_Frame any_frame(int width, int height, int shift_count) {
   int left_stride = width + ONE_OF(0, 1, 3, 32, 61), right_stride = width + ONE_OF(0, 1, 3, 32, 61);
   size_t left_size = (size_t)(height - 1) * left_stride + width, right_size = (size_t)(height - 1) * right_stride + width;
@@ -34,6 +42,7 @@ static depth_Frame any_frame(int width, int height, int shift_count) {
       if (below(100) >= percent_unmatched) left[y * left_stride + x] = right[y * right_stride + x - shift];
     }
   }
+  for (int patch = below(2 + width * height / 200); patch > 0; patch--) add_blank_patch(left, width, height, left_stride);
   return (depth_Frame){width, height, {{left, left_size}, left_stride}, {{right, right_size}, right_stride}};
 }
 

@@ -88,6 +88,38 @@ static Winner right_winner(Volume totals, int x, int y) {
   return winner(by_shift, count);
 }
 
+static int clamped(int n, int low, int high) { return n < low ? low : smaller(n, high); }
+
+// A shift's cost over the 5 by 5 pixels around (x, y). One that has none counts as the nearest that has.
+static int local_cost(Volume costs, int x, int y, int shift) {
+  int sum = 0;
+  for (int dy = -2; dy <= 2; dy++) {
+    for (int dx = -2; dx <= 2; dx++) {
+      sum += numbers_at(costs, clamped(x + dx, 2 + shift, costs.width - 3), clamped(y + dy, 2, costs.height - 3))[shift];
+    }
+  }
+  return sum;
+}
+
+static bool is_one_shade(depth_Image image, int x, int y) {
+  for (int dy = -2; dy <= 2; dy++) {
+    for (int dx = -2; dx <= 2; dx++) {
+      if (image.pixels.data[(y + dy) * image.stride + x + dx] != image.pixels.data[y * image.stride + x]) return false;
+    }
+  }
+  return true;
+}
+
+// The support of a shift that has won, and so has an alternative.
+static int support(depth_Image left, Volume costs, int x, int y, int shift) {
+  if (is_one_shade(left, x, y)) return 0;
+  int rival = INT_MAX;
+  for (int other = 0; other < shifts_in_view(costs, x, y); other++) {
+    if (abs(other - shift) > 1) rival = smaller(rival, local_cost(costs, x, y, other));
+  }
+  return rival - local_cost(costs, x, y, shift);
+}
+
 static void plain_match(const depth_Frame *frame, const depth_Settings *settings, uint16_t *shifts, uint16_t *confidences) {
   int width = (int)frame->width, height = (int)frame->height, shift_count = smaller((int)settings->shift_count, width);
   Volume costs = new_volume(width, height, shift_count), totals = new_volume(width, height, shift_count);
@@ -109,7 +141,8 @@ static void plain_match(const depth_Frame *frame, const depth_Settings *settings
     Winner left = winner(numbers_at(totals, x, y), shifts_in_view(totals, x, y));
     Winner right = right_winner(totals, x - left.shift, y);
     int confidence = smaller(left.lead, right.lead);
-    bool is_reported = left.shift == right.shift && confidence >= settings->min_confidence;
+    bool is_reported = left.shift == right.shift && confidence >= settings->min_confidence
+      && (settings->min_support == 0 || support(frame->left, costs, x, y, left.shift) >= settings->min_support);
     shifts[i] = is_reported ? left.shift : depth_unknown;
     confidences[i] = is_reported ? confidence : 0;
   }
