@@ -103,8 +103,9 @@ export fn match_frame(
       and confidences[pixels..] == (old confidences)[pixels..]
   }
 
-  // A pixel gets a shift exactly when that clearly beats the alternatives in both views, going by
-  // the sums that src/model.stet defines. Its confidence is the smaller of its two leads.
+  // A pixel gets a shift exactly when that clearly beats the alternatives in both views and has
+  // the support asked for, as src/model.stet defines them. Its confidence is the smaller of its two
+  // leads.
   claim if succeeds {
     every i in 0..frame.width * frame.height {
       model_of(frame, settings).is_answer_at(i, shifts[i], confidences[i])
@@ -143,6 +144,7 @@ export fn match_frame(
     right: Rows { pixels: frame.right.pixels, stride: frame.right.stride },
     penalties: Penalties { step: u8(step), jump: u8(jump) },
     min_confidence: u16(settings.min_confidence),
+    min_support: u16(settings.min_support),
   }
 
   prove job.model() == model_of(frame, settings)
@@ -160,6 +162,7 @@ spec fn model_of(frame: Frame, settings: Settings) -> Model {
     step_penalty: settings.step_penalty,
     jump_penalty: settings.jump_penalty,
     min_confidence: settings.min_confidence,
+    min_support: settings.min_support,
   }
 }
 

@@ -1,7 +1,7 @@
 // What must never happen to the robot. `match_frame` claims that it writes the model's answers, so
 // these hold for it too. They'd also catch a mistake that the code and the model share.
 
-import ./src/model { Model }
+import ./src/model { Model, Photo }
 import ./src/views { unknown }
 
 pub spec data Answer { shift: Int, confidence: Int }
@@ -28,6 +28,54 @@ pub proof fn matches_stay_inside(model: Model, x: Int, y: Int, shift: Int, confi
   claim model.has_pixel(x, y) and model.has_pixel(x - shift, y)
 }
 
+// Asking for more support only turns pixels unknown. It never adds or changes a shift, or changes
+// the confidence of one that stays.
+pub proof fn more_support_only_removes(
+  model: Model,
+  more: Int,
+  x: Int,
+  y: Int,
+  before: Answer,
+  after: Answer,
+) {
+  spec strict = Model { ..model, min_support: more }
+
+  require model.min_confidence >= 1, 0 <= model.min_support <= more
+  require model.is_answer(x, y, before.shift, before.confidence)
+  require strict.is_answer(x, y, after.shift, after.confidence)
+
+  claim after == before or after == Answer { shift: unknown, confidence: 0 }
+
+  if after.shift != unknown {
+    totals_ignore_support(model, more, x, y)
+    totals_ignore_support(model, more, x - after.shift, y)
+    prove every u: Int, v: Int, d: Int { strict.cost(u, v, d) == model.cost(u, v, d) }
+    prove every u: Int, d: Int { strict.column_cost(u, y, d) == model.column_cost(u, y, d) }
+    prove every d: Int { strict.local_cost(x, y, d) == model.local_cost(x, y, d) }
+    prove model.has_support(x, y, after.shift)
+    prove model.is_answer(x, y, after.shift, after.confidence)
+  }
+}
+
+// If any support is asked for, a pixel whose neighborhood in the left image is all one shade, as in
+// an overexposed doorway, is unknown.
+pub proof fn blank_patch_is_unknown(model: Model, shade: u8, x: Int, y: Int, answer: Answer) {
+  require model.min_support > 0, model.is_answer(x, y, answer.shift, answer.confidence)
+  require every u in x..x + 5, v in y..y + 5 { model.left.at(u, v) == shade }
+  claim answer.shift == unknown
+}
+
+// So a left camera that's covered or blinded, and sees one shade, then gives no depth at all.
+pub proof fn blind_left_camera_matches_nothing(model: Model, x: Int, y: Int, answer: Answer) {
+  require model.min_support > 0, model.is_answer(x, y, answer.shift, answer.confidence)
+  require is_one_shade(model, model.left)
+  claim answer.shift == unknown
+
+  if answer.shift != unknown {
+    matches_stay_inside(model, x, y, answer.shift, answer.confidence)
+  }
+}
+
 // A right camera that's covered or blinded, and sees one shade, gives no depth at all.
 pub proof fn blind_camera_matches_nothing(
   model: Model,
@@ -36,7 +84,9 @@ pub proof fn blind_camera_matches_nothing(
   shift: Int,
   confidence: Int,
 ) {
-  require has_valid_settings(model), is_right_blank(model), model.is_answer(x, y, shift, confidence)
+  require has_valid_settings(model),
+    is_one_shade(model, model.right),
+    model.is_answer(x, y, shift, confidence)
   claim shift == unknown
 
   if shift != unknown {
@@ -70,10 +120,8 @@ spec fn has_valid_settings(model: Model) -> Bool {
   0 <= model.step_penalty <= model.jump_penalty <= 63 and model.min_confidence >= 1
 }
 
-spec fn is_right_blank(model: Model) -> Bool {
-  every x in 0..model.columns + 4, y in 0..model.rows + 4 {
-    model.right.at(x, y) == model.right.at(0, 0)
-  }
+spec fn is_one_shade(model: Model, photo: Photo) -> Bool {
+  every x in 0..model.columns + 4, y in 0..model.rows + 4 { photo.at(x, y) == photo.at(0, 0) }
 }
 
 spec fn is_flat(costs: [Int], level: Int) -> Bool {
@@ -81,7 +129,7 @@ spec fn is_flat(costs: [Int], level: Int) -> Bool {
 }
 
 proof fn blank_paths_are_flat(model: Model, x: Int, y: Int, dx: Int, dy: Int) {
-  require has_valid_settings(model), is_right_blank(model), dx != 0 or dy != 0
+  require has_valid_settings(model), is_one_shade(model, model.right), dx != 0 or dy != 0
   decreases 2
     + (if dx > 0 { x } else { model.columns - x })
     + (if dy > 0 { y } else { model.rows - y })
@@ -93,5 +141,43 @@ proof fn blank_paths_are_flat(model: Model, x: Int, y: Int, dx: Int, dy: Int) {
     prove every d in 0..model.shifts_in_view(x) { model.penalty(before, x, d) == 0 }
     prove every u in 0..model.columns, n in 0..24 { not model.right.is_darker(u, y, n) }
     prove every d in 0..model.shifts_in_view(x) { model.cost(x, y, d) == model.cost(x, y, 0) }
+  }
+}
+
+proof fn paths_ignore_support(model: Model, min_support: Int, x: Int, y: Int, dx: Int, dy: Int) {
+  spec other = Model { ..model, min_support }
+
+  require dx != 0 or dy != 0
+  decreases 2
+    + (if dx > 0 { x } else { model.columns - x })
+    + (if dy > 0 { y } else { model.rows - y })
+
+  claim other.path(x, y, dx, dy) == model.path(x, y, dx, dy)
+
+  if model.has_pixel(x, y) {
+    paths_ignore_support(model, min_support, x - dx, y - dy, dx, dy)
+    before = model.path(x - dx, y - dy, dx, dy)
+    prove every d in 0..model.shifts_in_view(x) { other.cost(x, y, d) == model.cost(x, y, d) }
+    prove every d in 0..model.shifts_in_view(x) {
+      other.penalty(before, x, d) == model.penalty(before, x, d)
+    }
+  }
+}
+
+proof fn totals_ignore_support(model: Model, min_support: Int, x: Int, y: Int) {
+  spec other = Model { ..model, min_support }
+  claim other.left_totals(x, y) == model.left_totals(x, y)
+  claim other.right_totals(x, y) == model.right_totals(x, y)
+
+  if model.has_pixel(x, y) {
+    prove every u in 0..model.columns, d in 0..model.shifts_in_view(u) {
+      other.total(u, y, d) == model.total(u, y, d)
+    } by {
+      prove every dx in -1..2, dy in -1..2 {
+        if dx != 0 or dy != 0 { other.path(u, y, dx, dy) == model.path(u, y, dx, dy) }
+      } by {
+        paths_ignore_support(model, min_support, u, y, dx, dy)
+      }
+    }
   }
 }

@@ -26,6 +26,7 @@ pub data Job {
   right: Rows,
   penalties: Penalties,
   min_confidence: Confidence,
+  min_support: u16,
 }
 
 pub spec fn Job.has_pixels(self) -> Bool { @left.covers(@grid) and @right.covers(@grid) }
@@ -40,6 +41,7 @@ pub spec fn Job.model(self) -> Model {
     step_penalty: @penalties.step,
     jump_penalty: @penalties.jump,
     min_confidence: @min_confidence,
+    min_support: @min_support,
   }
 }
 

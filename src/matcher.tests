@@ -9,6 +9,7 @@ fn matches(left: Picture, right: Picture, rules: Rules) -> List<Match?> {
     right: Rows { pixels: right.pixels, stride: right.width },
     penalties: Penalties { step: u8(rules.step), jump: u8(rules.jump) },
     min_confidence: u16(rules.min_confidence),
+    min_support: u16(rules.min_support),
   }
 
   size = left.pixels.size

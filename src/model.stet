@@ -15,6 +15,7 @@ pub spec data Model {
   step_penalty: Int,
   jump_penalty: Int,
   min_confidence: Int,
+  min_support: Int,
 }
 
 pub spec fn Photo.at(self, x: Int, y: Int) -> u8 { @pixels.get(y * @stride + x) else 0 }
@@ -119,18 +120,65 @@ pub spec fn Model.both_views_pick(self, x: Int, y: Int, shift: Int, margin: Int)
     and beats_all(@right_totals(x - shift, y), shift, margin)
 }
 
+// Whether all of a pixel's 5 by 5 window is one shade.
+pub spec fn Photo.is_blank(self, x: Int, y: Int) -> Bool {
+  every dx in 0..5, dy in 0..5 { @at(x + dx, y + dy) == @at(x + 2, y + 2) }
+}
+
+// A shift's cost at the pixel nearest to (x, y) that has one.
+pub spec fn Model.nearest_cost(self, x: Int, y: Int, shift: Int) -> Int {
+  @cost(max(shift, min(x, @columns - 1)), max(0, min(y, @rows - 1)), shift)
+}
+
+// A shift's cost over the five pixels of a column that are centered on (x, y).
+pub spec fn Model.column_cost(self, x: Int, y: Int, shift: Int) -> Int {
+  opaque
+
+  @nearest_cost(x, y - 2, shift)
+    + @nearest_cost(x, y - 1, shift)
+    + @nearest_cost(x, y, shift)
+    + @nearest_cost(x, y + 1, shift)
+    + @nearest_cost(x, y + 2, shift)
+}
+
+// A shift's cost over the 5 by 5 pixels that are centered on (x, y), with no penalties.
+pub spec fn Model.local_cost(self, x: Int, y: Int, shift: Int) -> Int {
+  opaque
+
+  @column_cost(x - 2, y, shift)
+    + @column_cost(x - 1, y, shift)
+    + @column_cost(x, y, shift)
+    + @column_cost(x + 1, y, shift)
+    + @column_cost(x + 2, y, shift)
+}
+
+// Whether a shift has the support that's asked for, if any is. Its local cost has to be lower by
+// that much than those of the shifts more than a pixel away, and a blank pixel has no support.
+pub spec fn Model.has_support(self, x: Int, y: Int, shift: Int) -> Bool {
+  opaque
+
+  if @min_support == 0 { return true }
+  not @left.is_blank(x, y) and every other in 0..@shifts_in_view(x) {
+    lead = @local_cost(x, y, other) - @local_cost(x, y, shift)
+    if (other - shift).abs() > 1 { lead >= @min_support }
+  }
+}
+
 // Whether this is what has to be written for a pixel. It's unknown (65,535) exactly when no shift
-// wins by the minimum in both views. Otherwise its confidence is the smaller of the two leads.
+// both wins by the minimum in both views and has support. Otherwise its confidence is the smaller
+// of the two leads.
 pub spec fn Model.is_answer(self, x: Int, y: Int, shift: Int, confidence: Int) -> Bool {
   opaque
 
   if shift == 65_535 {
-    confidence == 0
-      and every other in 0..@shift_count { not @both_views_pick(x, y, other, @min_confidence) }
+    confidence == 0 and every other in 0..@shift_count {
+      not (@both_views_pick(x, y, other, @min_confidence) and @has_support(x, y, other))
+    }
   } else {
     confidence >= @min_confidence
       and @both_views_pick(x, y, shift, confidence)
       and not @both_views_pick(x, y, shift, confidence + 1)
+      and @has_support(x, y, shift)
   }
 }
 
