@@ -24,6 +24,9 @@ pub fn Grid.new(columns: Side, rows: Side, shift_count: Side) -> Grid {
 // The number of shifts, rounded up to whole blocks.
 pub inline fn Grid.lanes(self) -> Int { @blocks * block_size }
 
+// The size of a row that has a byte for each lane of each pixel.
+pub inline fn Grid.row_size(self) -> Int { @columns * @lanes() }
+
 // How many shifts, counting from 0, keep a match for column x inside the right image.
 pub inline fn Grid.shifts_in_view(self, x: Position) -> Side {
   claim every shift: Size {

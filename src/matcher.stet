@@ -64,9 +64,7 @@ pub fn workspace_size(grid: Grid) -> Int {
   saved_size(grid) + paths.state_size(grid) + patterns_size(grid) + views.tally_size(grid)
 }
 
-inline fn saved_size(grid: Grid) -> Int { grid.rows * saved_row_size(grid) }
-
-inline fn saved_row_size(grid: Grid) -> Int { grid.columns * grid.lanes() }
+inline fn saved_size(grid: Grid) -> Int { grid.rows * grid.row_size() }
 
 inline fn patterns_size(grid: Grid) -> Int { 2 * census.plane_count * grid.plane_size() }
 
@@ -115,20 +113,14 @@ simd fn sweep_down(job: Job, edit saved: [u8], edit state: [u8], edit patterns: 
 
     describe_rows(job, y, edit patterns)
     spec before = saved
-    save_row(
-      job,
-      y,
-      patterns,
-      edit state,
-      edit saved[y * saved_row_size(grid)..][..saved_row_size(grid)],
-    )
+    save_row(job, y, patterns, edit state, edit saved[y * grid.row_size()..][..grid.row_size()])
     proof saves_another_row(model, grid, y, before, saved)
   }
 }
 
 // Takes row y of the sweep down, and saves each pixel's penalties in `row`.
 inline fn save_row(job: Job, y: Position, patterns: [u8], edit state: [u8], edit row: [u8]) {
-  require y < job.grid.rows, row.size == saved_row_size(job.grid)
+  require y < job.grid.rows, row.size == job.grid.row_size()
   require patterns.size == patterns_size(job.grid), state.size == paths.state_size(job.grid)
   proved require paths.gives_costs(job.model(), job.grid, y, patterns)
   proved require paths.is_ready(job.model(), job.grid, :down, 0, y, state)
@@ -226,16 +218,16 @@ inline fn finish_row(
 
   grid = job.grid
   spec model = job.model()
-  row = saved[y * saved_row_size(grid)..][..saved_row_size(grid)]
+  row = saved[y * grid.row_size()..][..grid.row_size()]
   views.begin_row(edit tally)
-  prove row == chunk(saved, saved_row_size(grid), y)
+  prove row == chunk(saved, grid.row_size(), y)
   prove has_saved_pixels(model, grid, y, grid.columns, row)
   for x in reverse 0..grid.columns {
     invariant paths.is_ready(model, grid, :up, x - 1, y, state)
     invariant Row { tally, shifts, rivals: confidences }.is_observed(model, grid, x, y)
 
     // The saved penalties are too large for the cache, so fetch those of the row above early.
-    above = (y - 1) * saved_row_size(grid) + x * grid.lanes()
+    above = (y - 1) * grid.row_size() + x * grid.lanes()
     for block in 0..grid.blocks { saved.prefetch(above + block * block_size) }
 
     paths.advance(grid, job.penalties, :up, x, y, patterns, edit state)

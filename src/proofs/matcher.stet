@@ -15,7 +15,7 @@ spec fn has_saved_rows(model: Model, grid: Grid, count: Int, saved: [u8]) -> Boo
   opaque
 
   every y in 0..count {
-    has_saved_pixels(model, grid, y, grid.columns, chunk(saved, saved_row_size(grid), y))
+    has_saved_pixels(model, grid, y, grid.columns, chunk(saved, grid.row_size(), y))
   }
 }
 
@@ -38,7 +38,7 @@ proof fn saves_another_pixel(model: Model, grid: Grid, x: Int, y: Int, before: [
 }
 
 proof fn saves_another_row(model: Model, grid: Grid, y: Int, before: [u8], after: [u8]) {
-  spec size = saved_row_size(grid)
+  spec size = grid.row_size()
 
   require y >= 0, y * size + size <= after.size, before.size == after.size
   require every i in 0..y * size { after[i] == before[i] }
