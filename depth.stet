@@ -9,6 +9,7 @@ import ./src/grid { Grid, Side }
 import ./src/matcher { Job, Rows, border }
 import ./src/model { Model, Photo }
 import ./src/paths { Penalties }
+import ./src/support
 import ./src/views
 
 // The shift of a pixel that's hidden, ambiguous or within two pixels of an edge. Its confidence
@@ -129,7 +130,7 @@ export fn match_frame(
   (step, jump) = (settings.step_penalty, settings.jump_penalty)
   if not 0 <= step <= jump <= paths.max_penalty { fail :bad_penalties }
   if not 1 <= settings.min_confidence <= 65_535 { fail :bad_min_confidence }
-  if not 0 <= settings.min_support <= 600 { fail :bad_min_support }
+  if not 0 <= settings.min_support <= support.max_support { fail :bad_min_support }
   if not frame.left.holds(frame.width, frame.height) { fail :bad_image }
   if not frame.right.holds(frame.width, frame.height) { fail :bad_image }
   pixel_count = frame.width * frame.height
@@ -172,7 +173,11 @@ spec fn bytes_needed(width: Int, height: Int, shift_count: Int) -> Int {
   (columns, rows) = (width - 4, height - 4)
   if columns < 1 or rows < 1 { return 0 }
   lanes = (min(shift_count, columns) + 31) / 32 * 32
-  rows * columns * lanes + 3 * (columns + rows) * (lanes + 32) + 14 * columns + 20 * lanes + 32
+  (rows + min(rows, 5) + 1) * columns * lanes
+    + 3 * (columns + rows) * (lanes + 32)
+    + 14 * columns
+    + 24 * lanes
+    + 32
 }
 
 spec fn size_problem(width: Int, height: Int, shift_count: Int) -> Problem? {

@@ -153,12 +153,12 @@ expect default_settings(64) == Settings {
 }
 
 test workspace_size {
-  5, 5, 1        => 1102
-  36, 5, 32      => 8480
-  36, 5, 65_535  => 8480
-  37, 5, 33      => 13_678
-  640, 480, 64   => 19_705_576
-  1280, 720, 128 => 117_919_464
+  5, 5, 1        => 1294
+  36, 5, 32      => 10_656
+  36, 5, 65_535  => 10_656
+  37, 5, 33      => 18_158
+  640, 480, 64   => 19_950_056
+  1280, 720, 128 => 118_899_944
 }
 
 test "every byte that's asked for is used" {
@@ -225,7 +225,7 @@ test "of several reasons for a refusal, the first is given" {
     :bad_min_support,
     :bad_image,
     :output_too_small,
-    :workspace_too_small(5008),
+    :workspace_too_small(6672),
   ]
 
   // The call has this reason and all of the later ones.

@@ -1,5 +1,6 @@
 // Matches a whole frame in the caller's workspace. A sweep down the image saves each pixel's
-// penalties, and a sweep back up adds its own to them and picks the shifts, a row at a time.
+// penalties, and a sweep back up adds its own to them and picks the shifts, a row at a time. Two
+// rows later it has the costs on both sides of that row, and drops the shifts that lack support.
 
 part proofs/matcher
 
@@ -7,6 +8,7 @@ import ./census
 import ./grid { Grid, Position, block_size, load_block, store_block }
 import ./model { Model, Photo }
 import ./paths { Penalties }
+import ./support { Support }
 import ./views { Confidence, Row }
 
 // The pixels on each side of the grid that have no pattern.
@@ -26,7 +28,7 @@ pub data Job {
   right: Rows,
   penalties: Penalties,
   min_confidence: Confidence,
-  min_support: u16,
+  min_support: Support,
 }
 
 pub spec fn Job.has_pixels(self) -> Bool { @left.covers(@grid) and @right.covers(@grid) }
@@ -59,14 +61,25 @@ pub spec fn is_sound(job: Job, shifts: [u16], confidences: [u16]) -> Bool {
   }
 }
 
-// The workspace has every row's saved penalties, a sweep's state, and one row's patterns and tally.
+// The workspace has every row's saved penalties, a sweep's state, one row's patterns and tally, and
+// the recent rows' costs and their sums.
 pub fn workspace_size(grid: Grid) -> Int {
-  saved_size(grid) + paths.state_size(grid) + patterns_size(grid) + views.tally_size(grid)
+  saved_size(grid)
+    + paths.state_size(grid)
+    + patterns_size(grid)
+    + views.tally_size(grid)
+    + support.recent_size(grid)
+    + support.sums_size(grid)
 }
 
 inline fn saved_size(grid: Grid) -> Int { grid.rows * grid.row_size() }
 
 inline fn patterns_size(grid: Grid) -> Int { 2 * census.plane_count * grid.plane_size() }
+
+// Where the grid's row y starts in the outputs, which count the border too.
+inline fn output_start(grid: Grid, y: Position) -> Int {
+  (y + border) * (grid.columns + 2 * border) + border
+}
 
 // Writes the shift and confidence of each pixel in the grid, and leaves the border as it is.
 pub fn run(job: Job, edit workspace: [u8], edit shifts: [u16], edit confidences: [u16]) {
@@ -80,7 +93,9 @@ pub fn run(job: Job, edit workspace: [u8], edit shifts: [u16], edit confidences:
   state = saved_size(job.grid)
   patterns = state + paths.state_size(job.grid)
   tally = patterns + patterns_size(job.grid)
-  end = tally + views.tally_size(job.grid)
+  recent = tally + views.tally_size(job.grid)
+  sums = recent + support.recent_size(job.grid)
+  end = sums + support.sums_size(job.grid)
   sweep_down(
     job,
     edit workspace[..state],
@@ -92,7 +107,9 @@ pub fn run(job: Job, edit workspace: [u8], edit shifts: [u16], edit confidences:
     workspace[..state],
     edit workspace[state..patterns],
     edit workspace[patterns..tally],
-    edit workspace[tally..end],
+    edit workspace[tally..recent],
+    edit workspace[recent..sums],
+    edit workspace[sums..end],
     edit shifts,
     edit confidences,
   )
@@ -156,11 +173,14 @@ simd fn sweep_up(
   edit state: [u8],
   edit patterns: [u8],
   edit tally: [u8],
+  edit recent: [u8],
+  edit sums: [u8],
   edit shifts: [u16],
   edit confidences: [u16],
 ) {
   require saved.size == saved_size(job.grid), state.size == paths.state_size(job.grid)
   require patterns.size == patterns_size(job.grid), tally.size == views.tally_size(job.grid)
+  require recent.size == support.recent_size(job.grid), sums.size == support.sums_size(job.grid)
   proved require job.has_pixels(), has_saved_rows(job.model(), job.grid, job.grid.rows, saved)
   proved require shifts.size == pixel_count(job.grid), confidences.size == shifts.size
   proved require every i in 0..shifts.size { shifts[i] == views.unknown and confidences[i] == 0 }
@@ -168,7 +188,6 @@ simd fn sweep_up(
   claim every i in 0..shifts.size { job.model().is_answer_at(i, shifts[i], confidences[i]) }
 
   grid = job.grid
-  width = grid.columns + 2 * border
   paths.begin_sweep(grid, edit state)
   for y in reverse 0..grid.rows {
     // The paths have come up through row y, and the rows from there down have their answers.
@@ -176,7 +195,7 @@ simd fn sweep_up(
       has_answers(job.model(), y, shifts, confidences)
 
     describe_rows(job, y, edit patterns)
-    start = (y + border) * width + border
+    start = output_start(grid, y)
     end = start + grid.columns
     finish_row(
       job,
@@ -185,9 +204,19 @@ simd fn sweep_up(
       patterns,
       edit state,
       edit tally,
+      edit recent[support.row_start(grid, y)..][..grid.row_size()],
       edit shifts[start..end],
       edit confidences[start..end],
     )
+
+    if y + support.reach < grid.rows {
+      check_support(job, y + support.reach, recent, edit sums, edit shifts, edit confidences)
+    }
+  }
+
+  // The top rows have no more to wait for.
+  for y in reverse 0..min(support.reach, grid.rows) {
+    check_support(job, y, recent, edit sums, edit shifts, edit confidences)
   }
 
   prove every i in 0..shifts.size { job.model().is_answer_at(i, shifts[i], confidences[i]) } by {
@@ -195,7 +224,8 @@ simd fn sweep_up(
   }
 }
 
-// Takes row y of the sweep up, and writes its shifts and confidences.
+// Takes row y of the sweep up, and writes its patterns' costs, and the shifts and confidences that
+// both views pick.
 inline fn finish_row(
   job: Job,
   y: Position,
@@ -203,10 +233,12 @@ inline fn finish_row(
   patterns: [u8],
   edit state: [u8],
   edit tally: [u8],
+  edit row_costs: [u8],
   edit shifts: [u16],
   edit confidences: [u16],
 ) {
   require y < job.grid.rows, shifts.size == job.grid.columns, confidences.size == shifts.size
+  require row_costs.size == job.grid.row_size()
   require saved.size == saved_size(job.grid), state.size == paths.state_size(job.grid)
   require patterns.size == patterns_size(job.grid), tally.size == views.tally_size(job.grid)
   proved require has_saved_rows(job.model(), job.grid, job.grid.rows, saved)
@@ -237,10 +269,41 @@ inline fn finish_row(
     proof paths.sweeps_give_totals(model, x, y, costs, down, up)
     prove views.totals_in_view(grid, x, costs, down, up) == model.left_totals(x, y)
     views.observe(grid, x, costs, down, up, edit tally, edit shifts, edit confidences)
+    copy_lanes(grid, costs, edit row_costs[x * grid.lanes()..][..grid.lanes()])
   }
 
   proof paths.turns_to_next_row(model, grid, y, state)
   views.cross_check(grid, job.min_confidence, tally, edit shifts, edit confidences)
+}
+
+// Makes the pixels of row y unknown if their shifts lack the support that's asked for.
+fn check_support(
+  job: Job,
+  y: Position,
+  recent: [u8],
+  edit sums: [u8],
+  edit shifts: [u16],
+  edit confidences: [u16],
+) {
+  require y < job.grid.rows
+  require recent.size == support.recent_size(job.grid), sums.size == support.sums_size(job.grid)
+  proved require job.has_pixels()
+  proved require shifts.size == pixel_count(job.grid), confidences.size == shifts.size
+
+  if job.min_support == 0 { return }
+  grid = job.grid
+  start = output_start(grid, y)
+  end = start + grid.columns
+  support.sum_columns(grid, y, recent, edit sums)
+  support.drop_unsupported(
+    grid,
+    job.min_support,
+    job.left.pixels[y * job.left.stride..],
+    job.left.stride,
+    sums,
+    edit shifts[start..end],
+    edit confidences[start..end],
+  )
 }
 
 // Writes the patterns of the left image's row y, and then those of the right's, mirrored.

@@ -2,8 +2,8 @@
 // shift for any distance, so one can win on stripes, on a small obstacle or on a blank patch just
 // because it's right somewhere else.
 
-import ./grid { Grid, Position }
-import ./views { Lanes, absent, half_block, least, unknown }
+import ./grid { Grid, Position, block_size }
+import ./views { absent, unknown }
 
 // How far a local cost's window reaches from its center.
 pub const reach = 2
@@ -57,12 +57,18 @@ fn repeat_edges(grid: Grid, edit sums: [u8]) {
   require sums.size == sums_size(grid)
 
   last = grid.columns - 1
-  for shift in 0..grid.shift_count {
-    (leftmost, rightmost) = (sums[place(grid, shift, shift)], sums[place(grid, last, shift)])
+  for lane in 0..grid.lanes() {
+    (leftmost, rightmost) = (sums[place(grid, 0, lane)], sums[place(grid, last, lane)])
+    sums[place(grid, -2, lane)] = leftmost
+    sums[place(grid, -1, lane)] = leftmost
+    sums[place(grid, last + 1, lane)] = rightmost
+    sums[place(grid, last + 2, lane)] = rightmost
+  }
+
+  for shift in 1..grid.shift_count {
+    leftmost = sums[place(grid, shift, shift)]
     sums[place(grid, shift - 2, shift)] = leftmost
     sums[place(grid, shift - 1, shift)] = leftmost
-    sums[place(grid, last + 1, shift)] = rightmost
-    sums[place(grid, last + 2, shift)] = rightmost
   }
 }
 
@@ -102,18 +108,23 @@ inline fn is_blank(pixels: [u8], stride: Size, x: Position) -> Bool {
 
 // The lowest local cost among the shifts more than a pixel from the winner, less the winner's own.
 inline fn local_lead(grid: Grid, x: Position, winner: u16, sums: [u8]) -> Int {
+  require x < grid.columns, winner < grid.shift_count, sums.size == sums_size(grid)
+
   in_view = u16(grid.shifts_in_view(x))
-  var rivals: Lanes = [absent; half_block]
-  for half in 0..2 * grid.blocks {
-    at = half * half_block
-    for k in 0..half_block {
+  (first_near, last_near) = (max(winner, 1) - 1, winner + 1)
+  var rivals = [absent; block_size]
+  for block in 0..grid.blocks {
+    at = block * block_size
+    for k in 0..block_size {
       (shift, cost) = (u16(at) + u16(k), local_cost(grid, x, at + k, sums))
-      is_rival = (shift < in_view) & (max(shift, winner) - min(shift, winner) > 1)
-      rivals[k] = min(rivals[k], if is_rival { cost } else { absent })
+      is_rival = (shift < first_near) | ((shift > last_near) & (shift < in_view))
+      rivals[k] = if is_rival { min(rivals[k], cost) } else { rivals[k] }
     }
   }
 
-  Int(least(rivals)) - Int(local_cost(grid, x, winner, sums))
+  var rival = absent
+  for k in 0..block_size { rival = min(rival, rivals[k]) }
+  Int(rival) - Int(local_cost(grid, x, winner, sums))
 }
 
 inline fn local_cost(grid: Grid, x: Position, shift: Int, sums: [u8]) -> u16 {

@@ -17,8 +17,8 @@ pub type Confidence = u16 where it >= 1
 pub const absent: u16 = 65_535
 
 // Totals and shifts take two bytes, so a vector holds half a block of them.
-pub const half_block = block_size / 2
-pub type Lanes = [u16; half_block]
+const half_block = block_size / 2
+type Lanes = [u16; half_block]
 
 // A pixel's lowest total, and its rival's. The rival is the cheapest shift that ties with the
 // winner or is more than a pixel from it, and its total is `absent` if there's none.
@@ -244,7 +244,7 @@ spec fn Leaders.offer(self, k: Int, winner: Int, best: Int) -> Int {
   if is_rival(@shift[k], @lowest[k], winner, best) { @lowest[k] } else { @second[k] }
 }
 
-pub inline fn least(numbers: Lanes) -> u16 {
+inline fn least(numbers: Lanes) -> u16 {
   claim every k in 0..half_block { result <= numbers[k] }
   claim any k in 0..half_block { result == numbers[k] }
 

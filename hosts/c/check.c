@@ -48,7 +48,6 @@ typedef struct {
   double found;   // Of those that both cameras see, how many got their shift to within a pixel.
   double wrong;   // Of those that both cameras see, how many got another shift.
   double ghosts;  // Of those that are hidden from the right camera, how many got a shift.
-  double filled;  // Of those on blank surfaces, how many got their shift to within a pixel.
 } Score;
 
 static double percent(double part, double whole) { return whole > 0 ? 100 * part / whole : 0; }
@@ -63,7 +62,7 @@ static Answer match_scene(Scene scene, int shift_count) {
 
 static Score score(const char *name, Scene scene, int shift_count) {
   Answer answer = match_scene(scene, shift_count);
-  double seen = 0, hidden = 0, found = 0, wrong = 0, ghosts = 0, blank = 0, filled = 0;
+  double seen = 0, hidden = 0, found = 0, wrong = 0, ghosts = 0;
   for (int y = 2; y < scene.height - 2; y++) {
     for (int x = 2; x < scene.width - 2; x++) {
       const Surface *surface = surface_at(&scene, LEFT, x, y);
@@ -76,12 +75,10 @@ static Score score(const char *name, Scene scene, int shift_count) {
       wrong += is_seen && is_known && !is_right;
       hidden += !is_seen;
       ghosts += !is_seen && is_known;
-      blank += surface->finish == BLANK;
-      filled += surface->finish == BLANK && is_right;
     }
   }
 
-  Score result = {percent(found, seen), percent(wrong, seen), percent(ghosts, hidden), percent(filled, blank)};
+  Score result = {percent(found, seen), percent(wrong, seen), percent(ghosts, hidden)};
   printf("%-22s found %6.2f%%, wrong %.2f%%, ghosts %.2f%%\n", name, result.found, result.wrong, result.ghosts);
   return result;
 }
@@ -90,6 +87,16 @@ static Score score_wall(const char *name, Surface wall, double noise) {
   wall.width = 800;
   wall.height = 240;
   return score(name, (Scene){320, 240, &wall, 1, noise}, 64);
+}
+
+// Whether every pixel of a patch is unknown, but for the outer two on each side.
+static bool is_unknown_inside(Answer answer, int width, Surface patch) {
+  for (int y = patch.y + 2; y < patch.y + patch.height - 2; y++) {
+    for (int x = patch.x + 2; x < patch.x + patch.width - 2; x++) {
+      if (answer.shifts[y * width + x] != depth_unknown) return false;
+    }
+  }
+  return true;
 }
 
 static void check_scenes(void) {
@@ -103,13 +110,14 @@ static void check_scenes(void) {
   expect(crate.ghosts < 1, "what they hide is unknown");
 
   Score floor = score_wall("sloping floor", (Surface){.shift = 5, .slope = 0.2}, 4);
-  expect(floor.found > 88.5 && floor.wrong < 0.1, "a floor gets its shifts");
+  expect(floor.found > 88 && floor.wrong < 0.1, "a floor gets its shifts");
 
   Surface labeled[] = {
     {.width = 400, .height = 120, .shift = 20},
     {.x = 150, .y = 40, .width = 24, .height = 24, .shift = 20.001, .finish = BLANK},
   };
-  expect(score("blank label", (Scene){320, 120, labeled, 2, 0}, 64).filled == 100, "a small blank patch is filled in");
+  Answer answer = match_scene((Scene){320, 120, labeled, 2, 0}, 64);
+  expect(is_unknown_inside(answer, 320, labeled[1]), "a small blank patch is unknown");
 
   // These can't be matched, so even a right answer would be a guess.
   struct { const char *name; Surface wall; double noise, allowed; } hopeless[] = {
@@ -185,7 +193,7 @@ static void check_small_things(void) {
     {"small box", {.x = 300, .y = 200, .width = 8, .height = 8, .shift = 40}, 10},
     {"thin post", {.x = 300, .width = 4, .height = 480, .shift = 40}, 3},
     {"box that's too near", {.x = 300, .y = 200, .width = 32, .height = 32, .shift = 90}, 4},
-    {"post in one view", {.x = 20, .width = 8, .height = 480, .shift = 60}, 3},
+    {"post in one view", {.x = 20, .width = 8, .height = 480, .shift = 60}, 9},
   };
   for (size_t i = 0; i < sizeof things / sizeof *things; i++) {
     Surface aisle[] = {wall, things[i].thing};
@@ -194,7 +202,7 @@ static void check_small_things(void) {
 
   Surface box = things[0].thing, hidden = box, aisle[] = {wall, box};
   hidden.x -= (int)box.shift - WALL_SHIFT;
-  expect(shares("small hidden area", hidden, aisle, 2).like_wall < 50, "most of a small hidden area isn't filled in");
+  expect(shares("small hidden area", hidden, aisle, 2).like_wall < 30, "most of a small hidden area isn't filled in");
 }
 
 static void check_chance_matches(void) {
@@ -202,7 +210,7 @@ static void check_chance_matches(void) {
   Surface blank = {.width = 800, .height = HEIGHT, .finish = BLANK}, wall = {.width = 800, .height = HEIGHT, .shift = 7};
   double with_8 = percent_known(match_scene((Scene){WIDTH, HEIGHT, &blank, 1, 4}, 8), PIXELS);
   double with_4 = percent_known(match_scene((Scene){WIDTH, HEIGHT, &blank, 1, 4}, 4), PIXELS);
-  expect(0.5 < with_8 && with_8 < 1.5 && 9 < with_4 && with_4 < 11, "noise wins more often among fewer shifts");
+  expect(0.3 < with_8 && with_8 < 0.5 && 6 < with_4 && with_4 < 7, "noise wins more often among fewer shifts");
 
   // Glare covers all of the left image, and part of the right.
   uint8_t *left = memset(allocate(PIXELS), 255, PIXELS), *right = allocate(PIXELS);
@@ -225,11 +233,8 @@ static void check_overexposed_doorway(int width, int height) {
   }
 
   Answer answer = match(WIDTH, HEIGHT, left, right, depth_default_settings(64));
-  int known = 0;
-  for (int y = DOOR_Y + 2; y < DOOR_Y + height - 2; y++) {
-    for (int x = DOOR_X + 2; x < DOOR_X + width - 2; x++) known += answer.shifts[y * WIDTH + x] != depth_unknown;
-  }
-  expect(known == 0, "an overexposed doorway is unknown, but for its outer two pixels");
+  Surface doorway = {.x = DOOR_X, .y = DOOR_Y, .width = width, .height = height};
+  expect(is_unknown_inside(answer, WIDTH, doorway), "an overexposed doorway is unknown");
 }
 
 static void check_limits(void) {
