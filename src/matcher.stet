@@ -246,7 +246,7 @@ inline fn finish_row(
   proved require paths.is_ready(job.model(), job.grid, :up, job.grid.columns - 1, y, state)
   claim paths.is_ready(job.model(), job.grid, :up, job.grid.columns - 1, y - 1, state)
   claim views.is_sound_row(job.grid, job.min_confidence, shifts, confidences)
-  claim every x in 0..job.grid.columns { job.model().is_answer(x, y, shifts[x], confidences[x]) }
+  claim every x in 0..job.grid.columns { job.model().is_pick(x, y, shifts[x], confidences[x]) }
 
   grid = job.grid
   spec model = job.model()

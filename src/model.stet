@@ -120,6 +120,21 @@ pub spec fn Model.both_views_pick(self, x: Int, y: Int, shift: Int, margin: Int)
     and beats_all(@right_totals(x - shift, y), shift, margin)
 }
 
+// Whether this is what the views make of a pixel. It's unknown (65,535) exactly when no shift wins
+// by the minimum in both views. Otherwise its confidence is the smaller of the two leads.
+pub spec fn Model.is_pick(self, x: Int, y: Int, shift: Int, confidence: Int) -> Bool {
+  opaque
+
+  if shift == 65_535 {
+    confidence == 0
+      and every other in 0..@shift_count { not @both_views_pick(x, y, other, @min_confidence) }
+  } else {
+    confidence >= @min_confidence
+      and @both_views_pick(x, y, shift, confidence)
+      and not @both_views_pick(x, y, shift, confidence + 1)
+  }
+}
+
 // Whether all of a pixel's 5 by 5 window is one shade.
 pub spec fn Photo.is_blank(self, x: Int, y: Int) -> Bool {
   every dx in 0..5, dy in 0..5 { @at(x + dx, y + dy) == @at(x + 2, y + 2) }
@@ -164,9 +179,8 @@ pub spec fn Model.has_support(self, x: Int, y: Int, shift: Int) -> Bool {
   }
 }
 
-// Whether this is what has to be written for a pixel. It's unknown (65,535) exactly when no shift
-// both wins by the minimum in both views and has support. Otherwise its confidence is the smaller
-// of the two leads.
+// Whether this is what has to be written for a pixel. It's unknown exactly when no shift both wins
+// by the minimum in both views and has support.
 pub spec fn Model.is_answer(self, x: Int, y: Int, shift: Int, confidence: Int) -> Bool {
   opaque
 
@@ -175,10 +189,7 @@ pub spec fn Model.is_answer(self, x: Int, y: Int, shift: Int, confidence: Int) -
       not (@both_views_pick(x, y, other, @min_confidence) and @has_support(x, y, other))
     }
   } else {
-    confidence >= @min_confidence
-      and @both_views_pick(x, y, shift, confidence)
-      and not @both_views_pick(x, y, shift, confidence + 1)
-      and @has_support(x, y, shift)
+    @is_pick(x, y, shift, confidence) and @has_support(x, y, shift)
   }
 }
 

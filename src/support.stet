@@ -2,7 +2,10 @@
 // shift for any distance, so one can win on stripes, on a small obstacle or on a blank patch just
 // because it's right somewhere else.
 
+part proofs/support
+
 import ./grid { Grid, Position, block_size }
+import ./model { Model, Photo }
 import ./views { absent, unknown }
 
 // How far a local cost's window reaches from its center.
@@ -26,13 +29,45 @@ inline fn place(grid: Grid, x: Int, shift: Int) -> Int { (x + reach) * grid.lane
 // Adds up each column's costs at each shift, over the five rows that are centered on row y.
 pub simd fn sum_columns(grid: Grid, y: Position, recent: [u8], edit sums: [u8]) {
   require y < grid.rows, recent.size == recent_size(grid), sums.size == sums_size(grid)
+  claim every model: Model {
+    if has_rows(model, grid, max(y - reach, 0), recent) { are_sums(model, grid, y, sums) }
+  } by {
+    prove every d in 0..grid.shift_count, x in d - reach..grid.columns + reach {
+      sum_at(grid, sums, x, d) == model.column_cost(x, y, d)
+    } by {
+      prove sum_at(grid, sums, x, d) == model.column_cost(x.clamp(d, grid.columns - 1), y, d)
+    }
+  }
 
   add_rows(grid, y, recent, edit sums[place(grid, 0, 0)..][..grid.row_size()])
+  spec inner = sums[place(grid, 0, 0)..][..grid.row_size()]
+  prove every x in 0..grid.columns, d in 0..grid.lanes() {
+    sum_at(grid, sums, x, d) == lane_at(grid, inner, x, d)
+  }
+
   repeat_edges(grid, edit sums)
 }
 
 inline fn add_rows(grid: Grid, y: Position, recent: [u8], edit sums: [u8]) {
-  require recent.size == recent_size(grid), sums.size == grid.row_size()
+  require recent.size == recent_size(grid), sums.size == grid.row_size(), y < grid.rows
+
+  // The sums of the shifts that are in view are exact.
+  claim every model: Model, x: Position, d: Position {
+    if x < grid.columns
+        and d < grid.shifts_in_view(x)
+        and has_rows(model, grid, max(y - reach, 0), recent) {
+      lane_at(grid, sums, x, d) == model.column_cost(x, y, d)
+    }
+  } by {
+    prove 0 <= x * grid.lanes() + d < grid.row_size()
+    prove every v in y - 2..y + 3 {
+      nearest_row(grid, v, recent)[x * grid.lanes() + d] == model.nearest_cost(x, v, d)
+    } by {
+      prove has_row(model, grid, v.clamp(0, grid.rows - 1), recent)
+      prove has_costs(model, grid, 0, v.clamp(0, grid.rows - 1), nearest_row(grid, v, recent))
+      prove lane_at(grid, nearest_row(grid, v, recent), x, d) == model.nearest_cost(x, v, d)
+    }
+  }
 
   (top, above) = (nearest_row(grid, y - 2, recent), nearest_row(grid, y - 1, recent))
   middle = nearest_row(grid, y, recent)
@@ -55,21 +90,46 @@ inline fn nearest_row(grid: Grid, y: Int, recent: [u8]) -> [u8] {
 // columns beyond each of those ends the sum of the nearest.
 fn repeat_edges(grid: Grid, edit sums: [u8]) {
   require sums.size == sums_size(grid)
+  claim every d in 0..grid.shift_count, x in d - reach..grid.columns + reach {
+    sum_at(grid, sums, x, d) == sum_at(grid, old sums, x.clamp(d, grid.columns - 1), d)
+  }
 
   last = grid.columns - 1
   for lane in 0..grid.lanes() {
-    (leftmost, rightmost) = (sums[place(grid, 0, lane)], sums[place(grid, last, lane)])
-    sums[place(grid, -2, lane)] = leftmost
-    sums[place(grid, -1, lane)] = leftmost
-    sums[place(grid, last + 1, lane)] = rightmost
-    sums[place(grid, last + 2, lane)] = rightmost
+    invariant every d in 0..grid.lanes(), x in -reach..grid.columns + reach {
+      sum_at(grid, sums, x, d)
+        == sum_at(grid, old sums, if d < lane { x.clamp(0, last) } else { x }, d)
+    }
+
+    repeat_sum(grid, lane, 0, -reach, edit sums)
+    repeat_sum(grid, lane, last, last + 1, edit sums)
   }
 
   for shift in 1..grid.shift_count {
-    leftmost = sums[place(grid, shift, shift)]
-    sums[place(grid, shift - 2, shift)] = leftmost
-    sums[place(grid, shift - 1, shift)] = leftmost
+    invariant every d in 0..grid.shift_count, x in d - reach..grid.columns + reach {
+      sum_at(grid, sums, x, d)
+        == sum_at(grid, old sums, x.clamp(if d < shift { d } else { 0 }, last), d)
+    }
+
+    repeat_sum(grid, shift, shift, shift - reach, edit sums)
   }
+}
+
+// Copies a lane's sum from the column `from` to the column `to` and the one after it.
+inline fn repeat_sum(grid: Grid, lane: Size, from: Position, to: Int, edit sums: [u8]) {
+  require sums.size == sums_size(grid), lane < grid.lanes()
+  require from < grid.columns, -reach <= to <= grid.columns
+  claim every d in 0..grid.lanes(), x in -reach..grid.columns + reach {
+    source = if d == lane and to <= x <= to + 1 { from } else { x }
+    sum_at(grid, sums, x, d) == sum_at(grid, old sums, source, d)
+  } by {
+    lanes_are_apart(grid, x + reach, to + reach)
+    lanes_are_apart(grid, x + reach, to + reach + 1)
+  }
+
+  sum = sums[place(grid, from, lane)]
+  sums[place(grid, to, lane)] = sum
+  sums[place(grid, to + 1, lane)] = sum
 }
 
 // Makes each pixel of a row unknown if its shift has less than the minimum support. `pixels` has
@@ -86,8 +146,40 @@ pub simd fn drop_unsupported(
   require min_support > 0, sums.size == sums_size(grid)
   require pixels.size >= 2 * reach * stride + grid.columns + 2 * reach
   require shifts.size == grid.columns, confidences.size == grid.columns
+  proved require every x in 0..grid.columns {
+    shifts[x] == unknown or shifts[x] < grid.shifts_in_view(x)
+  }
 
+  // Given the model's sums, a shift stays exactly when the model says that it has support.
+  claim every model: Model, x: Position, y: Int {
+    if x < grid.columns
+        and are_sums(model, grid, y, sums)
+        and starts_at_row(model, y, pixels, stride)
+        and model.min_support == min_support {
+      if (old shifts)[x] == unknown or model.has_support(x, y, (old shifts)[x]) {
+        shifts[x] == (old shifts)[x] and confidences[x] == (old confidences)[x]
+      } else {
+        shifts[x] == unknown and confidences[x] == 0
+      }
+    }
+  } by {
+    blank_from_any_row(model, x, y, pixels, stride)
+    if (old shifts)[x] != unknown { sums_give_support(model, grid, x, y, (old shifts)[x], sums) }
+  }
+
+  spec photo = Photo { pixels, stride }
   for x in 0..grid.columns {
+    invariant every u in 0..grid.columns {
+      was = (old shifts)[u]
+      if u >= x
+          or was == unknown
+          or (not photo.is_blank(u, 0) and leads_by(grid, sums, u, was, min_support)) {
+        shifts[u] == was and confidences[u] == (old confidences)[u]
+      } else {
+        shifts[u] == unknown and confidences[u] == 0
+      }
+    }
+
     if shifts[x] == unknown { continue }
     if is_blank(pixels, stride, x) or local_lead(grid, x, shifts[x], sums) < min_support {
       (shifts[x], confidences[x]) = (unknown, 0)
@@ -96,6 +188,9 @@ pub simd fn drop_unsupported(
 }
 
 inline fn is_blank(pixels: [u8], stride: Size, x: Position) -> Bool {
+  require 2 * reach * stride + x + 2 * reach < pixels.size
+  claim result == Photo { pixels, stride }.is_blank(x, 0)
+
   shade = pixels[reach * stride + x + reach]
   for dy in 0..window_size {
     for dx in 0..window_size {
@@ -108,12 +203,25 @@ inline fn is_blank(pixels: [u8], stride: Size, x: Position) -> Bool {
 
 // The lowest local cost among the shifts more than a pixel from the winner, less the winner's own.
 inline fn local_lead(grid: Grid, x: Position, winner: u16, sums: [u8]) -> Int {
-  require x < grid.columns, winner < grid.shift_count, sums.size == sums_size(grid)
+  require x < grid.columns, winner < grid.shifts_in_view(x), sums.size == sums_size(grid)
+  claim every margin: Support {
+    (result >= margin) == leads_by(grid, sums, x, winner, margin)
+  }
 
   in_view = u16(grid.shifts_in_view(x))
   (first_near, last_near) = (max(winner, 1) - 1, winner + 1)
   var rivals = [absent; block_size]
   for block in 0..grid.blocks {
+    invariant every d in 0..min(block * block_size, in_view) {
+      if (d - winner).abs() > 1 { rivals[d % block_size] <= window_sum(grid, sums, x, d) }
+    }
+
+    invariant every k in 0..block_size {
+      rivals[k] == absent or any d in 0..Int(in_view) {
+        (d - winner).abs() > 1 and rivals[k] == window_sum(grid, sums, x, d)
+      }
+    }
+
     at = block * block_size
     for k in 0..block_size {
       (shift, cost) = (u16(at) + u16(k), local_cost(grid, x, at + k, sums))
@@ -128,6 +236,8 @@ inline fn local_lead(grid: Grid, x: Position, winner: u16, sums: [u8]) -> Int {
 }
 
 inline fn local_cost(grid: Grid, x: Position, shift: Int, sums: [u8]) -> u16 {
+  claim result == window_sum(grid, sums, x, shift)
+
   u16(sums[place(grid, x - 2, shift)])
     + u16(sums[place(grid, x - 1, shift)])
     + u16(sums[place(grid, x, shift)])

@@ -325,16 +325,16 @@ pub fn cross_check(
   proved require every x in 0..grid.columns { shifts[x] < grid.shifts_in_view(x) }
   claim is_sound_row(grid, min_confidence, shifts, confidences)
 
-  // A row that was shown the model's totals gets the model's answers.
+  // A row that was shown the model's totals gets the model's picks.
   spec row = Row { tally, shifts: old shifts, rivals: old confidences }
   claim every model: Model, x: Position, y: Int {
     if x < grid.columns
         and row.is_observed(model, grid, 0, y)
         and model.min_confidence == min_confidence {
-      model.is_answer(x, y, shifts[x], confidences[x])
+      model.is_pick(x, y, shifts[x], confidences[x])
     }
   } by {
-    verdict_is_answer(model, grid, x, y, row, shifts[x], confidences[x])
+    verdict_is_pick(model, grid, x, y, row, shifts[x], confidences[x])
   }
 
   for x in 0..grid.columns {

@@ -1,4 +1,4 @@
-// Shows that observing a row's pixels, and then cross-checking them, gives the model's answers.
+// Shows that observing a row's pixels, and then cross-checking them, gives the model's picks.
 
 part of views
 
@@ -119,7 +119,7 @@ proof fn views_pick(model: Model, grid: Grid, x: Int, y: Int, row: Row, shift: I
   }
 }
 
-proof fn verdict_is_answer(
+proof fn verdict_is_pick(
   model: Model,
   grid: Grid,
   x: Int,
@@ -131,7 +131,7 @@ proof fn verdict_is_answer(
   require row.fits(model, grid, y), row.is_observed(model, grid, 0, y), 0 <= x < grid.columns
   require model.min_confidence >= 1,
     row.is_verdict(grid, x, model.min_confidence, shift, confidence)
-  claim model.is_answer(x, y, shift, confidence)
+  claim model.is_pick(x, y, shift, confidence)
 
   if shift == unknown {
     prove every other in 0..model.shift_count {

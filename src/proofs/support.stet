@@ -1,0 +1,105 @@
+// Describes what the recent rows and their sums hold.
+
+part of support
+
+spec fn is_model_of(model: Model, grid: Grid) -> Bool {
+  model.columns == grid.columns
+    and model.rows == grid.rows
+    and model.shift_count == grid.shift_count
+}
+
+spec fn lane_at(grid: Grid, row: [u8], x: Int, shift: Int) -> Int {
+  opaque
+
+  row.get(x * grid.lanes() + shift) else 0
+}
+
+spec fn sum_at(grid: Grid, sums: [u8], x: Int, shift: Int) -> Int {
+  opaque
+
+  sums.get((x + reach) * grid.lanes() + shift) else 0
+}
+
+// Whether a row has the model's costs for the pixels from column `from` on.
+pub spec fn has_costs(model: Model, grid: Grid, from: Int, y: Int, row: [u8]) -> Bool {
+  opaque
+
+  every x in from..grid.columns, d in 0..model.shifts_in_view(x) {
+    lane_at(grid, row, x, d) == model.cost(x, y, d)
+  }
+}
+
+spec fn has_row(model: Model, grid: Grid, y: Int, recent: [u8]) -> Bool {
+  opaque
+
+  start = y % window_size * grid.row_size()
+  0 <= start <= recent.size - grid.row_size()
+    and has_costs(model, grid, 0, y, recent[start..][..grid.row_size()])
+}
+
+// Whether the recent rows are the five from row `from` down, or as many of those as there are.
+pub spec fn has_rows(model: Model, grid: Grid, from: Int, recent: [u8]) -> Bool {
+  is_model_of(model, grid)
+    and every y in from..min(from + window_size, grid.rows) { has_row(model, grid, y, recent) }
+}
+
+// Whether the sums are the model's for row y, as far as the windows of each shift can reach.
+pub spec fn are_sums(model: Model, grid: Grid, y: Int, sums: [u8]) -> Bool {
+  opaque
+
+  is_model_of(model, grid)
+    and every d in 0..grid.shift_count, x in d - reach..grid.columns + reach {
+      sum_at(grid, sums, x, d) == model.column_cost(x, y, d)
+    }
+}
+
+spec fn window_sum(grid: Grid, sums: [u8], x: Int, shift: Int) -> Int {
+  opaque
+
+  sum_at(grid, sums, x - 2, shift)
+    + sum_at(grid, sums, x - 1, shift)
+    + sum_at(grid, sums, x, shift)
+    + sum_at(grid, sums, x + 1, shift)
+    + sum_at(grid, sums, x + 2, shift)
+}
+
+spec fn leads_by(grid: Grid, sums: [u8], x: Int, winner: Int, margin: Int) -> Bool {
+  opaque
+
+  every d in 0..min(x + 1, grid.shift_count) {
+    lead = window_sum(grid, sums, x, d) - window_sum(grid, sums, x, winner)
+    if (d - winner).abs() > 1 { lead >= margin }
+  }
+}
+
+// Whether `pixels` is the left image from row y on.
+spec fn starts_at_row(model: Model, y: Int, pixels: [u8], stride: Int) -> Bool {
+  stride == model.left.stride
+    and 0 <= y * stride <= model.left.pixels.size
+    and pixels == model.left.pixels[y * stride..]
+}
+
+proof fn lanes_are_apart(grid: Grid, a: Int, b: Int) {
+  claim if a < b { a * grid.lanes() + grid.lanes() <= b * grid.lanes() }
+  claim if b < a { b * grid.lanes() + grid.lanes() <= a * grid.lanes() }
+}
+
+proof fn sums_give_support(model: Model, grid: Grid, x: Int, y: Int, shift: Int, sums: [u8]) {
+  require are_sums(model, grid, y, sums), model.min_support > 0
+  require x < grid.columns, 0 <= shift < min(x + 1, grid.shift_count)
+  claim model.has_support(x, y, shift)
+    == (not model.left.is_blank(x, y) and leads_by(grid, sums, x, shift, model.min_support))
+
+  prove every d in 0..model.shifts_in_view(x) {
+    window_sum(grid, sums, x, d) == model.local_cost(x, y, d)
+  }
+}
+
+proof fn blank_from_any_row(model: Model, x: Int, y: Int, pixels: [u8], stride: Int) {
+  require x >= 0, stride >= 0, starts_at_row(model, y, pixels, stride)
+
+  spec rest = Photo { pixels, stride }
+  claim rest.is_blank(x, 0) == model.left.is_blank(x, y)
+
+  prove every dx in 0..5, dy in 0..5 { rest.at(x + dx, dy) == model.left.at(x + dx, y + dy) }
+}
