@@ -188,15 +188,20 @@ simd fn sweep_up(
   claim every i in 0..shifts.size { job.model().is_answer_at(i, shifts[i], confidences[i]) }
 
   grid = job.grid
+  spec model = job.model()
   paths.begin_sweep(grid, edit state)
   for y in reverse 0..grid.rows {
-    // The paths have come up through row y, and the rows from there down have their answers.
-    invariant paths.is_ready(job.model(), grid, :up, grid.columns - 1, y - 1, state),
-      has_answers(job.model(), y, shifts, confidences)
+    // The paths have come up through row y. The rows from there down have their picks, and all but
+    // the top two of them have been checked for support.
+    invariant paths.is_ready(model, grid, :up, grid.columns - 1, y - 1, state),
+      support.has_rows(model, grid, y, recent),
+      are_at_stage(model, y, min(y + support.reach, grid.rows), shifts, confidences)
 
     describe_rows(job, y, edit patterns)
     start = output_start(grid, y)
     end = start + grid.columns
+    spec before = recent
+    spec checked = min(y + 1 + support.reach, grid.rows)
     finish_row(
       job,
       y,
@@ -208,6 +213,12 @@ simd fn sweep_up(
       edit shifts[start..end],
       edit confidences[start..end],
     )
+    proof support.keeps_another_row(model, grid, y, before, recent)
+    prove every i in 0..shifts.size {
+      is_at_stage(model, y, checked, i, shifts[i], confidences[i])
+    } by {
+      finds_index(grid, y, i)
+    }
 
     if y + support.reach < grid.rows {
       check_support(job, y + support.reach, recent, edit sums, edit shifts, edit confidences)
@@ -216,11 +227,17 @@ simd fn sweep_up(
 
   // The top rows have no more to wait for.
   for y in reverse 0..min(support.reach, grid.rows) {
+    invariant are_at_stage(model, 0, y, shifts, confidences)
+
     check_support(job, y, recent, edit sums, edit shifts, edit confidences)
   }
 
-  prove every i in 0..shifts.size { job.model().is_answer_at(i, shifts[i], confidences[i]) } by {
-    border_is_unknown(job.model(), i)
+  prove every i in 0..shifts.size {
+    limit = min(i % (grid.columns + 2 * border) + 1, grid.shift_count)
+    model.is_answer_at(i, shifts[i], confidences[i])
+      and views.is_sound(shifts[i], confidences[i], limit, job.min_confidence)
+  } by {
+    last_stage_is_answer(model, i, shifts[i], confidences[i])
   }
 }
 
@@ -245,6 +262,7 @@ inline fn finish_row(
   proved require paths.gives_costs(job.model(), job.grid, y, patterns)
   proved require paths.is_ready(job.model(), job.grid, :up, job.grid.columns - 1, y, state)
   claim paths.is_ready(job.model(), job.grid, :up, job.grid.columns - 1, y - 1, state)
+  claim support.has_costs(job.model(), job.grid, 0, y, row_costs)
   claim views.is_sound_row(job.grid, job.min_confidence, shifts, confidences)
   claim every x in 0..job.grid.columns { job.model().is_pick(x, y, shifts[x], confidences[x]) }
 
@@ -257,6 +275,7 @@ inline fn finish_row(
   for x in reverse 0..grid.columns {
     invariant paths.is_ready(model, grid, :up, x - 1, y, state)
     invariant Row { tally, shifts, rivals: confidences }.is_observed(model, grid, x, y)
+    invariant support.has_costs(model, grid, x, y, row_costs)
 
     // The saved penalties are too large for the cache, so fetch those of the row above early.
     above = (y - 1) * grid.row_size() + x * grid.lanes()
@@ -269,7 +288,9 @@ inline fn finish_row(
     proof paths.sweeps_give_totals(model, x, y, costs, down, up)
     prove views.totals_in_view(grid, x, costs, down, up) == model.left_totals(x, y)
     views.observe(grid, x, costs, down, up, edit tally, edit shifts, edit confidences)
+    spec before = row_costs
     copy_lanes(grid, costs, edit row_costs[x * grid.lanes()..][..grid.lanes()])
+    proof support.keeps_another_pixel(model, grid, x, y, before, row_costs)
   }
 
   proof paths.turns_to_next_row(model, grid, y, state)
@@ -290,10 +311,37 @@ fn check_support(
   proved require job.has_pixels()
   proved require shifts.size == pixel_count(job.grid), confidences.size == shifts.size
 
+  spec model = job.model()
+  spec picked = max(y - support.reach, 0)
+  proved require support.has_rows(model, job.grid, picked, recent)
+  proved require are_at_stage(model, picked, y + 1, shifts, confidences)
+  claim are_at_stage(model, picked, y, shifts, confidences) by {
+    prove every i in 0..shifts.size {
+      is_at_stage(model, picked, y, i, shifts[i], confidences[i])
+    } by {
+      finds_index(job.grid, y, i)
+      prove is_at_stage(model, picked, y + 1, i, (old shifts)[i], (old confidences)[i])
+      x = i - output_start(job.grid, y)
+      if 0 <= x < job.grid.columns {
+        support_gives_answer(model, x, y, (old shifts)[i], (old confidences)[i])
+        prove model.is_answer(x, y, shifts[i], confidences[i])
+      }
+    }
+  }
+
   if job.min_support == 0 { return }
   grid = job.grid
   start = output_start(grid, y)
   end = start + grid.columns
+  prove end <= shifts.size
+  prove every x in 0..grid.columns {
+    shifts[start + x] == views.unknown or shifts[start + x] < grid.shifts_in_view(x)
+  } by {
+    finds_index(grid, y, start + x)
+    prove is_at_stage(model, picked, y + 1, start + x, shifts[start + x], confidences[start + x])
+    support_gives_answer(model, x, y, shifts[start + x], confidences[start + x])
+  }
+
   support.sum_columns(grid, y, recent, edit sums)
   support.drop_unsupported(
     grid,

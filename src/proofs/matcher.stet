@@ -48,29 +48,73 @@ proof fn saves_another_row(model: Model, grid: Grid, y: Int, before: [u8], after
   claim has_saved_rows(model, grid, y + 1, after)
 }
 
-spec fn is_inside(model: Model, from_row: Int, index: Int) -> Bool {
+// Whether a pixel has its answer if it's in a row from `checked` on, the views' pick if it's in one
+// from `picked` on, and is otherwise unknown.
+spec fn is_at_stage(
+  model: Model,
+  picked: Int,
+  checked: Int,
+  index: Int,
+  shift: Int,
+  confidence: Int,
+) -> Bool {
   opaque
 
   width = model.columns + 2 * border
-  width > 0
-    and model.has_pixel(index % width - border, index / width - border)
-    and index / width - border >= from_row
-}
-
-// Whether the rows from `from_row` on have their answers, and all other pixels are unknown.
-spec fn has_answers(model: Model, from_row: Int, shifts: [u16], confidences: [u16]) -> Bool {
-  shifts.size == confidences.size and every i in 0..shifts.size {
-    if is_inside(model, from_row, i) {
-      model.is_answer_at(i, shifts[i], confidences[i])
-    } else {
-      shifts[i] == views.unknown and confidences[i] == 0
-    }
+  if width < 1 { return false }
+  (x, y) = (index % width - border, index / width - border)
+  if not model.has_pixel(x, y) or y < picked { return shift == views.unknown and confidence == 0 }
+  if y < checked {
+    model.is_pick(x, y, shift, confidence)
+  } else {
+    model.is_answer(x, y, shift, confidence)
   }
 }
 
-proof fn border_is_unknown(model: Model, index: Int) {
-  require model.columns + 2 * border > 0
-  claim if model.columns < 1 or model.rows < 1 or not is_inside(model, 0, index) {
-    model.is_answer_at(index, views.unknown, 0)
+spec fn are_at_stage(
+  model: Model,
+  picked: Int,
+  checked: Int,
+  shifts: [u16],
+  confidences: [u16],
+) -> Bool {
+  opaque
+
+  shifts.size == confidences.size and every i in 0..shifts.size {
+    is_at_stage(model, picked, checked, i, shifts[i], confidences[i])
+  }
+}
+
+// A pick is the answer if it has support, and otherwise no other shift takes its place.
+proof fn support_gives_answer(model: Model, x: Int, y: Int, shift: Int, confidence: Int) {
+  require model.min_confidence >= 1, model.is_pick(x, y, shift, confidence)
+  claim shift == views.unknown or shift < model.shifts_in_view(x)
+  claim if shift == views.unknown or model.has_support(x, y, shift) {
+    model.is_answer(x, y, shift, confidence)
+  } else {
+    model.is_answer(x, y, views.unknown, 0)
+  }
+}
+
+proof fn finds_index(grid: Grid, y: Position, index: Int) {
+  spec width = grid.columns + 2 * border
+  spec x = index - output_start(grid, y)
+
+  require index >= 0
+
+  claim (0 <= x < grid.columns)
+    == (index / width - border == y and 0 <= index % width - border < grid.columns)
+  claim if 0 <= x < grid.columns { index % width - border == x }
+}
+
+proof fn last_stage_is_answer(model: Model, index: Int, shift: Int, confidence: Int) {
+  require is_at_stage(model, 0, 0, index, shift, confidence), model.columns > 0
+  claim model.is_answer_at(index, shift, confidence)
+  claim if shift == views.unknown {
+    confidence == 0
+  } else {
+    shift <= index % (model.columns + 2 * border)
+      and shift < model.shift_count
+      and confidence >= model.min_confidence
   }
 }

@@ -103,3 +103,48 @@ proof fn blank_from_any_row(model: Model, x: Int, y: Int, pixels: [u8], stride: 
 
   prove every dx in 0..5, dy in 0..5 { rest.at(x + dx, dy) == model.left.at(x + dx, y + dy) }
 }
+
+pub proof fn keeps_another_pixel(
+  model: Model,
+  grid: Grid,
+  x: Int,
+  y: Int,
+  before: [u8],
+  after: [u8],
+) {
+  spec start = x * grid.lanes()
+
+  require is_model_of(model, grid), 0 <= x < grid.columns
+  require before.size == grid.row_size(), after.size == before.size
+  require every i in start + grid.lanes()..after.size { after[i] == before[i] }
+  require has_costs(model, grid, x + 1, y, before)
+  require every d in 0..model.shifts_in_view(x) { after[start + d] == model.cost(x, y, d) }
+
+  claim has_costs(model, grid, x, y, after)
+
+  prove every u in x + 1..grid.columns, d in 0..model.shifts_in_view(u) {
+    lane_at(grid, after, u, d) == lane_at(grid, before, u, d)
+  } by {
+    lanes_are_apart(grid, x, u)
+  }
+}
+
+pub proof fn keeps_another_row(model: Model, grid: Grid, y: Position, before: [u8], after: [u8]) {
+  spec start = row_start(grid, y)
+  spec size = grid.row_size()
+
+  require start + size <= after.size, before.size == after.size
+  require every i in 0..after.size { start <= i < start + size or after[i] == before[i] }
+  require has_rows(model, grid, y + 1, before), has_costs(model, grid, 0, y, after[start..][..size])
+
+  claim has_rows(model, grid, y, after)
+
+  prove has_row(model, grid, y, after)
+  prove every v in y + 1..min(y + window_size, grid.rows) { has_row(model, grid, v, after) } by {
+    other = v % window_size * size
+    prove has_row(model, grid, v, before)
+    prove v % window_size != y % window_size
+    prove other + size <= start or start + size <= other
+    prove after[other..][..size] == before[other..][..size]
+  }
+}
