@@ -47,12 +47,9 @@ pub proof fn more_support_only_removes(
   claim after == before or after == Answer { shift: unknown, confidence: 0 }
 
   if after.shift != unknown {
-    totals_ignore_support(model, more, x, y)
-    totals_ignore_support(model, more, x - after.shift, y)
     prove every u: Int, v: Int, d: Int { strict.cost(u, v, d) == model.cost(u, v, d) }
     prove every u: Int, d: Int { strict.column_cost(u, y, d) == model.column_cost(u, y, d) }
     prove every d: Int { strict.local_cost(x, y, d) == model.local_cost(x, y, d) }
-    prove model.has_support(x, y, after.shift)
     prove model.is_answer(x, y, after.shift, after.confidence)
   }
 }
@@ -70,10 +67,6 @@ pub proof fn blind_left_camera_matches_nothing(model: Model, x: Int, y: Int, ans
   require model.min_support > 0, model.is_answer(x, y, answer.shift, answer.confidence)
   require is_one_shade(model, model.left)
   claim answer.shift == unknown
-
-  if answer.shift != unknown {
-    matches_stay_inside(model, x, y, answer.shift, answer.confidence)
-  }
 }
 
 // A right camera that's covered or blinded, and sees one shade, gives no depth at all.
@@ -141,43 +134,5 @@ proof fn blank_paths_are_flat(model: Model, x: Int, y: Int, dx: Int, dy: Int) {
     prove every d in 0..model.shifts_in_view(x) { model.penalty(before, x, d) == 0 }
     prove every u in 0..model.columns, n in 0..24 { not model.right.is_darker(u, y, n) }
     prove every d in 0..model.shifts_in_view(x) { model.cost(x, y, d) == model.cost(x, y, 0) }
-  }
-}
-
-proof fn paths_ignore_support(model: Model, min_support: Int, x: Int, y: Int, dx: Int, dy: Int) {
-  spec other = Model { ..model, min_support }
-
-  require dx != 0 or dy != 0
-  decreases 2
-    + (if dx > 0 { x } else { model.columns - x })
-    + (if dy > 0 { y } else { model.rows - y })
-
-  claim other.path(x, y, dx, dy) == model.path(x, y, dx, dy)
-
-  if model.has_pixel(x, y) {
-    paths_ignore_support(model, min_support, x - dx, y - dy, dx, dy)
-    before = model.path(x - dx, y - dy, dx, dy)
-    prove every d in 0..model.shifts_in_view(x) { other.cost(x, y, d) == model.cost(x, y, d) }
-    prove every d in 0..model.shifts_in_view(x) {
-      other.penalty(before, x, d) == model.penalty(before, x, d)
-    }
-  }
-}
-
-proof fn totals_ignore_support(model: Model, min_support: Int, x: Int, y: Int) {
-  spec other = Model { ..model, min_support }
-  claim other.left_totals(x, y) == model.left_totals(x, y)
-  claim other.right_totals(x, y) == model.right_totals(x, y)
-
-  if model.has_pixel(x, y) {
-    prove every u in 0..model.columns, d in 0..model.shifts_in_view(u) {
-      other.total(u, y, d) == model.total(u, y, d)
-    } by {
-      prove every dx in -1..2, dy in -1..2 {
-        if dx != 0 or dy != 0 { other.path(u, y, dx, dy) == model.path(u, y, dx, dy) }
-      } by {
-        paths_ignore_support(model, min_support, u, y, dx, dy)
-      }
-    }
   }
 }

@@ -227,6 +227,7 @@ simd fn sweep_up(
 
   // The top rows have no more to wait for.
   for y in reverse 0..min(support.reach, grid.rows) {
+    // Every row has its picks, and those from row y down have been checked.
     invariant are_at_stage(model, 0, y, shifts, confidences)
 
     check_support(job, y, recent, edit sums, edit shifts, edit confidences)
@@ -271,10 +272,11 @@ inline fn finish_row(
   row = saved[y * grid.row_size()..][..grid.row_size()]
   views.begin_row(edit tally)
   prove row == chunk(saved, grid.row_size(), y)
-  prove has_saved_pixels(model, grid, y, grid.columns, row)
   for x in reverse 0..grid.columns {
     invariant paths.is_ready(model, grid, :up, x - 1, y, state)
     invariant Row { tally, shifts, rivals: confidences }.is_observed(model, grid, x, y)
+
+    // The costs from column x on are kept, for the rows that will need them for their support.
     invariant support.has_costs(model, grid, x, y, row_costs)
 
     // The saved penalties are too large for the cache, so fetch those of the row above early.
@@ -324,7 +326,6 @@ fn check_support(
       x = i - output_start(job.grid, y)
       if 0 <= x < job.grid.columns {
         support_gives_answer(model, x, y, (old shifts)[i], (old confidences)[i])
-        prove model.is_answer(x, y, shifts[i], confidences[i])
       }
     }
   }
@@ -333,13 +334,10 @@ fn check_support(
   grid = job.grid
   start = output_start(grid, y)
   end = start + grid.columns
-  prove end <= shifts.size
   prove every x in 0..grid.columns {
     shifts[start + x] == views.unknown or shifts[start + x] < grid.shifts_in_view(x)
   } by {
     finds_index(grid, y, start + x)
-    prove is_at_stage(model, picked, y + 1, start + x, shifts[start + x], confidences[start + x])
-    support_gives_answer(model, x, y, shifts[start + x], confidences[start + x])
   }
 
   support.sum_columns(grid, y, recent, edit sums)

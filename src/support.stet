@@ -122,9 +122,6 @@ inline fn repeat_sum(grid: Grid, lane: Size, from: Position, to: Int, edit sums:
   claim every d in 0..grid.lanes(), x in -reach..grid.columns + reach {
     source = if d == lane and to <= x <= to + 1 { from } else { x }
     sum_at(grid, sums, x, d) == sum_at(grid, old sums, source, d)
-  } by {
-    lanes_are_apart(grid, x + reach, to + reach)
-    lanes_are_apart(grid, x + reach, to + reach + 1)
   }
 
   sum = sums[place(grid, from, lane)]

@@ -79,20 +79,11 @@ spec fn starts_at_row(model: Model, y: Int, pixels: [u8], stride: Int) -> Bool {
     and pixels == model.left.pixels[y * stride..]
 }
 
-proof fn lanes_are_apart(grid: Grid, a: Int, b: Int) {
-  claim if a < b { a * grid.lanes() + grid.lanes() <= b * grid.lanes() }
-  claim if b < a { b * grid.lanes() + grid.lanes() <= a * grid.lanes() }
-}
-
 proof fn sums_give_support(model: Model, grid: Grid, x: Int, y: Int, shift: Int, sums: [u8]) {
   require are_sums(model, grid, y, sums), model.min_support > 0
   require x < grid.columns, 0 <= shift < min(x + 1, grid.shift_count)
   claim model.has_support(x, y, shift)
     == (not model.left.is_blank(x, y) and leads_by(grid, sums, x, shift, model.min_support))
-
-  prove every d in 0..model.shifts_in_view(x) {
-    window_sum(grid, sums, x, d) == model.local_cost(x, y, d)
-  }
 }
 
 proof fn blank_from_any_row(model: Model, x: Int, y: Int, pixels: [u8], stride: Int) {
@@ -100,8 +91,6 @@ proof fn blank_from_any_row(model: Model, x: Int, y: Int, pixels: [u8], stride: 
 
   spec rest = Photo { pixels, stride }
   claim rest.is_blank(x, 0) == model.left.is_blank(x, y)
-
-  prove every dx in 0..5, dy in 0..5 { rest.at(x + dx, dy) == model.left.at(x + dx, y + dy) }
 }
 
 pub proof fn keeps_another_pixel(
@@ -121,12 +110,6 @@ pub proof fn keeps_another_pixel(
   require every d in 0..model.shifts_in_view(x) { after[start + d] == model.cost(x, y, d) }
 
   claim has_costs(model, grid, x, y, after)
-
-  prove every u in x + 1..grid.columns, d in 0..model.shifts_in_view(u) {
-    lane_at(grid, after, u, d) == lane_at(grid, before, u, d)
-  } by {
-    lanes_are_apart(grid, x, u)
-  }
 }
 
 pub proof fn keeps_another_row(model: Model, grid: Grid, y: Position, before: [u8], after: [u8]) {
@@ -138,13 +121,4 @@ pub proof fn keeps_another_row(model: Model, grid: Grid, y: Position, before: [u
   require has_rows(model, grid, y + 1, before), has_costs(model, grid, 0, y, after[start..][..size])
 
   claim has_rows(model, grid, y, after)
-
-  prove has_row(model, grid, y, after)
-  prove every v in y + 1..min(y + window_size, grid.rows) { has_row(model, grid, v, after) } by {
-    other = v % window_size * size
-    prove has_row(model, grid, v, before)
-    prove v % window_size != y % window_size
-    prove other + size <= start or start + size <= other
-    prove after[other..][..size] == before[other..][..size]
-  }
 }
