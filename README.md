@@ -1,7 +1,7 @@
 # Depth from two cameras
-A library for C that matches aligned left and right grayscale images, and writes each left pixel's shift and confidence into your buffers. Most hidden and ambiguous pixels are marked unknown, but [some scenes get a confident wrong shift](#where-a-shift-can-be-wrong). It allocates nothing, starts no threads and keeps nothing between calls.
+A library for C that matches aligned left and right grayscale images, and writes each left pixel's shift and confidence into your buffers. Most hidden and ambiguous pixels are marked unknown, but [a few still get a confident wrong shift](#where-a-shift-can-be-wrong). It allocates nothing, starts no threads and keeps nothing between calls.
 
-It compares 5 by 5 neighborhood patterns at each shift, sums those costs along eight directions (semi-global matching), and picks the cheapest shift in each view.
+It compares 5 by 5 neighborhood patterns at each shift, sums those costs along eight directions (semi-global matching), and picks the cheapest shift in each view. It reports a shift that clearly wins in both, if the patterns near its own pixel [support](#support) it.
 
 ## Build it and run the demo
     stet release --lib c depth.stet -o dist/c
@@ -40,35 +40,62 @@ int main(void) {
 ```
 - `shifts[y * WIDTH + x]` is `depth_unknown`, or says that the left pixel (x, y) matches the right pixel (x - shift, y). Its distance is the focal length in pixels, times the baseline, over the shift. A shift of 0 is too far away to measure. **Unknown doesn't mean empty.**
 - A confidence is how much cheaper the shift was than any that's more than a pixel from it, in whichever view that lead was smaller. It's 0 for an unknown pixel, and never over 696. By default a shift needs 130. Raise `min_confidence` for fewer mistakes, or lower it for fewer unknown pixels.
-- An undersized workspace is refused with `depth_Problem_workspace_too_small`, and `result.failed.workspace_too_small` has the bytes needed. For a camera's frame, that's about one for each pixel and shift. Exactly, it's `r*c*n + 3*(c + r)*(n + 32) + 14*c + 20*n + 32`, where c and r are the width and height less 4, and n is the smaller of c and the number of shifts, rounded up to a multiple of 32. It's 0 if c or r is under 1.
+- An undersized workspace is refused with `depth_Problem_workspace_too_small`, and `result.failed.workspace_too_small` has the bytes needed. For a camera's frame, that's about one for each pixel and shift. Exactly, it's `(r + min(r, 5) + 1)*c*n + 3*(c + r)*(n + 32) + 14*c + 24*n + 32`, where c and r are the width and height less 4, and n is the smaller of c and the number of shifts, rounded up to a multiple of 32. It's 0 if c or r is under 1.
 - The workspace and the two outputs mustn't overlap each other or an image. That's checked on every call, and aborts the process.
 
-On one core of a shared Xeon, hosts/c/bench.c takes 25 to 40 ms for 640 by 480 pixels and 64 shifts, in a 20 MB workspace. It takes about 120 ms for 1280 by 720 and 128 shifts, in 118 MB.
+These are the best times for hosts/c/bench.c's scene, on one core of a shared Xeon. **When that machine was busy, a frame took up to twice as long,** and 30 frames a second allow 33 ms, so time it on yours.
+
+| Frame | Workspace | With AVX-512 | With AVX2 only | Those two with `min_support` 0 |
+|-|-|-|-|-|
+| 640 by 480, 64 shifts | 20 MB | 23 ms | 27 ms | 20 and 23 ms |
+| 1280 by 720, 128 shifts | 119 MB | 112 ms | 143 ms | 93 and 110 ms |
+
+## Support
+A path carries a shift for any distance, so one can win on stripes, on a small obstacle or on a blank patch just because it's right somewhere else. So a shift also has to win near its own pixel.
+- Its *local cost* is its pattern cost (0 to 24, with no penalties), summed over the 5 by 5 left pixels centered there. Near an edge, one that has no cost at that shift counts as the nearest that has.
+- Its *support* is the lowest local cost among the pixel's shifts that are more than a pixel from it, less its own. It's 0 if the pixel's 5 by 5 neighborhood in the left image is all one shade.
+- A pixel whose shift has less support than `min_support` is unknown. That setting is from 0 to 600, and is 40 by default. **0 turns the whole rule off,** and is what C gives a field that you leave out, so start from `depth_default_settings`.
+
+So a blank patch is unknown, but for its outer two pixels, whether it's an overexposed doorway or a small label.
+
+**On noisy images, support costs good pixels too.** This is how much of a simulated 640 by 480 frame gets its shift, with 64 shifts, for a textured wall and for a floor. The noise is the most gray levels that the sensor adds or takes.
+
+| Noise | `min_support` 0 | 1 | 20 | 40 |
+|-|-|-|-|-|
+| 4 | 97% and 89% | 97% and 89% | 97% and 89% | 97% and 89% |
+| 8 | 97% and 87% | 97% and 87% | 97% and 87% | 97% and 85% |
+| 16 | 97% and 76% | 96% and 74% | 92% and 70% | 83% and 60% |
+| 32 | 87% and 40% | 61% and 31% | 42% and 22% | 22% and 11% |
+
+**Lower `min_support` if textured surfaces turn unknown in dim light or at a high gain,** and no farther than you need to, since stripes are the first to go wrong again. The striped wall below is 5% wrong at 20, 18% at 10 and 38% at 1. Even 1 keeps patches of one shade unknown.
 
 ## Where a shift can be wrong
-These figures are for simulated 640 by 480 frames, with 64 shifts and the default settings. A wrong shift's confidence can be over 400, as high as that of a good match, so **a high confidence doesn't rule these out.**
+These figures are for simulated 640 by 480 frames, with a noise of 4, 64 shifts and the default settings. A wrong shift's confidence can be about 400, as high as that of a good match, so **a high confidence doesn't rule these out.** Don't act on one pixel alone.
 
-### Stripes
-**A pattern that repeats, such as a corrugated wall, can be matched to the wrong stripe.** That happens when another stripe's shift is nearer to a whole number of pixels than the true one is. A wall with a stripe every 9.4 pixels and a true shift of 30.6 got the shift 40 on over 80% of its pixels. In a trial of 200 walls, with stripes 5 to 30 pixels apart and random shifts, a third were wrong on over 10% of their pixels.
+| Share of pixels | By default | With `min_support` 0 |
+|-|-|-|
+| **Stripes that get a wrong shift** | | |
+| A wall at shift 30.6, with a stripe every 9.4 pixels | 0.04% | 83% |
+| A striped crate in front of a wall | 1.1% | 48% |
+| **Small things that get the shift of the wall behind them** | | |
+| A box of 8 by 8 pixels | 8% | 94% |
+| A post that's 4 pixels wide | 2.4% | 35% |
+| A 32 by 32 box that's nearer than the largest shift | 2.8% | 36% |
+| An 8-pixel post that only the left camera sees | 8% | 30% |
+| **Areas with nothing to match that get a shift** | | |
+| 8 by 8 pixels of wall that are hidden from the right camera | 28% | 100% |
+| A wall that's nearer than the largest shift | 0.08% | 0.17% |
+| A noisy blank wall | under 0.01% | 0.02% |
+| That wall with only 8 shifts | 0.4% | 1.1% |
+| That wall with only 4 shifts | 6.5% | 9.6% |
 
-Stripes can also take the shift around them. Nearly half of a striped crate at shift 40 got the shift 4, from the wall behind it.
+In a trial of 200 walls, with stripes 5 to 30 pixels apart and random shifts, the average was 0.1% wrong and the worst 1.6%.
 
-### Small and thin things
-**A small obstacle can be reported as the wall behind it,** even if it has a good texture. The wall's shift went to over 90% of a box of 8 by 8 pixels, and to a third of a post that's 4 pixels wide.
-
-Larger things are missed if they can't be matched. The wall's shift went to over a third of a 32 by 32 box that was nearer than the largest shift, and to over a quarter of an 8-pixel post that only the left camera saw. A small area that's hidden from the right camera is filled in the same way.
-
-### Blank patches
-**A blank patch of any size can take the shift of the textured surface around it, and isn't marked unknown.** In a 640 by 480 frame, an overexposed doorway of 240 by 150 pixels in a textured wall got the wall's shift on 80% to 100% of its pixels, depending on the scene. So did every pixel of one that filled most of the frame. An opening can therefore look like a wall, and a blank obstacle may look as far away as what surrounds it.
-
-The confidence is often above 230 there. If this matters, find the overexposed and featureless areas in the left image yourself, and treat their shifts as unknown.
-
-### Chance
-A few scattered pixels get a shift where there's nothing to match, so don't act on one pixel alone. That's under 0.1% of a noisy blank wall that fills the frame, and about 0.2% of a wall that's too near for the largest shift. Fewer shifts make it worse: the blank wall gets about 1% with 8 shifts, and 10% with 4. A blinded left camera can give a few as well, and so can either camera if it's covered but noisy.
+Support makes a pixel unknown, and doesn't find its real shift. **The small box and the thin post show only as unknown pixels,** with the wall's shift along some of their edges. The outer two pixels of a blank patch can take the shift around it too. A camera that's covered but noisy doesn't see one shade, so it can give a few shifts by chance.
 
 ## What's proved
-src/model.stet defines the patterns, the eight paths' summed costs and each pixel's answer, in exact arithmetic and without the library's code. For every frame and all settings:
-- An accepted call writes the model's answer for every pixel. So **a pixel gets a shift exactly when that shift clearly beats the alternatives in both views.** In each view it has to be cheaper than every other shift, and cheaper by `min_confidence` than those more than a pixel away, of which there has to be one. Its confidence is the smaller of the two leads.
+src/model.stet defines the patterns, the eight paths' summed costs, the local costs and each pixel's answer, in exact arithmetic and without the library's code. For every frame and all settings:
+- An accepted call writes the model's answer for every pixel. So **a pixel gets a shift exactly when that shift clearly beats the alternatives in both views, and has the support asked for.** In each view it has to be cheaper than every other shift, and cheaper by `min_confidence` than those more than a pixel away, of which there has to be one. Its confidence is the smaller of the two leads.
 - No match points outside the right image, or has a shift that wasn't asked for.
 - Summed costs never wrap around. A match never panics, reads or writes outside its buffers, allocates or loops forever.
 - A call is refused exactly when it has one of the problems that depth.h lists, and is told the first of them. An undersized workspace is refused with the size in the formula above, which is also what `depth_workspace_size` returns.
@@ -77,7 +104,9 @@ src/model.stet defines the patterns, the eight paths' summed costs and each pixe
 proved.stet shows that these follow from the model:
 - A frame has just one answer, so what the buffers held before can't affect it.
 - No two left pixels match the same right pixel, and neither end of a match is within two pixels of an edge.
-- If the right image is all exactly one shade, as from a blinded camera, every pixel is unknown. That isn't so for the left image.
+- Raising `min_support` only turns pixels unknown. It never adds or changes a shift, or changes the confidence of one that stays.
+- With `min_support` above 0, a pixel whose 5 by 5 neighborhood in the left image is all exactly one shade is unknown. So a left camera that's blinded to one shade gives no shifts.
+- A right camera that's blinded to one shade gives no shifts, whatever `min_support` is.
 - No confidence is over 696.
 
 The proofs stop at the Stet source. They don't cover the machine code or the generated C header, and they assume Stet's standard library, and that your pointers and sizes are true. Nor do they say that a shift is the scene's real one, and [it may not be](#where-a-shift-can-be-wrong).
@@ -86,10 +115,10 @@ The proofs stop at the Stet source. They don't cover the machine code or the gen
 That the buffers don't overlap. The header checks it on every call.
 
 ## What's only tested
-- **That the built vector code gives those answers.** hosts/c/compare.c compares it, pixel for pixel, with a plain matcher in C on 604 generated frames. They include every width up to 300, 640 by 480, the widest and the tallest, with padded rows and workspaces at any alignment. It runs on builds with and without AVX-512, as far as the testing machine has it. The code for x86 without AVX2 has passed it when chosen by hand, but the tests don't run that. The code for ARM hasn't been run.
+- **That the built vector code gives those answers.** hosts/c/compare.c compares it, pixel for pixel, with a plain matcher in C on 604 generated frames. They include every width up to 300, 640 by 480, the widest and the tallest, with blank patches, padded rows and workspaces at any alignment. It runs on builds with and without AVX-512, as far as the testing machine has it. The code for x86 without AVX2 has passed it when chosen by hand, but the tests don't run that. The code for ARM hasn't been run.
 - **That the model is ordinary semi-global matching.** Stet's tests also compare the library with the plain matcher in tests/plain.tests.
-- **That the workspace has no idle bytes,** in that a call writes all of those that it asks for.
+- **That the workspace has no idle bytes,** in that a call with `min_support` above 0 writes all of those that it asks for.
 - **That threads can call it at the same time,** each with its own buffers (hosts/c/sharing.c).
-- **How often the shifts are the real ones.** hosts/c/check.c uses the default settings on simulated scenes. It finds 99% of a scene of upright things and 89% of a sloping floor. It also has a case of each [wrong shift](#where-a-shift-can-be-wrong) above.
+- **How often the shifts are the real ones.** hosts/c/check.c uses the default settings on simulated scenes. It finds over 98% of a scene of upright things and 88% of a steep floor. It also has the [table of noisy images](#support), and a case of each [wrong shift](#where-a-shift-can-be-wrong) above.
 
 No real camera's images have been tried, so check the default settings against yours.

@@ -52,16 +52,16 @@ typedef struct {
 
 static double percent(double part, double whole) { return whole > 0 ? 100 * part / whole : 0; }
 
-static Answer match_scene(Scene scene, int shift_count) {
+static Answer match_scene(Scene scene, depth_Settings settings) {
   size_t pixels = (size_t)scene.width * scene.height;
   uint8_t *left = allocate(pixels), *right = allocate(pixels);
   capture(&scene, LEFT, left);
   capture(&scene, RIGHT, right);
-  return match(scene.width, scene.height, left, right, depth_default_settings(shift_count));
+  return match(scene.width, scene.height, left, right, settings);
 }
 
 static Score score(const char *name, Scene scene, int shift_count) {
-  Answer answer = match_scene(scene, shift_count);
+  Answer answer = match_scene(scene, depth_default_settings(shift_count));
   double seen = 0, hidden = 0, found = 0, wrong = 0, ghosts = 0;
   for (int y = 2; y < scene.height - 2; y++) {
     for (int x = 2; x < scene.width - 2; x++) {
@@ -116,16 +116,16 @@ static void check_scenes(void) {
     {.width = 400, .height = 120, .shift = 20},
     {.x = 150, .y = 40, .width = 24, .height = 24, .shift = 20.001, .finish = BLANK},
   };
-  Answer answer = match_scene((Scene){320, 120, labeled, 2, 0}, 64);
+  Answer answer = match_scene((Scene){320, 120, labeled, 2, 0}, depth_default_settings(64));
   expect(is_unknown_inside(answer, 320, labeled[1]), "a small blank patch is unknown");
 
   // These can't be matched, so even a right answer would be a guess.
   struct { const char *name; Surface wall; double noise, allowed; } hopeless[] = {
     {"blank wall", {.shift = 17, .finish = BLANK}, 0, 0},
     {"stripes", {.shift = 17, .finish = STRIPED, .period = 12}, 0, 0},
-    {"noisy blank wall", {.shift = 17, .finish = BLANK}, 4, 0.1},
+    {"noisy blank wall", {.shift = 17, .finish = BLANK}, 4, 0.01},
     {"noisy stripes", {.shift = 17, .finish = STRIPED, .period = 12}, 4, 0.1},
-    {"wall that's too near", {.shift = 90}, 4, 0.25},
+    {"wall that's too near", {.shift = 90}, 4, 0.12},
   };
   for (size_t i = 0; i < sizeof hopeless / sizeof *hopeless; i++) {
     Score guesses = score_wall(hopeless[i].name, hopeless[i].wall, hopeless[i].noise);
@@ -140,10 +140,9 @@ typedef struct {
   double like_wall;  // How many got exactly the shift of the scene's first surface.
 } Shares;
 
-// Matches a 640 by 480 frame with 64 shifts, and says what became of one surface in it.
-static Shares shares(const char *name, Surface surface, const Surface *surfaces, int surface_count) {
-  Scene scene = {640, 480, surfaces, surface_count, 4};
-  Answer answer = match_scene(scene, 64);
+// Matches a scene, and says what became of one surface in it.
+static Shares shares_in(Scene scene, depth_Settings settings, Surface surface) {
+  Answer answer = match_scene(scene, settings);
   double all = 0, found = 0, wrong = 0, like_wall = 0;
   for (int y = surface.y; y < surface.y + surface.height; y++) {
     for (int x = surface.x; x < smaller(surface.x + surface.width, scene.width); x++) {
@@ -152,11 +151,15 @@ static Shares shares(const char *name, Surface surface, const Surface *surfaces,
       all++;
       found += is_right;
       wrong += shift != depth_unknown && !is_right;
-      like_wall += shift == surfaces[0].shift;
+      like_wall += shift == scene.surfaces[0].shift;
     }
   }
+  return (Shares){percent(found, all), percent(wrong, all), percent(like_wall, all)};
+}
 
-  Shares result = {percent(found, all), percent(wrong, all), percent(like_wall, all)};
+// The same for a 640 by 480 frame with a noise of 4, 64 shifts and the default settings.
+static Shares shares(const char *name, Surface surface, const Surface *surfaces, int surface_count) {
+  Shares result = shares_in((Scene){640, 480, surfaces, surface_count, 4}, depth_default_settings(64), surface);
   printf("%-22s found %6.2f%%, wrong %.2f%%\n", name, result.found, result.wrong);
   return result;
 }
@@ -171,6 +174,21 @@ static void check_good_surfaces(void) {
   Surface wall = {.width = 800, .height = 480, .shift = 7}, floor = {.width = 800, .height = 480, .shift = 5, .slope = 0.1};
   expect(shares("textured wall", wall, &wall, 1).like_wall > 96.5, "a textured wall is found");
   expect(shares("floor", floor, &floor, 1).found > 88, "a floor is found");
+
+  // This is README.md's table of what support costs on noisy images.
+  struct { double noise; int min_support, wall, floor; } table[] = {
+    {4, 0, 97, 89}, {4, 1, 97, 89}, {4, 20, 97, 89}, {4, 40, 97, 89},
+    {8, 0, 97, 87}, {8, 1, 97, 87}, {8, 20, 97, 87}, {8, 40, 97, 85},
+    {16, 0, 97, 76}, {16, 1, 96, 74}, {16, 20, 92, 70}, {16, 40, 83, 60},
+    {32, 0, 87, 40}, {32, 1, 61, 31}, {32, 20, 42, 22}, {32, 40, 22, 11},
+  };
+  for (size_t i = 0; i < sizeof table / sizeof *table; i++) {
+    depth_Settings settings = depth_default_settings(64);
+    settings.min_support = table[i].min_support;
+    double of_wall = shares_in((Scene){640, 480, &wall, 1, table[i].noise}, settings, wall).like_wall;
+    double of_floor = shares_in((Scene){640, 480, &floor, 1, table[i].noise}, settings, floor).found;
+    expect(lround(of_wall) == table[i].wall && lround(of_floor) == table[i].floor, "noise costs what README.md says");
+  }
 }
 
 static void check_stripes(void) {
@@ -208,8 +226,8 @@ static void check_small_things(void) {
 static void check_chance_matches(void) {
   enum { WIDTH = 640, HEIGHT = 480, PIXELS = WIDTH * HEIGHT };
   Surface blank = {.width = 800, .height = HEIGHT, .finish = BLANK}, wall = {.width = 800, .height = HEIGHT, .shift = 7};
-  double with_8 = percent_known(match_scene((Scene){WIDTH, HEIGHT, &blank, 1, 4}, 8), PIXELS);
-  double with_4 = percent_known(match_scene((Scene){WIDTH, HEIGHT, &blank, 1, 4}, 4), PIXELS);
+  double with_8 = percent_known(match_scene((Scene){WIDTH, HEIGHT, &blank, 1, 4}, depth_default_settings(8)), PIXELS);
+  double with_4 = percent_known(match_scene((Scene){WIDTH, HEIGHT, &blank, 1, 4}, depth_default_settings(4)), PIXELS);
   expect(0.3 < with_8 && with_8 < 0.5 && 6 < with_4 && with_4 < 7, "noise wins more often among fewer shifts");
 
   // Glare covers all of the left image, and part of the right.
