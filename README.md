@@ -91,7 +91,7 @@ These figures are for simulated 640 by 480 frames, with a noise of 4, 64 shifts 
 
 In a trial of 200 walls, with stripes 5 to 30 pixels apart and random shifts, the average was 0.1% wrong and the worst 1.6%.
 
-Support makes a pixel unknown, and doesn't find its real shift. **The small box and the thin post show only as unknown pixels,** with the wall's shift along some of their edges. The outer two pixels of a blank patch can take the shift around it too. A camera that's covered but noisy doesn't see one shade, so it can give a few shifts by chance.
+Support makes a pixel unknown, and doesn't find its real shift. **The small box and the thin post show only as unknown pixels,** apart from the few that get the wall's shift. The outer two pixels of a blank patch can take the shift around it too. A camera that's covered but noisy doesn't see one shade, so it can give a few shifts by chance.
 
 ## What's proved
 src/model.stet defines the patterns, the eight paths' summed costs, the local costs and each pixel's answer, in exact arithmetic and without the library's code. For every frame and all settings:

@@ -94,6 +94,7 @@ fn repeat_edges(grid: Grid, edit sums: [u8]) {
     sum_at(grid, sums, x, d) == sum_at(grid, old sums, x.clamp(d, grid.columns - 1), d)
   }
 
+  // First fill the columns that lie outside the grid.
   last = grid.columns - 1
   for lane in 0..grid.lanes() {
     invariant every d in 0..grid.lanes(), x in -reach..grid.columns + reach {
@@ -105,6 +106,7 @@ fn repeat_edges(grid: Grid, edit sums: [u8]) {
     repeat_sum(grid, lane, last, last + 1, edit sums)
   }
 
+  // Every shift but 0 comes into view farther in.
   for shift in 1..grid.shift_count {
     invariant every d in 0..grid.shift_count, x in d - reach..grid.columns + reach {
       sum_at(grid, sums, x, d)
