@@ -115,7 +115,7 @@ The proofs stop at the Stet source. They don't cover the machine code or the gen
 That the buffers don't overlap. The header checks it on every call.
 
 ## What's only tested
-- **That the built vector code gives those answers.** hosts/c/compare.c compares it, pixel for pixel, with a plain matcher in C on 604 generated frames. They include every width up to 300, 640 by 480, the widest and the tallest, with blank patches, padded rows and workspaces at any alignment. It runs on builds with and without AVX-512, as far as the testing machine has it. The code for x86 without AVX2 has passed it when chosen by hand, but the tests don't run that. The code for ARM hasn't been run.
+- **That the built vector code gives those answers.** hosts/c/compare.c compares it, pixel for pixel, with a plain matcher in C on 604 generated frames. They include every width up to 300, 640 by 480, the widest and the tallest, with blank patches, padded rows and workspaces at any alignment. It runs on builds with and without AVX-512, as far as the testing machine has it. The tests don't run the code for x86 without AVX2. Its sweeps have passed when chosen by hand, but its check of support hasn't been run. The code for ARM hasn't been run.
 - **That the model is ordinary semi-global matching.** Stet's tests also compare the library with the plain matcher in tests/plain.tests.
 - **That the workspace has no idle bytes,** in that a call with `min_support` above 0 writes all of those that it asks for.
 - **That threads can call it at the same time,** each with its own buffers (hosts/c/sharing.c).
