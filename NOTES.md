@@ -14,9 +14,12 @@ None.
 8. A pixel gets a shift exactly when it clearly wins in both views and has the support asked for.
 9. Raising `min_support` only turns pixels unknown. It never adds or changes a shift, or changes the confidence of one that stays.
 10. With `min_support` above 0, a pixel whose left neighborhood is all one shade is unknown, so either camera blinded to one shade gives no shifts.
+11. Measuring writes exactly the shifts and confidences that matching does, and a pixel's distance is unknown exactly when it has no shift or too few neighbors.
+12. A fine shift is within half a pixel of its shift, and never outside the range of shifts that its pixel chooses from.
+13. Every distance that isn't unknown is the one that README.md defines, or far. None wraps around, so a far thing never reads as near.
 
 ## Other rules
-- The grid holds shifts, in whole pixels, and the daemon turns them into distances.
+- Both calls report shifts in whole pixels. A fine shift shows only in its distance.
 - The two views have to pick exactly the same shift.
 - A winner has to be strictly cheaper than the shifts next to it, but needs no margin over them, since a true shift of 7.5 makes both 7 and 8 good.
 - The width, the height and the number of shifts are each at most 65,535.
