@@ -93,13 +93,8 @@ test "any small frame gets the plain answers" (
   expect found.confidences == expected.map(pixel => u16(pixel?.confidence else 0))
 }
 
-fn digits(rows: [Str]) -> Picture {
-  pixels = rows.join("").bytes.map(digit => digit - '0')
-  Picture { width: rows[0].size, height: rows.size, pixels }
-}
-
 test "a shift stays, with its confidence, until more support is asked for than it has" {
-  left = digits([
+  left = scenes.digits([
     "98796170732117",
     "11930062054035",
     "44286212113066",
@@ -107,7 +102,7 @@ test "a shift stays, with its confidence, until more support is asked for than i
     "46485722184790",
     "81550782478205",
   ])
-  right = digits([
+  right = scenes.digits([
     "79617099768980",
     "93006212420715",
     "28621231617092",

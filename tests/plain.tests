@@ -150,3 +150,68 @@ pub fn matches(left: Picture, right: Picture, rules: Rules) -> List<Match?> {
     if lead >= rules.min_support { found } else { none }
   })
 }
+
+// Returns a shift's local cost at the left pixel (x, y), or none if the pixel doesn't choose from
+// it.
+pub fn local_cost(left: Picture, volume: Volume, x: Int, y: Int, shift: Int) -> Int? {
+  if volume.get((x, y))?.get(shift) is none { return none }
+  var sum = 0
+  for v in y - 2..=y + 2 {
+    for u in x - 2..=x + 2 { sum += nearest_cost(left, volume, u, v, shift) }
+  }
+
+  sum
+}
+
+// Returns the sixteenths to add to a shift, given its local cost and those on either side.
+pub fn offset(below: Int, own: Int, above: Int) -> Int {
+  divisor = max(below, above) - own
+  if divisor <= 0 { return 0 }
+  (F64(8 * (below - above)) / F64(divisor)).round().to_int_clamped(-8, 8)
+}
+
+pub fn fine_shift(left: Picture, volume: Volume, x: Int, y: Int, shift: Int) -> Int {
+  around = [shift - 1, shift, shift + 1].filter_map(d => local_cost(left, volume, x, y, d))
+  [below, own, above] = around else return 16 * shift
+  16 * shift + offset(below, own, above)
+}
+
+// Counts the other pixels of the 5 by 5 around (x, y) whose shift is within 1 of its own.
+pub fn neighbors(shifts: [Int?], width: Int, x: Int, y: Int) -> Int {
+  own = shifts[y * width + x] else return 0
+  var count = 0
+  for v in y - 2..=y + 2 {
+    for u in x - 2..=x + 2 {
+      other = shifts[v * width + u] else continue
+      if (u, v) != (x, y) and (other - own).abs() <= 1 { count += 1 }
+    }
+  }
+
+  count
+}
+
+pub data DistanceRules {
+  focal_length: Int,
+  baseline: Int,
+  max_distance: Int,
+  min_neighbors: Int = 0,
+}
+
+pub fn distance(fine: Int, rules: DistanceRules) -> Int {
+  if fine == 0 { return 65_535 }
+  (dividend, divisor) = (16 * rules.focal_length * rules.baseline, 1_000_000 * fine)
+  rounded = max(dividend / divisor + Int(2 * (dividend % divisor) >= divisor), 1)
+  if rounded > rules.max_distance { 65_535 } else { rounded }
+}
+
+// Returns the distance of each pixel of the left picture, row by row.
+pub fn distances(left: Picture, right: Picture, rules: Rules, more: DistanceRules) -> List<Int> {
+  volume = costs(left, right, rules.shift_count)
+  shifts = matches(left, right, rules).map(pixel => pixel?.shift)
+  List.filled_by(shifts.size, i => {
+    (x, y) = (i % left.width, i / left.width)
+    shift = shifts[i] else return 0
+    if neighbors(shifts, left.width, x, y) < more.min_neighbors { return 0 }
+    distance(fine_shift(left, volume, x, y, shift), more)
+  })
+}

@@ -46,3 +46,9 @@ pub fn with_glare(take picture: Picture, x: Int, y: Int) -> Picture {
 
   picture
 }
+
+// A picture in which each digit is a pixel's value.
+pub fn digits(rows: [Str]) -> Picture {
+  pixels = rows.join("").bytes.map(digit => digit - '0')
+  Picture { width: rows[0].size, height: rows.size, pixels }
+}
