@@ -1,0 +1,36 @@
+// Turns shifts into millimeters. Each is first refined to a sixteenth of a pixel, by how its local
+// cost compares with those of the shifts on either side.
+
+// The distance of a pixel that has none, and that of one which is beyond the largest asked for.
+pub const unknown: u16 = 0
+pub const far: u16 = 65_535
+
+pub type FocalLength = Int where 1 <= it <= 100_000_000  // In thousandths of a pixel.
+pub type Baseline = Int where 1 <= it <= 10_000_000      // In micrometers.
+pub type Millimeters = Int where unknown < it < far
+
+// A fine shift is in sixteenths of a pixel, and so is its offset from the whole shift.
+const steps_per_pixel = 16
+const max_offset = steps_per_pixel / 2
+type Offset = Int where -max_offset <= it <= max_offset
+type FineShift = Int where 0 <= it <= steps_per_pixel * 65_535
+
+pub data Ruler { focal_length: FocalLength, baseline: Baseline, max_distance: Millimeters }
+
+inline fn Ruler.distance(self, fine: FineShift) -> u16 {
+  if fine == 0 { return far }
+
+  // Halving this with a 1 added rounds halves up. Only its last division differs between pixels.
+  doubled = 2 * steps_per_pixel * @focal_length * @baseline / 1_000_000 / fine
+  rounded = max((doubled + 1) / 2, 1)
+  if rounded > @max_distance { far } else { u16(rounded) }
+}
+
+// Finds the tip of the V that passes through the local costs of three shifts in a row.
+inline fn offset(below: u16, own: u16, above: u16) -> Offset {
+  slope = Int(max(below, above)) - Int(own)
+  if slope <= 0 { return 0 }
+  gap = Int(max(below, above) - min(below, above))
+  size = min((2 * max_offset * gap + slope) / (2 * slope), max_offset)
+  if below < above { -size } else { size }
+}
