@@ -146,10 +146,18 @@ export fn match_frame(
     penalties: Penalties { step: u8(step), jump: u8(jump) },
     min_confidence: u16(settings.min_confidence),
     min_support: u16(settings.min_support),
+    ruler: none,
   }
 
   prove job.model() == model_of(frame, settings)
-  matcher.run(job, edit workspace, edit shifts[..pixel_count], edit confidences[..pixel_count])
+  var no_distances: [u16; 0] = []
+  matcher.run(
+    job,
+    edit workspace,
+    edit shifts[..pixel_count],
+    edit confidences[..pixel_count],
+    edit no_distances,
+  )
 }
 
 // The model leaves out the two pixels at each edge, and the shifts that can't fit between them.

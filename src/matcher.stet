@@ -1,6 +1,7 @@
 // Matches a whole frame in the caller's workspace. A sweep down the image saves each pixel's
 // penalties, and a sweep back up adds its own to them and picks the shifts, a row at a time. Two
-// rows later it has the costs on both sides of that row, and drops the shifts that lack support.
+// rows later it has the costs on both sides of that row, and drops the shifts that lack support. If
+// the job has a ruler, the same costs then give the row its distances.
 
 part proofs/matcher
 
@@ -8,6 +9,7 @@ import ./census
 import ./grid { Grid, Position, block_size, load_block, store_block }
 import ./model { Model, Photo }
 import ./paths { Penalties }
+import ./ruler { Ruler }
 import ./support { Support }
 import ./views { Confidence, Row }
 
@@ -29,6 +31,8 @@ pub data Job {
   penalties: Penalties,
   min_confidence: Confidence,
   min_support: Support,
+  // Without one, the job only matches, and needs no room for distances.
+  ruler: Ruler?,
 }
 
 pub spec fn Job.has_pixels(self) -> Bool { @left.covers(@grid) and @right.covers(@grid) }
@@ -81,11 +85,18 @@ inline fn output_start(grid: Grid, y: Position) -> Int {
   (y + border) * (grid.columns + 2 * border) + border
 }
 
-// Writes the shift and confidence of each pixel in the grid, and leaves the border as it is.
-pub fn run(job: Job, edit workspace: [u8], edit shifts: [u16], edit confidences: [u16]) {
+// Writes the outputs of each pixel in the grid, and leaves the border as it is.
+pub fn run(
+  job: Job,
+  edit workspace: [u8],
+  edit shifts: [u16],
+  edit confidences: [u16],
+  edit distances: [u16],
+) {
   require workspace.size >= workspace_size(job.grid)
   proved require job.has_pixels()
   proved require shifts.size == pixel_count(job.grid), confidences.size == shifts.size
+  proved require job.ruler is none or distances.size == shifts.size
   proved require every i in 0..shifts.size { shifts[i] == views.unknown and confidences[i] == 0 }
   claim is_sound(job, shifts, confidences)
   claim every i in 0..shifts.size { job.model().is_answer_at(i, shifts[i], confidences[i]) }
@@ -112,6 +123,7 @@ pub fn run(job: Job, edit workspace: [u8], edit shifts: [u16], edit confidences:
     edit workspace[sums..end],
     edit shifts,
     edit confidences,
+    edit distances,
   )
 }
 
@@ -177,12 +189,14 @@ simd fn sweep_up(
   edit sums: [u8],
   edit shifts: [u16],
   edit confidences: [u16],
+  edit distances: [u16],
 ) {
   require saved.size == saved_size(job.grid), state.size == paths.state_size(job.grid)
   require patterns.size == patterns_size(job.grid), tally.size == views.tally_size(job.grid)
   require recent.size == support.recent_size(job.grid), sums.size == support.sums_size(job.grid)
   proved require job.has_pixels(), has_saved_rows(job.model(), job.grid, job.grid.rows, saved)
   proved require shifts.size == pixel_count(job.grid), confidences.size == shifts.size
+  proved require job.ruler is none or distances.size == shifts.size
   proved require every i in 0..shifts.size { shifts[i] == views.unknown and confidences[i] == 0 }
   claim is_sound(job, shifts, confidences)
   claim every i in 0..shifts.size { job.model().is_answer_at(i, shifts[i], confidences[i]) }
@@ -221,7 +235,15 @@ simd fn sweep_up(
     }
 
     if y + support.reach < grid.rows {
-      check_support(job, y + support.reach, recent, edit sums, edit shifts, edit confidences)
+      check_and_measure(
+        job,
+        y + support.reach,
+        recent,
+        edit sums,
+        edit shifts,
+        edit confidences,
+        edit distances,
+      )
     }
   }
 
@@ -230,7 +252,7 @@ simd fn sweep_up(
     // Every row has its picks, and those from row y down have been checked.
     invariant are_at_stage(model, 0, y, shifts, confidences)
 
-    check_support(job, y, recent, edit sums, edit shifts, edit confidences)
+    check_and_measure(job, y, recent, edit sums, edit shifts, edit confidences, edit distances)
   }
 
   prove every i in 0..shifts.size {
@@ -299,19 +321,22 @@ inline fn finish_row(
   views.cross_check(grid, job.min_confidence, tally, edit shifts, edit confidences)
 }
 
-// Makes the pixels of row y unknown if their shifts lack the support that's asked for.
-fn check_support(
+// Makes the pixels of row y unknown if their shifts lack the support that's asked for, and then
+// writes their distances if the job has a ruler.
+fn check_and_measure(
   job: Job,
   y: Position,
   recent: [u8],
   edit sums: [u8],
   edit shifts: [u16],
   edit confidences: [u16],
+  edit distances: [u16],
 ) {
   require y < job.grid.rows
   require recent.size == support.recent_size(job.grid), sums.size == support.sums_size(job.grid)
   proved require job.has_pixels()
   proved require shifts.size == pixel_count(job.grid), confidences.size == shifts.size
+  proved require job.ruler is none or distances.size == shifts.size
 
   spec model = job.model()
   spec picked = max(y - support.reach, 0)
@@ -330,7 +355,7 @@ fn check_support(
     }
   }
 
-  if job.min_support == 0 { return }
+  if job.min_support == 0 and job.ruler is none { return }
   grid = job.grid
   start = output_start(grid, y)
   end = start + grid.columns
@@ -341,15 +366,21 @@ fn check_support(
   }
 
   support.sum_columns(grid, y, recent, edit sums)
-  support.drop_unsupported(
-    grid,
-    job.min_support,
-    job.left.pixels[y * job.left.stride..],
-    job.left.stride,
-    sums,
-    edit shifts[start..end],
-    edit confidences[start..end],
-  )
+  if job.min_support > 0 {
+    support.drop_unsupported(
+      grid,
+      job.min_support,
+      job.left.pixels[y * job.left.stride..],
+      job.left.stride,
+      sums,
+      edit shifts[start..end],
+      edit confidences[start..end],
+    )
+  }
+
+  if job.ruler is some(ruler) {
+    ruler.measure_row(grid, sums, shifts[start..end], edit distances[start..end])
+  }
 }
 
 // Writes the patterns of the left image's row y, and then those of the right's, mirrored.

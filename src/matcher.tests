@@ -1,8 +1,10 @@
 import sim
-import /tests/plain { Match, Picture, Rules }
+import /tests/plain { DistanceRules, Match, Picture, Rules }
 import /tests/scenes { Crate }
 
-fn matches(left: Picture, right: Picture, rules: Rules) -> List<Match?> {
+data Outputs { matches: List<Match?>, distances: List<Int> }
+
+fn outputs(left: Picture, right: Picture, rules: Rules, ruler: Ruler? = none) -> Outputs {
   job = Job {
     grid: Grid(left.width - 4, left.height - 4, rules.shift_count),
     left: Rows { pixels: left.pixels, stride: left.width },
@@ -10,23 +12,39 @@ fn matches(left: Picture, right: Picture, rules: Rules) -> List<Match?> {
     penalties: Penalties { step: u8(rules.step), jump: u8(rules.jump) },
     min_confidence: u16(rules.min_confidence),
     min_support: u16(rules.min_support),
+    ruler,
   }
 
   size = left.pixels.size
   var workspace = scenes.dots(workspace_size(job.grid), 1, 9).pixels
   var shifts = List.filled(size, views.unknown), confidences = List.filled(size, u16(0))
-  run(job, edit workspace, edit shifts, edit confidences)
-  List.filled_by(size, i => {
+  var distances = List.filled(if ruler is none { 0 } else { size }, u16(0))
+  run(job, edit workspace, edit shifts, edit confidences, edit distances)
+  matches = List.filled_by(size, i => {
     if shifts[i] == views.unknown { return none }
     Match { shift: shifts[i], confidence: confidences[i] }
   })
+
+  Outputs { matches, distances: distances.map(distance => Int(distance)) }
+}
+
+// Expects the plain answers, both with a ruler and without, and returns the matches.
+fn checked_matches(left: Picture, right: Picture, rules: Rules) -> List<Match?> {
+  matches = plain.matches(left, right, rules)
+  expect outputs(left, right, rules).matches == matches
+
+  (focal_length, baseline, max_distance) = (500_000, 120_000, 65_534)
+  more = DistanceRules { focal_length, baseline, max_distance }
+  expect outputs(left, right, rules, Ruler { focal_length, baseline, max_distance })
+    == Outputs { matches, distances: plain.distances(left, right, rules, more) }
+  matches
 }
 
 type Width = Int where 5 <= it <= 20
 type Height = Int where 5 <= it <= 10
 type Shift = Int where 0 <= it <= 9
 
-test "a frame's matches are the plain ones" (
+test "a frame's matches and distances are the plain ones" (
   width: Width,
   height: Height,
   far: Shift,
@@ -45,7 +63,7 @@ test "a frame's matches are the plain ones" (
     min_support: sim.one_of([0, 1, 40, Sim.below(300)]),
   }
 
-  expect matches(left, right, rules) == plain.matches(left, right, rules)
+  _ = checked_matches(left, right, rules)
 }
 
 test "so are those of shifts on both sides of a block's edge" {
@@ -59,8 +77,7 @@ test "so are those of shifts on both sides of a block's edge" {
     min_support: each(0, 40),
   }
 
-  found = matches(left, right, rules)
-  expect found == plain.matches(left, right, rules)
+  found = checked_matches(left, right, rules)
   expect found.any(pixel => pixel?.shift == 31)
   expect found.any(pixel => pixel?.shift == 64) == (rules.shift_count == 65)
 }

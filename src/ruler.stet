@@ -1,6 +1,10 @@
 // Turns shifts into millimeters. Each is first refined to a sixteenth of a pixel, by how its local
 // cost compares with those of the shifts on either side.
 
+import ./grid { Grid, Position }
+import ./support
+import ./views
+
 // The distance of a pixel that has none, and that of one which is beyond the largest asked for.
 pub const unknown: u16 = 0
 pub const far: u16 = 65_535
@@ -16,6 +20,31 @@ type Offset = Int where -max_offset <= it <= max_offset
 type FineShift = Int where 0 <= it <= steps_per_pixel * 65_535
 
 pub data Ruler { focal_length: FocalLength, baseline: Baseline, max_distance: Millimeters }
+
+// Writes the distance of each pixel in a row, given the row's sums from `support.sum_columns`.
+pub fn Ruler.measure_row(self, grid: Grid, sums: [u8], shifts: [u16], edit distances: [u16]) {
+  require sums.size == support.sums_size(grid)
+  require shifts.size == grid.columns, distances.size == grid.columns
+
+  for x, shift in shifts {
+    distances[x] = if shift == views.unknown {
+      unknown
+    } else {
+      @distance(fine_shift(grid, x, shift, sums))
+    }
+  }
+}
+
+inline fn fine_shift(grid: Grid, x: Position, shift: Position, sums: [u8]) -> FineShift {
+  require x < grid.columns, sums.size == support.sums_size(grid)
+
+  whole = steps_per_pixel * shift
+  if shift == 0 or shift + 1 >= grid.shifts_in_view(x) { return whole }
+  below = support.local_cost(grid, x, shift - 1, sums)
+  own = support.local_cost(grid, x, shift, sums)
+  above = support.local_cost(grid, x, shift + 1, sums)
+  whole + offset(below, own, above)
+}
 
 inline fn Ruler.distance(self, fine: FineShift) -> u16 {
   if fine == 0 { return far }

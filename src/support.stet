@@ -234,7 +234,7 @@ inline fn local_lead(grid: Grid, x: Position, winner: u16, sums: [u8]) -> Int {
   Int(rival) - Int(local_cost(grid, x, winner, sums))
 }
 
-inline fn local_cost(grid: Grid, x: Position, shift: Int, sums: [u8]) -> u16 {
+pub inline fn local_cost(grid: Grid, x: Position, shift: Int, sums: [u8]) -> u16 {
   claim result == window_sum(grid, sums, x, shift)
 
   u16(sums[place(grid, x - 2, shift)])
