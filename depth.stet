@@ -1,4 +1,5 @@
-// Finds how far each pixel of a left image is shifted in a right image, by semi-global matching.
+// Finds how far each pixel of a left image is shifted in a right image, by semi-global matching,
+// and from that how far away it is.
 //
 // Every number that comes from the caller is a plain Int, and is checked here, so that a bad one is
 // a Problem that C can handle and not a stopped call.
@@ -8,13 +9,21 @@ must not panic
 import ./src/grid { Grid, Side }
 import ./src/matcher { Job, Rows, border }
 import ./src/model { Model, Photo }
+import ./src/neighbors { NeighborCount }
 import ./src/paths { Penalties }
+import ./src/ruler { Baseline, FocalLength, Millimeters, Ruler }
 import ./src/support
 import ./src/views
 
 // The shift of a pixel that's hidden, ambiguous or within two pixels of an edge. Its confidence
 // is 0.
 export const unknown: u16 = views.unknown
+
+// The distance of a pixel that has no shift, or too few neighbors.
+export const unknown_distance: u16 = ruler.unknown
+
+// The distance of a pixel that's beyond max_distance, or whose shift is 0.
+export const far_distance: u16 = ruler.far
 
 // An 8-bit grayscale image, whose rows start `stride` bytes apart. The last row needs no padding.
 pub data Image { pixels: [u8], stride: Int }
@@ -36,6 +45,18 @@ pub data Settings {
   min_support: Int,
 }
 
+pub data DistanceSettings {
+  // In thousandths of a pixel. From 1 to 100,000,000.
+  focal_length: Int,
+  // The micrometers between the cameras. From 1 to 10,000,000.
+  baseline: Int,
+  // The most millimeters that are reported. Anything beyond is far. From 1 to 65,534.
+  max_distance: Int,
+  // For a pixel to get a distance, this many others of the 5 by 5 around it need a shift within 1
+  // of its own. From 0 to 24.
+  min_neighbors: Int,
+}
+
 // Why a call was refused. If several apply, it's the first of them.
 pub type Problem =
   // The width or the height isn't from 1 to 65,535.
@@ -46,17 +67,26 @@ pub type Problem =
   | bad_min_support
   // An image's stride is less than the width, or it has too few bytes for its rows.
   | bad_image
-  // The shifts or the confidences have fewer than width * height items.
+  // The shifts, the confidences or the distances have fewer than width * height items.
   | output_too_small
   // Holds the exact number of bytes that's needed.
   | workspace_too_small(Int)
+  // The focal length or the baseline is out of range.
+  | bad_cameras
+  | bad_max_distance
+  | bad_min_neighbors
 
 // Returns settings that suit most scenes.
 export fn default_settings(shift_count: Int) -> Settings {
   Settings { shift_count, step_penalty: 20, jump_penalty: 60, min_confidence: 130, min_support: 40 }
 }
 
-// Returns the exact number of bytes of workspace that `match_frame` needs.
+// Returns settings for measuring with these cameras that suit most scenes.
+export fn default_distance_settings(focal_length: Int, baseline: Int) -> DistanceSettings {
+  DistanceSettings { focal_length, baseline, max_distance: 20_000, min_neighbors: 6 }
+}
+
+// Returns the exact number of bytes of workspace that `match_frame` or `measure_frame` needs.
 export fn workspace_size(width: Int, height: Int, shift_count: Int) -> Int fails Problem {
   claim if size_problem(width, height, shift_count) is some(first) {
     fails first
@@ -126,30 +156,11 @@ export fn match_frame(
     }
   }
 
-  needed = workspace_size(frame.width, frame.height, settings.shift_count)
-  (step, jump) = (settings.step_penalty, settings.jump_penalty)
-  if not 0 <= step <= jump <= paths.max_penalty { fail :bad_penalties }
-  if not 1 <= settings.min_confidence <= 65_535 { fail :bad_min_confidence }
-  if not 0 <= settings.min_support <= support.max_support { fail :bad_min_support }
-  if not frame.left.holds(frame.width, frame.height) { fail :bad_image }
-  if not frame.right.holds(frame.width, frame.height) { fail :bad_image }
+  accepted = checked_job(frame, settings, workspace.size, min(shifts.size, confidences.size))
   pixel_count = frame.width * frame.height
-  if shifts.size < pixel_count or confidences.size < pixel_count { fail :output_too_small }
-  if workspace.size < needed { fail :workspace_too_small(needed) }
-
   shifts[..pixel_count].fill(unknown)
   confidences[..pixel_count].fill(0)
-  job = Job {
-    grid: inner_grid(frame.width, frame.height, settings.shift_count) else return,
-    left: Rows { pixels: frame.left.pixels, stride: frame.left.stride },
-    right: Rows { pixels: frame.right.pixels, stride: frame.right.stride },
-    penalties: Penalties { step: u8(step), jump: u8(jump) },
-    min_confidence: u16(settings.min_confidence),
-    min_support: u16(settings.min_support),
-    ruler: none,
-  }
-
-  prove job.model() == model_of(frame, settings)
+  job = accepted else return
   var no_distances: [u16; 0] = []
   matcher.run(
     job,
@@ -158,6 +169,69 @@ export fn match_frame(
     edit confidences[..pixel_count],
     edit no_distances,
   )
+}
+
+// Does all that `match_frame` does, in a workspace of the same size, and also writes each pixel's
+// distance at y * width + x. That's in millimeters, or else `unknown_distance` or `far_distance`.
+export fn measure_frame(
+  frame: Frame,
+  settings: Settings,
+  distance_settings: DistanceSettings,
+  edit workspace: [u8],
+  edit shifts: [u16],
+  edit confidences: [u16],
+  edit distances: [u16],
+) fails Problem {
+  output_size = min(min(shifts.size, confidences.size), distances.size)
+  accepted = checked_job(frame, settings, workspace.size, output_size)
+  focal_length = FocalLength.of(distance_settings.focal_length) else fail :bad_cameras
+  baseline = Baseline.of(distance_settings.baseline) else fail :bad_cameras
+  max_distance = Millimeters.of(distance_settings.max_distance) else fail :bad_max_distance
+  min_neighbors = NeighborCount.of(distance_settings.min_neighbors) else fail :bad_min_neighbors
+
+  pixel_count = frame.width * frame.height
+  shifts[..pixel_count].fill(unknown)
+  confidences[..pixel_count].fill(0)
+  distances[..pixel_count].fill(unknown_distance)
+  job = accepted else return
+  matcher.run(
+    Job { ..job, ruler: Ruler { focal_length, baseline, max_distance } },
+    edit workspace,
+    edit shifts[..pixel_count],
+    edit confidences[..pixel_count],
+    edit distances[..pixel_count],
+  )
+  neighbors.drop_lone(
+    frame.width,
+    min_neighbors,
+    shifts[..pixel_count],
+    edit distances[..pixel_count],
+  )
+}
+
+// Refuses a call that can't be matched, given the sizes of its workspace and its smallest output.
+// Returns none if the frame is all border.
+fn checked_job(frame: Frame, settings: Settings, room: Size, output_size: Size) -> Job?
+    fails Problem {
+  needed = workspace_size(frame.width, frame.height, settings.shift_count)
+  (step, jump) = (settings.step_penalty, settings.jump_penalty)
+  if not 0 <= step <= jump <= paths.max_penalty { fail :bad_penalties }
+  if not 1 <= settings.min_confidence <= 65_535 { fail :bad_min_confidence }
+  if not 0 <= settings.min_support <= support.max_support { fail :bad_min_support }
+  if not frame.left.holds(frame.width, frame.height) { fail :bad_image }
+  if not frame.right.holds(frame.width, frame.height) { fail :bad_image }
+  if output_size < frame.width * frame.height { fail :output_too_small }
+  if room < needed { fail :workspace_too_small(needed) }
+
+  Job {
+    grid: try inner_grid(frame.width, frame.height, settings.shift_count),
+    left: Rows { pixels: frame.left.pixels, stride: frame.left.stride },
+    right: Rows { pixels: frame.right.pixels, stride: frame.right.stride },
+    penalties: Penalties { step: u8(step), jump: u8(jump) },
+    min_confidence: u16(settings.min_confidence),
+    min_support: u16(settings.min_support),
+    ruler: none,
+  }
 }
 
 // The model leaves out the two pixels at each edge, and the shifts that can't fit between them.
@@ -194,7 +268,7 @@ spec fn size_problem(width: Int, height: Int, shift_count: Int) -> Problem? {
   none
 }
 
-// Looks for each Problem but the last, in the order that they're declared.
+// Looks for each Problem before workspace_too_small, in the order that they're declared.
 spec fn first_problem(frame: Frame, settings: Settings, output_size: Int) -> Problem? {
   (width, height) = (frame.width, frame.height)
   if size_problem(width, height, settings.shift_count) is some(problem) { return problem }

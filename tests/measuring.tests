@@ -1,5 +1,6 @@
 // Measures a small frame whose answers the owner worked out.
 
+import /depth { DistanceSettings, Frame, Image, Problem, Settings }
 import ./plain { DistanceRules, Rules }
 import ./scenes
 
@@ -65,4 +66,181 @@ test "the plain matcher gets the owner's numbers at each step" {
 
   more = DistanceRules { focal_length: 100_000, baseline: 50_000, max_distance: 20_000 }
   expect plain.distances(left, right, rules, more) == distances_by(pixel => pixel.mm)
+}
+
+// A call's arguments. Its buffers start full of junk.
+data Call {
+  width: Int = 14,
+  settings: Settings = Settings { ..depth.default_settings(5), min_confidence: 1, min_support: 0 },
+  more: DistanceSettings = DistanceSettings {
+    focal_length: 100_000,
+    baseline: 50_000,
+    max_distance: 20_000,
+    min_neighbors: 0,
+  },
+  workspace: List<u8> = List.filled(needed, 7),
+  shifts: List<u16> = List.filled(84, 7),
+  confidences: List<u16> = List.filled(84, 7),
+  distances: List<u16> = List.filled(84, 7),
+}
+
+const needed = 4844
+const far = 65_535
+
+fn Call.run(edit self) {
+  depth.measure_frame(
+    frame(@width),
+    @settings,
+    @more,
+    edit @workspace,
+    edit @shifts,
+    edit @confidences,
+    edit @distances,
+  )
+}
+
+fn frame(width: Int) -> Frame {
+  Frame {
+    width,
+    height: 6,
+    left: Image { pixels: left.pixels, stride: 14 },
+    right: Image { pixels: right.pixels, stride: 14 },
+  }
+}
+
+// Returns the distances, and expects the shifts and confidences that matching gives.
+fn Call.measured(self) -> List<Int> {
+  var found = copy self, matched = copy self
+  found.run()
+  depth.match_frame(
+    frame(@width),
+    @settings,
+    edit matched.workspace,
+    edit matched.shifts,
+    edit matched.confidences,
+  )
+  expect found.shifts == matched.shifts and found.confidences == matched.confidences
+  found.distances.map(distance => Int(distance))
+}
+
+// Returns why the call is refused, and expects that it wrote nothing.
+fn Call.refusal(self) -> Problem? {
+  var call = copy self
+  call.run() catch problem {
+    expect call == self
+    return problem
+  }
+
+  none
+}
+
+expect depth.unknown_distance == 0 and depth.far_distance == far
+
+expect depth.default_distance_settings(500_000, 120_000) == DistanceSettings {
+  focal_length: 500_000,
+  baseline: 120_000,
+  max_distance: 20_000,
+  min_neighbors: 6,
+}
+
+test "a pixel has its distance until more neighbors are asked for than it has" {
+  var call = Call {}
+  call.more.min_neighbors = each(0..25)
+  expect call.measured()
+    == distances_by(pixel => if pixel.neighbors >= call.more.min_neighbors { pixel.mm } else { 0 })
+}
+
+test "a pixel that lacks support isn't a neighbor" {
+  var call = Call {}
+  (call.settings.min_support, call.more.min_neighbors) = (50, 6)
+  expect call.measured() == distances_by(pixel => if pixel.at.0 is 5 | 6 { pixel.mm } else { 0 })
+  call.run()
+  expect call.shifts.count(shift => shift != depth.unknown) == 7
+}
+
+test "only a distance that's over the largest is far" {
+  var call = Call {}
+  call.more.max_distance = 2857
+  expect call.measured() == distances_by(pixel => if pixel.mm >= 2963 { far } else { pixel.mm })
+}
+
+test "half a millimeter rounds up" {
+  var call = Call {}
+  call.more.baseline = 50_020
+  expect call.measured()[2 * 14 + 11] == 1251
+}
+
+test "the largest cameras don't wrap around" {
+  var call = Call {}
+  (call.more.focal_length, call.more.baseline) = (100_000_000, 10_000_000)
+  call.more.max_distance = 65_534
+  expect call.measured() == distances_by(_ => far)
+}
+
+test "the smallest cameras don't round a distance down to unknown" {
+  var call = Call {}
+  (call.more.focal_length, call.more.baseline) = (1, 1)
+  expect call.measured() == distances_by(pixel => if pixel.at == (9, 2) { far } else { 1 })
+}
+
+test "a number that's out of its range is refused" {
+  good = Call {}.more
+  beyond = each(1, 65_536, 1 << 32, 1 << 62)
+  outside = each(
+    (1 - beyond, 1 - beyond, 1 - beyond, -beyond),
+    (100_000_000 + beyond, 10_000_000 + beyond, 65_534 + beyond, 24 + beyond),
+  )
+
+  expect Call { more: DistanceSettings { ..good, focal_length: outside.0 } }.refusal()
+    == :bad_cameras
+  expect Call { more: DistanceSettings { ..good, baseline: outside.1 } }.refusal() == :bad_cameras
+  expect Call { more: DistanceSettings { ..good, max_distance: outside.2 } }.refusal()
+    == :bad_max_distance
+  expect Call { more: DistanceSettings { ..good, min_neighbors: outside.3 } }.refusal()
+    == :bad_min_neighbors
+}
+
+test "matching's refusals come first, and then those of measuring" {
+  reasons: List<Problem> = [
+    :bad_size,
+    :bad_shift_count,
+    :bad_penalties,
+    :bad_min_confidence,
+    :bad_min_support,
+    :bad_image,
+    :output_too_small,
+    :workspace_too_small(needed),
+    :bad_cameras,
+    :bad_max_distance,
+    :bad_min_neighbors,
+  ]
+
+  // The call has this reason and all of the later ones.
+  first = each(0..11)
+  var call = Call {}
+  call.more.min_neighbors = 25
+  if first <= 9 { call.more.max_distance = 65_535 }
+  if first <= 8 { call.more.baseline = 0 }
+  if first <= 7 { call.workspace.truncate(each(0, needed - 1)) }
+  if first <= 6 { call.distances.truncate(83) }
+  if first <= 5 { call.width = 15 }
+  if first <= 4 { call.settings.min_support = 601 }
+  if first <= 3 { call.settings.min_confidence = 0 }
+  if first <= 2 { call.settings.jump_penalty = 64 }
+  if first <= 1 { call.settings.shift_count = 0 }
+  if first <= 0 { call.width = 65_536 }
+  expect call.refusal() == reasons[first]
+}
+
+test "the spare room in larger buffers is left alone" {
+  var call = Call { workspace: List.filled(needed + 2, 7), distances: List.filled(86, 7) }
+  call.run()
+  expect call.workspace[needed..] == [7, 7] and call.distances[84..] == [7, 7]
+}
+
+test "a frame that's all border has no distances, and its numbers are still checked" {
+  var call = Call { width: 4, workspace: [] }
+  expect call.measured() == List.filled(24, 0) + List.filled(60, 7)
+  call.more.baseline = 0
+  expect call.refusal() == :bad_cameras
 }
