@@ -53,7 +53,36 @@ static depth_Settings any_settings(int shift_count) {
   return (depth_Settings){shift_count, step, jump, ONE_OF(1, 1, 20, 130), min_support};
 }
 
-static long frame_count, pixel_count, known_count;
+static depth_DistanceSettings any_distance_settings(void) {
+  int focal_length = below(4) ? 1 + below(1000000) : ONE_OF(1, 100000000);
+  int baseline = below(4) ? 1 + below(200000) : ONE_OF(1, 10000000);
+  return (depth_DistanceSettings){focal_length, baseline, ONE_OF(1 + below(65534), 20000, 65534), ONE_OF(0, 6, below(25))};
+}
+
+static long frame_count, pixel_count, known_count, measured_count;
+
+// Measures a frame, given the shifts and confidences that it has to get.
+static void compare_measuring(depth_Frame frame, depth_Settings settings, size_t room, const uint16_t *plain_shifts,
+    const uint16_t *plain_confidences) {
+  depth_DistanceSettings more = any_distance_settings();
+  size_t pixels = (size_t)(frame.width * frame.height);
+  depth_MutableU16Slice shifts = {allocate(2 * pixels), pixels}, confidences = {allocate(2 * pixels), pixels};
+  depth_MutableU16Slice distances = {allocate(2 * pixels), pixels};
+  depth_MutableBytes workspace = {allocate(room), room};
+  depth_NothingOrProblem result = depth_measure_frame(&frame, &settings, &more, workspace, shifts, confidences, distances);
+  expect(result.kind == depth_NothingOrProblem_ok, "a valid frame is measured");
+  expect(memcmp(shifts.data, plain_shifts, 2 * pixels) == 0, "measuring gives the shifts that matching does");
+  expect(memcmp(confidences.data, plain_confidences, 2 * pixels) == 0, "measuring gives the confidences that matching does");
+
+  uint16_t *plain_distances = allocate(2 * pixels);
+  plain_measure(&frame, &settings, &more, plain_shifts, plain_distances);
+  for (size_t i = 0; i < pixels; i++) {
+    measured_count += distances.data[i] > 1 && distances.data[i] != depth_far_distance;
+    if (distances.data[i] == plain_distances[i]) continue;
+    printf("FAILED: frame %ld has distance %d at pixel %zu, not %d\n", frame_count, distances.data[i], i, plain_distances[i]);
+    exit(1);
+  }
+}
 
 static void compare(int width, int height, depth_Settings settings) {
   depth_Frame frame = any_frame(width, height, (int)settings.shift_count);
@@ -76,6 +105,7 @@ static void compare(int width, int height, depth_Settings settings) {
       plain_shifts[i], plain_confidences[i]);
     exit(1);
   }
+  compare_measuring(frame, settings, size, plain_shifts, plain_confidences);
   frame_count++;
   pixel_count += pixels;
 }
@@ -91,7 +121,9 @@ int main(void) {
   compare(65535, 6, any_settings(33));
   compare(12, 65535, any_settings(8));
 
-  printf("%ld frames got the plain answers, with %ld of %ld pixels known\n", frame_count, known_count, pixel_count);
+  printf("%ld frames got the plain answers, with %ld of %ld pixels known and %ld measured\n",
+    frame_count, known_count, pixel_count, measured_count);
   expect(known_count > pixel_count / 10, "enough pixels are known for the comparison to mean something");
+  expect(measured_count > known_count / 4, "enough of those have a distance that isn't at a limit");
   return failures > 0;
 }

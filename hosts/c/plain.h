@@ -4,6 +4,7 @@
 #define PLAIN_H
 
 #include <limits.h>
+#include <math.h>
 #include <stdbool.h>
 #include <stdlib.h>
 #include "depth.h"
@@ -120,13 +121,19 @@ static int support(depth_Image left, Volume costs, int x, int y, int shift) {
   return rival - local_cost(costs, x, y, shift);
 }
 
-static void plain_match(const depth_Frame *frame, const depth_Settings *settings, uint16_t *shifts, uint16_t *confidences) {
-  int width = (int)frame->width, height = (int)frame->height, shift_count = smaller((int)settings->shift_count, width);
-  Volume costs = new_volume(width, height, shift_count), totals = new_volume(width, height, shift_count);
+static Volume pattern_costs(const depth_Frame *frame, const depth_Settings *settings) {
+  int width = (int)frame->width, height = (int)frame->height;
+  Volume costs = new_volume(width, height, smaller((int)settings->shift_count, width));
   for (int i = 0; i < width * height; i++) {
     int x = i % width, y = i / width;
     for (int shift = 0; shift < shifts_in_view(costs, x, y); shift++) numbers_at(costs, x, y)[shift] = differences(frame, x, y, shift);
   }
+  return costs;
+}
+
+static void plain_match(const depth_Frame *frame, const depth_Settings *settings, uint16_t *shifts, uint16_t *confidences) {
+  int width = (int)frame->width, height = (int)frame->height;
+  Volume costs = pattern_costs(frame, settings), totals = new_volume(width, height, costs.shift_count);
 
   static const int directions[8][2] = {{1, 0}, {-1, 0}, {0, 1}, {0, -1}, {1, 1}, {-1, -1}, {1, -1}, {-1, 1}};
   for (int i = 0; i < width * height; i++) {
@@ -148,6 +155,44 @@ static void plain_match(const depth_Frame *frame, const depth_Settings *settings
   }
   free(costs.numbers);
   free(totals.numbers);
+}
+
+// Counts the others of the 5 by 5 pixels around (x, y) whose shift is within 1 of its own.
+static int neighbors(const uint16_t *shifts, int width, int x, int y) {
+  int count = 0;
+  for (int dy = -2; dy <= 2; dy++) {
+    for (int dx = -2; dx <= 2; dx++) {
+      int other = shifts[(y + dy) * width + x + dx];
+      count += (dx || dy) && other != depth_unknown && abs(other - shifts[y * width + x]) <= 1;
+    }
+  }
+  return count;
+}
+
+static int fine_shift(Volume costs, int x, int y, int shift) {
+  if (shift - 1 < 0 || shift + 1 >= shifts_in_view(costs, x, y)) return 16 * shift;
+  int below = local_cost(costs, x, y, shift - 1), above = local_cost(costs, x, y, shift + 1);
+  double divisor = fmax(below, above) - local_cost(costs, x, y, shift);
+  return 16 * shift + (divisor > 0 ? clamped((int)lround(8 * (below - above) / divisor), -8, 8) : 0);
+}
+
+static int millimeters(const depth_DistanceSettings *more, int fine) {
+  if (fine == 0) return 65535;
+  lldiv_t exact = lldiv(16 * more->focal_length * more->baseline, 1000000LL * fine);
+  long long rounded = exact.quot + (exact.rem >= 500000LL * fine);
+  return rounded > more->max_distance ? 65535 : rounded < 1 ? 1 : (int)rounded;
+}
+
+// Writes the distances, given the shifts from plain_match.
+static inline void plain_measure(const depth_Frame *frame, const depth_Settings *settings, const depth_DistanceSettings *more,
+    const uint16_t *shifts, uint16_t *distances) {
+  Volume costs = pattern_costs(frame, settings);
+  for (int i = 0; i < costs.width * costs.height; i++) {
+    int x = i % costs.width, y = i / costs.width;
+    bool is_known = shifts[i] != depth_unknown && neighbors(shifts, costs.width, x, y) >= more->min_neighbors;
+    distances[i] = is_known ? millimeters(more, fine_shift(costs, x, y, shifts[i])) : 0;
+  }
+  free(costs.numbers);
 }
 
 #endif

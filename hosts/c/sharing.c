@@ -8,11 +8,13 @@
 #include "depth.h"
 #include "testing.h"
 
-enum { WIDTH = 160, HEIGHT = 120, PIXELS = WIDTH * HEIGHT, SHIFT_COUNT = 40, THREADS = 4, ROUNDS = 50 };
+enum { WIDTH = 160, HEIGHT = 120, PIXELS = WIDTH * HEIGHT, SHIFT_COUNT = 40, THREADS = 4, ROUNDS = 100 };
 
-// A call's buffers. It writes the first three. Each is large enough to stand in for any other.
-enum { WORKSPACE, SHIFTS, CONFIDENCES, LEFT_IMAGE, RIGHT_IMAGE, BUFFER_COUNT };
+// A call's buffers. Matching writes the first three, and measuring the first four. Each is large enough
+// to stand in for any other.
+enum { WORKSPACE, SHIFTS, CONFIDENCES, DISTANCES, LEFT_IMAGE, RIGHT_IMAGE, BUFFER_COUNT };
 typedef struct { void *buffers[BUFFER_COUNT]; } Call;
+typedef enum { MATCH, MEASURE } Job;
 
 static size_t workspace_size(void) { return (size_t)depth_workspace_size(WIDTH, HEIGHT, SHIFT_COUNT).ok; }
 
@@ -26,12 +28,16 @@ static Call wall_at(int shift) {
   return call;
 }
 
-static bool is_accepted(Call call) {
+static bool is_accepted(Job job, Call call) {
   void **at = call.buffers;
   depth_Frame frame = {WIDTH, HEIGHT, {{at[LEFT_IMAGE], PIXELS}, WIDTH}, {{at[RIGHT_IMAGE], PIXELS}, WIDTH}};
   depth_Settings settings = depth_default_settings(SHIFT_COUNT);
-  depth_NothingOrProblem result = depth_match_frame(&frame, &settings, (depth_MutableBytes){at[WORKSPACE], workspace_size()},
-    (depth_MutableU16Slice){at[SHIFTS], PIXELS}, (depth_MutableU16Slice){at[CONFIDENCES], PIXELS});
+  depth_DistanceSettings more = depth_default_distance_settings(500000, 120000);
+  depth_MutableBytes workspace = {at[WORKSPACE], workspace_size()};
+  depth_MutableU16Slice shifts = {at[SHIFTS], PIXELS}, confidences = {at[CONFIDENCES], PIXELS}, distances = {at[DISTANCES], PIXELS};
+  depth_NothingOrProblem result = job == MATCH
+    ? depth_match_frame(&frame, &settings, workspace, shifts, confidences)
+    : depth_measure_frame(&frame, &settings, &more, workspace, shifts, confidences, distances);
   return result.kind == depth_NothingOrProblem_ok;
 }
 
@@ -45,9 +51,11 @@ static void *repeat(void *argument) {
   Worker *worker = argument;
   void **expected = worker->alone.buffers, **found = worker->together.buffers;
   for (int round = 0; round < ROUNDS; round++) {
-    worker->same_rounds += is_accepted(worker->together)
+    Job job = round % 2 ? MATCH : MEASURE;
+    worker->same_rounds += is_accepted(job, worker->together)
       && memcmp(found[SHIFTS], expected[SHIFTS], 2 * PIXELS) == 0
-      && memcmp(found[CONFIDENCES], expected[CONFIDENCES], 2 * PIXELS) == 0;
+      && memcmp(found[CONFIDENCES], expected[CONFIDENCES], 2 * PIXELS) == 0
+      && memcmp(found[DISTANCES], expected[DISTANCES], 2 * PIXELS) == 0;
   }
   return NULL;
 }
@@ -56,7 +64,7 @@ static void check_threads(void) {
   Worker workers[THREADS];
   for (int i = 0; i < THREADS; i++) {
     workers[i] = (Worker){.alone = wall_at(5 + 9 * i), .together = wall_at(5 + 9 * i)};
-    expect(is_accepted(workers[i].alone), "buffers that are apart are accepted");
+    expect(is_accepted(MEASURE, workers[i].alone), "buffers that are apart are accepted");
   }
   for (int i = 0; i < THREADS; i++) {
     if (pthread_create(&workers[i].thread, NULL, repeat, &workers[i])) abort();
@@ -67,9 +75,10 @@ static void check_threads(void) {
   }
 }
 
-static void check_overlaps(void) {
-  for (int written = WORKSPACE; written <= CONFIDENCES; written++) {
+static void check_overlaps(Job job) {
+  for (int written = WORKSPACE; written <= DISTANCES; written++) {
     for (int other = written + 1; other < BUFFER_COUNT; other++) {
+      if (job == MATCH && (written == DISTANCES || other == DISTANCES)) continue;
       Call call = wall_at(5);
       call.buffers[other] = (uint8_t *)call.buffers[written] + 2;
       pid_t child = fork();
@@ -77,7 +86,7 @@ static void check_overlaps(void) {
         // The abort is expected, so it needs no core file and no message.
         setrlimit(RLIMIT_CORE, &(struct rlimit){0, 0});
         close(STDERR_FILENO);
-        _exit(is_accepted(call));
+        _exit(is_accepted(job, call));
       }
       int status = 0;
       bool has_ended = child > 0 && waitpid(child, &status, 0) == child;
@@ -87,7 +96,8 @@ static void check_overlaps(void) {
 }
 
 int main(void) {
-  check_overlaps();
+  check_overlaps(MATCH);
+  check_overlaps(MEASURE);
   check_threads();
   return failures > 0;
 }
