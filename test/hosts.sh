@@ -10,7 +10,7 @@ compile() {
 stet build --lib c depth.stet -o dist/c
 compile daemon dist/c
 dist/c/daemon > dist/daemon.txt
-grep '^Straight ahead: 1.50 m' dist/daemon.txt
+grep '^Straight ahead: 1500 mm' dist/daemon.txt
 compile check dist/c
 compile compare dist/c
 compile sharing dist/c

@@ -1,4 +1,4 @@
-// Times the library on frames of one size: bench WIDTH HEIGHT SHIFTS
+// Times matching and measuring on frames of one size: bench WIDTH HEIGHT SHIFTS
 #include <stdio.h>
 #include <stdlib.h>
 #include <time.h>
@@ -35,17 +35,24 @@ int main(int argc, char **argv) {
   uint8_t *left = allocate(pixels), *right = allocate(pixels);
   depth_MutableBytes workspace = {allocate((size_t)size.ok), (size_t)size.ok};
   depth_MutableU16Slice shifts = {allocate(2 * pixels), pixels}, confidences = {allocate(2 * pixels), pixels};
+  depth_MutableU16Slice distances = {allocate(2 * pixels), pixels};
+  depth_DistanceSettings more = depth_default_distance_settings(500000, 120000);
   Surface floor = {.width = 2 * width, .height = height, .slope = (settings.shift_count - 1.0) / height};
   Scene scene = {width, height, &floor, 1, .noise = 4};
   capture(&scene, LEFT, left);
   capture(&scene, RIGHT, right);
   depth_Frame frame = {width, height, {{left, pixels}, width}, {{right, pixels}, width}};
 
-  double best = INFINITY;
+  double matching = INFINITY, measuring = INFINITY;
   for (int round = 0; round < ROUNDS; round++) {
     double start = now_in_ms();
     if (depth_match_frame(&frame, &settings, workspace, shifts, confidences).kind != depth_NothingOrProblem_ok) return 1;
-    best = fmin(best, now_in_ms() - start);
+    matching = fmin(matching, now_in_ms() - start);
+
+    start = now_in_ms();
+    if (depth_measure_frame(&frame, &settings, &more, workspace, shifts, confidences, distances).kind != depth_NothingOrProblem_ok) return 1;
+    measuring = fmin(measuring, now_in_ms() - start);
   }
-  printf("%d x %d, %s shifts: %.1f ms a frame, in a workspace of %.1f MB\n", width, height, argv[3], best, size.ok / 1e6);
+  printf("%d x %d, %s shifts: %.1f ms to match, %.1f ms to measure, in a workspace of %.1f MB\n",
+    width, height, argv[3], matching, measuring, size.ok / 1e6);
 }

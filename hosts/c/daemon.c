@@ -7,8 +7,8 @@
 
 enum { WIDTH = 640, HEIGHT = 480, PIXELS = WIDTH * HEIGHT, SHIFT_COUNT = 64 };
 
-static const double FOCAL_LENGTH = 500;  // In pixels.
-static const double BASELINE = 0.12;     // The meters between the cameras.
+static const int FOCAL_LENGTH = 500000;  // In thousandths of a pixel.
+static const int BASELINE = 120000;      // The micrometers between the cameras.
 
 static const Surface aisle[] = {
   {.x = 0, .y = 0, .width = 800, .height = 480, .shift = 7},                      // The far wall.
@@ -18,16 +18,15 @@ static const Surface aisle[] = {
 };
 
 static uint8_t left[PIXELS], right[PIXELS];
-static uint16_t shifts[PIXELS], confidences[PIXELS];
+static uint16_t shifts[PIXELS], confidences[PIXELS], distances[PIXELS];
 
-static double meters(uint16_t shift) { return FOCAL_LENGTH * BASELINE / shift; }
-
-// Draws each known pixel's distance in whole meters, up to 9, and each unknown one as a dot.
+// Draws each known pixel's distance in whole meters, up to 9, and each unknown one as a dot. It's first
+// rounded to 10 cm, so that the rack at 3 m isn't a mix of 2s and 3s.
 static void draw(void) {
   for (int y = 15; y < HEIGHT; y += 30) {
     for (int x = 5; x < WIDTH; x += 10) {
-      uint16_t shift = shifts[y * WIDTH + x];
-      putchar(shift == depth_unknown ? '.' : '0' + (int)fmin(meters(shift), 9));
+      uint16_t distance = distances[y * WIDTH + x];
+      putchar(distance == depth_unknown_distance ? '.' : '0' + (int)fmin((distance + 50) / 1000, 9));
     }
     putchar('\n');
   }
@@ -36,6 +35,7 @@ static void draw(void) {
 int main(void) {
   // A daemon sets up its workspace once, and uses it for every frame.
   depth_Settings settings = depth_default_settings(SHIFT_COUNT);
+  depth_DistanceSettings distance_settings = depth_default_distance_settings(FOCAL_LENGTH, BASELINE);
   depth_IntOrProblem size = depth_workspace_size(WIDTH, HEIGHT, settings.shift_count);
   if (size.kind != depth_IntOrProblem_ok) {
     fprintf(stderr, "The frame's size was refused, with problem %d.\n", size.failed.kind);
@@ -57,8 +57,8 @@ int main(void) {
     .left = {.pixels = {left, PIXELS}, .stride = WIDTH},
     .right = {.pixels = {right, PIXELS}, .stride = WIDTH},
   };
-  depth_NothingOrProblem result = depth_match_frame(
-    &frame, &settings, workspace, (depth_MutableU16Slice){shifts, PIXELS}, (depth_MutableU16Slice){confidences, PIXELS});
+  depth_NothingOrProblem result = depth_measure_frame(&frame, &settings, &distance_settings, workspace,
+    (depth_MutableU16Slice){shifts, PIXELS}, (depth_MutableU16Slice){confidences, PIXELS}, (depth_MutableU16Slice){distances, PIXELS});
   free(workspace.data);
   if (result.kind != depth_NothingOrProblem_ok) {
     fprintf(stderr, "The frame was refused, with problem %d.\n", result.failed.kind);
@@ -67,6 +67,7 @@ int main(void) {
 
   draw();
   int ahead = HEIGHT / 2 * WIDTH + WIDTH / 2;
-  if (shifts[ahead] == depth_unknown) puts("Straight ahead: unknown.");
-  else printf("Straight ahead: %.2f m, with confidence %d.\n", meters(shifts[ahead]), confidences[ahead]);
+  if (distances[ahead] == depth_unknown_distance) puts("Straight ahead: unknown.");
+  else if (distances[ahead] == depth_far_distance) puts("Straight ahead: far.");
+  else printf("Straight ahead: %d mm, with confidence %d.\n", distances[ahead], confidences[ahead]);
 }
