@@ -1,7 +1,7 @@
-// What must never happen to the robot. `match_frame` claims that it writes the model's answers, so
-// these hold for it too. They'd also catch a mistake that the code and the model share.
+// What must never happen to the robot. Both calls claim that they write the model's answers, so
+// these hold for them too. They'd also catch a mistake that the code and the model share.
 
-import ./src/model { Model, Photo }
+import ./src/model { Model, Photo, Scale }
 import ./src/views { unknown }
 
 pub spec data Answer { shift: Int, confidence: Int }
@@ -107,6 +107,44 @@ pub proof fn confidence_is_limited(model: Model, x: Int, y: Int, shift: Int, con
       }
     }
   }
+}
+
+// A fine shift is within half a pixel of its shift, and among the shifts that its pixel chooses
+// from, so it doesn't point outside the right image either.
+pub proof fn fine_shift_stays_close(model: Model, x: Int, y: Int, shift: Int, confidence: Int) {
+  require shift != unknown, model.is_answer(x, y, shift, confidence)
+
+  spec fine = model.fine_shift(x, y, shift)
+  claim (fine - 16 * shift).abs() <= 8
+  claim 0 <= fine <= 16 * min(x, model.shift_count - 1)
+}
+
+// A measured pixel never reads as unknown. A number of millimeters is within a half of the exact
+// distance, or is 1 for less than that, and only what's beyond the largest distance reads as far.
+pub proof fn distance_is_true(scale: Scale, fine: Int) {
+  require is_valid_scale(scale), fine >= 0
+
+  // The exact distance is dividend / divisor.
+  spec dividend = 16 * scale.focal_length * scale.baseline
+  spec divisor = 1_000_000 * fine
+  spec distance = scale.distance(fine)
+  claim if distance == 65_535 {
+    dividend > scale.max_distance * divisor
+  } else {
+    1 <= distance <= scale.max_distance
+      and (2 * (distance * divisor - dividend).abs() <= divisor
+        or (distance == 1 and dividend < divisor))
+  }
+}
+
+// Of two things, the one with the smaller fine shift never reads as the nearer.
+pub proof fn farther_never_reads_nearer(scale: Scale, smaller: Int, larger: Int) {
+  require is_valid_scale(scale), 0 <= smaller <= larger
+  claim scale.distance(smaller) >= scale.distance(larger)
+}
+
+spec fn is_valid_scale(scale: Scale) -> Bool {
+  scale.focal_length >= 1 and scale.baseline >= 1 and 1 <= scale.max_distance <= 65_534
 }
 
 spec fn has_valid_settings(model: Model) -> Bool {

@@ -201,6 +201,65 @@ pub spec fn Model.is_answer_at(self, index: Int, shift: Int, confidence: Int) ->
   width > 0 and @is_answer(index % width - 2, index / width - 2, shift, confidence)
 }
 
+// How many of the other 24 pixels in a 5 by 5 neighborhood have a shift within 1 of its center's.
+// The center is an index of a frame's reported shifts, and isn't within two pixels of an edge.
+pub spec fn neighbor_count(shifts: [u16], width: Int, center: Int) -> Int {
+  opaque
+
+  range_list(0, 25).count(place => is_neighbor(shifts, width, center, place % 5 - 2, place / 5 - 2))
+}
+
+pub spec fn is_neighbor(shifts: [u16], width: Int, center: Int, dx: Int, dy: Int) -> Bool {
+  own = shifts.get(center) else return false
+  other = shifts.get(center + dy * width + dx) else return false
+  (dx != 0 or dy != 0) and other != 65_535 and (Int(other) - Int(own)).abs() <= 1
+}
+
+// A shift in sixteenths of a pixel, moved toward whichever shift beside it has the lower local
+// cost.
+pub spec fn Model.fine_shift(self, x: Int, y: Int, shift: Int) -> Int {
+  opaque
+
+  if shift - 1 < 0 or shift + 1 >= @shifts_in_view(x) { return 16 * shift }
+  (below, above) = (@local_cost(x, y, shift - 1), @local_cost(x, y, shift + 1))
+  16 * shift + offset_of(below, @local_cost(x, y, shift), above)
+}
+
+pub spec fn offset_of(below: Int, own: Int, above: Int) -> Int {
+  divisor = max(below, above) - own
+  if divisor <= 0 { 0 } else { max(-8, min(nearest(8 * (below - above), divisor), 8)) }
+}
+
+// The cameras, in thousandths of a pixel and micrometers, and the most millimeters to report.
+pub spec data Scale { focal_length: Int, baseline: Int, max_distance: Int }
+
+// A fine shift's distance in millimeters, or far (65,535).
+pub spec fn Scale.distance(self, fine: Int) -> Int {
+  opaque
+
+  if fine <= 0 { return 65_535 }
+  rounded = max(nearest(16 * @focal_length * @baseline, 1_000_000 * fine), 1)
+  if rounded > @max_distance { 65_535 } else { rounded }
+}
+
+// The distance of the pixel at an index of the outputs, if it has enough neighbors. It's unknown
+// (0) if its shift is.
+pub spec fn Model.distance_at(self, scale: Scale, index: Int, shift: Int) -> Int {
+  opaque
+
+  width = @columns + 4
+  if shift == 65_535 or width < 1 { return 0 }
+  scale.distance(@fine_shift(index % width - 2, index / width - 2, shift))
+}
+
+// The whole number that's nearest to a fraction, with halves away from zero.
+spec fn nearest(dividend: Int, divisor: Int) -> Int {
+  require divisor > 0
+
+  size = (2 * dividend.abs() + divisor) / (2 * divisor)
+  if dividend < 0 { -size } else { size }
+}
+
 // The lowest of some numbers, or 0 if there are none.
 pub spec fn lowest_of(numbers: [Int]) -> Int {
   opaque
