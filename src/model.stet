@@ -209,7 +209,7 @@ pub spec fn neighbor_count(shifts: [u16], width: Int, center: Int) -> Int {
   range_list(0, 25).count(place => is_neighbor(shifts, width, center, place % 5 - 2, place / 5 - 2))
 }
 
-pub spec fn is_neighbor(shifts: [u16], width: Int, center: Int, dx: Int, dy: Int) -> Bool {
+spec fn is_neighbor(shifts: [u16], width: Int, center: Int, dx: Int, dy: Int) -> Bool {
   own = shifts.get(center) else return false
   other = shifts.get(center + dy * width + dx) else return false
   (dx != 0 or dy != 0) and other != 65_535 and (Int(other) - Int(own)).abs() <= 1

@@ -1,6 +1,7 @@
 // Takes back the distances of pixels that too few of those around them agree with, since a lone
 // pixel is likely to be wrong.
 
+import ./model { neighbor_count }
 import ./ruler
 import ./views
 
@@ -19,6 +20,11 @@ pub simd fn drop_lone(
   edit distances: [u16],
 ) {
   require distances.size == shifts.size
+  claim every i in 0..shifts.size {
+    is_inside = reach * width + reach <= i < shifts.size - reach * width - reach
+    is_lone = is_inside and neighbor_count(shifts, width, i) < min_neighbors
+    distances[i] == if is_lone { ruler.unknown } else { (old distances)[i] }
+  }
 
   margin = reach * width + reach
   for i in margin..shifts.size - margin {
@@ -33,6 +39,7 @@ pub simd fn drop_lone(
 // Counts the other pixels of a neighborhood whose shift is within 1 of its center's.
 inline fn count(shifts: [u16], width: Size, center: Size) -> u16 {
   require reach * width + reach <= center < shifts.size - reach * width - reach
+  claim result == neighbor_count(shifts, width, center)
 
   own = shifts[center]
   var found: u16 = 0

@@ -2,6 +2,7 @@
 // cost compares with those of the shifts on either side.
 
 import ./grid { Grid, Position }
+import ./model { Model, Scale, offset_of }
 import ./support
 import ./views
 
@@ -21,10 +22,26 @@ type FineShift = Int where 0 <= it <= steps_per_pixel * 65_535
 
 pub data Ruler { focal_length: FocalLength, baseline: Baseline, max_distance: Millimeters }
 
+pub spec fn Ruler.scale(self) -> Scale {
+  Scale { focal_length: @focal_length, baseline: @baseline, max_distance: @max_distance }
+}
+
 // Writes the distance of each pixel in a row, given the row's sums from `support.sum_columns`.
 pub fn Ruler.measure_row(self, grid: Grid, sums: [u8], shifts: [u16], edit distances: [u16]) {
   require sums.size == support.sums_size(grid)
   require shifts.size == grid.columns, distances.size == grid.columns
+
+  // Given the model's sums, each pixel gets the model's distance.
+  claim every model: Model, x: Position, y: Int {
+    if x < grid.columns and support.are_sums(model, grid, y, sums) {
+      distances[x]
+        == if shifts[x] == views.unknown {
+          0
+        } else {
+          @scale().distance(model.fine_shift(x, y, shifts[x]))
+        }
+    }
+  }
 
   for x, shift in shifts {
     distances[x] = if shift == views.unknown {
@@ -37,6 +54,9 @@ pub fn Ruler.measure_row(self, grid: Grid, sums: [u8], shifts: [u16], edit dista
 
 inline fn fine_shift(grid: Grid, x: Position, shift: Position, sums: [u8]) -> FineShift {
   require x < grid.columns, sums.size == support.sums_size(grid)
+  claim every model: Model, y: Int {
+    if support.are_sums(model, grid, y, sums) { result == model.fine_shift(x, y, shift) }
+  }
 
   whole = steps_per_pixel * shift
   if shift == 0 or shift + 1 >= grid.shifts_in_view(x) { return whole }
@@ -47,6 +67,8 @@ inline fn fine_shift(grid: Grid, x: Position, shift: Position, sums: [u8]) -> Fi
 }
 
 inline fn Ruler.distance(self, fine: FineShift) -> u16 {
+  claim result == @scale().distance(fine)
+
   if fine == 0 { return far }
 
   // Halving this with a 1 added rounds halves up. Only its last division differs between pixels.
@@ -57,6 +79,8 @@ inline fn Ruler.distance(self, fine: FineShift) -> u16 {
 
 // Finds the tip of the V that passes through the local costs of three shifts in a row.
 inline fn offset(below: u16, own: u16, above: u16) -> Offset {
+  claim result == offset_of(below, own, above)
+
   slope = Int(max(below, above)) - Int(own)
   if slope <= 0 { return 0 }
   gap = Int(max(below, above) - min(below, above))
