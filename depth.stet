@@ -8,7 +8,7 @@ must not panic
 
 import ./src/grid { Grid, Side }
 import ./src/matcher { Job, Rows, border }
-import ./src/model { Model, Photo }
+import ./src/model { Model, Photo, Scale, neighbor_count }
 import ./src/neighbors { NeighborCount }
 import ./src/paths { Penalties }
 import ./src/ruler { Baseline, FocalLength, Millimeters, Ruler }
@@ -182,6 +182,65 @@ export fn measure_frame(
   edit confidences: [u16],
   edit distances: [u16],
 ) fails Problem {
+  claim never panics
+  claim terminates
+  claim never allocates
+
+  // A call is refused exactly when it has a problem, and those that matching can have come first.
+  claim if first_problem(frame, settings, min(min(shifts.size, confidences.size), distances.size))
+      is some(first) {
+    fails first
+  } else {
+    size = bytes_needed(frame.width, frame.height, settings.shift_count)
+    if workspace.size < size {
+      fails Problem.workspace_too_small(size)
+    } else if distance_problem(distance_settings) is some(later) {
+      fails later
+    } else {
+      succeeds
+    }
+  }
+
+  claim if fails {
+    workspace == old workspace
+      and shifts == old shifts
+      and confidences == old confidences
+      and distances == old distances
+  }
+
+  // Spare room in the buffers is left as it was.
+  claim if succeeds {
+    used = bytes_needed(frame.width, frame.height, settings.shift_count)
+    pixels = frame.width * frame.height
+    workspace[used..] == (old workspace)[used..]
+      and shifts[pixels..] == (old shifts)[pixels..]
+      and confidences[pixels..] == (old confidences)[pixels..]
+      and distances[pixels..] == (old distances)[pixels..]
+  }
+
+  // The shifts and confidences are those of `match_frame`, since the model has just one answer.
+  claim if succeeds {
+    every i in 0..frame.width * frame.height {
+      model_of(frame, settings).is_answer_at(i, shifts[i], confidences[i])
+    }
+  }
+
+  // A distance is unknown exactly when its pixel has no shift or too few neighbors. Any other is
+  // the one that src/model.stet defines.
+  claim if succeeds {
+    pixels = frame.width * frame.height
+    every i in 0..pixels {
+      is_lone = neighbor_count(shifts[..pixels], frame.width, i) < distance_settings.min_neighbors
+      if shifts[i] == unknown or is_lone {
+        distances[i] == 0
+      } else {
+        distances[i] != 0
+          and distances[i]
+            == model_of(frame, settings).distance_at(scale_of(distance_settings), i, shifts[i])
+      }
+    }
+  }
+
   output_size = min(min(shifts.size, confidences.size), distances.size)
   accepted = checked_job(frame, settings, workspace.size, output_size)
   focal_length = FocalLength.of(distance_settings.focal_length) else fail :bad_cameras
@@ -201,6 +260,16 @@ export fn measure_frame(
     edit confidences[..pixel_count],
     edit distances[..pixel_count],
   )
+
+  // Each pixel that has a shift has its whole neighborhood inside the frame.
+  spec margin = 2 * frame.width + 2
+  prove every i in 0..pixel_count {
+    shifts[i] == unknown or margin <= i < pixel_count - margin
+  } by {
+    prove job.model().is_answer_at(i, shifts[i], confidences[i])
+    prove shifts[i] == unknown or job.model().has_pixel(i % frame.width - 2, i / frame.width - 2)
+  }
+
   neighbors.drop_lone(
     frame.width,
     min_neighbors,
@@ -249,6 +318,14 @@ spec fn model_of(frame: Frame, settings: Settings) -> Model {
   }
 }
 
+spec fn scale_of(settings: DistanceSettings) -> Scale {
+  Scale {
+    focal_length: settings.focal_length,
+    baseline: settings.baseline,
+    max_distance: settings.max_distance,
+  }
+}
+
 // The size that README.md gives. It's written out in numbers, and takes nothing from the code that
 // lays out the workspace, so that a slip there can't change both.
 spec fn bytes_needed(width: Int, height: Int, shift_count: Int) -> Int {
@@ -278,6 +355,15 @@ spec fn first_problem(frame: Frame, settings: Settings, output_size: Int) -> Pro
   if not is_whole(frame.left, width, height) { return :bad_image }
   if not is_whole(frame.right, width, height) { return :bad_image }
   if output_size < width * height { return :output_too_small }
+  none
+}
+
+// The same for each Problem after workspace_too_small.
+spec fn distance_problem(settings: DistanceSettings) -> Problem? {
+  if not 1 <= settings.focal_length <= 100_000_000 { return :bad_cameras }
+  if not 1 <= settings.baseline <= 10_000_000 { return :bad_cameras }
+  if not 1 <= settings.max_distance <= 65_534 { return :bad_max_distance }
+  if not 0 <= settings.min_neighbors <= 24 { return :bad_min_neighbors }
   none
 }
 

@@ -98,8 +98,14 @@ pub fn run(
   proved require shifts.size == pixel_count(job.grid), confidences.size == shifts.size
   proved require job.ruler is none or distances.size == shifts.size
   proved require every i in 0..shifts.size { shifts[i] == views.unknown and confidences[i] == 0 }
+  proved require every i in 0..distances.size { distances[i] == ruler.unknown }
   claim is_sound(job, shifts, confidences)
   claim every i in 0..shifts.size { job.model().is_answer_at(i, shifts[i], confidences[i]) }
+  claim if job.ruler is some(given) {
+    every i in 0..shifts.size {
+      distances[i] == job.model().distance_at(given.scale(), i, shifts[i])
+    }
+  }
 
   state = saved_size(job.grid)
   patterns = state + paths.state_size(job.grid)
@@ -198,18 +204,25 @@ simd fn sweep_up(
   proved require shifts.size == pixel_count(job.grid), confidences.size == shifts.size
   proved require job.ruler is none or distances.size == shifts.size
   proved require every i in 0..shifts.size { shifts[i] == views.unknown and confidences[i] == 0 }
+  proved require every i in 0..distances.size { distances[i] == ruler.unknown }
   claim is_sound(job, shifts, confidences)
   claim every i in 0..shifts.size { job.model().is_answer_at(i, shifts[i], confidences[i]) }
+  claim if job.ruler is some(given) {
+    every i in 0..shifts.size {
+      distances[i] == job.model().distance_at(given.scale(), i, shifts[i])
+    }
+  }
 
   grid = job.grid
   spec model = job.model()
   paths.begin_sweep(grid, edit state)
   for y in reverse 0..grid.rows {
     // The paths have come up through row y. The rows from there down have their picks, and all but
-    // the top two of them have been checked for support.
+    // the top two of them have been checked for support and measured.
     invariant paths.is_ready(model, grid, :up, grid.columns - 1, y - 1, state),
       support.has_rows(model, grid, y, recent),
-      are_at_stage(model, y, min(y + support.reach, grid.rows), shifts, confidences)
+      are_at_stage(model, y, min(y + support.reach, grid.rows), shifts, confidences),
+      are_measured(job, min(y + support.reach, grid.rows), shifts, distances)
 
     describe_rows(job, y, edit patterns)
     start = output_start(grid, y)
@@ -249,8 +262,9 @@ simd fn sweep_up(
 
   // The top rows have no more to wait for.
   for y in reverse 0..min(support.reach, grid.rows) {
-    // Every row has its picks, and those from row y down have been checked.
-    invariant are_at_stage(model, 0, y, shifts, confidences)
+    // Every row has its picks, and those from row y down have been checked and measured.
+    invariant are_at_stage(model, 0, y, shifts, confidences),
+      are_measured(job, y, shifts, distances)
 
     check_and_measure(job, y, recent, edit sums, edit shifts, edit confidences, edit distances)
   }
@@ -342,6 +356,8 @@ fn check_and_measure(
   spec picked = max(y - support.reach, 0)
   proved require support.has_rows(model, job.grid, picked, recent)
   proved require are_at_stage(model, picked, y + 1, shifts, confidences)
+  proved require are_measured(job, y + 1, shifts, distances)
+  claim are_measured(job, y, shifts, distances)
   claim are_at_stage(model, picked, y, shifts, confidences) by {
     prove every i in 0..shifts.size {
       is_at_stage(model, picked, y, i, shifts[i], confidences[i])
@@ -378,8 +394,8 @@ fn check_and_measure(
     )
   }
 
-  if job.ruler is some(ruler) {
-    ruler.measure_row(grid, sums, shifts[start..end], edit distances[start..end])
+  if job.ruler is some(given) {
+    given.measure_row(grid, sums, shifts[start..end], edit distances[start..end])
   }
 }
 

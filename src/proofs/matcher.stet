@@ -85,6 +85,19 @@ spec fn are_at_stage(
   }
 }
 
+// Whether the pixels from row `from` on have their shifts' distances, and the others have none.
+// That asks nothing of a job without a ruler.
+spec fn are_measured(job: Job, from: Int, shifts: [u16], distances: [u16]) -> Bool {
+  opaque
+
+  scale = job.ruler?.scale() else return true
+  width = job.grid.columns + 2 * border
+  shifts.size == distances.size and every i in 0..shifts.size {
+    distances[i]
+      == if i / width - border < from { 0 } else { job.model().distance_at(scale, i, shifts[i]) }
+  }
+}
+
 // A pick is the answer if it has support, and otherwise no other shift takes its place.
 proof fn support_gives_answer(model: Model, x: Int, y: Int, shift: Int, confidence: Int) {
   require model.min_confidence >= 1, model.is_pick(x, y, shift, confidence)
