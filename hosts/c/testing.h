@@ -19,7 +19,7 @@ static void expect(bool is_true, const char *what) {
 }
 
 // Returns junk that ends at a page which can't be touched, so that going past its end is a crash.
-static void *allocate(size_t size) {
+static inline void *allocate(size_t size) {
   size_t page = (size_t)sysconf(_SC_PAGESIZE), room = (size + page - 1) / page * page;
   uint8_t *memory = mmap(NULL, room + page, PROT_READ | PROT_WRITE, MAP_PRIVATE | MAP_ANONYMOUS, -1, 0);
   if (memory == MAP_FAILED || mprotect(memory + room, page, PROT_NONE)) {
