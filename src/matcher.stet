@@ -363,7 +363,6 @@ fn check_and_measure(
       is_at_stage(model, picked, y, i, shifts[i], confidences[i])
     } by {
       finds_index(job.grid, y, i)
-      prove is_at_stage(model, picked, y + 1, i, (old shifts)[i], (old confidences)[i])
       x = i - output_start(job.grid, y)
       if 0 <= x < job.grid.columns {
         support_gives_answer(model, x, y, (old shifts)[i], (old confidences)[i])
