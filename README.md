@@ -1,5 +1,5 @@
 # Depth from two cameras
-A library for C that matches aligned left and right grayscale images, and writes each left pixel's shift and confidence into your buffers. Most hidden and ambiguous pixels are marked unknown, but [a few still get a confident wrong shift](#where-a-shift-can-be-wrong). It allocates nothing, starts no threads and keeps nothing between calls.
+A library for C that matches aligned left and right grayscale images, and writes each left pixel's shift, confidence and [distance in millimeters](#distances) into your buffers. Most hidden and ambiguous pixels are marked unknown, but [a few still get a confident wrong shift](#where-a-shift-can-be-wrong). It allocates nothing, starts no threads and keeps nothing between calls.
 
 It compares 5 by 5 neighborhood patterns at each shift, sums those costs along eight directions (semi-global matching), and picks the cheapest shift in each view. It reports a shift that clearly wins in both, if the patterns near its own pixel [support](#support) it.
 
@@ -17,10 +17,12 @@ The demo, hosts/c/daemon.c, draws a simulated aisle's distances as text. dist/c/
 
 enum { WIDTH = 640, HEIGHT = 480, PIXELS = WIDTH * HEIGHT };
 static uint8_t left[PIXELS], right[PIXELS];  // Filled by your cameras.
-static uint16_t shifts[PIXELS], confidences[PIXELS];
+static uint16_t shifts[PIXELS], confidences[PIXELS], distances[PIXELS];
 
 int main(void) {
   depth_Settings settings = depth_default_settings(64);  // Tries shifts 0 to 63.
+  // A focal length of 500 pixels, in thousandths, and cameras 12 cm apart, in micrometers.
+  depth_DistanceSettings distance_settings = depth_default_distance_settings(500000, 120000);
   depth_IntOrProblem size = depth_workspace_size(WIDTH, HEIGHT, settings.shift_count);
   if (size.kind != depth_IntOrProblem_ok) return 1;
   depth_MutableBytes workspace = {malloc(size.ok), size.ok};
@@ -32,23 +34,68 @@ int main(void) {
     .left = {.pixels = {left, PIXELS}, .stride = WIDTH},
     .right = {.pixels = {right, PIXELS}, .stride = WIDTH},
   };
-  depth_NothingOrProblem result = depth_match_frame(&frame, &settings, workspace,
-    (depth_MutableU16Slice){shifts, PIXELS}, (depth_MutableU16Slice){confidences, PIXELS});
+  depth_NothingOrProblem result = depth_measure_frame(&frame, &settings, &distance_settings, workspace,
+    (depth_MutableU16Slice){shifts, PIXELS}, (depth_MutableU16Slice){confidences, PIXELS},
+    (depth_MutableU16Slice){distances, PIXELS});
   free(workspace.data);
   return result.kind != depth_NothingOrProblem_ok;
 }
 ```
-- `shifts[y * WIDTH + x]` is `depth_unknown`, or says that the left pixel (x, y) matches the right pixel (x - shift, y). Its distance is the focal length in pixels, times the baseline, over the shift. A shift of 0 is too far away to measure. **Unknown doesn't mean empty.**
+- `distances[y * WIDTH + x]` is in millimeters, or is `depth_unknown_distance` (0) or `depth_far_distance` (65,535). **Don't compare a distance with `depth_unknown`,** which is for shifts, and is the same number as far.
+- `depth_match_frame` is the same call without the distances and their settings.
+- `shifts[y * WIDTH + x]` is `depth_unknown`, or says that the left pixel (x, y) matches the right pixel (x - shift, y). A shift of 0 is too far away to measure. **Unknown doesn't mean empty.**
 - A confidence is how much cheaper the shift was than any that's more than a pixel from it, in whichever view that lead was smaller. It's 0 for an unknown pixel, and never over 696. By default a shift needs 130. Raise `min_confidence` for fewer mistakes, or lower it for fewer unknown pixels.
 - An undersized workspace is refused with `depth_Problem_workspace_too_small`, and `result.failed.workspace_too_small` has the bytes needed. For a camera's frame, that's about one for each pixel and shift. Exactly, it's `(r + min(r, 5) + 1)*c*n + 3*(c + r)*(n + 32) + 14*c + 24*n + 32`, where c and r are the width and height less 4, and n is the smaller of c and the number of shifts, rounded up to a multiple of 32. It's 0 if c or r is under 1.
-- The workspace and the two outputs mustn't overlap each other or an image. That's checked on every call, and aborts the process.
+- The workspace and the outputs mustn't overlap each other or an image. That's checked on every call, and aborts the process.
 
 These are the best times for hosts/c/bench.c's scene, on one core of a shared Xeon. **When that machine was busy, a frame took up to twice as long,** and 30 frames a second allow 33 ms, so time it on yours.
 
-| Frame | Workspace | With AVX-512 | With AVX2 only | Those two with `min_support` 0 |
-|-|-|-|-|-|
-| 640 by 480, 64 shifts | 20 MB | 23 ms | 27 ms | 20 and 23 ms |
-| 1280 by 720, 128 shifts | 119 MB | 112 ms | 143 ms | 93 and 110 ms |
+| Frame | Workspace | Call | With AVX-512 | With AVX2 only | Those two with `min_support` 0 |
+|-|-|-|-|-|-|
+| 640 by 480, 64 shifts | 20 MB | Match | 23 ms | 27 ms | 19 and 22 ms |
+| | | Measure | 25 ms | 30 ms | 23 and 26 ms |
+| 1280 by 720, 128 shifts | 119 MB | Match | 113 ms | 143 ms | 94 and 111 ms |
+| | | Measure | 121 ms | 151 ms | 112 and 131 ms |
+
+## Distances
+| Setting | Range | Default | Refused as |
+|-|-|-|-|
+| `focal_length`, in thousandths of a pixel | 1 to 100,000,000 | none | `bad_cameras` |
+| `baseline`, in micrometers | 1 to 10,000,000 | none | `bad_cameras` |
+| `max_distance`, in millimeters | 1 to 65,534 | 20,000 | `bad_max_distance` |
+| `min_neighbors` | 0 to 24 | 6 | `bad_min_neighbors` |
+
+- A distance is *unknown* if its pixel has no shift, or has fewer than `min_neighbors` neighbors. Those are the other pixels of the 5 by 5 around it whose reported shift is within 1 of its own. Such a pixel keeps any shift and confidence.
+- Any other pixel has a *fine shift*, in sixteenths: 16 times its shift, plus an offset. If `own` is its shift's [local cost](#support), and `below` and `above` are those of the shifts beside it, the offset is `8 * (below - above) / (max(below, above) - own)`, rounded with halves away from zero and limited to -8 to 8. It's 0 if that divisor isn't positive, or if the shift is the first or last that the pixel chooses from.
+- Its distance is `16 * focal_length * baseline / (1,000,000 * fine shift)`, rounded with halves up, and at least 1.
+- It's *far* if that's over `max_distance`, or if the shift is 0. Half a pixel of shift is 120 m with the cameras above, but with much smaller ones, something within `max_distance` can have a shift of 0.
+
+### How accurate they are
+These figures are for simulated 640 by 480 frames, with 64 shifts, the cameras above and the default settings. Each cell has the share of the frame that gets a distance, the median error, and the error that 95% are within. The noise is the most gray levels that the sensor adds or takes.
+
+| Textured surface | Noise 4 | Noise 16 | Noise 32 |
+|-|-|-|-|
+| A wall at 1.0 m (shift 60.3) | 88%, 1 and 3 mm | 65%, 2 and 6 mm | 11%, 3 and 10 mm |
+| At 2.0 m (30.3) | 93%, 3 and 12 mm | 69%, 8 and 24 mm | 12%, 12 and 41 mm |
+| At 3.9 m (15.3) | 95%, 12 and 45 mm | 71%, 29 and 95 mm | 12%, 45 and 163 mm |
+| At 8.2 m (7.3) | 97%, 57 and 202 mm | 73%, 129 and 430 mm | 13%, 202 and 753 mm |
+| A floor, from 12 to 1.1 m | 89%, 4 and 71 mm | 60%, 9 and 154 mm | 9%, 14 and 236 mm |
+
+Whole shifts miss the wall at 8.2 m by 352 mm. **The error grows with the square of the distance:** at 18.2 m with a noise of 4, it's 280 and 1,018 mm. Less of a wall is found when it's midway between two shifts, such as 70% at 7.5.
+
+### What `min_neighbors` removes
+| What still gets a distance | `min_neighbors` 0 | 3 | 6 | 12 | 18 |
+|-|-|-|-|-|-|
+| **Pixels with a wrong shift, with a noise of 4** | | | | | |
+| A wall at shift 30.6, with a stripe every 9.4 pixels | 126 | 37 | 0 | 0 | 0 |
+| A wall that's nearer than the largest shift | 231 | 40 | 11 | 0 | 0 |
+| A striped crate in front of a wall | 389 | 389 | 389 | 343 | 35 |
+| **Good pixels, as a share of the frame** | | | | | |
+| The floor, with a noise of 4 | 88.9% | 88.9% | 88.8% | 88.5% | 87.6% |
+| With a noise of 16 | 60.2% | 60.2% | 59.9% | 55.5% | 36.2% |
+| With a noise of 32 | 11.5% | 10.6% | 8.7% | 3.6% | 0.6% |
+
+**It removes lone wrong pixels, but not clumps of them,** like the crate's. It can't tell them from lone good ones, so by default a real thing on which only six pixels have a shift gets no distance.
 
 ## Support
 A path carries a shift for any distance, so one can win on stripes, on a small obstacle or on a blank patch just because it's right somewhere else. So a shift also has to win near its own pixel.
@@ -58,7 +105,7 @@ A path carries a shift for any distance, so one can win on stripes, on a small o
 
 So a blank patch is unknown, but for its outer two pixels, whether it's an overexposed doorway or a small label.
 
-**On noisy images, support costs good pixels too.** This is how much of a simulated 640 by 480 frame gets its shift, with 64 shifts, for a textured wall and for a floor. The noise is the most gray levels that the sensor adds or takes.
+**On noisy images, support costs good pixels too.** This is how much of a simulated 640 by 480 frame gets its shift, with 64 shifts, for a textured wall and for a floor.
 
 | Noise | `min_support` 0 | 1 | 20 | 40 |
 |-|-|-|-|-|
@@ -94,10 +141,12 @@ In a trial of 200 walls, with stripes 5 to 30 pixels apart and random shifts, th
 Support makes a pixel unknown, and doesn't find its real shift. **The small box and the thin post show only as unknown pixels,** apart from the few that get the wall's shift. The outer two pixels of a blank patch can take the shift around it too. A camera that's covered but noisy doesn't see one shade, so it can give a few shifts by chance.
 
 ## What's proved
-src/model.stet defines the patterns, the eight paths' summed costs, the local costs and each pixel's answer, in exact arithmetic and without the library's code. For every frame and all settings:
+src/model.stet defines the patterns, the eight paths' summed costs, the local costs and each pixel's answer and distance, in exact arithmetic and without the library's code. For every frame and all settings:
 - An accepted call writes the model's answer for every pixel. So **a pixel gets a shift exactly when that shift clearly beats the alternatives in both views, and has the support asked for.** In each view it has to be cheaper than every other shift, and cheaper by `min_confidence` than those more than a pixel away, of which there has to be one. Its confidence is the smaller of the two leads.
+- So measuring writes exactly the shifts and confidences that matching does.
+- **A distance is unknown exactly when its pixel has no shift or too few neighbors.** Every other is the one [defined above](#distances), or far.
 - No match points outside the right image, or has a shift that wasn't asked for.
-- Summed costs never wrap around. A match never panics, reads or writes outside its buffers, allocates or loops forever.
+- Summed costs and distances never wrap around. A call never panics, reads or writes outside its buffers, allocates or loops forever.
 - A call is refused exactly when it has one of the problems that depth.h lists, and is told the first of them. An undersized workspace is refused with the size in the formula above, which is also what `depth_workspace_size` returns.
 - A refused call leaves the buffers as they were, and an accepted one leaves their spare room as it was.
 
@@ -108,6 +157,8 @@ proved.stet shows that these follow from the model:
 - With `min_support` above 0, a pixel whose 5 by 5 neighborhood in the left image is all exactly one shade is unknown. So a left camera that's blinded to one shade gives no shifts.
 - A right camera that's blinded to one shade gives no shifts, whatever `min_support` is.
 - No confidence is over 696.
+- A fine shift is within half a pixel of its shift, and never outside the range of shifts that its pixel chooses from.
+- A number of millimeters is within a half of its fine shift's exact distance, or is 1 if that's under 1. A pixel is only far if that exact distance is over `max_distance`. A smaller fine shift never reads as nearer than a larger one.
 
 The proofs stop at the Stet source. They don't cover the machine code or the generated C header, and they assume Stet's standard library, and that your pointers and sizes are true. Nor do they say that a shift is the scene's real one, and [it may not be](#where-a-shift-can-be-wrong).
 
@@ -115,10 +166,11 @@ The proofs stop at the Stet source. They don't cover the machine code or the gen
 That the buffers don't overlap. The header checks it on every call.
 
 ## What's only tested
-- **That the built vector code gives those answers.** hosts/c/compare.c compares it, pixel for pixel, with a plain matcher in C on 604 generated frames. They include every width up to 300, 640 by 480, the widest and the tallest, with blank patches, padded rows and workspaces at any alignment. It runs on builds with and without AVX-512, as far as the testing machine has it. The tests don't run the code for x86 without AVX2. Its sweeps have passed when chosen by hand, but its check of support hasn't been run. The code for ARM hasn't been run.
+- **That the built vector code gives those answers.** hosts/c/compare.c compares it, pixel for pixel, with a plain matcher in C, matching and measuring 604 generated frames. They include every width up to 300, 640 by 480, the widest and the tallest, with blank patches, padded rows and workspaces at any alignment. It runs on builds with and without AVX-512, as far as the testing machine has it. The tests don't run the code for x86 without AVX2. Its sweeps have passed when chosen by hand, but its checks of support and neighbors haven't been run. The code for ARM hasn't been run.
 - **That the model is ordinary semi-global matching.** Stet's tests also compare the library with the plain matcher in tests/plain.tests.
 - **That the workspace has no idle bytes,** in that a call with `min_support` above 0 writes all of those that it asks for.
 - **That threads can call it at the same time,** each with its own buffers (hosts/c/sharing.c).
 - **How often the shifts are the real ones.** hosts/c/check.c uses the default settings on simulated scenes. It finds over 98% of a scene of upright things and 88% of a steep floor. It also has the [table of noisy images](#support), and a case of each [wrong shift](#where-a-shift-can-be-wrong) above.
+- **How near the distances are to the real ones.** hosts/c/accuracy.c has both tables of [measured figures](#how-accurate-they-are).
 
 No real camera's images have been tried, so check the default settings against yours.

@@ -64,7 +64,58 @@ static void check_requirements(void) {
   expect(stripes.shifted == 126 && stripes.measured == 0, "the lone shifts on stripes get no distance");
 }
 
+// This is README.md's table of accuracy.
+static void check_errors(void) {
+  const double noises[] = {4, 16, 32};
+  struct { Surface surface; struct { int percent, median, most; } by_noise[3]; } table[] = {
+    {wall_at(60.3), {{88, 1, 3}, {65, 2, 6}, {11, 3, 10}}},
+    {wall_at(30.3), {{93, 3, 12}, {69, 8, 24}, {12, 12, 41}}},
+    {wall_at(15.3), {{95, 12, 45}, {71, 29, 95}, {12, 45, 163}}},
+    {wall_at(7.3), {{97, 57, 202}, {73, 129, 430}, {13, 202, 753}}},
+    {FLOOR, {{89, 4, 71}, {60, 9, 154}, {9, 14, 236}}},
+  };
+  for (size_t i = 0; i < sizeof table / sizeof *table; i++) {
+    for (int n = 0; n < 3; n++) {
+      Survey found = survey(table[i].surface, noises[n]);
+      expect(lround(found.percent) == table[i].by_noise[n].percent && lround(found.median) == table[i].by_noise[n].median
+        && lround(found.most) == table[i].by_noise[n].most, "distances are as accurate as README.md says");
+    }
+  }
+
+  Survey distant = survey(wall_at(3.3), 4);
+  expect(lround(distant.median) == 280 && lround(distant.most) == 1018, "a wall at 18 m is as accurate as README.md says");
+  expect(lround(survey(wall_at(7.5), 4).percent) == 70, "less of a wall is found if it's midway between two shifts");
+}
+
+// This is README.md's table of what min_neighbors removes.
+static void check_neighbors(void) {
+  const int minimums[] = {0, 3, 6, 12, 18};
+  Surface too_near = wall_at(90);
+  Surface crate[] = {wall_at(4), {.x = 200, .y = 150, .width = 240, .height = 150, .shift = 40, .finish = STRIPED, .period = 12}};
+
+  // The good pixels are in thousandths of the frame, and the wrong ones are counted.
+  struct { Scene scene; enum { GOOD, WRONG } kind; int left[5]; } table[] = {
+    {{WIDTH, HEIGHT, &STRIPES, 1, 4}, WRONG, {126, 37, 0, 0, 0}},
+    {{WIDTH, HEIGHT, &too_near, 1, 4}, WRONG, {231, 40, 11, 0, 0}},
+    {{WIDTH, HEIGHT, crate, 2, 4}, WRONG, {389, 389, 389, 343, 35}},
+    {{WIDTH, HEIGHT, &FLOOR, 1, 4}, GOOD, {889, 889, 888, 885, 876}},
+    {{WIDTH, HEIGHT, &FLOOR, 1, 16}, GOOD, {602, 602, 599, 555, 362}},
+    {{WIDTH, HEIGHT, &FLOOR, 1, 32}, GOOD, {115, 106, 87, 36, 6}},
+  };
+  for (size_t i = 0; i < sizeof table / sizeof *table; i++) {
+    for (int m = 0; m < 5; m++) {
+      depth_DistanceSettings more = depth_default_distance_settings(FOCAL_LENGTH, BASELINE);
+      more.min_neighbors = minimums[m];
+      Survey found = survey_with(table[i].scene, depth_default_settings(SHIFT_COUNT), more);
+      long left = table[i].kind == WRONG ? found.wrong : lround(1000.0 * (found.measured - found.wrong) / PIXELS);
+      expect(left == table[i].left[m], "min_neighbors removes what README.md says");
+    }
+  }
+}
+
 int main(void) {
   check_requirements();
+  check_errors();
+  check_neighbors();
   return failures > 0;
 }
