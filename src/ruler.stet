@@ -71,7 +71,7 @@ inline fn Ruler.distance(self, fine: FineShift) -> u16 {
 
   if fine == 0 { return far }
 
-  // Halving this with a 1 added rounds halves up. Only its last division differs between pixels.
+  // This is twice the distance, rounded down, which is enough to round its halves up exactly.
   doubled = 2 * steps_per_pixel * @focal_length * @baseline / 1_000_000 / fine
   rounded = max((doubled + 1) / 2, 1)
   if rounded > @max_distance { far } else { u16(rounded) }
