@@ -1,7 +1,7 @@
 # Notes
 
 ## Open questions about the spec
-None.
+- The ticket for `shift_correction` doesn't say what a pixel reads when the correction takes its fine shift below 0. It's far, as it is at 0. The formula alone would give a negative distance, and raise that to 1 mm, which breaks rule 13. Unknown would break rule 15.
 
 ## Rules that must always hold
 1. A shift is reported only when it clearly beats the alternatives.
@@ -17,6 +17,8 @@ None.
 11. Measuring writes exactly the shifts and confidences that matching does, and a pixel's distance is unknown exactly when it has no shift or too few neighbors.
 12. A fine shift is within half a pixel of its shift, and never outside the range of shifts that its pixel chooses from.
 13. Every distance that isn't unknown is the one that README.md defines, or far. None wraps around, so a far thing never reads as near.
+14. With a `shift_correction` of 0, every distance is that of the fine shift alone.
+15. A correction never changes a shift, a confidence, or which pixels' distances are unknown.
 
 ## Other rules
 - Both calls report shifts in whole pixels. A fine shift shows only in its distance.
