@@ -41,6 +41,19 @@ const pixels = [
   Pixel { at: (11, 3), shift: 4, costs: [400, 121, none], fine: 64, mm: 1250, neighbors: 1 },
 ]
 
+// The distances with corrections of 7 and 1,024.
+table corrected(fine: Int) -> (Int, Int) {
+  0    => (11_429, 78)
+  8    => (5333, 78)
+  25   => (2500, 76)
+  26   => (2424, 76)
+  27   => (2353, 76)
+  28   => (2286, 76)
+  32   => (2051, 76)
+  64   => (1127, 74)
+  else => panic("no pixel has that fine shift")
+}
+
 // Returns the frame's distances, given those of the pixels that have a shift.
 fn distances_by(distance: fn(Pixel) -> Int) -> List<Int> {
   var distances = List.filled(14 * 6, 0)
@@ -66,6 +79,10 @@ test "the plain matcher gets the owner's numbers at each step" {
 
   more = DistanceRules { focal_length: 100_000, baseline: 50_000, max_distance: 20_000 }
   expect plain.distances(left, right, rules, more) == distances_by(pixel => pixel.mm)
+  expect plain.distances(left, right, rules, DistanceRules { ..more, shift_correction: 7 })
+    == distances_by(pixel => corrected(pixel.fine).0)
+  expect plain.distances(left, right, rules, DistanceRules { ..more, shift_correction: 1024 })
+    == distances_by(pixel => corrected(pixel.fine).1)
 }
 
 // A call's arguments. Its buffers start full of junk.

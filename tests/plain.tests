@@ -195,11 +195,13 @@ pub data DistanceRules {
   baseline: Int,
   max_distance: Int,
   min_neighbors: Int = 0,
+  shift_correction: Int = 0,
 }
 
 pub fn distance(fine: Int, rules: DistanceRules) -> Int {
-  if fine == 0 { return 65_535 }
-  (dividend, divisor) = (16 * rules.focal_length * rules.baseline, 1_000_000 * fine)
+  sum = fine + rules.shift_correction
+  if sum <= 0 { return 65_535 }
+  (dividend, divisor) = (16 * rules.focal_length * rules.baseline, 1_000_000 * sum)
   rounded = max(dividend / divisor + Int(2 * (dividend % divisor) >= divisor), 1)
   if rounded > rules.max_distance { 65_535 } else { rounded }
 }
