@@ -11,7 +11,7 @@ import ./src/matcher { Job, Rows, border }
 import ./src/model { Model, Photo, Scale, neighbor_count }
 import ./src/neighbors { NeighborCount }
 import ./src/paths { Penalties }
-import ./src/ruler { Baseline, FocalLength, Millimeters, Ruler }
+import ./src/ruler { Baseline, Correction, FocalLength, Millimeters, Ruler }
 import ./src/support
 import ./src/views
 
@@ -22,7 +22,7 @@ export const unknown: u16 = views.unknown
 // The distance of a pixel that has no shift, or too few neighbors.
 export const unknown_distance: u16 = ruler.unknown
 
-// The distance of a pixel that's beyond max_distance, or whose shift is 0.
+// The distance of a pixel that's beyond max_distance, or whose corrected fine shift is 0 or less.
 export const far_distance: u16 = ruler.far
 
 // An 8-bit grayscale image, whose rows start `stride` bytes apart. The last row needs no padding.
@@ -55,6 +55,9 @@ pub data DistanceSettings {
   // For a pixel to get a distance, this many others of the 5 by 5 around it need a shift within 1
   // of its own. From 0 to 24.
   min_neighbors: Int,
+  // The sixteenths of a pixel to add to each shift when its distance is worked out. It's negative
+  // for cameras that have drifted to see too much shift. From -1,024 to 1,024.
+  shift_correction: Int,
 }
 
 // Why a call was refused. If several apply, it's the first of them.
@@ -75,6 +78,7 @@ pub type Problem =
   | bad_cameras
   | bad_max_distance
   | bad_min_neighbors
+  | bad_shift_correction
 
 // Returns settings that suit most scenes.
 export fn default_settings(shift_count: Int) -> Settings {
@@ -83,7 +87,13 @@ export fn default_settings(shift_count: Int) -> Settings {
 
 // Returns settings for measuring with these cameras that suit most scenes.
 export fn default_distance_settings(focal_length: Int, baseline: Int) -> DistanceSettings {
-  DistanceSettings { focal_length, baseline, max_distance: 20_000, min_neighbors: 6 }
+  DistanceSettings {
+    focal_length,
+    baseline,
+    max_distance: 20_000,
+    min_neighbors: 6,
+    shift_correction: 0,
+  }
 }
 
 // Returns the exact number of bytes of workspace that `match_frame` or `measure_frame` needs.
@@ -247,6 +257,8 @@ export fn measure_frame(
   baseline = Baseline.of(distance_settings.baseline) else fail :bad_cameras
   max_distance = Millimeters.of(distance_settings.max_distance) else fail :bad_max_distance
   min_neighbors = NeighborCount.of(distance_settings.min_neighbors) else fail :bad_min_neighbors
+  shift_correction =
+    Correction.of(distance_settings.shift_correction) else fail :bad_shift_correction
 
   pixel_count = frame.width * frame.height
   shifts[..pixel_count].fill(unknown)
@@ -254,7 +266,7 @@ export fn measure_frame(
   distances[..pixel_count].fill(unknown_distance)
   job = accepted else return
   matcher.run(
-    Job { ..job, ruler: Ruler { focal_length, baseline, max_distance } },
+    Job { ..job, ruler: Ruler { focal_length, baseline, max_distance, shift_correction } },
     edit workspace,
     edit shifts[..pixel_count],
     edit confidences[..pixel_count],
@@ -323,6 +335,7 @@ spec fn scale_of(settings: DistanceSettings) -> Scale {
     focal_length: settings.focal_length,
     baseline: settings.baseline,
     max_distance: settings.max_distance,
+    shift_correction: settings.shift_correction,
   }
 }
 
@@ -364,6 +377,7 @@ spec fn distance_problem(settings: DistanceSettings) -> Problem? {
   if not 1 <= settings.baseline <= 10_000_000 { return :bad_cameras }
   if not 1 <= settings.max_distance <= 65_534 { return :bad_max_distance }
   if not 0 <= settings.min_neighbors <= 24 { return :bad_min_neighbors }
+  if not -1024 <= settings.shift_correction <= 1024 { return :bad_shift_correction }
   none
 }
 

@@ -124,9 +124,9 @@ pub proof fn fine_shift_stays_close(model: Model, x: Int, y: Int, shift: Int, co
 pub proof fn distance_is_true(scale: Scale, fine: Int) {
   require is_valid_scale(scale), fine >= 0
 
-  // The exact distance is dividend / divisor.
+  // The exact distance is dividend / divisor. A divisor of 0 or less is beyond every distance.
   spec dividend = 16 * scale.focal_length * scale.baseline
-  spec divisor = 1_000_000 * fine
+  spec divisor = 1_000_000 * (fine + scale.shift_correction)
   spec distance = scale.distance(fine)
   claim if distance == 65_535 {
     dividend > scale.max_distance * divisor

@@ -29,13 +29,19 @@ fn outputs(left: Picture, right: Picture, rules: Rules, ruler: Ruler? = none) ->
 }
 
 // Expects the plain answers, both with a ruler and without, and returns the matches.
-fn checked_matches(left: Picture, right: Picture, rules: Rules) -> List<Match?> {
+fn checked_matches(
+  left: Picture,
+  right: Picture,
+  rules: Rules,
+  shift_correction: Int = 0,
+) -> List<Match?> {
   matches = plain.matches(left, right, rules)
   expect outputs(left, right, rules).matches == matches
 
   (focal_length, baseline, max_distance) = (500_000, 120_000, 65_534)
-  more = DistanceRules { focal_length, baseline, max_distance }
-  expect outputs(left, right, rules, Ruler { focal_length, baseline, max_distance })
+  more = DistanceRules { focal_length, baseline, max_distance, shift_correction }
+  given = Ruler { focal_length, baseline, max_distance, shift_correction }
+  expect outputs(left, right, rules, given)
     == Outputs { matches, distances: plain.distances(left, right, rules, more) }
   matches
 }
@@ -63,7 +69,7 @@ test "a frame's matches and distances are the plain ones" (
     min_support: sim.one_of([0, 1, 40, Sim.below(300)]),
   }
 
-  _ = checked_matches(left, right, rules)
+  _ = checked_matches(left, right, rules, sim.one_of([0, Sim.below(65) - 32]))
 }
 
 test "so are those of shifts on both sides of a block's edge" {

@@ -230,15 +230,17 @@ pub spec fn offset_of(below: Int, own: Int, above: Int) -> Int {
   if divisor <= 0 { 0 } else { max(-8, min(nearest(8 * (below - above), divisor), 8)) }
 }
 
-// The cameras, in thousandths of a pixel and micrometers, and the most millimeters to report.
-pub spec data Scale { focal_length: Int, baseline: Int, max_distance: Int }
+// The cameras, in thousandths of a pixel and micrometers, the most millimeters to report, and the
+// sixteenths of a pixel to add to each fine shift.
+pub spec data Scale { focal_length: Int, baseline: Int, max_distance: Int, shift_correction: Int }
 
 // A fine shift's distance in millimeters, or far (65,535).
 pub spec fn Scale.distance(self, fine: Int) -> Int {
   opaque
 
-  if fine <= 0 { return 65_535 }
-  rounded = max(nearest(16 * @focal_length * @baseline, 1_000_000 * fine), 1)
+  sum = fine + @shift_correction
+  if sum <= 0 { return 65_535 }
+  rounded = max(nearest(16 * @focal_length * @baseline, 1_000_000 * sum), 1)
   if rounded > @max_distance { 65_535 } else { rounded }
 }
 

@@ -1,5 +1,5 @@
 // Turns shifts into millimeters. Each is first refined to a sixteenth of a pixel, by how its local
-// cost compares with those of the shifts on either side.
+// cost compares with those of the shifts on either side, and then corrected for the cameras' drift.
 
 import ./grid { Grid, Position }
 import ./model { Model, Scale, offset_of }
@@ -13,6 +13,7 @@ pub const far: u16 = 65_535
 pub type FocalLength = Int where 1 <= it <= 100_000_000  // In thousandths of a pixel.
 pub type Baseline = Int where 1 <= it <= 10_000_000      // In micrometers.
 pub type Millimeters = Int where unknown < it < far
+pub type Correction = Int where -1024 <= it <= 1024  // In sixteenths of a pixel.
 
 // A fine shift is in sixteenths of a pixel, and so is its offset from the whole shift.
 const steps_per_pixel = 16
@@ -20,10 +21,20 @@ const max_offset = steps_per_pixel / 2
 type Offset = Int where -max_offset <= it <= max_offset
 type FineShift = Int where 0 <= it <= steps_per_pixel * 65_535
 
-pub data Ruler { focal_length: FocalLength, baseline: Baseline, max_distance: Millimeters }
+pub data Ruler {
+  focal_length: FocalLength,
+  baseline: Baseline,
+  max_distance: Millimeters,
+  shift_correction: Correction,
+}
 
 pub spec fn Ruler.scale(self) -> Scale {
-  Scale { focal_length: @focal_length, baseline: @baseline, max_distance: @max_distance }
+  Scale {
+    focal_length: @focal_length,
+    baseline: @baseline,
+    max_distance: @max_distance,
+    shift_correction: @shift_correction,
+  }
 }
 
 // Writes the distance of each pixel in a row, given the row's sums from `support.sum_columns`.
@@ -69,10 +80,12 @@ inline fn fine_shift(grid: Grid, x: Position, shift: Position, sums: [u8]) -> Fi
 inline fn Ruler.distance(self, fine: FineShift) -> u16 {
   claim result == @scale().distance(fine)
 
-  if fine == 0 { return far }
+  // A negative correction can take the shift of a very distant thing below 0.
+  corrected = fine + @shift_correction
+  if corrected <= 0 { return far }
 
   // This is twice the distance, rounded down, which is enough to round its halves up exactly.
-  doubled = 2 * steps_per_pixel * @focal_length * @baseline / 1_000_000 / fine
+  doubled = 2 * steps_per_pixel * @focal_length * @baseline / 1_000_000 / corrected
   rounded = max((doubled + 1) / 2, 1)
   if rounded > @max_distance { far } else { u16(rounded) }
 }

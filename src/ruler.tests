@@ -18,8 +18,8 @@ test "any offset is the plain one" (below: LocalCost, own: LocalCost, above: Loc
 }
 
 fn rules_of(ruler: Ruler) -> DistanceRules {
-  Ruler { focal_length, baseline, max_distance } = ruler
-  DistanceRules { focal_length, baseline, max_distance }
+  Ruler { focal_length, baseline, max_distance, shift_correction } = ruler
+  DistanceRules { focal_length, baseline, max_distance, shift_correction }
 }
 
 test "any distance is the plain one" (ruler: Ruler, fine: FineShift) {
@@ -31,6 +31,7 @@ test "so is that of each fine shift, for ordinary and extreme cameras" {
     focal_length: each(1, 500_000, 718_856, 100_000_000),
     baseline: each(1, 50_020, 120_000, 10_000_000),
     max_distance: each(1, 20_000, 65_534),
+    shift_correction: each(-1024, -16, 0, 7, 1024),
   }
 
   for fine in List.filled_by(1024, i => i) + [16 * 65_530] {
@@ -39,7 +40,13 @@ test "so is that of each fine shift, for ordinary and extreme cameras" {
 }
 
 test "a distance is rounded before it's compared with the largest" {
-  ruler = Ruler { focal_length: 100_000, baseline: 655_344, max_distance: 65_534 }
+  ruler = Ruler {
+    focal_length: 100_000,
+    baseline: 655_344,
+    max_distance: 65_534,
+    shift_correction: 0,
+  }
+
   expect ruler.distance(16) == 65_534
   expect Ruler { ..ruler, baseline: each(655_345, 655_360, 655_370) }.distance(16) == far
 }

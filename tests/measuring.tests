@@ -94,6 +94,7 @@ data Call {
     baseline: 50_000,
     max_distance: 20_000,
     min_neighbors: 0,
+    shift_correction: 0,
   },
   workspace: List<u8> = List.filled(needed, 7),
   shifts: List<u16> = List.filled(84, 7),
@@ -158,6 +159,7 @@ expect depth.default_distance_settings(500_000, 120_000) == DistanceSettings {
   baseline: 120_000,
   max_distance: 20_000,
   min_neighbors: 6,
+  shift_correction: 0,
 }
 
 test "a pixel has its distance until more neighbors are asked for than it has" {
@@ -200,12 +202,52 @@ test "the smallest cameras don't round a distance down to unknown" {
   expect call.measured() == distances_by(pixel => if pixel.at == (9, 2) { far } else { 1 })
 }
 
+test "a correction is added to each fine shift" {
+  var call = Call {}
+  call.more.shift_correction = 7
+  expect call.measured() == distances_by(pixel => corrected(pixel.fine).0)
+  call.more.shift_correction = 1024
+  expect call.measured() == distances_by(pixel => corrected(pixel.fine).1)
+}
+
+test "a shift of 0 is far until its correction brings it within the largest distance" {
+  var call = Call {}
+  call.more.shift_correction = 3
+  expect call.measured()[2 * 14 + 9] == far
+  call.more.shift_correction = 4
+  expect call.measured()[2 * 14 + 9] == 20_000
+}
+
+test "it's the corrected distance that's compared with the largest" {
+  var call = Call {}
+  (call.more.shift_correction, call.more.max_distance) = (7, 2400)
+  beyond = [(9, 2), (9, 3), (5, 3), (8, 2)]
+  expect call.measured()
+    == distances_by(pixel => if beyond.has(pixel.at) { far } else { corrected(pixel.fine).0 })
+}
+
+test "a fine shift that's corrected to 0 or less is far" {
+  var call = Call {}
+  (call.more.shift_correction, call.more.max_distance) = (-32, 65_534)
+  expect call.measured() == distances_by(pixel => if pixel.fine == 64 { 2500 } else { far })
+  call.more.shift_correction = each(-64, -65, -1024)
+  expect call.measured() == distances_by(_ => far)
+}
+
+test "a correction doesn't change which distances are unknown" {
+  var call = Call {}
+  call.more.min_neighbors = each(0, 6)
+  were_unknown = call.measured().map(distance => distance == 0)
+  call.more.shift_correction = each(-1024, -28, -1, 1, 1024)
+  expect call.measured().map(distance => distance == 0) == were_unknown
+}
+
 test "a number that's out of its range is refused" {
   good = Call {}.more
   beyond = each(1, 65_536, 1 << 32, 1 << 62)
   outside = each(
-    (1 - beyond, 1 - beyond, 1 - beyond, -beyond),
-    (100_000_000 + beyond, 10_000_000 + beyond, 65_534 + beyond, 24 + beyond),
+    (1 - beyond, 1 - beyond, 1 - beyond, -beyond, -1024 - beyond),
+    (100_000_000 + beyond, 10_000_000 + beyond, 65_534 + beyond, 24 + beyond, 1024 + beyond),
   )
 
   expect Call { more: DistanceSettings { ..good, focal_length: outside.0 } }.refusal()
@@ -215,6 +257,8 @@ test "a number that's out of its range is refused" {
     == :bad_max_distance
   expect Call { more: DistanceSettings { ..good, min_neighbors: outside.3 } }.refusal()
     == :bad_min_neighbors
+  expect Call { more: DistanceSettings { ..good, shift_correction: outside.4 } }.refusal()
+    == :bad_shift_correction
 }
 
 test "matching's refusals come first, and then those of measuring" {
@@ -230,12 +274,14 @@ test "matching's refusals come first, and then those of measuring" {
     :bad_cameras,
     :bad_max_distance,
     :bad_min_neighbors,
+    :bad_shift_correction,
   ]
 
   // The call has this reason and all of the later ones.
-  first = each(0..11)
+  first = each(0..12)
   var call = Call {}
-  call.more.min_neighbors = 25
+  call.more.shift_correction = 1025
+  if first <= 10 { call.more.min_neighbors = 25 }
   if first <= 9 { call.more.max_distance = 65_535 }
   if first <= 8 { call.more.baseline = 0 }
   if first <= 7 { call.workspace.truncate(each(0, needed - 1)) }
@@ -258,6 +304,8 @@ test "the spare room in larger buffers is left alone" {
 test "a frame that's all border has no distances, and its numbers are still checked" {
   var call = Call { width: 4, workspace: [] }
   expect call.measured() == List.filled(24, 0) + List.filled(60, 7)
+  call.more.shift_correction = 1025
+  expect call.refusal() == :bad_shift_correction
   call.more.baseline = 0
   expect call.refusal() == :bad_cameras
 }

@@ -5,7 +5,8 @@
 #include "testing.h"
 
 _Static_assert(depth_Problem_workspace_too_small == 7 && depth_Problem_bad_cameras == 8
-  && depth_Problem_bad_max_distance == 9 && depth_Problem_bad_min_neighbors == 10, "refusals keep their numbers");
+  && depth_Problem_bad_max_distance == 9 && depth_Problem_bad_min_neighbors == 10
+  && depth_Problem_bad_shift_correction == 11, "refusals keep their numbers");
 
 typedef struct { uint16_t *shifts, *confidences; } Answer;
 

@@ -56,7 +56,8 @@ static depth_Settings any_settings(int shift_count) {
 static depth_DistanceSettings any_distance_settings(void) {
   int focal_length = below(4) ? 1 + below(1000000) : ONE_OF(1, 100000000);
   int baseline = below(4) ? 1 + below(200000) : ONE_OF(1, 10000000);
-  return (depth_DistanceSettings){focal_length, baseline, ONE_OF(1 + below(65534), 20000, 65534), ONE_OF(0, 6, below(25))};
+  int correction = below(4) ? ONE_OF(0, below(65) - 32) : ONE_OF(-1024, 1024, below(2049) - 1024);
+  return (depth_DistanceSettings){focal_length, baseline, ONE_OF(1 + below(65534), 20000, 65534), ONE_OF(0, 6, below(25)), correction};
 }
 
 static long frame_count, pixel_count, known_count, measured_count;

@@ -177,9 +177,10 @@ static int fine_shift(Volume costs, int x, int y, int shift) {
 }
 
 static int millimeters(const depth_DistanceSettings *more, int fine) {
-  if (fine == 0) return 65535;
-  lldiv_t exact = lldiv(16 * more->focal_length * more->baseline, 1000000LL * fine);
-  long long rounded = exact.quot + (exact.rem >= 500000LL * fine);
+  long long sum = fine + more->shift_correction;
+  if (sum <= 0) return 65535;
+  lldiv_t exact = lldiv(16 * more->focal_length * more->baseline, 1000000 * sum);
+  long long rounded = exact.quot + (exact.rem >= 500000 * sum);
   return rounded > more->max_distance ? 65535 : rounded < 1 ? 1 : (int)rounded;
 }
 
