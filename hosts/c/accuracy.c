@@ -17,16 +17,18 @@ typedef struct {
   int wrong;              // How many of the latter have a shift that's over a pixel from the true one.
   double percent;         // The share of the frame that's measured.
   double median, most;    // The errors in millimeters that half and 95% of the measured pixels are within.
+  double reading;         // The median of their distances.
 } Survey;
 
 static int by_size(const void *a, const void *b) {
   return (*(const double *)a > *(const double *)b) - (*(const double *)a < *(const double *)b);
 }
 
-static Survey survey_with(Scene scene, depth_Settings settings, depth_DistanceSettings more) {
+// The cameras see `drift` pixels more shift than there truly is, and the scene's shifts include it.
+static Survey survey_with(Scene scene, double drift, depth_Settings settings, depth_DistanceSettings more) {
   static uint8_t left[PIXELS], right[PIXELS], workspace[20000000];
   static uint16_t shifts[PIXELS], confidences[PIXELS], distances[PIXELS];
-  static double errors[PIXELS];
+  static double errors[PIXELS], readings[PIXELS];
   capture(&scene, LEFT, left);
   capture(&scene, RIGHT, right);
   depth_Frame frame = {WIDTH, HEIGHT, {{left, PIXELS}, WIDTH}, {{right, PIXELS}, WIDTH}};
@@ -40,21 +42,32 @@ static Survey survey_with(Scene scene, depth_Settings settings, depth_DistanceSe
     if (distances[i] == depth_unknown_distance) continue;
     double truth = shift_at(surface_at(&scene, LEFT, i % WIDTH, i / WIDTH), i / WIDTH);
     found.wrong += fabs(shifts[i] - truth) > 1;
-    errors[found.measured++] = fabs(distances[i] - millimeters(truth));
+    readings[found.measured] = distances[i];
+    errors[found.measured++] = fabs(distances[i] - millimeters(truth - drift));
   }
   if (found.measured == 0) return found;
 
   qsort(errors, (size_t)found.measured, sizeof *errors, by_size);
+  qsort(readings, (size_t)found.measured, sizeof *readings, by_size);
   found.percent = 100.0 * found.measured / PIXELS;
   found.median = errors[found.measured / 2];
   found.most = errors[found.measured * 95 / 100];
+  found.reading = readings[found.measured / 2];
   return found;
 }
 
 // Measures one surface with all the defaults.
 static Survey survey(Surface surface, double noise) {
   depth_DistanceSettings more = depth_default_distance_settings(FOCAL_LENGTH, BASELINE);
-  return survey_with((Scene){WIDTH, HEIGHT, &surface, 1, noise}, depth_default_settings(SHIFT_COUNT), more);
+  return survey_with((Scene){WIDTH, HEIGHT, &surface, 1, noise}, 0, depth_default_settings(SHIFT_COUNT), more);
+}
+
+// Measures a wall that's truly at `shift`, with cameras that have drifted.
+static Survey survey_drifted(double shift, double drift, int correction) {
+  Surface wall = wall_at(shift + drift);
+  depth_DistanceSettings more = depth_default_distance_settings(FOCAL_LENGTH, BASELINE);
+  more.shift_correction = correction;
+  return survey_with((Scene){WIDTH, HEIGHT, &wall, 1, 4}, drift, depth_default_settings(SHIFT_COUNT), more);
 }
 
 static void check_requirements(void) {
@@ -106,16 +119,25 @@ static void check_neighbors(void) {
     for (int m = 0; m < 5; m++) {
       depth_DistanceSettings more = depth_default_distance_settings(FOCAL_LENGTH, BASELINE);
       more.min_neighbors = minimums[m];
-      Survey found = survey_with(table[i].scene, depth_default_settings(SHIFT_COUNT), more);
+      Survey found = survey_with(table[i].scene, 0, depth_default_settings(SHIFT_COUNT), more);
       long left = table[i].kind == WRONG ? found.wrong : lround(1000.0 * (found.measured - found.wrong) / PIXELS);
       expect(left == table[i].left[m], "min_neighbors removes what README.md says");
     }
   }
 }
 
+static void check_corrections(void) {
+  expect(survey_drifted(7.3, 1, 0).reading == 7273, "cameras that see too much shift read a wall as nearer");
+  expect(survey_drifted(7.3, -0.5, 0).reading == 8807, "cameras that see too little read it as farther");
+  Survey too_much = survey_drifted(7.3, 1, -16), too_little = survey_drifted(7.3, -0.5, 8);
+  expect(too_much.percent > 96.5 && too_much.median < 60 && too_much.most <= 210, "a negative correction undoes too much shift");
+  expect(too_little.percent > 96.5 && too_little.median < 60 && too_little.most <= 160, "a positive one undoes too little");
+}
+
 int main(void) {
   check_requirements();
   check_errors();
   check_neighbors();
+  check_corrections();
   return failures > 0;
 }
