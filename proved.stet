@@ -143,6 +143,24 @@ pub proof fn farther_never_reads_nearer(scale: Scale, smaller: Int, larger: Int)
   claim scale.distance(smaller) >= scale.distance(larger)
 }
 
+// With no correction, a distance is that of the fine shift alone.
+pub proof fn no_correction_changes_nothing(scale: Scale, fine: Int) {
+  require is_valid_scale(scale), scale.shift_correction == 0, fine >= 0
+  claim if fine == 0 {
+    scale.distance(fine) == 65_535
+  } else {
+    rounded = (16 * scale.focal_length * scale.baseline + 500_000 * fine) / (1_000_000 * fine)
+    scale.distance(fine) == if rounded > scale.max_distance { 65_535 } else { max(rounded, 1) }
+  }
+}
+
+// Lowering the correction never brings a thing nearer, even if that takes its shift below 0. So
+// raising it never turns an obstacle into far.
+pub proof fn lower_correction_never_reads_nearer(scale: Scale, lower: Int, fine: Int) {
+  require is_valid_scale(scale), lower <= scale.shift_correction
+  claim Scale { ..scale, shift_correction: lower }.distance(fine) >= scale.distance(fine)
+}
+
 spec fn is_valid_scale(scale: Scale) -> Bool {
   scale.focal_length >= 1 and scale.baseline >= 1 and 1 <= scale.max_distance <= 65_534
 }
