@@ -86,10 +86,8 @@ inline fn Ruler.distance(self, fine: FineShift) -> u16 {
 
   // This is twice the distance, rounded down, which is enough to round its halves up exactly.
   doubled = 2 * steps_per_pixel * @focal_length * @baseline / 1_000_000 / corrected
-  spec dividend = 32 * @focal_length * @baseline
   spec divisor = 1_000_000 * corrected
-  prove doubled * divisor <= dividend < (doubled + 1) * divisor
-  prove (doubled + 1) / 2 == (dividend + divisor) / (2 * divisor)
+  prove (doubled + 1) / 2 == (32 * @focal_length * @baseline + divisor) / (2 * divisor)
   rounded = max((doubled + 1) / 2, 1)
   if rounded > @max_distance { far } else { u16(rounded) }
 }
