@@ -43,7 +43,7 @@ int main(void) {
 ```
 - `distances[y * WIDTH + x]` is in millimeters, or is `depth_unknown_distance` (0) or `depth_far_distance` (65,535). **Don't compare a distance with `depth_unknown`,** which is for shifts, and is the same number as far.
 - `depth_match_frame` is the same call without the distances and their settings.
-- `shifts[y * WIDTH + x]` is `depth_unknown`, or says that the left pixel (x, y) matches the right pixel (x - shift, y). A shift of 0 is too far away to measure. **Unknown doesn't mean empty.**
+- `shifts[y * WIDTH + x]` is `depth_unknown`, or says that the left pixel (x, y) matches the right pixel (x - shift, y). A shift of 0 is too far away to measure, unless the cameras have [drifted](#correcting-for-drift). **Unknown doesn't mean empty.**
 - A confidence is how much cheaper the shift was than any that's more than a pixel from it, in whichever view that lead was smaller. It's 0 for an unknown pixel, and never over 696. By default a shift needs 130. Raise `min_confidence` for fewer mistakes, or lower it for fewer unknown pixels.
 - An undersized workspace is refused with `depth_Problem_workspace_too_small`, and `result.failed.workspace_too_small` has the bytes needed. For a camera's frame, that's about one for each pixel and shift. Exactly, it's `(r + min(r, 5) + 1)*c*n + 3*(c + r)*(n + 32) + 14*c + 24*n + 32`, where c and r are the width and height less 4, and n is the smaller of c and the number of shifts, rounded up to a multiple of 32. It's 0 if c or r is under 1.
 - The workspace and the outputs mustn't overlap each other or an image. That's checked on every call, and aborts the process.
@@ -64,11 +64,32 @@ These are the best times for hosts/c/bench.c's scene, on one core of a shared Xe
 | `baseline`, in micrometers | 1 to 10,000,000 | none | `bad_cameras` |
 | `max_distance`, in millimeters | 1 to 65,534 | 20,000 | `bad_max_distance` |
 | `min_neighbors` | 0 to 24 | 6 | `bad_min_neighbors` |
+| `shift_correction`, in sixteenths of a pixel | -1,024 to 1,024 | 0 | `bad_shift_correction` |
 
 - A distance is *unknown* if its pixel has no shift, or has fewer than `min_neighbors` neighbors. Those are the other pixels of the 5 by 5 around it whose reported shift is within 1 of its own. Such a pixel keeps any shift and confidence.
 - Any other pixel has a *fine shift*, in sixteenths: 16 times its shift, plus an offset. If `own` is its shift's [local cost](#support), and `below` and `above` are those of the shifts beside it, the offset is `8 * (below - above) / (max(below, above) - own)`, rounded with halves away from zero and limited to -8 to 8. It's 0 if that divisor isn't positive, or if the shift is the first or last that the pixel chooses from.
-- Its distance is `16 * focal_length * baseline / (1,000,000 * fine shift)`, rounded with halves up, and at least 1.
-- It's *far* if that's over `max_distance`, or if the shift is 0. Half a pixel of shift is 120 m with the cameras above, but with much smaller ones, something within `max_distance` can have a shift of 0.
+- Its *corrected shift* is its fine shift plus `shift_correction`.
+- Its distance is `16 * focal_length * baseline / (1,000,000 * corrected shift)`, rounded with halves up, and at least 1.
+- It's *far* if that's over `max_distance`, or if the corrected shift is 0 or less. With no correction, that's when the shift is 0. Half a pixel of shift is 120 m with the cameras above, but with much smaller ones, something within `max_distance` can have a shift of 0.
+
+### Correcting for drift
+A knock can turn one camera a little, and then every shift in the frame is off by the same amount. `shift_correction` takes that out of the distances. It's negative for cameras that see too much shift, and so read things as too near, and positive for those that see too little. The shifts that you're given aren't corrected.
+
+To find it, face a flat, textured wall squarely, and measure it with a correction of 0. Take the median of the wall's distances, leaving out the unknown ones. If that's far, move closer. With both distances in millimeters, round this to the nearest whole number:
+
+    16 * focal_length * baseline / 1,000,000 * (1 / true distance - 1 / distance read)
+
+For example, with the cameras above, a wall that's truly 8,219 mm away reads as 7,273 mm.
+1. `16 * 500,000 * 120,000 / 1,000,000` is 960,000.
+2. The wall's fine shift should be `960,000 / 8,219`, which is 116.8.
+3. The cameras see `960,000 / 7,273`, which is 132.0.
+4. `116.8 - 132.0` is -15.2, so set `distance_settings.shift_correction = -15`. The wall then reads as 8,205 mm.
+
+Fine shifts are whole sixteenths, so the answer can be one off. These simulated cameras had drifted by exactly a pixel, which is -16. The median error is 57 mm with either value, and 946 mm with none.
+
+**A correction doesn't change which shifts are tried, so it can't bring back what has drifted out of their range.** With the cameras above and 64 shifts:
+- Cameras that see too much shift lose the nearest things. With 6 pixels too much, a wall at 1.0 m is unknown.
+- Those that see too little lose the farthest. A positive correction gives a shift of 0 a distance, nothing reads as farther than that, and so from 48 up nothing is far. With 4 pixels too little and a correction of 64, a wall at 17 m reads as 15 m, and one at 30 m is unknown.
 
 ### How accurate they are
 These figures are for simulated 640 by 480 frames, with 64 shifts, the cameras above and the default settings. Each cell has the share of the frame that gets a distance, the median error, and the error that 95% are within. The noise is the most gray levels that the sensor adds or takes.
@@ -145,6 +166,7 @@ src/model.stet defines the patterns, the eight paths' summed costs, the local co
 - An accepted call writes the model's answer for every pixel. So **a pixel gets a shift exactly when that shift clearly beats the alternatives in both views, and has the support asked for.** In each view it has to be cheaper than every other shift, and cheaper by `min_confidence` than those more than a pixel away, of which there has to be one. Its confidence is the smaller of the two leads.
 - So measuring writes exactly the shifts and confidences that matching does.
 - **A distance is unknown exactly when its pixel has no shift or too few neighbors.** Every other is the one [defined above](#distances), or far.
+- So a correction never changes a shift, a confidence, or which pixels' distances are unknown.
 - No match points outside the right image, or has a shift that wasn't asked for.
 - Summed costs and distances never wrap around. A call never panics, reads or writes outside its buffers, allocates or loops forever.
 - A call is refused exactly when it has one of the problems that depth.h lists, and is told the first of them. An undersized workspace is refused with the size in the formula above, which is also what `depth_workspace_size` returns.
@@ -158,7 +180,8 @@ proved.stet shows that these follow from the model:
 - A right camera that's blinded to one shade gives no shifts, whatever `min_support` is.
 - No confidence is over 696.
 - A fine shift is within half a pixel of its shift, and never outside the range of shifts that its pixel chooses from.
-- A number of millimeters is within a half of its fine shift's exact distance, or is 1 if that's under 1. A pixel is only far if that exact distance is over `max_distance`. A smaller fine shift never reads as nearer than a larger one.
+- A number of millimeters is within a half of its corrected shift's exact distance, or is 1 if that's under 1. A corrected shift of 0 or less is far, and any other is only far if its exact distance is over `max_distance`. A smaller fine shift never reads as nearer than a larger one.
+- With a correction of 0, a distance is that of the fine shift alone. Lowering the correction never makes a pixel read as nearer.
 
 The proofs stop at the Stet source. They don't cover the machine code or the generated C header, and they assume Stet's standard library, and that your pointers and sizes are true. Nor do they say that a shift is the scene's real one, and [it may not be](#where-a-shift-can-be-wrong).
 
@@ -171,6 +194,6 @@ That the buffers don't overlap. The header checks it on every call.
 - **That the workspace has no idle bytes,** in that a call with `min_support` above 0 writes all of those that it asks for.
 - **That threads can call it at the same time,** each with its own buffers (hosts/c/sharing.c).
 - **How often the shifts are the real ones.** hosts/c/check.c uses the default settings on simulated scenes. It finds over 98% of a scene of upright things and 88% of a steep floor. It also has the [table of noisy images](#support), and a case of each [wrong shift](#where-a-shift-can-be-wrong) above.
-- **How near the distances are to the real ones.** hosts/c/accuracy.c has both tables of [measured figures](#how-accurate-they-are).
+- **How near the distances are to the real ones.** hosts/c/accuracy.c has both tables of [measured figures](#how-accurate-they-are), and the figures for [drifted cameras](#correcting-for-drift).
 
 No real camera's images have been tried, so check the default settings against yours.

@@ -134,10 +134,24 @@ static void check_corrections(void) {
   expect(too_little.percent > 96.5 && too_little.median < 60 && too_little.most <= 160, "a positive one undoes too little");
 }
 
+// These are README.md's worked example, and the limits of what a correction can do.
+static void check_drift_figures(void) {
+  Survey before = survey_drifted(7.3, 1, 0), exact = survey_drifted(7.3, 1, -16);
+  int correction = (int)lround(16.0 * FOCAL_LENGTH * BASELINE / 1e6 * (1.0 / 8219 - 1 / before.reading));
+  Survey after = survey_drifted(7.3, 1, correction);
+  expect(correction == -15 && after.reading == 8205, "README.md's formula finds the correction");
+  expect(lround(before.median) == 946 && lround(after.median) == 57 && lround(exact.median) == 57, "it helps as much as README.md says");
+
+  expect(survey_drifted(60.3, 6, -96).percent < 0.05, "a wall that has drifted past the largest shift is unknown");
+  expect(survey_drifted(3.5, -4, 64).reading == 15000, "one that has drifted just below shift 0 gets that shift's distance");
+  expect(survey_drifted(2, -4, 64).percent < 0.05, "one that has drifted well below it is unknown");
+}
+
 int main(void) {
   check_requirements();
   check_errors();
   check_neighbors();
   check_corrections();
+  check_drift_figures();
   return failures > 0;
 }
