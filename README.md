@@ -87,7 +87,7 @@ For example, with the cameras above, a wall that's truly 8,219 mm away reads as 
 
 Fine shifts are whole sixteenths, so the answer can be one off. These simulated cameras had drifted by exactly a pixel, which is -16. The median error is 57 mm with either value, and 946 mm with none.
 
-**A correction doesn't change which shifts are tried, so it can't bring back what has drifted out of their range.** With the cameras above and 64 shifts:
+**A correction doesn't change which shifts are tried, so it can't bring back what has drifted out of their range.** With the cameras above, 64 shifts and the default `max_distance`:
 - Cameras that see too much shift lose the nearest things. With 6 pixels too much, a wall at 1.0 m is unknown.
 - Those that see too little lose the farthest. A positive correction gives a shift of 0 a distance, nothing reads as farther than that, and so from 48 up nothing is far. With 4 pixels too little and a correction of 64, a wall at 17 m reads as 15 m, and one at 30 m is unknown.
 
