@@ -162,31 +162,38 @@ In a trial of 200 walls, with stripes 5 to 30 pixels apart and random shifts, th
 Support makes a pixel unknown, and doesn't find its real shift. **The small box and the thin post show only as unknown pixels,** apart from the few that get the wall's shift. The outer two pixels of a blank patch can take the shift around it too. A camera that's covered but noisy doesn't see one shade, so it can give a few shifts by chance.
 
 ## What's proved
-src/model.stet defines the patterns, the eight paths' summed costs, the local costs and each pixel's answer and distance, in exact arithmetic and without the library's code. For every frame and all settings:
-- An accepted call writes the model's answer for every pixel. So **a pixel gets a shift exactly when that shift clearly beats the alternatives in both views, and has the support asked for.** In each view it has to be cheaper than every other shift, and cheaper by `min_confidence` than those more than a pixel away, of which there has to be one. Its confidence is the smaller of the two leads.
-- So measuring writes exactly the shifts and confidences that matching does.
-- **A distance is unknown exactly when its pixel has no shift or too few neighbors.** Every other is the one [defined above](#distances), or far.
-- So a correction never changes a shift, a confidence, or which pixels' distances are unknown.
-- No match points outside the right image, or has a shift that wasn't asked for.
-- Summed costs and distances never wrap around. A call never panics, reads or writes outside its buffers, allocates or loops forever.
-- A call is refused exactly when it has one of the problems that depth.h lists, and is told the first of them. An undersized workspace is refused with the size in the formula above, which is also what `depth_workspace_size` returns.
-- A refused call leaves the buffers as they were, and an accepted one leaves their spare room as it was.
+**The proofs say that the library follows its rules, and not that a shift or a distance is the scene's real one.** [It may not be](#where-a-shift-can-be-wrong), and it isn't proved that hidden or ambiguous pixels are unknown. A wall whose texture repeats can meet every rule below, and still get a wrong distance on most of its pixels ([REVIEWS.md](REVIEWS.md)).
 
-proved.stet shows that these follow from the model:
-- A frame has just one answer, so what the buffers held before can't affect it.
-- No two left pixels match the same right pixel, and neither end of a match is within two pixels of an edge.
+The rules are written out in src/model.stet, the *model*, in exact arithmetic and without the library's code. For every frame and all settings, an accepted call writes the model's answer for every pixel. The claims are in depth.stet and proved.stet.
+
+**Shifts**
+- **A pixel gets a shift exactly when that shift clearly beats the alternatives in both views, and has the support asked for.** In each view it has to be cheaper than every other shift, and cheaper by `min_confidence` than those more than a pixel away, of which there has to be at least one. Both views choose from the same summed costs.
+- Its confidence is the smaller of its leads in the two views, and is never over 696.
+- No match points outside the right image, has either end within two pixels of an edge, or has a shift that wasn't asked for.
+- No two left pixels match the same right pixel.
 - Raising `min_support` only turns pixels unknown. It never adds or changes a shift, or changes the confidence of one that stays.
-- With `min_support` above 0, a pixel whose 5 by 5 neighborhood in the left image is all exactly one shade is unknown. So a left camera that's blinded to one shade gives no shifts.
-- A right camera that's blinded to one shade gives no shifts, whatever `min_support` is.
-- No confidence is over 696.
-- A fine shift is within half a pixel of its shift, and never outside the range of shifts that its pixel chooses from.
-- A number of millimeters is within a half of its corrected shift's exact distance, or is 1 if that's under 1. A corrected shift of 0 or less is far, and any other is only far if its exact distance is over `max_distance`. A smaller fine shift never reads as nearer than a larger one.
-- With a correction of 0, a distance is that of the fine shift alone. Lowering the correction never makes a pixel read as nearer.
+- With `min_support` above 0, a pixel whose 5 by 5 neighborhood in the left image is all exactly one shade is unknown. So a left image of exactly one shade then gives no shifts.
+- A right image of exactly one shade gives no shifts, whatever `min_support` is.
 
-The proofs stop at the Stet source. They don't cover the machine code or the generated C header, and they assume Stet's standard library, and that your pointers and sizes are true. Nor do they say that a shift is the scene's real one, and [it may not be](#where-a-shift-can-be-wrong).
+**Distances**
+- Measuring writes exactly the shifts and confidences that matching does.
+- **A distance is unknown exactly when its pixel has no shift or too few neighbors.** Every other is the one [defined above](#distances), or far.
+- A fine shift is within half a pixel of its shift, and never outside the range of shifts that its pixel chooses from.
+- Rounding moves the formula's distance by at most half a millimeter, except that anything under 1 mm reads as 1.
+- A corrected shift of 0 or less is far. Any other is far only if the formula puts it beyond `max_distance`.
+- A smaller fine shift never reads as nearer than a larger one, and lowering the correction never makes a pixel read as nearer.
+- A correction never changes a shift, a confidence, or which pixels' distances are unknown. With a correction of 0, a distance is that of the fine shift alone.
+
+**Calls**
+- Summed costs and distances never wrap around. A call never panics, reads or writes outside its buffers, allocates or loops forever.
+- A call is refused exactly when it has one of the problems that depth.h lists, and is told the first of them. An undersized workspace is refused with the size in [the formula above](#call-it), which is also what `depth_workspace_size` returns.
+- A refused call leaves the buffers as they were, and an accepted one leaves their spare room as it was.
+- What the workspace and the outputs held before a call can't affect its answer.
+
+The proofs stop at the Stet source, so they don't cover the machine code or the generated C header. They assume that Stet's standard library is right, that your pointers and sizes are true, and that your buffers don't overlap. They also assume that **nothing else changes a buffer during the call,** such as a camera that's writing its next frame.
 
 ## What's checked at run time
-That the buffers don't overlap. The header checks it on every call.
+That the workspace and the outputs don't overlap each other or an image. The header checks it on every call, and **aborts the process** if they do.
 
 ## What's only tested
 - **That the built vector code gives those answers.** hosts/c/compare.c compares it, pixel for pixel, with a plain matcher in C, matching and measuring 604 generated frames. They include every width up to 300, 640 by 480, the widest and the tallest, with blank patches, padded rows and workspaces at any alignment. It runs on builds with and without AVX-512, as far as the testing machine has it. The tests don't run the code for x86 without AVX2. Its sweeps have passed when chosen by hand, but its checks of support and neighbors haven't been run. The code for ARM hasn't been run.
