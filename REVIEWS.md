@@ -39,3 +39,37 @@ Each follows from what README.md or NOTES.md says, and could hurt the robot.
 - README.md's sample, the demo, and the tests of threads and overlapping buffers.
 
 I didn't try ARM or a real camera's images.
+
+## 2027-01-07, a second look, at e555306
+The code is as it was above, and so are the scenes' settings. I looked at what that review didn't: thin and level things, the flaws of real cameras, and the boundary with C.
+
+### Bugs
+**3. A blank patch isn't all unknown inside its outer two pixels, if there's any sensor noise.** This one is minor.
+- Input: a textured wall, `{.width = 800, .height = 480, .shift = 7}`, and a plain box at 1.5 m, `{.x = 200, .y = 200, .width = 100, .height = 100, .shift = 40, .finish = BLANK}`.
+- Right answer: unknown from (202, 202) to (297, 297). README.md says that "a blank patch is unknown, but for its outer two pixels, whether it's an overexposed doorway or a small label".
+- What it did: nine of those pixels got shift 6 or 7, the wall's, as deep in as (257, 273). Five got a distance too, such as 8,421 mm at (253, 296), with a confidence of 227.
+- With the box in 50 places, 16 had such distances. So did 44 of 50 labels of that size on the wall itself, and all 50 with a noise of 1. With no noise, as in hosts/c/check.c's test of a label, none did.
+
+### Known gaps, for the owner to decide
+- **A thin, plain, level barrier reads as the wall behind it, and hardly shows as unknown.** That's README.md's "outer two pixels of a blank patch", but for a rope or a wire they're all that there is. Its table of small things has only textured ones, at 8% or less. The figures below are for `{.y = 200, .width = 800, .height = 2, .shift = 40, .finish = BLANK}` and other heights, in front of that wall. It's at 1.5 m, and reads as 8.6 m, with median confidences from 274 to 363.
+
+  | Height in pixels | 1 (3 mm) | 2 | 3 | 4 (12 mm) | 8 |
+  |-|-|-|-|-|-|
+  | Reads as the wall | 98% | 97% | 74% | 43% | 12% |
+
+  At 2 pixels, it's still 96% with `min_neighbors` 18, and 45% with `min_support` 100. A nearly black or white one is about 70%, or 23% with a lens blur of 0.7 pixels.
+- **A knock that tilts a camera up or down gives wrong distances, which README.md's steps for drift don't find.** SPEC.md asks for aligned images, but nothing says how exactly. With the right image half a row low, an ordinary wall at 8.2 m still reads as 8.2 m. One with a straight grain 14 degrees from level reads as 11.3 m on 39% of the frame, and as 18 m when it's a whole row. The rest is unknown.
+- **The same image passed twice reads as all clear.** It's accepted, and 98% of a wall at 1.5 m is far. The images can't be told from those of a distant scene, except that their noise is identical. Swapped cameras are safer, with all but 12 pixels unknown.
+- **Low cameras hardly see the floor.** README.md's "steep floor" is that of cameras 0.6 m up, where I got 86% of it. It's 55% at 0.4 m, 9% at 0.3 m (a `slope` of 0.4) and under 1% at 0.2 m. The rest is unknown, but for up to three pixels. At 0.3 m, `min_support` 0 gives 11%, and `min_confidence` 50 gives 57%.
+
+### Tried, with no fault found
+- Blank and textured walls with vignetting, column and row noise, smoothed noise, hot pixels, uneven light, bad exposure and black borders. The worst was 0.08% wrong.
+- Walls along an aisle, 0.25 to 2 m to either side. They were under 0.01% wrong, though nearly all unknown at 0.25 m.
+- 2,400 striped walls, with periods from 2.5 to 60. With a noise of 4 the worst was 1.6% wrong, as README.md says. Cleaner cameras do worse: 5.5% with a noise of 1.
+- 1,500 frames made for ties and extreme costs, such as checkerboards, two shades and negatives, with the penalties at their limits. All matched the plain matcher.
+- Known shifts of 32,767, 32,768 and 32,999, in 9 GB of workspace, with `min_confidence` 1.
+- 100 scenes with a correction of 0, against a build from before that setting. The answers were the same, and so was the benchmark's time.
+- The time for 9 widths, 10 numbers of shifts, 8 alignments and 3 odd images. None was out of line.
+- README.md's sample as C99, C11 and C++, and with LTO, static linking and sanitizers. The demo in a shared library and under Valgrind. A null workspace is refused with the exact size, and a call takes 1.5 KB of stack, as depth.h says.
+
+I didn't try ARM or a real camera's images either.
