@@ -14,7 +14,7 @@ typedef struct {
   int x, y, width, height;
   double shift, slope;
   Finish finish;
-  double period;  // The pixels from one stripe to the next.
+  double period;  // The pixels from one stripe to the next. A texture that has one repeats.
 } Surface;
 
 typedef struct {
@@ -67,6 +67,7 @@ static inline double brightness(const Scene *scene, Camera camera, int x, int y)
   if (surface->finish == STRIPED) return 128 + 60 * sin(fmod(across, surface->period) * 2 * M_PI / surface->period);
 
   unsigned seed = (unsigned)(surface - scene->surfaces);
+  if (surface->period > 0) across = fmod(across, surface->period);
   return 128 + 70 * (blotches(across, y, 2, seed) + blotches(across, y, 5, seed) + blotches(across, y, 13, seed));
 }
 

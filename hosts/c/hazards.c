@@ -1,0 +1,91 @@
+// Tests the built library on scenes that tempt it to give a confident wrong distance.
+#include "cameras.h"
+#include "depth.h"
+#include "testing.h"
+
+enum { WIDTH = 640, HEIGHT = 480, PIXELS = WIDTH * HEIGHT, SHIFT_COUNT = 64 };
+
+static uint8_t left[PIXELS], right[PIXELS];
+
+typedef struct { int x, y, width, height; } Area;
+
+// The columns in which all of the shifts are in view.
+static const Area IN_VIEW = {SHIFT_COUNT + 1, 0, WIDTH - SHIFT_COUNT - 1, HEIGHT};
+
+typedef struct {
+  double right, wrong;  // The percentages with a distance whose shift is within a pixel of the true one, or isn't.
+} Outcome;
+
+// Measures the images with the demo's cameras, and says what became of an area of their scene.
+static Outcome outcome_in(Area area, const Scene *scene, depth_Settings settings) {
+  static uint8_t workspace[20000000];
+  static uint16_t shifts[PIXELS], confidences[PIXELS], distances[PIXELS];
+  depth_Frame frame = {WIDTH, HEIGHT, {{left, PIXELS}, WIDTH}, {{right, PIXELS}, WIDTH}};
+  depth_DistanceSettings more = depth_default_distance_settings(500000, 120000);
+  depth_NothingOrProblem result = depth_measure_frame(&frame, &settings, &more, (depth_MutableBytes){workspace, sizeof workspace},
+    (depth_MutableU16Slice){shifts, PIXELS}, (depth_MutableU16Slice){confidences, PIXELS}, (depth_MutableU16Slice){distances, PIXELS});
+  expect(result.kind == depth_NothingOrProblem_ok, "a valid frame is measured");
+
+  Outcome found = {0};
+  double share = 100.0 / (area.width * area.height);
+  for (int y = area.y; y < area.y + area.height; y++) {
+    for (int x = area.x; x < area.x + area.width; x++) {
+      if (distances[y * WIDTH + x] == depth_unknown_distance) continue;
+      if (fabs(shifts[y * WIDTH + x] - shift_at(surface_at(scene, LEFT, x, y), y)) <= 1) found.right += share;
+      else found.wrong += share;
+    }
+  }
+  return found;
+}
+
+static Scene captured(const Surface *surfaces, int surface_count, double noise) {
+  Scene scene = {WIDTH, HEIGHT, surfaces, surface_count, noise};
+  capture(&scene, LEFT, left);
+  capture(&scene, RIGHT, right);
+  return scene;
+}
+
+// The same for a scene of these surfaces, with the default settings.
+static Outcome outcome(Area area, const Surface *surfaces, int surface_count, double noise) {
+  Scene scene = captured(surfaces, surface_count, noise);
+  return outcome_in(area, &scene, depth_default_settings(SHIFT_COUNT));
+}
+
+static Area area_of(Surface surface) { return (Area){surface.x, surface.y, surface.width, surface.height}; }
+
+static Surface wall_at(double shift) { return (Surface){.width = 800, .height = HEIGHT, .shift = shift}; }
+
+static double wrong_on_repeats(double shift, double period) {
+  Surface wall = wall_at(shift);
+  wall.period = period;
+  return outcome(IN_VIEW, &wall, 1, 4).wrong;
+}
+
+// Each true shift is between two whole ones, and is a period away from a whole one.
+static void check_packs(void) {
+  Surface patch = {.x = 250, .y = 140, .width = 122, .height = 200, .shift = 50.5, .period = 40.5};
+  double near = wrong_on_repeats(50.5, 40.5), far = wrong_on_repeats(23.5, 32.5);
+  double few = outcome(area_of(patch), (Surface[]){wall_at(7), patch}, 2, 4).wrong;
+  printf("Packs are %.2f%%, %.2f%% and %.2f%% wrong\n", near, far, few);
+  expect(near < 2, "packs at 1.2 m don't read as 6 m");
+  expect(far < 2, "packs at 2.6 m don't read as 1.1 m");
+  expect(few < 3, "a few packs in front of a wall don't read as 6 m");
+}
+
+// Making everything unknown would pass the other tests.
+static void check_ordinary_surfaces(void) {
+  Surface floor = {.width = 800, .height = HEIGHT, .shift = 5, .slope = 0.1};
+  struct { Surface surface; double noise, least; } table[] = {
+    {wall_at(7.3), 4, 95}, {wall_at(30.3), 4, 91}, {wall_at(60.3), 4, 86}, {wall_at(7.5), 4, 65}, {wall_at(7.3), 16, 63}, {floor, 4, 86},
+  };
+  for (size_t i = 0; i < sizeof table / sizeof *table; i++) {
+    Outcome found = outcome((Area){0, 0, WIDTH, HEIGHT}, &table[i].surface, 1, table[i].noise);
+    expect(found.right >= table[i].least, "an ordinary surface is found");
+  }
+}
+
+int main(void) {
+  check_packs();
+  check_ordinary_surfaces();
+  return failures > 0;
+}
