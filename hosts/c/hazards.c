@@ -72,6 +72,23 @@ static void check_packs(void) {
   expect(few < 3, "a few packs in front of a wall don't read as 6 m");
 }
 
+// A number from `low` to `high` for one of a test's cases.
+static double drawn(int trial, int part, double low, double high) { return low + (high - low) * scatter(trial, part, 26); }
+
+// However a wall repeats, if its true shift is among those tried, it's right or unknown.
+static void check_any_repeats(void) {
+  double worst = 0, worst_midway = 0;
+  for (int i = 0; i < 200; i++) worst = fmax(worst, wrong_on_repeats(drawn(i, 0, 3, 62), drawn(i, 1, 5, 60)));
+
+  // Few of those are the hardest kind, so here's one midway between each two shifts, with a repeat at a whole one.
+  for (int i = 0; i < SHIFT_COUNT - 1; i++) {
+    double farthest = fmax(i, SHIFT_COUNT - 2 - i);
+    worst_midway = fmax(worst_midway, wrong_on_repeats(i + 0.5, floor(drawn(i, 2, 5, farthest)) + 0.5));
+  }
+  printf("Repeating walls are at worst %.2f%% wrong, and %.2f%% midway between shifts\n", worst, worst_midway);
+  expect(worst <= 3 && worst_midway <= 3, "no repeating wall is over 3% wrong");
+}
+
 // Making everything unknown would pass the other tests.
 static void check_ordinary_surfaces(void) {
   Surface floor = {.width = 800, .height = HEIGHT, .shift = 5, .slope = 0.1};
@@ -86,6 +103,7 @@ static void check_ordinary_surfaces(void) {
 
 int main(void) {
   check_packs();
+  check_any_repeats();
   check_ordinary_surfaces();
   return failures > 0;
 }
