@@ -1,7 +1,7 @@
 # Notes
 
 ## Open questions about the spec
-- The ticket for `shift_correction` doesn't say what a pixel reads when the correction takes its fine shift below 0. It's far, as it is at 0. The formula alone would give a negative distance, and raise that to 1 mm, which breaks rule 13. Unknown would break rule 15.
+None.
 
 ## Rules that must always hold
 1. A shift is reported only when it clearly beats the alternatives.
@@ -11,7 +11,7 @@
 5. An undersized workspace is refused with the exact size needed, and a refused call changes none of the daemon's buffers.
 6. No frame crashes or hangs the daemon, and no call allocates.
 7. What the buffers held before a call has no effect on its answer.
-8. A pixel gets a shift exactly when it clearly wins in both views and has the support asked for.
+8. A pixel gets a shift exactly when it clearly wins in both views and has the support asked for, both over whole shifts and over the alternatives between them.
 9. Raising `min_support` only turns pixels unknown. It never adds or changes a shift, or changes the confidence of one that stays.
 10. With `min_support` above 0, a pixel whose left neighborhood is all one shade is unknown, so either camera blinded to one shade gives no shifts.
 11. Measuring writes exactly the shifts and confidences that matching does, and a pixel's distance is unknown exactly when it has no shift or too few neighbors.

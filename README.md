@@ -1,5 +1,7 @@
 # Depth from two cameras
-A library for C that matches aligned left and right grayscale images, and writes each left pixel's shift, confidence and [distance in millimeters](#distances) into your buffers. Most hidden and ambiguous pixels are marked unknown, but [a few still get a confident wrong shift](#where-a-shift-can-be-wrong). It allocates nothing, starts no threads and keeps nothing between calls.
+A library for C that matches aligned left and right grayscale images, and writes each left pixel's shift, confidence and [distance in millimeters](#distances) into your buffers. It allocates nothing, starts no threads and keeps nothing between calls.
+
+Most hidden and ambiguous pixels are marked unknown, but [some get a confident wrong shift](#where-a-shift-can-be-wrong), and **that can be nearly all of a surface.** A [repeating texture](#repeating-textures) reads as farther than it is when it's too near for the shifts that are tried, or at the image's left edge.
 
 It compares 5 by 5 neighborhood patterns at each shift, sums those costs along eight directions (semi-global matching), and picks the cheapest shift in each view. It reports a shift that clearly wins in both, if the patterns near its own pixel [support](#support) it.
 
@@ -97,10 +99,10 @@ These figures are for simulated 640 by 480 frames, with 64 shifts, the cameras a
 | Textured surface | Noise 4 | Noise 16 | Noise 32 |
 |-|-|-|-|
 | A wall at 1.0 m (shift 60.3) | 88%, 1 and 3 mm | 65%, 2 and 6 mm | 11%, 3 and 10 mm |
-| At 2.0 m (30.3) | 93%, 3 and 12 mm | 69%, 8 and 24 mm | 12%, 12 and 41 mm |
-| At 3.9 m (15.3) | 95%, 12 and 45 mm | 71%, 29 and 95 mm | 12%, 45 and 163 mm |
-| At 8.2 m (7.3) | 97%, 57 and 202 mm | 73%, 129 and 430 mm | 13%, 202 and 753 mm |
-| A floor, from 12 to 1.1 m | 89%, 4 and 71 mm | 60%, 9 and 154 mm | 9%, 14 and 236 mm |
+| At 2.0 m (30.3) | 93%, 3 and 12 mm | 69%, 8 and 24 mm | 11%, 12 and 41 mm |
+| At 3.9 m (15.3) | 95%, 12 and 45 mm | 70%, 29 and 95 mm | 12%, 45 and 163 mm |
+| At 8.2 m (7.3) | 97%, 57 and 202 mm | 72%, 129 and 430 mm | 12%, 202 and 753 mm |
+| A floor, from 12 to 1.1 m | 89%, 4 and 71 mm | 59%, 9 and 154 mm | 8%, 14 and 239 mm |
 
 Whole shifts miss the wall at 8.2 m by 352 mm. **The error grows with the square of the distance:** at 18.2 m with a noise of 4, it's 280 and 1,018 mm. Less of a wall is found when it's midway between two shifts, such as 70% at 7.5.
 
@@ -108,20 +110,23 @@ Whole shifts miss the wall at 8.2 m by 352 mm. **The error grows with the square
 | What still gets a distance | `min_neighbors` 0 | 3 | 6 | 12 | 18 |
 |-|-|-|-|-|-|
 | **Pixels with a wrong shift, with a noise of 4** | | | | | |
-| A wall at shift 30.6, with a stripe every 9.4 pixels | 126 | 37 | 0 | 0 | 0 |
-| A wall that's nearer than the largest shift | 231 | 40 | 11 | 0 | 0 |
-| A striped crate in front of a wall | 389 | 389 | 389 | 343 | 35 |
+| A wall at shift 30.6, with a stripe every 9.4 pixels | 3 | 0 | 0 | 0 | 0 |
+| A wall that's nearer than the largest shift | 219 | 35 | 8 | 0 | 0 |
+| A striped crate in front of a wall | 368 | 368 | 368 | 324 | 30 |
 | **Good pixels, as a share of the frame** | | | | | |
-| The floor, with a noise of 4 | 88.9% | 88.9% | 88.8% | 88.5% | 87.6% |
-| With a noise of 16 | 60.2% | 60.2% | 59.9% | 55.5% | 36.2% |
-| With a noise of 32 | 11.5% | 10.6% | 8.7% | 3.6% | 0.6% |
+| The floor, with a noise of 4 | 88.9% | 88.8% | 88.8% | 88.5% | 87.6% |
+| With a noise of 16 | 59.6% | 59.5% | 59.2% | 54.7% | 35.1% |
+| With a noise of 32 | 10.9% | 10.0% | 8.2% | 3.2% | 0.5% |
 
 **It removes lone wrong pixels, but not clumps of them,** like the crate's. It can't tell them from lone good ones, so by default a real thing on which only six pixels have a shift gets no distance.
 
 ## Support
 A path carries a shift for any distance, so one can win on stripes, on a small obstacle or on a blank patch just because it's right somewhere else. So a shift also has to win near its own pixel.
 - Its *local cost* is its pattern cost (0 to 24, with no penalties), summed over the 5 by 5 left pixels centered there. Near an edge, one that has no cost at that shift counts as the nearest that has.
-- Its *support* is the lowest local cost among the pixel's shifts that are more than a pixel from it, less its own. It's 0 if the pixel's 5 by 5 neighborhood in the left image is all one shade.
+- Its *lead alone* is the lowest local cost among the pixel's shifts that are more than a pixel from it, less its own.
+- A *pair* is two of the pixel's shifts in a row, such as 50 and 51, and costs the sum of their local costs. It stands for the alternatives that lie between them. A match at 50.5 makes neither shift very cheap, but their pair costs about what it would with a match at 50.
+- A shift's *lead in a pair* is the lowest cost among the pairs that it isn't in, less the lowest among the one or two that it's in.
+- Its *support* is the smaller of those two leads. It's 0 if the pixel's 5 by 5 neighborhood in the left image is all one shade.
 - A pixel whose shift has less support than `min_support` is unknown. That setting is from 0 to 600, and is 40 by default. **0 turns the whole rule off,** and is what C gives a field that you leave out, so start from `depth_default_settings`.
 
 So a blank patch is unknown, but for its outer two pixels, whether it's an overexposed doorway or a small label.
@@ -131,11 +136,11 @@ So a blank patch is unknown, but for its outer two pixels, whether it's an overe
 | Noise | `min_support` 0 | 1 | 20 | 40 |
 |-|-|-|-|-|
 | 4 | 97% and 89% | 97% and 89% | 97% and 89% | 97% and 89% |
-| 8 | 97% and 87% | 97% and 87% | 97% and 87% | 97% and 85% |
-| 16 | 97% and 76% | 96% and 74% | 92% and 70% | 83% and 60% |
-| 32 | 87% and 40% | 61% and 31% | 42% and 22% | 22% and 11% |
+| 8 | 97% and 87% | 97% and 87% | 97% and 86% | 96% and 85% |
+| 16 | 97% and 76% | 95% and 74% | 91% and 70% | 82% and 60% |
+| 32 | 87% and 40% | 58% and 29% | 40% and 20% | 21% and 11% |
 
-**Lower `min_support` if textured surfaces turn unknown in dim light or at a high gain,** and no farther than you need to, since stripes are the first to go wrong again. The striped wall below is 5% wrong at 20, 18% at 10 and 38% at 1. Even 1 keeps patches of one shade unknown.
+**Lower `min_support` if textured surfaces turn unknown in dim light or at a high gain,** and no farther than you need to, since repeating textures and stripes are the first to go wrong again. The packs below are 7% wrong at 20. The striped wall is 0.3% wrong at 20, 2% at 10 and 9% at 1. Even 1 keeps patches of one shade unknown.
 
 ## Where a shift can be wrong
 These figures are for simulated 640 by 480 frames, with a noise of 4, 64 shifts and the default settings. A wrong shift's confidence can be about 400, as high as that of a good match, so **a high confidence doesn't rule these out.** Don't act on one pixel alone.
@@ -143,26 +148,44 @@ These figures are for simulated 640 by 480 frames, with a noise of 4, 64 shifts 
 | Share of pixels | By default | With `min_support` 0 |
 |-|-|-|
 | **Stripes that get a wrong shift** | | |
-| A wall at shift 30.6, with a stripe every 9.4 pixels | 0.04% | 83% |
-| A striped crate in front of a wall | 1.1% | 48% |
+| A wall at shift 30.6, with a stripe every 9.4 pixels | under 0.01% | 83% |
+| A striped crate in front of a wall | 1.0% | 48% |
 | **Small things that get the shift of the wall behind them** | | |
 | A box of 8 by 8 pixels | 8% | 94% |
-| A post that's 4 pixels wide | 2.4% | 35% |
-| A 32 by 32 box that's nearer than the largest shift | 2.8% | 36% |
+| A post that's 4 pixels wide | 2.0% | 35% |
+| A 32 by 32 box that's nearer than the largest shift | 2.7% | 36% |
 | An 8-pixel post that only the left camera sees | 8% | 30% |
 | **Areas with nothing to match that get a shift** | | |
 | 8 by 8 pixels of wall that are hidden from the right camera | 28% | 100% |
-| A wall that's nearer than the largest shift | 0.08% | 0.17% |
+| A wall that's nearer than the largest shift | 0.07% | 0.17% |
 | A noisy blank wall | under 0.01% | 0.02% |
-| That wall with only 8 shifts | 0.4% | 1.1% |
-| That wall with only 4 shifts | 6.5% | 9.6% |
+| That wall with only 8 shifts | 0.3% | 1.1% |
+| That wall with only 4 shifts | 6.4% | 9.6% |
 
-In a trial of 200 walls, with stripes 5 to 30 pixels apart and random shifts, the average was 0.1% wrong and the worst 1.6%.
+In a trial of 200 walls, with stripes 5 to 30 pixels apart and random shifts, the average was 0.1% wrong and the worst 1.3%.
 
 Support makes a pixel unknown, and doesn't find its real shift. **The small box and the thin post show only as unknown pixels,** apart from the few that get the wall's shift. The outer two pixels of a blank patch can take the shift around it too. A camera that's covered but noisy doesn't see one shade, so it can give a few shifts by chance.
 
+### Repeating textures
+A row of identical packs matches at its true shift, and again at each repeat. It's unknown if [support](#support) sees both matches. These packs repeat every 40.5 pixels, and are at 1.2 m (shift 50.5) but for the last row. A wrong distance is one whose shift is over a pixel from the true one.
+
+| Share that gets a wrong distance | Reads as | By default | With `min_support` 80 |
+|-|-|-|-|
+| **From column 65 on, where all 64 shifts are in view** | | | |
+| With a noise of 4 | 6 m | 0.3% | 0.0% |
+| With a noise of 1 | 6 m | 2.2% | 0.0% |
+| With a noise of 16 | 6 m | 2.8% | 0.0% |
+| Speckled with dots of one pixel, and with no lens blur | 6 m | 53% | 29% |
+| **Where the true shift isn't among those that a pixel chooses from** | | | |
+| Columns 12 to 51, at the left edge | 6 m | 90% | 89% |
+| The whole frame, with the packs too near, at 0.85 m (shift 70.5) | 2 m | 93% | 92% |
+
+Of 200 walls with random periods from 5 to 60 and shifts from 3 to 62, the worst is 0.4% wrong from column 65 on. Of 63 that are midway between two shifts, with a repeat at a whole one, the worst is 1.3%. A `min_support` of 80 suits only clean images: it finds 90% of an ordinary wall at 8.2 m with a noise of 4, and 24% with 16.
+
+**If the true shift isn't among those that a pixel chooses from, the images can't settle it,** and the repeat is reported with full confidence. Column x chooses from the shifts up to x - 2, so don't take a distance in the first `shift_count + 1` columns to mean that nothing is nearer. Try enough shifts for the nearest thing that the robot can meet. With the cameras above, 64 reach to 0.95 m.
+
 ## What's proved
-**The proofs say that the library follows its rules, and not that a shift or a distance is the scene's real one.** [It may not be](#where-a-shift-can-be-wrong), and it isn't proved that hidden or ambiguous pixels are unknown. A wall whose texture repeats can meet every rule below, and still get a wrong distance on most of its pixels ([REVIEWS.md](REVIEWS.md)).
+**The proofs say that the library follows its rules, and not that a shift or a distance is the scene's real one.** [It may not be](#where-a-shift-can-be-wrong), and it isn't proved that hidden or ambiguous pixels are unknown. A wall whose texture repeats can meet every rule below, and still get a wrong distance on [most of its pixels](#repeating-textures).
 
 The rules are written out in src/model.stet, the *model*, in exact arithmetic and without the library's code. For every frame and all settings, an accepted call writes the model's answer for every pixel. The claims are in depth.stet and proved.stet.
 
@@ -201,6 +224,7 @@ That the workspace and the outputs don't overlap each other or an image. The hea
 - **That the workspace has no idle bytes,** in that a call with `min_support` above 0 writes all of those that it asks for.
 - **That threads can call it at the same time,** each with its own buffers (hosts/c/sharing.c).
 - **How often the shifts are the real ones.** hosts/c/check.c uses the default settings on simulated scenes. It finds over 98% of a scene of upright things and 88% of a steep floor. It also has the [table of noisy images](#support), and a case of each [wrong shift](#where-a-shift-can-be-wrong) above.
+- **That repeating textures are unknown.** hosts/c/hazards.c has [their figures](#repeating-textures).
 - **How near the distances are to the real ones.** hosts/c/accuracy.c has both tables of [measured figures](#how-accurate-they-are), and the figures for [drifted cameras](#correcting-for-drift).
 
 No real camera's images have been tried, so check the default settings against yours.

@@ -41,7 +41,7 @@ pub data Settings {
   // The lead in summed cost that a shift needs over the alternatives. From 1 to 65,535.
   min_confidence: Int,
   // The lead that a shift needs in its patterns' cost alone, summed over the 5 by 5 pixels around
-  // its own. From 0 to 600. With 0, a shift needs none, and a blank patch can get one.
+  // its own, over both whole shifts and those between. From 0 to 600. With 0, a shift needs none.
   min_support: Int,
 }
 

@@ -167,16 +167,44 @@ pub spec fn Model.local_cost(self, x: Int, y: Int, shift: Int) -> Int {
     + @column_cost(x + 2, y, shift)
 }
 
-// Whether a shift has the support that's asked for, if any is. Its local cost has to be lower by
-// that much than those of the shifts more than a pixel away, and a blank pixel has no support.
+// Whether a shift's local cost is lower by `margin` than those more than a pixel away.
+pub spec fn Model.beats_shifts(self, x: Int, y: Int, shift: Int, margin: Int) -> Bool {
+  opaque
+
+  every other in 0..@shifts_in_view(x) {
+    lead = @local_cost(x, y, other) - @local_cost(x, y, shift)
+    if (other - shift).abs() > 1 { lead >= margin }
+  }
+}
+
+// The cost of the pair of shifts `upper - 1` and `upper`, which stands for all that lie between.
+pub spec fn Model.pair_cost(self, x: Int, y: Int, upper: Int) -> Int {
+  opaque
+
+  @local_cost(x, y, upper - 1) + @local_cost(x, y, upper)
+}
+
+// Whether a shift is in a pair that's cheaper by `margin` than every pair that it isn't in.
+pub spec fn Model.beats_pairs(self, x: Int, y: Int, shift: Int, margin: Int) -> Bool {
+  opaque
+
+  count = @shifts_in_view(x)
+  (below, above) = (@pair_cost(x, y, shift), @pair_cost(x, y, shift + 1))
+  own = if shift == 0 { above } else if shift == count - 1 { below } else { min(below, above) }
+  every upper in 1..count {
+    if upper - 1 != shift and upper != shift { @pair_cost(x, y, upper) - own >= margin }
+  }
+}
+
+// Whether a shift has the support that's asked for, if any is. It needs that lead both alone and
+// in a pair, and a blank pixel has no support.
 pub spec fn Model.has_support(self, x: Int, y: Int, shift: Int) -> Bool {
   opaque
 
   if @min_support == 0 { return true }
-  not @left.is_blank(x, y) and every other in 0..@shifts_in_view(x) {
-    lead = @local_cost(x, y, other) - @local_cost(x, y, shift)
-    if (other - shift).abs() > 1 { lead >= @min_support }
-  }
+  not @left.is_blank(x, y)
+    and @beats_shifts(x, y, shift, @min_support)
+    and @beats_pairs(x, y, shift, @min_support)
 }
 
 // Whether this is what has to be written for a pixel. It's unknown exactly when no shift both wins

@@ -200,7 +200,9 @@ inline fn is_blank(pixels: [u8], stride: Size, x: Position) -> Bool {
   true
 }
 
-// The lowest local cost among the shifts more than a pixel from the winner, less the winner's own.
+// The smaller of the winner's two leads: alone over the shifts more than a pixel from it, and in a
+// pair over the other pairs of adjacent shifts. A match that lies between two shifts makes neither
+// of them very cheap, but a pair costs about the same wherever in it the match lies.
 inline fn local_lead(grid: Grid, x: Position, winner: u16, sums: [u8]) -> Int {
   require x < grid.columns, winner < grid.shifts_in_view(x), sums.size == sums_size(grid)
   claim every margin: Support {
@@ -208,22 +210,35 @@ inline fn local_lead(grid: Grid, x: Position, winner: u16, sums: [u8]) -> Int {
   }
 
   in_view = u16(grid.shifts_in_view(x))
+  if in_view == 1 { return absent }
+
+  // The winner's partner is the cheaper shift beside it. Each rival is paired with that partner,
+  // which then cancels out, or with the shift below its own if that's cheaper. So one pass finds
+  // both leads.
+  below = local_cost(grid, x, if winner > 0 { winner - 1 } else { winner + 1 }, sums)
+  above = local_cost(grid, x, if winner + 1 < in_view { winner + 1 } else { winner - 1 }, sums)
+  partner = min(below, above)
+
   (first_near, last_near) = (max(winner, 1) - 1, winner + 1)
   var rivals = [absent; block_size]
   for block in 0..grid.blocks {
     invariant every d in 0..min(block * block_size, in_view) {
-      if (d - winner).abs() > 1 { rivals[d % block_size] <= window_sum(grid, sums, x, d) }
+      if (d - winner).abs() > 1 {
+        rivals[d % block_size] <= paired_sum(grid, sums, x, d, partner)
+      }
     }
 
     invariant every k in 0..block_size {
       rivals[k] == absent or any d in 0..Int(in_view) {
-        (d - winner).abs() > 1 and rivals[k] == window_sum(grid, sums, x, d)
+        (d - winner).abs() > 1 and rivals[k] == paired_sum(grid, sums, x, d, partner)
       }
     }
 
     at = block * block_size
     for k in 0..block_size {
-      (shift, cost) = (u16(at) + u16(k), local_cost(grid, x, at + k, sums))
+      (shift, lower) = (u16(at) + u16(k), local_cost(grid, x, at + k - 1, sums))
+      cost = local_cost(grid, x, at + k, sums)
+        + if shift > 0 { min(lower, partner) } else { partner }
       is_rival = (shift < first_near) | ((shift > last_near) & (shift < in_view))
       rivals[k] = if is_rival { min(rivals[k], cost) } else { rivals[k] }
     }
@@ -231,7 +246,7 @@ inline fn local_lead(grid: Grid, x: Position, winner: u16, sums: [u8]) -> Int {
 
   var rival = absent
   for k in 0..block_size { rival = min(rival, rivals[k]) }
-  Int(rival) - Int(local_cost(grid, x, winner, sums))
+  Int(rival) - Int(local_cost(grid, x, winner, sums) + partner)
 }
 
 pub inline fn local_cost(grid: Grid, x: Position, shift: Int, sums: [u8]) -> u16 {

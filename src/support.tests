@@ -75,3 +75,17 @@ test "a perfect match has the most support, unless all 25 of its pixels are one 
   left.pixels[each(0..5) * 7 + each(2..7)] = each(8, 10)
   expect kept(grid, left, costs, 0, [0, 0, 0], 600)[2]
 }
+
+test "a match between two shifts counts against a winner at a whole one" {
+  // These include the first pair, the last, and the one across a block's edge.
+  (winner, lower) = each((20, 0), (20, 31), (20, 38), (20, 17), (20, 22), (0, 31), (39, 0))
+  grid = Grid(40, 1, 40)
+  costs = costs_by(grid, shift => {
+    if shift == winner { 0 } else if lower <= shift <= lower + 1 { 7 } else { 12 }
+  })
+
+  // Each local cost is 25 of those, so the winner leads by 175 alone and by 350 - 300 in a pair.
+  (left, winners) = (scenes.dots(44, 5, 1), List.filled(39, unknown) + [u16(winner)])
+  expect kept(grid, left, costs, 0, winners, 50)[39]
+  expect not kept(grid, left, costs, 0, winners, 51)[39]
+}

@@ -122,6 +122,17 @@ fn nearest_cost(left: Picture, volume: Volume, x: Int, y: Int, shift: Int) -> In
   volume.get(nearest)?.get(shift) else panic("the shift is in view somewhere")
 }
 
+// Returns the lead of a shift's cheaper pair over the pairs that it isn't in, if there are any.
+fn pair_lead(local_costs: [Int], shift: Int) -> Int? {
+  var own = List<Int>(), others = List<Int>()
+  for lower in 0..local_costs.size - 1 {
+    cost = local_costs[lower] + local_costs[lower + 1]
+    if [lower, lower + 1].has(shift) { own.push(cost) } else { others.push(cost) }
+  }
+
+  (try others.min()) - (try own.min())
+}
+
 // Returns the support of a shift at the left pixel (x, y), or none if it has no alternative.
 pub fn support(left: Picture, volume: Volume, x: Int, y: Int, shift: Int) -> Int? {
   var local_costs = List.filled(try volume.get((x, y))?.size, 0), shades = Set<u8>()
@@ -133,7 +144,11 @@ pub fn support(left: Picture, volume: Volume, x: Int, y: Int, shift: Int) -> Int
   }
 
   rival = try lowest_apart(local_costs, shift)
-  if shades.size == 1 { 0 } else { rival - local_costs[shift] }
+  if shades.size == 1 {
+    0
+  } else {
+    min(rival - local_costs[shift], try pair_lead(local_costs, shift))
+  }
 }
 
 pub data Rules { shift_count: Int, step: Int, jump: Int, min_confidence: Int, min_support: Int = 0 }

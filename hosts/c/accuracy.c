@@ -74,7 +74,7 @@ static void check_requirements(void) {
   Survey wall = survey(wall_at(7.3), 4), floor = survey(FLOOR, 4), stripes = survey(STRIPES, 4);
   expect(wall.percent > 96.5 && wall.median < 60 && wall.most <= 210, "a wall between two shifts is measured");
   expect(floor.percent > 88.5 && floor.most <= 75, "a floor is measured");
-  expect(stripes.shifted == 126 && stripes.measured == 0, "the lone shifts on stripes get no distance");
+  expect(stripes.shifted == 3 && stripes.measured == 0, "the lone shifts on stripes get no distance");
 }
 
 // This is README.md's table of accuracy.
@@ -82,10 +82,10 @@ static void check_errors(void) {
   const double noises[] = {4, 16, 32};
   struct { Surface surface; struct { int percent, median, most; } by_noise[3]; } table[] = {
     {wall_at(60.3), {{88, 1, 3}, {65, 2, 6}, {11, 3, 10}}},
-    {wall_at(30.3), {{93, 3, 12}, {69, 8, 24}, {12, 12, 41}}},
-    {wall_at(15.3), {{95, 12, 45}, {71, 29, 95}, {12, 45, 163}}},
-    {wall_at(7.3), {{97, 57, 202}, {73, 129, 430}, {13, 202, 753}}},
-    {FLOOR, {{89, 4, 71}, {60, 9, 154}, {9, 14, 236}}},
+    {wall_at(30.3), {{93, 3, 12}, {69, 8, 24}, {11, 12, 41}}},
+    {wall_at(15.3), {{95, 12, 45}, {70, 29, 95}, {12, 45, 163}}},
+    {wall_at(7.3), {{97, 57, 202}, {72, 129, 430}, {12, 202, 753}}},
+    {FLOOR, {{89, 4, 71}, {59, 9, 154}, {8, 14, 239}}},
   };
   for (size_t i = 0; i < sizeof table / sizeof *table; i++) {
     for (int n = 0; n < 3; n++) {
@@ -108,12 +108,12 @@ static void check_neighbors(void) {
 
   // The good pixels are in thousandths of the frame, and the wrong ones are counted.
   struct { Scene scene; enum { GOOD, WRONG } kind; int left[5]; } table[] = {
-    {{WIDTH, HEIGHT, &STRIPES, 1, 4}, WRONG, {126, 37, 0, 0, 0}},
-    {{WIDTH, HEIGHT, &too_near, 1, 4}, WRONG, {231, 40, 11, 0, 0}},
-    {{WIDTH, HEIGHT, crate, 2, 4}, WRONG, {389, 389, 389, 343, 35}},
-    {{WIDTH, HEIGHT, &FLOOR, 1, 4}, GOOD, {889, 889, 888, 885, 876}},
-    {{WIDTH, HEIGHT, &FLOOR, 1, 16}, GOOD, {602, 602, 599, 555, 362}},
-    {{WIDTH, HEIGHT, &FLOOR, 1, 32}, GOOD, {115, 106, 87, 36, 6}},
+    {{WIDTH, HEIGHT, &STRIPES, 1, 4}, WRONG, {3, 0, 0, 0, 0}},
+    {{WIDTH, HEIGHT, &too_near, 1, 4}, WRONG, {219, 35, 8, 0, 0}},
+    {{WIDTH, HEIGHT, crate, 2, 4}, WRONG, {368, 368, 368, 324, 30}},
+    {{WIDTH, HEIGHT, &FLOOR, 1, 4}, GOOD, {889, 888, 888, 885, 876}},
+    {{WIDTH, HEIGHT, &FLOOR, 1, 16}, GOOD, {596, 595, 592, 547, 351}},
+    {{WIDTH, HEIGHT, &FLOOR, 1, 32}, GOOD, {109, 100, 82, 32, 5}},
   };
   for (size_t i = 0; i < sizeof table / sizeof *table; i++) {
     for (int m = 0; m < 5; m++) {

@@ -6,7 +6,7 @@
 #include <stdbool.h>
 #include <stdint.h>
 
-typedef enum { TEXTURED, BLANK, STRIPED } Finish;
+typedef enum { TEXTURED, BLANK, STRIPED, SPECKLED } Finish;
 
 // A flat rectangle, placed as the left camera sees it. Its shift grows by `slope` with each row, as
 // a floor's does.
@@ -68,6 +68,7 @@ static inline double brightness(const Scene *scene, Camera camera, int x, int y)
 
   unsigned seed = (unsigned)(surface - scene->surfaces);
   if (surface->period > 0) across = fmod(across, surface->period);
+  if (surface->finish == SPECKLED) return 128 + 140 * blotches(across, y, 1, seed);
   return 128 + 70 * (blotches(across, y, 2, seed) + blotches(across, y, 5, seed) + blotches(across, y, 13, seed));
 }
 

@@ -182,9 +182,9 @@ static void check_good_surfaces(void) {
   // This is README.md's table of what support costs on noisy images.
   struct { double noise; int min_support, wall, floor; } table[] = {
     {4, 0, 97, 89}, {4, 1, 97, 89}, {4, 20, 97, 89}, {4, 40, 97, 89},
-    {8, 0, 97, 87}, {8, 1, 97, 87}, {8, 20, 97, 87}, {8, 40, 97, 85},
-    {16, 0, 97, 76}, {16, 1, 96, 74}, {16, 20, 92, 70}, {16, 40, 83, 60},
-    {32, 0, 87, 40}, {32, 1, 61, 31}, {32, 20, 42, 22}, {32, 40, 22, 11},
+    {8, 0, 97, 87}, {8, 1, 97, 87}, {8, 20, 97, 86}, {8, 40, 96, 85},
+    {16, 0, 97, 76}, {16, 1, 95, 74}, {16, 20, 91, 70}, {16, 40, 82, 60},
+    {32, 0, 87, 40}, {32, 1, 58, 29}, {32, 20, 40, 20}, {32, 40, 21, 11},
   };
   for (size_t i = 0; i < sizeof table / sizeof *table; i++) {
     depth_Settings settings = depth_default_settings(64);

@@ -9,6 +9,8 @@ static uint8_t left[PIXELS], right[PIXELS];
 
 typedef struct { int x, y, width, height; } Area;
 
+static const Area WHOLE_FRAME = {0, 0, WIDTH, HEIGHT};
+
 // The columns in which all of the shifts are in view.
 static const Area IN_VIEW = {SHIFT_COUNT + 1, 0, WIDTH - SHIFT_COUNT - 1, HEIGHT};
 
@@ -89,6 +91,29 @@ static void check_any_repeats(void) {
   expect(worst <= 3 && worst_midway <= 3, "no repeating wall is over 3% wrong");
 }
 
+// This is README.md's table of repeating walls.
+static void check_repeat_figures(void) {
+  Area left_edge = {12, 0, 40, HEIGHT};  // These columns have shift 10 in view, but not 50.
+  struct { Area area; double shift; Finish finish; double noise, by_support[2]; } table[] = {
+    {IN_VIEW, 50.5, TEXTURED, 4, {0.3, 0}},
+    {IN_VIEW, 50.5, TEXTURED, 1, {2.2, 0}},
+    {IN_VIEW, 50.5, TEXTURED, 16, {2.8, 0}},
+    {IN_VIEW, 50.5, SPECKLED, 4, {52.6, 29}},
+    {left_edge, 50.5, TEXTURED, 4, {90, 89.3}},
+    {WHOLE_FRAME, 70.5, TEXTURED, 4, {93.2, 92.3}},
+  };
+  for (size_t i = 0; i < sizeof table / sizeof *table; i++) {
+    Surface wall = {.width = 800, .height = HEIGHT, .shift = table[i].shift, .finish = table[i].finish, .period = 40.5};
+    Scene scene = captured(&wall, 1, table[i].noise);
+    for (int m = 0; m < 2; m++) {
+      depth_Settings settings = depth_default_settings(SHIFT_COUNT);
+      settings.min_support = m ? 80 : 40;
+      double wrong = outcome_in(table[i].area, &scene, settings).wrong;
+      expect(fabs(wrong - table[i].by_support[m]) <= 0.05, "a repeating wall is as wrong as README.md says");
+    }
+  }
+}
+
 // Making everything unknown would pass the other tests.
 static void check_ordinary_surfaces(void) {
   Surface floor = {.width = 800, .height = HEIGHT, .shift = 5, .slope = 0.1};
@@ -96,7 +121,7 @@ static void check_ordinary_surfaces(void) {
     {wall_at(7.3), 4, 95}, {wall_at(30.3), 4, 91}, {wall_at(60.3), 4, 86}, {wall_at(7.5), 4, 65}, {wall_at(7.3), 16, 63}, {floor, 4, 86},
   };
   for (size_t i = 0; i < sizeof table / sizeof *table; i++) {
-    Outcome found = outcome((Area){0, 0, WIDTH, HEIGHT}, &table[i].surface, 1, table[i].noise);
+    Outcome found = outcome(WHOLE_FRAME, &table[i].surface, 1, table[i].noise);
     expect(found.right >= table[i].least, "an ordinary surface is found");
   }
 }
@@ -104,6 +129,7 @@ static void check_ordinary_surfaces(void) {
 int main(void) {
   check_packs();
   check_any_repeats();
+  check_repeat_figures();
   check_ordinary_surfaces();
   return failures > 0;
 }

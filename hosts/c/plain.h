@@ -111,6 +111,17 @@ static bool is_one_shade(depth_Image image, int x, int y) {
   return true;
 }
 
+// The lead of a shift's cheaper pair over the pairs that it isn't in.
+static int pair_lead(Volume costs, int x, int y, int shift) {
+  int own = INT_MAX, rival = INT_MAX;
+  for (int lower = 0; lower + 1 < shifts_in_view(costs, x, y); lower++) {
+    int cost = local_cost(costs, x, y, lower) + local_cost(costs, x, y, lower + 1);
+    if (lower == shift || lower + 1 == shift) own = smaller(own, cost);
+    else rival = smaller(rival, cost);
+  }
+  return rival - own;
+}
+
 // The support of a shift that has won, and so has an alternative.
 static int support(depth_Image left, Volume costs, int x, int y, int shift) {
   if (is_one_shade(left, x, y)) return 0;
@@ -118,7 +129,7 @@ static int support(depth_Image left, Volume costs, int x, int y, int shift) {
   for (int other = 0; other < shifts_in_view(costs, x, y); other++) {
     if (abs(other - shift) > 1) rival = smaller(rival, local_cost(costs, x, y, other));
   }
-  return rival - local_cost(costs, x, y, shift);
+  return smaller(rival - local_cost(costs, x, y, shift), pair_lead(costs, x, y, shift));
 }
 
 static Volume pattern_costs(const depth_Frame *frame, const depth_Settings *settings) {

@@ -63,11 +63,22 @@ spec fn window_sum(grid: Grid, sums: [u8], x: Int, shift: Int) -> Int {
     + sum_at(grid, sums, x + 2, shift)
 }
 
+spec fn paired_sum(grid: Grid, sums: [u8], x: Int, shift: Int, partner: Int) -> Int {
+  opaque
+
+  lower = window_sum(grid, sums, x, shift - 1)
+  window_sum(grid, sums, x, shift) + if shift > 0 { min(lower, partner) } else { partner }
+}
+
 spec fn leads_by(grid: Grid, sums: [u8], x: Int, winner: Int, margin: Int) -> Bool {
   opaque
 
-  every d in 0..min(x + 1, grid.shift_count) {
-    lead = window_sum(grid, sums, x, d) - window_sum(grid, sums, x, winner)
+  count = min(x + 1, grid.shift_count)
+  below = window_sum(grid, sums, x, if winner > 0 { winner - 1 } else { winner + 1 })
+  above = window_sum(grid, sums, x, if winner + 1 < count { winner + 1 } else { winner - 1 })
+  partner = min(below, above)
+  every d in 0..count {
+    lead = paired_sum(grid, sums, x, d, partner) - (window_sum(grid, sums, x, winner) + partner)
     if (d - winner).abs() > 1 { lead >= margin }
   }
 }
