@@ -16,6 +16,7 @@ static const Area IN_VIEW = {SHIFT_COUNT + 1, 0, WIDTH - SHIFT_COUNT - 1, HEIGHT
 
 typedef struct {
   double right, wrong;  // The percentages with a distance whose shift is within a pixel of the true one, or isn't.
+  int shifted;          // How many pixels have a shift.
 } Outcome;
 
 // Measures the images with the demo's cameras, and says what became of an area of their scene.
@@ -32,6 +33,7 @@ static Outcome outcome_in(Area area, const Scene *scene, depth_Settings settings
   double share = 100.0 / (area.width * area.height);
   for (int y = area.y; y < area.y + area.height; y++) {
     for (int x = area.x; x < area.x + area.width; x++) {
+      found.shifted += shifts[y * WIDTH + x] != depth_unknown;
       if (distances[y * WIDTH + x] == depth_unknown_distance) continue;
       if (fabs(shifts[y * WIDTH + x] - shift_at(surface_at(scene, LEFT, x, y), y)) <= 1) found.right += share;
       else found.wrong += share;
@@ -114,6 +116,22 @@ static void check_repeat_figures(void) {
   }
 }
 
+static Surface rope_of(int rows) { return (Surface){.y = 200, .width = 800, .height = rows, .shift = 40, .finish = BLANK}; }
+
+static void check_ropes(void) {
+  const int heights[] = {1, 2, 3, 4, 8};
+  for (size_t i = 0; i < sizeof heights / sizeof *heights; i++) {
+    Outcome found = outcome((Area){0, 200, WIDTH, heights[i]}, (Surface[]){wall_at(7), rope_of(heights[i])}, 2, 4);
+    expect(found.shifted == 0, "a plain rope gets no shift");
+  }
+}
+
+static void check_plain_box(void) {
+  Surface box = {.x = 200, .y = 200, .width = 100, .height = 100, .shift = 40, .finish = BLANK};
+  Outcome found = outcome((Area){207, 200, 86, 100}, (Surface[]){wall_at(7), box}, 2, 4);
+  expect(found.shifted == 0, "the inside of a noisy plain box gets no shift");
+}
+
 // Making everything unknown would pass the other tests.
 static void check_ordinary_surfaces(void) {
   Surface floor = {.width = 800, .height = HEIGHT, .shift = 5, .slope = 0.1};
@@ -130,6 +148,8 @@ int main(void) {
   check_packs();
   check_any_repeats();
   check_repeat_figures();
+  check_ropes();
+  check_plain_box();
   check_ordinary_surfaces();
   return failures > 0;
 }
