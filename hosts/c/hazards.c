@@ -132,6 +132,25 @@ static void check_plain_box(void) {
   expect(found.shifted == 0, "the inside of a noisy plain box gets no shift");
 }
 
+// Whatever a plain thing's height, place and distance, it gets no shift but at the ends of its rows.
+static void check_any_plain_things(void) {
+  enum { TRIALS = 60, END = 7 };
+  int misread = 0;
+  for (int i = 0; i < TRIALS; i++) {
+    // Many are thin, and some run off the right of the frame.
+    int height = (int)exp(drawn(i, 0, 0, 5)), x = (int)drawn(i, 1, 0, 500), y = (int)drawn(i, 2, 0, HEIGHT - height);
+    Surface wall = wall_at(drawn(i, 3, 0, 30));
+    Surface thing = {x, y, (int)drawn(i, 4, 2 * END + 1, 400), height, .shift = wall.shift + drawn(i, 5, 0.1, 60), .finish = BLANK};
+    Area inside = {x + END, y, (int)fmin(thing.width - END, WIDTH - x) - END, height};
+    Scene scene = captured((Surface[]){wall, thing}, 2, i % 5);
+    depth_Settings settings = depth_default_settings(SHIFT_COUNT);
+    if (i % 3 == 0) settings.min_support = 0;
+    misread += outcome_in(inside, &scene, settings).shifted > 0;
+  }
+  printf("%d of %d plain things got a shift\n", misread, TRIALS);
+  expect(misread == 0, "no plain thing gets a shift");
+}
+
 // Making everything unknown would pass the other tests.
 static void check_ordinary_surfaces(void) {
   Surface floor = {.width = 800, .height = HEIGHT, .shift = 5, .slope = 0.1};
@@ -150,6 +169,7 @@ int main(void) {
   check_repeat_figures();
   check_ropes();
   check_plain_box();
+  check_any_plain_things();
   check_ordinary_surfaces();
   return failures > 0;
 }
