@@ -1,9 +1,9 @@
 # Depth from two cameras
 A library for C that matches aligned left and right grayscale images, and writes each left pixel's shift, confidence and [distance in millimeters](#distances) into your buffers. It allocates nothing, starts no threads and keeps nothing between calls.
 
-Most hidden and ambiguous pixels are marked unknown, but [some get a confident wrong shift](#where-a-shift-can-be-wrong), and **that can be nearly all of a surface.** A [repeating texture](#repeating-textures) reads as farther than it is when it's too near for the shifts that are tried, or at the image's left edge.
+Most hidden and ambiguous pixels are marked unknown, but [some get a confident wrong shift](#where-a-shift-can-be-wrong), and **that can be nearly all of a surface.** A [repeating texture](#repeating-textures) reads as farther than it is when it's too near for the shifts that are tried, or at the image's left edge, and [some ropes](#what-still-gets-through) read as the wall behind them.
 
-It compares 5 by 5 neighborhood patterns at each shift, sums those costs along eight directions (semi-global matching), and picks the cheapest shift in each view. It reports a shift that clearly wins in both, if the patterns near its own pixel [support](#support) it.
+It compares 5 by 5 neighborhood patterns at each shift, sums those costs along eight directions (semi-global matching), and picks the cheapest shift in each view. It reports a shift that clearly wins in both, if the patterns near its own pixel [support](#support) it and its row has some [contrast](#contrast).
 
 ## Build it and run the demo
     stet release --lib c depth.stet -o dist/c
@@ -129,8 +129,6 @@ A path carries a shift for any distance, so one can win on stripes, on a small o
 - Its *support* is the smaller of those two leads. It's 0 if the pixel's 5 by 5 neighborhood in the left image is all one shade.
 - A pixel whose shift has less support than `min_support` is unknown. That setting is from 0 to 600, and is 40 by default. **0 turns the whole rule off,** and is what C gives a field that you leave out, so start from `depth_default_settings`.
 
-So a blank patch is unknown, but for its outer two pixels, whether it's an overexposed doorway or a small label.
-
 **On noisy images, support costs good pixels too.** This is how much of a simulated 640 by 480 frame gets its shift, with 64 shifts, for a textured wall and for a floor.
 
 | Noise | `min_support` 0 | 1 | 20 | 40 |
@@ -141,6 +139,31 @@ So a blank patch is unknown, but for its outer two pixels, whether it's an overe
 | 32 | 87% and 40% | 58% and 29% | 40% and 20% | 21% and 11% |
 
 **Lower `min_support` if textured surfaces turn unknown in dim light or at a high gain,** and no farther than you need to, since repeating textures and stripes are the first to go wrong again. The packs below are 7% wrong at 20. The striped wall is 0.3% wrong at 20, 2% at 10 and 9% at 1. Even 1 keeps patches of one shade unknown.
+
+## Contrast
+Only a change along a row can show a shift. A plain, level rope has none, so its patterns match at the shift of the wall above and below it.
+- A pixel's *contrast* is the brightest less the darkest of the 15 left pixels of its own row that are centered on it, leaving out any beyond the image's width.
+- A pixel with less contrast than `min_contrast` is unknown, whatever `min_support` is. No other shift takes its place, and it's nobody's neighbor.
+- That setting is from 0 to 255, and is 9 by default. **0 turns the rule off,** and is what C gives a field that you leave out. A value out of that range is refused as `bad_min_contrast`, which comes after all other refusals.
+
+So a blank patch is unknown, but for the seven pixels at each end of its rows, whether it's a level rope, a plain box or a small label. That holds with sensor noise, as long as `min_contrast` is set for it. With no noise at all, as in an overexposed doorway, support narrows those seven to two, except in the top two rows and the bottom two.
+
+**Set `min_contrast` to twice the noise, plus 1,** where the noise is the most gray levels that the sensor adds or takes. To measure it, fill the left camera's view with a plain, evenly lit surface, at the highest gain that you use. Take the highest contrast of any pixel in a few frames, and add 1. Anything whose texture is fainter than that turns unknown too.
+
+| Noise | `min_contrast` | A plain rope at 1.5 m, 2 rows high, that reads as the wall | A textured wall at 8.2 m that's found |
+|-|-|-|-|
+| 4 | 9 | none | 97% |
+| 8 | 9 | 80% | 95% |
+| 8 | 17 | none | 95% |
+| 16 | 9 | 52% | 72% |
+| 16 | 33 | none | 71% |
+
+### What still gets through
+**Contrast doesn't tell whose it is, so a thin thing can still read as the wall behind it.** These are shares of that rope, with a noise of 4 and the default settings.
+- A lens that blurs the wall's texture into the rope's rows: 93%, if each row is a quarter the one above and a quarter the one below.
+- A rope that slopes, so that the wall is within seven pixels along the row: 57%, if it drops one row in five columns.
+- An upright rope, 2 pixels wide: 42%. The same goes for the ends of a level one.
+- A rope with a texture of its own: 41%.
 
 ## Where a shift can be wrong
 These figures are for simulated 640 by 480 frames, with a noise of 4, 64 shifts and the default settings. A wrong shift's confidence can be about 400, as high as that of a good match, so **a high confidence doesn't rule these out.** Don't act on one pixel alone.
@@ -158,13 +181,14 @@ These figures are for simulated 640 by 480 frames, with a noise of 4, 64 shifts 
 | **Areas with nothing to match that get a shift** | | |
 | 8 by 8 pixels of wall that are hidden from the right camera | 28% | 100% |
 | A wall that's nearer than the largest shift | 0.07% | 0.17% |
-| A noisy blank wall | under 0.01% | 0.02% |
-| That wall with only 8 shifts | 0.3% | 1.1% |
-| That wall with only 4 shifts | 6.4% | 9.6% |
+| A noisy blank wall | none | none |
+| That wall with `min_contrast` 0 | under 0.01% | 0.02% |
+| With that and only 8 shifts | 0.3% | 1.1% |
+| With that and only 4 shifts | 6.4% | 9.6% |
 
 In a trial of 200 walls, with stripes 5 to 30 pixels apart and random shifts, the average was 0.1% wrong and the worst 1.3%.
 
-Support makes a pixel unknown, and doesn't find its real shift. **The small box and the thin post show only as unknown pixels,** apart from the few that get the wall's shift. The outer two pixels of a blank patch can take the shift around it too. A camera that's covered but noisy doesn't see one shade, so it can give a few shifts by chance.
+Support makes a pixel unknown, and doesn't find its real shift. **The small box and the thin post show only as unknown pixels,** apart from the few that get the wall's shift. The ends of a blank patch's rows can take the shift around it too. A camera that's covered but noisy can give a few shifts by chance, unless it's the left one and `min_contrast` is set for its noise.
 
 ### Repeating textures
 A row of identical packs matches at its true shift, and again at each repeat. It's unknown if [support](#support) sees both matches. These packs repeat every 40.5 pixels, and are at 1.2 m (shift 50.5) but for the last row. A wrong distance is one whose shift is over a pixel from the true one.
@@ -190,11 +214,12 @@ Of 200 walls with random periods from 5 to 60 and shifts from 3 to 62, the worst
 The rules are written out in src/model.stet, the *model*, in exact arithmetic and without the library's code. For every frame and all settings, an accepted call writes the model's answer for every pixel. The claims are in depth.stet and proved.stet.
 
 **Shifts**
-- **A pixel gets a shift exactly when that shift clearly beats the alternatives in both views, and has the support asked for.** In each view it has to be cheaper than every other shift, and cheaper by `min_confidence` than those more than a pixel away, of which there has to be at least one. Both views choose from the same summed costs.
+- **A pixel gets a shift exactly when that shift clearly beats the alternatives in both views, and has the support and the contrast asked for.** In each view it has to be cheaper than every other shift, and cheaper by `min_confidence` than those more than a pixel away, of which there has to be at least one. Both views choose from the same summed costs.
 - Its confidence is the smaller of its leads in the two views, and is never over 696.
 - No match points outside the right image, has either end within two pixels of an edge, or has a shift that wasn't asked for.
 - No two left pixels match the same right pixel.
-- Raising `min_support` only turns pixels unknown. It never adds or changes a shift, or changes the confidence of one that stays.
+- Raising `min_support` or `min_contrast` only turns pixels unknown. It never adds or changes a shift, or changes the confidence or the fine shift of one that stays, or gives it more neighbors. With both at 0, a shift only has to win in both views.
+- A pixel with less contrast than `min_contrast` never gets a shift. So neither does one whose row is one shade but for noise, for seven pixels on each side, if `min_contrast` is over twice that noise.
 - With `min_support` above 0, a pixel whose 5 by 5 neighborhood in the left image is all exactly one shade is unknown. So a left image of exactly one shade then gives no shifts.
 - A right image of exactly one shade gives no shifts, whatever `min_support` is.
 
@@ -219,12 +244,12 @@ The proofs stop at the Stet source, so they don't cover the machine code or the 
 That the workspace and the outputs don't overlap each other or an image. The header checks it on every call, and **aborts the process** if they do.
 
 ## What's only tested
-- **That the built vector code gives those answers.** hosts/c/compare.c compares it, pixel for pixel, with a plain matcher in C, matching and measuring 604 generated frames. They include every width up to 300, 640 by 480, the widest and the tallest, with blank patches, padded rows and workspaces at any alignment. It runs on builds with and without AVX-512, as far as the testing machine has it. The tests don't run the code for x86 without AVX2. Its sweeps have passed when chosen by hand, but its checks of support and neighbors haven't been run. The code for ARM hasn't been run.
+- **That the built vector code gives those answers.** hosts/c/compare.c compares it, pixel for pixel, with a plain matcher in C, matching and measuring 605 generated frames. They include every width up to 300, 640 by 480, the widest and the tallest, with blank patches, padded rows and workspaces at any alignment. It runs on builds with and without AVX-512, as far as the testing machine has it. The tests don't run the code for x86 without AVX2. Its sweeps have passed when chosen by hand, but its checks of support, contrast and neighbors haven't been run. The code for ARM hasn't been run.
 - **That the model is ordinary semi-global matching.** Stet's tests also compare the library with the plain matcher in tests/plain.tests.
 - **That the workspace has no idle bytes,** in that a call with `min_support` above 0 writes all of those that it asks for.
 - **That threads can call it at the same time,** each with its own buffers (hosts/c/sharing.c).
 - **How often the shifts are the real ones.** hosts/c/check.c uses the default settings on simulated scenes. It finds over 98% of a scene of upright things and 88% of a steep floor. It also has the [table of noisy images](#support), and a case of each [wrong shift](#where-a-shift-can-be-wrong) above.
-- **That repeating textures are unknown.** hosts/c/hazards.c has [their figures](#repeating-textures).
+- **How much of a repeating texture or a rope is unknown.** hosts/c/hazards.c has the figures for [repeats](#repeating-textures) and for [contrast](#contrast).
 - **How near the distances are to the real ones.** hosts/c/accuracy.c has both tables of [measured figures](#how-accurate-they-are), and the figures for [drifted cameras](#correcting-for-drift).
 
 No real camera's images have been tried, so check the default settings against yours.

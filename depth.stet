@@ -15,8 +15,8 @@ import ./src/ruler { Baseline, Correction, FocalLength, Millimeters, Ruler }
 import ./src/support
 import ./src/views
 
-// The shift of a pixel that's hidden, ambiguous or within two pixels of an edge. Its confidence
-// is 0.
+// The shift of a pixel that's hidden, ambiguous, plain or within two pixels of an edge. Its
+// confidence is 0.
 export const unknown: u16 = views.unknown
 
 // The distance of a pixel that has no shift, or too few neighbors.
@@ -43,6 +43,9 @@ pub data Settings {
   // The lead that a shift needs in its patterns' cost alone, summed over the 5 by 5 pixels around
   // its own, over both whole shifts and those between. From 0 to 600. With 0, a shift needs none.
   min_support: Int,
+  // The gray levels that a pixel needs between the brightest and the darkest of the 15 left pixels
+  // of its row that are centered on it. From 0 to 255. With 0, a plain rope can read as the wall.
+  min_contrast: Int,
 }
 
 pub data DistanceSettings {
@@ -79,10 +82,18 @@ pub type Problem =
   | bad_max_distance
   | bad_min_neighbors
   | bad_shift_correction
+  | bad_min_contrast
 
 // Returns settings that suit most scenes.
 export fn default_settings(shift_count: Int) -> Settings {
-  Settings { shift_count, step_penalty: 20, jump_penalty: 60, min_confidence: 130, min_support: 40 }
+  Settings {
+    shift_count,
+    step_penalty: 20,
+    jump_penalty: 60,
+    min_confidence: 130,
+    min_support: 40,
+    min_contrast: 9,
+  }
 }
 
 // Returns settings for measuring with these cameras that suit most scenes.
@@ -128,7 +139,13 @@ export fn match_frame(
     fails first
   } else {
     size = bytes_needed(frame.width, frame.height, settings.shift_count)
-    if workspace.size < size { fails Problem.workspace_too_small(size) } else { succeeds }
+    if workspace.size < size {
+      fails Problem.workspace_too_small(size)
+    } else if not 0 <= settings.min_contrast <= 255 {
+      fails Problem.bad_min_contrast
+    } else {
+      succeeds
+    }
   }
 
   claim if fails {
@@ -145,8 +162,8 @@ export fn match_frame(
   }
 
   // A pixel gets a shift exactly when that clearly beats the alternatives in both views and has
-  // the support asked for, as src/model.stet defines them. Its confidence is the smaller of its two
-  // leads.
+  // the support and contrast asked for, as src/model.stet defines them. Its confidence is the
+  // smaller of its two leads.
   claim if succeeds {
     every i in 0..frame.width * frame.height {
       model_of(frame, settings).is_answer_at(i, shifts[i], confidences[i])
@@ -167,13 +184,15 @@ export fn match_frame(
   }
 
   accepted = checked_job(frame, settings, workspace.size, min(shifts.size, confidences.size))
+  min_contrast = u8.of(settings.min_contrast) else fail :bad_min_contrast
+
   pixel_count = frame.width * frame.height
   shifts[..pixel_count].fill(unknown)
   confidences[..pixel_count].fill(0)
   job = accepted else return
   var no_distances: [u16; 0] = []
   matcher.run(
-    job,
+    Job { ..job, min_contrast },
     edit workspace,
     edit shifts[..pixel_count],
     edit confidences[..pixel_count],
@@ -196,7 +215,7 @@ export fn measure_frame(
   claim terminates
   claim never allocates
 
-  // A call is refused exactly when it has a problem, and those that matching can have come first.
+  // A call is refused exactly when it has a problem, and is told the first that it has.
   claim if first_problem(frame, settings, min(min(shifts.size, confidences.size), distances.size))
       is some(first) {
     fails first
@@ -206,6 +225,8 @@ export fn measure_frame(
       fails Problem.workspace_too_small(size)
     } else if distance_problem(distance_settings) is some(later) {
       fails later
+    } else if not 0 <= settings.min_contrast <= 255 {
+      fails Problem.bad_min_contrast
     } else {
       succeeds
     }
@@ -259,14 +280,16 @@ export fn measure_frame(
   min_neighbors = NeighborCount.of(distance_settings.min_neighbors) else fail :bad_min_neighbors
   shift_correction =
     Correction.of(distance_settings.shift_correction) else fail :bad_shift_correction
+  min_contrast = u8.of(settings.min_contrast) else fail :bad_min_contrast
 
   pixel_count = frame.width * frame.height
   shifts[..pixel_count].fill(unknown)
   confidences[..pixel_count].fill(0)
   distances[..pixel_count].fill(unknown_distance)
-  job = accepted else return
+  given = Ruler { focal_length, baseline, max_distance, shift_correction }
+  job = Job { ..(accepted else return), min_contrast, ruler: given }
   matcher.run(
-    Job { ..job, ruler: Ruler { focal_length, baseline, max_distance, shift_correction } },
+    job,
     edit workspace,
     edit shifts[..pixel_count],
     edit confidences[..pixel_count],
@@ -291,7 +314,8 @@ export fn measure_frame(
 }
 
 // Refuses a call that can't be matched, given the sizes of its workspace and its smallest output.
-// Returns none if the frame is all border.
+// Returns none if the frame is all border. The caller fills in the minimum contrast and any ruler,
+// whose problems come later.
 fn checked_job(frame: Frame, settings: Settings, room: Size, output_size: Size) -> Job?
     fails Problem {
   needed = workspace_size(frame.width, frame.height, settings.shift_count)
@@ -311,6 +335,7 @@ fn checked_job(frame: Frame, settings: Settings, room: Size, output_size: Size) 
     penalties: Penalties { step: u8(step), jump: u8(jump) },
     min_confidence: u16(settings.min_confidence),
     min_support: u16(settings.min_support),
+    min_contrast: 0,
     ruler: none,
   }
 }
@@ -327,6 +352,7 @@ spec fn model_of(frame: Frame, settings: Settings) -> Model {
     jump_penalty: settings.jump_penalty,
     min_confidence: settings.min_confidence,
     min_support: settings.min_support,
+    min_contrast: settings.min_contrast,
   }
 }
 
@@ -371,7 +397,7 @@ spec fn first_problem(frame: Frame, settings: Settings, output_size: Int) -> Pro
   none
 }
 
-// The same for each Problem after workspace_too_small.
+// The same for the Problems of the settings for distances.
 spec fn distance_problem(settings: DistanceSettings) -> Problem? {
   if not 1 <= settings.focal_length <= 100_000_000 { return :bad_cameras }
   if not 1 <= settings.baseline <= 10_000_000 { return :bad_cameras }

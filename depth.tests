@@ -64,6 +64,7 @@ test "any small frame gets the plain answers" (
   height: Length,
   shift_count: Length,
   min_support: u8,
+  min_contrast: u8,
   padding: (Padding, Padding),
   junk: u8,
   seed: u64,
@@ -84,10 +85,11 @@ test "any small frame gets the plain answers" (
     jump_penalty: 41,
     min_confidence: 50,
     min_support,
+    min_contrast,
   }
 
   found = matched(frame, settings, junk)
-  rules = Rules { shift_count, step: 9, jump: 41, min_confidence: 50, min_support }
+  rules = Rules { shift_count, step: 9, jump: 41, min_confidence: 50, min_support, min_contrast }
   expected = plain.matches(left, right, rules)
   expect found.shifts == expected.map(pixel => u16(pixel?.shift else 65_535))
   expect found.confidences == expected.map(pixel => u16(pixel?.confidence else 0))
@@ -124,7 +126,7 @@ test "a shift stays, with its confidence, until more support is asked for than i
       }
     }
 
-    settings = Settings { ..default_settings(5), min_confidence: 1, min_support }
+    settings = Settings { ..default_settings(5), min_confidence: 1, min_support, min_contrast: 0 }
     found = matched(frame_of(left, right), settings)
     expect List.filled_by(14 * 6, i => (found.shifts[i], found.confidences[i])) == expected
   }
@@ -145,6 +147,7 @@ expect default_settings(64) == Settings {
   jump_penalty: 60,
   min_confidence: 130,
   min_support: 40,
+  min_contrast: 9,
 }
 
 test workspace_size {
@@ -196,6 +199,15 @@ test "the minimum support is from 0 to 600" {
   expect refusal(frame, Settings { ..usual, min_support: each(0, 600) }) is none
 }
 
+test "the minimum contrast is from 0 to 255" {
+  frame = frame_of(picture, picture)
+  bad = each(Int.min_value(), -1, 256, 265, Int.max_value())
+  expect refusal(frame, Settings { ..usual, min_contrast: bad }) == :bad_min_contrast
+  expect refusal(Frame { ..frame, width: 4 }, Settings { ..usual, min_contrast: bad })
+    == :bad_min_contrast
+  expect refusal(frame, Settings { ..usual, min_contrast: each(0, 255) }) is none
+}
+
 test "an image that doesn't hold its rows is refused" {
   frame = frame_of(picture, picture)
   (size, stride) = each((119, 12), (120, 11), (120, 13), (120, -12), (120, Int.max_value()))
@@ -221,18 +233,20 @@ test "of several reasons for a refusal, the first is given" {
     :bad_image,
     :output_too_small,
     :workspace_too_small(6672),
+    :bad_min_contrast,
   ]
 
   // The call has this reason and all of the later ones.
-  first = each(0..8)
-  var frame = frame_of(picture, picture), settings = copy usual
+  first = each(0..9)
+  var frame = frame_of(picture, picture), settings = Settings { ..usual, min_contrast: 256 }
   if first <= 0 { frame.height = 0 }
   if first <= 1 { settings.shift_count = 0 }
   if first <= 2 { settings.jump_penalty = 64 }
   if first <= 3 { settings.min_confidence = 0 }
   if first <= 4 { settings.min_support = each(-1, 601) }
   if first <= 5 { frame.right.stride = 11 }
-  buffers = Buffers(0, if first <= 6 { 119 } else { 120 })
+  buffers =
+    Buffers(if first <= 7 { each(0, 6671) } else { 6672 }, if first <= 6 { 119 } else { 120 })
   expect refusal(frame, settings, buffers) == reasons[first]
 }
 

@@ -1,7 +1,7 @@
 // What must never happen to the robot. Both calls claim that they write the model's answers, so
 // these hold for them too. They'd also catch a mistake that the code and the model share.
 
-import ./src/model { Model, Photo, Scale }
+import ./src/model { Model, Photo, Scale, neighbor_count }
 import ./src/views { unknown }
 
 pub spec data Answer { shift: Int, confidence: Int }
@@ -28,30 +28,69 @@ pub proof fn matches_stay_inside(model: Model, x: Int, y: Int, shift: Int, confi
   claim model.has_pixel(x, y) and model.has_pixel(x - shift, y)
 }
 
-// Asking for more support only turns pixels unknown. It never adds or changes a shift, or changes
-// the confidence of one that stays.
-pub proof fn more_support_only_removes(
+// Asking for more support or more contrast only turns pixels unknown. It never adds or changes a
+// shift, or changes the confidence or the fine shift of one that stays.
+pub proof fn asking_more_only_removes(
   model: Model,
-  more: Int,
+  min_support: Int,
+  min_contrast: Int,
   x: Int,
   y: Int,
   before: Answer,
   after: Answer,
 ) {
-  spec strict = Model { ..model, min_support: more }
+  spec strict = Model { ..model, min_support, min_contrast }
 
-  require model.min_confidence >= 1, 0 <= model.min_support <= more
+  require model.min_confidence >= 1, 0 <= model.min_support <= min_support
+  require model.min_contrast <= min_contrast
   require model.is_answer(x, y, before.shift, before.confidence)
   require strict.is_answer(x, y, after.shift, after.confidence)
 
   claim after == before or after == Answer { shift: unknown, confidence: 0 }
+  claim strict.fine_shift(x, y, after.shift) == model.fine_shift(x, y, after.shift)
 
+  prove every u: Int, v: Int, d: Int { strict.cost(u, v, d) == model.cost(u, v, d) }
+  prove every u: Int, d: Int { strict.column_cost(u, y, d) == model.column_cost(u, y, d) }
+  prove every d: Int { strict.local_cost(x, y, d) == model.local_cost(x, y, d) }
+  prove every d: Int { strict.pair_cost(x, y, d) == model.pair_cost(x, y, d) }
   if after.shift != unknown {
-    prove every u: Int, v: Int, d: Int { strict.cost(u, v, d) == model.cost(u, v, d) }
-    prove every u: Int, d: Int { strict.column_cost(u, y, d) == model.column_cost(u, y, d) }
-    prove every d: Int { strict.local_cost(x, y, d) == model.local_cost(x, y, d) }
+    prove model.has_support(x, y, after.shift)
+    prove model.has_contrast(x, y)
     prove model.is_answer(x, y, after.shift, after.confidence)
   }
+}
+
+// A pixel that keeps its shift gains no neighbors when others lose theirs, so it gains no distance.
+pub proof fn fewer_shifts_add_no_neighbors(before: [u16], after: [u16], width: Int, center: Int) {
+  require after.size == before.size, after.get(center) == before.get(center)
+  require every i in 0..after.size { after[i] == before[i] or after[i] == unknown }
+  claim neighbor_count(after, width, center) <= neighbor_count(before, width, center)
+}
+
+// With neither support nor contrast asked for, a pixel's answer is just what the views make of it.
+pub proof fn asking_nothing_removes_nothing(model: Model, x: Int, y: Int, answer: Answer) {
+  require model.min_support == 0, model.min_contrast == 0
+  claim model.is_answer(x, y, answer.shift, answer.confidence)
+    == model.is_pick(x, y, answer.shift, answer.confidence)
+}
+
+// Where a row is one shade but for the sensor's noise, for seven pixels on each side of the image's
+// pixel (x, y), that pixel is unknown. Nothing in the rows around it can lend it a shift.
+pub proof fn plain_row_is_unknown(
+  model: Model,
+  shade: Int,
+  noise: Int,
+  x: Int,
+  y: Int,
+  answer: Answer,
+) {
+  require model.min_contrast > 2 * noise,
+    model.is_answer(x - 2, y - 2, answer.shift, answer.confidence)
+  require every u in 0..model.columns + 4 {
+    if (u - x).abs() <= 7 { (Int(model.left.at(u, y)) - shade).abs() <= noise }
+  }
+
+  claim answer.shift == unknown
 }
 
 // If any support is asked for, a pixel whose neighborhood in the left image is all one shade, as in

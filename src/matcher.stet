@@ -1,11 +1,12 @@
 // Matches a whole frame in the caller's workspace. A sweep down the image saves each pixel's
 // penalties, and a sweep back up adds its own to them and picks the shifts, a row at a time. Two
-// rows later it has the costs on both sides of that row, and drops the shifts that lack support. If
-// the job has a ruler, the same costs then give the row its distances.
+// rows later it has the costs on both sides of that row, and drops the shifts that lack support or
+// contrast. If the job has a ruler, the same costs then give the row its distances.
 
 part proofs/matcher
 
 import ./census
+import ./contrast
 import ./grid { Grid, Position, block_size, load_block, store_block }
 import ./model { Model, Photo }
 import ./paths { Penalties }
@@ -31,6 +32,7 @@ pub data Job {
   penalties: Penalties,
   min_confidence: Confidence,
   min_support: Support,
+  min_contrast: u8,
   // Without one, the job only matches, and needs no room for distances.
   ruler: Ruler?,
 }
@@ -48,6 +50,7 @@ pub spec fn Job.model(self) -> Model {
     jump_penalty: @penalties.jump,
     min_confidence: @min_confidence,
     min_support: @min_support,
+    min_contrast: @min_contrast,
   }
 }
 
@@ -218,7 +221,7 @@ simd fn sweep_up(
   paths.begin_sweep(grid, edit state)
   for y in reverse 0..grid.rows {
     // The paths have come up through row y. The rows from there down have their picks, and all but
-    // the top two of them have been checked for support and measured.
+    // the top two of them have been checked and measured.
     invariant paths.is_ready(model, grid, :up, grid.columns - 1, y - 1, state),
       support.has_rows(model, grid, y, recent),
       are_at_stage(model, y, min(y + support.reach, grid.rows), shifts, confidences),
@@ -335,8 +338,8 @@ inline fn finish_row(
   views.cross_check(grid, job.min_confidence, tally, edit shifts, edit confidences)
 }
 
-// Makes the pixels of row y unknown if their shifts lack the support that's asked for, and then
-// writes their distances if the job has a ruler.
+// Makes the pixels of row y unknown if they lack the contrast or the support that's asked for, and
+// then writes their distances if the job has a ruler.
 fn check_and_measure(
   job: Job,
   y: Position,
@@ -370,7 +373,6 @@ fn check_and_measure(
     }
   }
 
-  if job.min_support == 0 and job.ruler is none { return }
   grid = job.grid
   start = output_start(grid, y)
   end = start + grid.columns
@@ -380,6 +382,17 @@ fn check_and_measure(
     finds_index(grid, y, start + x)
   }
 
+  if job.min_contrast > 0 {
+    row = job.left.pixels[(y + border) * job.left.stride..][..grid.columns + 2 * border]
+    contrast.drop_plain(
+      job.min_contrast,
+      row,
+      edit shifts[start..end],
+      edit confidences[start..end],
+    )
+  }
+
+  if job.min_support == 0 and job.ruler is none { return }
   support.sum_columns(grid, y, recent, edit sums)
   if job.min_support > 0 {
     support.drop_unsupported(

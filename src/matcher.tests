@@ -12,6 +12,7 @@ fn outputs(left: Picture, right: Picture, rules: Rules, ruler: Ruler? = none) ->
     penalties: Penalties { step: u8(rules.step), jump: u8(rules.jump) },
     min_confidence: u16(rules.min_confidence),
     min_support: u16(rules.min_support),
+    min_contrast: u8(rules.min_contrast),
     ruler,
   }
 
@@ -67,6 +68,7 @@ test "a frame's matches and distances are the plain ones" (
     jump: penalties.jump,
     min_confidence: sim.one_of([1, 20, 130]),
     min_support: sim.one_of([0, 1, 40, Sim.below(300)]),
+    min_contrast: sim.one_of([0, 1, 200 + Sim.below(56)]),
   }
 
   _ = checked_matches(left, right, rules, sim.one_of([0, Sim.below(65) - 32]))

@@ -16,6 +16,7 @@ pub spec data Model {
   jump_penalty: Int,
   min_confidence: Int,
   min_support: Int,
+  min_contrast: Int,
 }
 
 pub spec fn Photo.at(self, x: Int, y: Int) -> u8 { @pixels.get(y * @stride + x) else 0 }
@@ -207,17 +208,35 @@ pub spec fn Model.has_support(self, x: Int, y: Int, shift: Int) -> Bool {
     and @beats_pairs(x, y, shift, @min_support)
 }
 
-// Whether this is what has to be written for a pixel. It's unknown exactly when no shift both wins
-// by the minimum in both views and has support.
+// Whether the brightest of some shades, less the darkest, is at least `contrast`.
+pub spec fn spans(shades: [u8], contrast: Int) -> Bool {
+  opaque
+
+  any i in 0..shades.size, j in 0..shades.size { Int(shades[i]) - Int(shades[j]) >= contrast }
+}
+
+// Whether the 15 left pixels of a row that are centered on (x, y) have the contrast that's asked
+// for, leaving out any beyond the image's width.
+pub spec fn Model.has_contrast(self, x: Int, y: Int) -> Bool {
+  opaque
+
+  columns = range_list(max(x + 2 - 7, 0), min(x + 2 + 8, @columns + 4))
+  spans(columns.map(u => @left.at(u, y + 2)), @min_contrast)
+}
+
+// Whether this is what has to be written for a pixel. It's unknown exactly when it lacks contrast,
+// or no shift both wins by the minimum in both views and has support.
 pub spec fn Model.is_answer(self, x: Int, y: Int, shift: Int, confidence: Int) -> Bool {
   opaque
 
   if shift == 65_535 {
     confidence == 0 and every other in 0..@shift_count {
-      not (@both_views_pick(x, y, other, @min_confidence) and @has_support(x, y, other))
+      not (@both_views_pick(x, y, other, @min_confidence)
+        and @has_support(x, y, other)
+        and @has_contrast(x, y))
     }
   } else {
-    @is_pick(x, y, shift, confidence) and @has_support(x, y, shift)
+    @is_pick(x, y, shift, confidence) and @has_support(x, y, shift) and @has_contrast(x, y)
   }
 }
 

@@ -88,7 +88,12 @@ test "the plain matcher gets the owner's numbers at each step" {
 // A call's arguments. Its buffers start full of junk.
 data Call {
   width: Int = 14,
-  settings: Settings = Settings { ..depth.default_settings(5), min_confidence: 1, min_support: 0 },
+  settings: Settings = Settings {
+    ..depth.default_settings(5),
+    min_confidence: 1,
+    min_support: 0,
+    min_contrast: 0,
+  },
   more: DistanceSettings = DistanceSettings {
     focal_length: 100_000,
     baseline: 50_000,
@@ -177,6 +182,33 @@ test "a pixel that lacks support isn't a neighbor" {
   expect call.shifts.count(shift => shift != depth.unknown) == 7
 }
 
+fn contrast(pixel: Pixel) -> Int {
+  if pixel.at == (11, 2) { 7 } else if pixel.at.1 == 2 { 8 } else { 9 }
+}
+
+test "a pixel keeps its answers until more contrast is asked for than it has" {
+  var expected = Call {}, call = Call {}
+  expected.run()
+  call.settings.min_contrast = each(0, 7, 8, 9, 10, 255)
+  for pixel in pixels {
+    (x, y) = pixel.at
+    expect plain.contrast(left, x, y) == contrast(pixel)
+    if contrast(pixel) >= call.settings.min_contrast { continue }
+    at = y * 14 + x
+    (expected.shifts[at], expected.confidences[at], expected.distances[at]) = (depth.unknown, 0, 0)
+  }
+
+  expect call.measured() == expected.distances.map(distance => Int(distance))
+  call.run()
+  expect call.shifts == expected.shifts and call.confidences == expected.confidences
+}
+
+test "a pixel that lacks contrast isn't a neighbor" {
+  var call = Call {}
+  (call.settings.min_contrast, call.more.min_neighbors) = (9, 3)
+  expect call.measured() == distances_by(pixel => if pixel.at == (7, 3) { 2963 } else { 0 })
+}
+
 test "only a distance that's over the largest is far" {
   var call = Call {}
   call.more.max_distance = 2857
@@ -259,9 +291,13 @@ test "a number that's out of its range is refused" {
     == :bad_min_neighbors
   expect Call { more: DistanceSettings { ..good, shift_correction: outside.4 } }.refusal()
     == :bad_shift_correction
+
+  var call = Call {}
+  call.settings.min_contrast = each(-beyond, 255 + beyond)
+  expect call.refusal() == :bad_min_contrast
 }
 
-test "matching's refusals come first, and then those of measuring" {
+test "of several reasons for a refusal, the first is given" {
   reasons: List<Problem> = [
     :bad_size,
     :bad_shift_count,
@@ -275,12 +311,14 @@ test "matching's refusals come first, and then those of measuring" {
     :bad_max_distance,
     :bad_min_neighbors,
     :bad_shift_correction,
+    :bad_min_contrast,
   ]
 
   // The call has this reason and all of the later ones.
-  first = each(0..12)
+  first = each(0..13)
   var call = Call {}
-  call.more.shift_correction = 1025
+  call.settings.min_contrast = 256
+  if first <= 11 { call.more.shift_correction = 1025 }
   if first <= 10 { call.more.min_neighbors = 25 }
   if first <= 9 { call.more.max_distance = 65_535 }
   if first <= 8 { call.more.baseline = 0 }
@@ -304,6 +342,8 @@ test "the spare room in larger buffers is left alone" {
 test "a frame that's all border has no distances, and its numbers are still checked" {
   var call = Call { width: 4, workspace: [] }
   expect call.measured() == List.filled(24, 0) + List.filled(60, 7)
+  call.settings.min_contrast = 256
+  expect call.refusal() == :bad_min_contrast
   call.more.shift_correction = 1025
   expect call.refusal() == :bad_shift_correction
   call.more.baseline = 0

@@ -151,7 +151,25 @@ pub fn support(left: Picture, volume: Volume, x: Int, y: Int, shift: Int) -> Int
   }
 }
 
-pub data Rules { shift_count: Int, step: Int, jump: Int, min_confidence: Int, min_support: Int = 0 }
+// Returns the brightest less the darkest of the 15 pixels of a row that are centered on (x, y).
+pub fn contrast(left: Picture, x: Int, y: Int) -> Int {
+  var shades = List<Int>()
+  for u in x - 7..=x + 7 {
+    if 0 <= u < left.width { shades.push(left.at(u, y)) }
+  }
+
+  shades.sort()
+  shades[shades.size - 1] - shades[0]
+}
+
+pub data Rules {
+  shift_count: Int,
+  step: Int,
+  jump: Int,
+  min_confidence: Int,
+  min_support: Int = 0,
+  min_contrast: Int = 0,
+}
 
 // Returns what's reported for each pixel of the left picture, row by row.
 pub fn matches(left: Picture, right: Picture, rules: Rules) -> List<Match?> {
@@ -160,6 +178,7 @@ pub fn matches(left: Picture, right: Picture, rules: Rules) -> List<Match?> {
   List.filled_by(left.pixels.size, i => {
     (x, y) = (i % left.width, i / left.width)
     found = try reported(sums, x, y, rules.min_confidence)
+    if contrast(left, x, y) < rules.min_contrast { return none }
     if rules.min_support == 0 { return found }
     lead = try support(left, volume, x, y, found.shift)
     if lead >= rules.min_support { found } else { none }

@@ -6,7 +6,7 @@
 
 _Static_assert(depth_Problem_workspace_too_small == 7 && depth_Problem_bad_cameras == 8
   && depth_Problem_bad_max_distance == 9 && depth_Problem_bad_min_neighbors == 10
-  && depth_Problem_bad_shift_correction == 11, "refusals keep their numbers");
+  && depth_Problem_bad_shift_correction == 11 && depth_Problem_bad_min_contrast == 12, "refusals keep their numbers");
 
 typedef struct { uint16_t *shifts, *confidences; } Answer;
 
@@ -230,8 +230,11 @@ static void check_small_things(void) {
 static void check_chance_matches(void) {
   enum { WIDTH = 640, HEIGHT = 480, PIXELS = WIDTH * HEIGHT };
   Surface blank = {.width = 800, .height = HEIGHT, .finish = BLANK}, wall = {.width = 800, .height = HEIGHT, .shift = 7};
-  double with_8 = percent_known(match_scene((Scene){WIDTH, HEIGHT, &blank, 1, 4}, depth_default_settings(8)), PIXELS);
-  double with_4 = percent_known(match_scene((Scene){WIDTH, HEIGHT, &blank, 1, 4}, depth_default_settings(4)), PIXELS);
+  Scene noisy = {WIDTH, HEIGHT, &blank, 1, 4};
+  depth_Settings eight = depth_default_settings(8), four = depth_default_settings(4);
+  expect(percent_known(match_scene(noisy, four), PIXELS) == 0, "noise has too little contrast to win");
+  eight.min_contrast = four.min_contrast = 0;
+  double with_8 = percent_known(match_scene(noisy, eight), PIXELS), with_4 = percent_known(match_scene(noisy, four), PIXELS);
   expect(0.3 < with_8 && with_8 < 0.5 && 6 < with_4 && with_4 < 7, "noise wins more often among fewer shifts");
 
   // Glare covers all of the left image, and part of the right.
@@ -285,7 +288,7 @@ static void check_fingerprint(void) {
   }
   for (int i = 0; i < WIDTH * HEIGHT; i++) right[i] = left[(i + (i % WIDTH < 20 ? 66 : 15 + i / WIDTH / 4)) % (WIDTH * HEIGHT)];
 
-  depth_Settings settings = {70, 12, 60, 1, 0};
+  depth_Settings settings = {70, 12, 60, 1, 0, 0};
   Answer answer = match(WIDTH, HEIGHT, left, right, settings);
   expect(fingerprint(answer, WIDTH * HEIGHT) == 215382555, "the vector code gives the plain matcher's answers");
 

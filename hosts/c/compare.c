@@ -50,7 +50,10 @@ static depth_Settings any_settings(int shift_count) {
   int jump = below(2) ? below(64) : ONE_OF(0, 60, 63);
   int step = below(2) ? below(jump + 1) : ONE_OF(0, jump);
   int min_support = below(3) ? ONE_OF(0, 1, 40) : below(601);
-  return (depth_Settings){shift_count, step, jump, ONE_OF(1, 1, 20, 130), min_support};
+
+  // Fifteen random dots nearly always have a high contrast, so it takes a high minimum to divide them.
+  int min_contrast = below(3) ? ONE_OF(0, 9) : ONE_OF(255, 200 + below(56));
+  return (depth_Settings){shift_count, step, jump, ONE_OF(1, 1, 20, 130), min_support, min_contrast};
 }
 
 static depth_DistanceSettings any_distance_settings(void) {
@@ -63,9 +66,8 @@ static depth_DistanceSettings any_distance_settings(void) {
 static long frame_count, pixel_count, known_count, measured_count;
 
 // Measures a frame, given the shifts and confidences that it has to get.
-static void compare_measuring(depth_Frame frame, depth_Settings settings, size_t room, const uint16_t *plain_shifts,
-    const uint16_t *plain_confidences) {
-  depth_DistanceSettings more = any_distance_settings();
+static void compare_measuring(depth_Frame frame, depth_Settings settings, depth_DistanceSettings more, size_t room,
+    const uint16_t *plain_shifts, const uint16_t *plain_confidences) {
   size_t pixels = (size_t)(frame.width * frame.height);
   depth_MutableU16Slice shifts = {allocate(2 * pixels), pixels}, confidences = {allocate(2 * pixels), pixels};
   depth_MutableU16Slice distances = {allocate(2 * pixels), pixels};
@@ -85,7 +87,7 @@ static void compare_measuring(depth_Frame frame, depth_Settings settings, size_t
   }
 }
 
-static void compare(int width, int height, depth_Settings settings) {
+static void compare_with(int width, int height, depth_Settings settings, depth_DistanceSettings more) {
   depth_Frame frame = any_frame(width, height, (int)settings.shift_count);
   size_t pixels = (size_t)width * height;
   depth_MutableU16Slice shifts = {allocate(2 * pixels), pixels}, confidences = {allocate(2 * pixels), pixels};
@@ -106,9 +108,13 @@ static void compare(int width, int height, depth_Settings settings) {
       plain_shifts[i], plain_confidences[i]);
     exit(1);
   }
-  compare_measuring(frame, settings, size, plain_shifts, plain_confidences);
+  compare_measuring(frame, settings, more, size, plain_shifts, plain_confidences);
   frame_count++;
   pixel_count += pixels;
+}
+
+static void compare(int width, int height, depth_Settings settings) {
+  compare_with(width, height, settings, any_distance_settings());
 }
 
 int main(void) {
@@ -118,6 +124,7 @@ int main(void) {
     compare(width, 5 + width % 11, any_settings(ONE_OF(1, 2, 3, 15, 16, 17, 31, 32, 33, 63, 64, 65, 128, 65535)));
   }
   compare(640, 480, depth_default_settings(64));
+  compare_with(640, 480, depth_default_settings(64), depth_default_distance_settings(500000, 120000));
   compare(1100, 8, any_settings(65535));
   compare(65535, 6, any_settings(33));
   compare(12, 65535, any_settings(8));

@@ -55,7 +55,9 @@ static Outcome outcome(Area area, const Surface *surfaces, int surface_count, do
   return outcome_in(area, &scene, depth_default_settings(SHIFT_COUNT));
 }
 
-static Area area_of(Surface surface) { return (Area){surface.x, surface.y, surface.width, surface.height}; }
+static Area area_of(Surface surface) {
+  return (Area){surface.x, surface.y, (int)fmin(surface.width, WIDTH - surface.x), surface.height};
+}
 
 static Surface wall_at(double shift) { return (Surface){.width = 800, .height = HEIGHT, .shift = shift}; }
 
@@ -121,8 +123,8 @@ static Surface rope_of(int rows) { return (Surface){.y = 200, .width = 800, .hei
 static void check_ropes(void) {
   const int heights[] = {1, 2, 3, 4, 8};
   for (size_t i = 0; i < sizeof heights / sizeof *heights; i++) {
-    Outcome found = outcome((Area){0, 200, WIDTH, heights[i]}, (Surface[]){wall_at(7), rope_of(heights[i])}, 2, 4);
-    expect(found.shifted == 0, "a plain rope gets no shift");
+    Surface rope = rope_of(heights[i]);
+    expect(outcome(area_of(rope), (Surface[]){wall_at(7), rope}, 2, 4).shifted == 0, "a plain rope gets no shift");
   }
 }
 
@@ -151,6 +153,51 @@ static void check_any_plain_things(void) {
   expect(misread == 0, "no plain thing gets a shift");
 }
 
+// This is README.md's table of how to set min_contrast.
+static void check_contrast_for_noise(void) {
+  struct { int noise, min_contrast, rope, wall; } table[] = {
+    {4, 9, 0, 97}, {8, 9, 80, 95}, {8, 17, 0, 95}, {16, 9, 52, 72}, {16, 33, 0, 71},
+  };
+  for (size_t i = 0; i < sizeof table / sizeof *table; i++) {
+    depth_Settings settings = depth_default_settings(SHIFT_COUNT);
+    settings.min_contrast = table[i].min_contrast;
+    Surface aisle[] = {wall_at(7), rope_of(2)}, wall = wall_at(7.3);
+    Scene scene = captured(aisle, 2, table[i].noise);
+    expect(lround(outcome_in(area_of(aisle[1]), &scene, settings).wrong) == table[i].rope, "noise hides a rope as README.md says");
+    scene = captured(&wall, 1, table[i].noise);
+    expect(lround(outcome_in(WHOLE_FRAME, &scene, settings).right) == table[i].wall, "contrast costs what README.md says");
+  }
+}
+
+// Mixes a quarter of the row above and of the row below into each row, as a soft lens would.
+static void blur(uint8_t *pixels) {
+  static uint8_t sharp[PIXELS];
+  memcpy(sharp, pixels, PIXELS);
+  for (int i = WIDTH; i < PIXELS - WIDTH; i++) pixels[i] = (sharp[i - WIDTH] + 2 * sharp[i] + sharp[i + WIDTH] + 2) / 4;
+}
+
+static long wrong_on_thing(Surface thing) { return lround(outcome(area_of(thing), (Surface[]){wall_at(7), thing}, 2, 4).wrong); }
+
+// This is README.md's list of what gets past min_contrast.
+static void check_what_has_contrast(void) {
+  Surface aisle[] = {wall_at(7), rope_of(2)};
+  Scene scene = captured(aisle, 2, 4);
+  blur(left);
+  blur(right);
+  expect(lround(outcome_in(area_of(aisle[1]), &scene, depth_default_settings(SHIFT_COUNT)).wrong) == 93, "a blurred rope gets through");
+
+  // Each row of this rope starts five columns after the one above.
+  Surface steps[101] = {wall_at(7)};
+  for (int i = 1; i <= 100; i++) steps[i] = (Surface){60 + 5 * i, 200 + i, 10, 1, .shift = 40, .finish = BLANK};
+  double sloping = outcome(WHOLE_FRAME, steps, 101, 4).wrong * PIXELS / (100 * 10);
+  expect(lround(sloping) == 57, "a sloping rope gets through");
+
+  Surface textured = rope_of(2);
+  textured.finish = TEXTURED;
+  expect(wrong_on_thing(textured) == 41, "a textured rope gets through");
+  expect(wrong_on_thing((Surface){300, 0, 2, HEIGHT, .shift = 40, .finish = BLANK}) == 42, "an upright rope gets through");
+}
+
 // Making everything unknown would pass the other tests.
 static void check_ordinary_surfaces(void) {
   Surface floor = {.width = 800, .height = HEIGHT, .shift = 5, .slope = 0.1};
@@ -170,6 +217,8 @@ int main(void) {
   check_ropes();
   check_plain_box();
   check_any_plain_things();
+  check_contrast_for_noise();
+  check_what_has_contrast();
   check_ordinary_surfaces();
   return failures > 0;
 }

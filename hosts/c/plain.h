@@ -132,6 +132,18 @@ static int support(depth_Image left, Volume costs, int x, int y, int shift) {
   return smaller(rival - local_cost(costs, x, y, shift), pair_lead(costs, x, y, shift));
 }
 
+// The brightest less the darkest of the 15 left pixels of a row that are centered on (x, y).
+static int contrast(const depth_Frame *frame, int x, int y) {
+  int darkest = 255, brightest = 0;
+  for (int u = x - 7; u <= x + 7; u++) {
+    if (u < 0 || u >= frame->width) continue;
+    int shade = frame->left.pixels.data[y * frame->left.stride + u];
+    if (shade < darkest) darkest = shade;
+    if (shade > brightest) brightest = shade;
+  }
+  return brightest - darkest;
+}
+
 static Volume pattern_costs(const depth_Frame *frame, const depth_Settings *settings) {
   int width = (int)frame->width, height = (int)frame->height;
   Volume costs = new_volume(width, height, smaller((int)settings->shift_count, width));
@@ -160,6 +172,7 @@ static void plain_match(const depth_Frame *frame, const depth_Settings *settings
     Winner right = right_winner(totals, x - left.shift, y);
     int confidence = smaller(left.lead, right.lead);
     bool is_reported = left.shift == right.shift && confidence >= settings->min_confidence
+      && contrast(frame, x, y) >= settings->min_contrast
       && (settings->min_support == 0 || support(frame->left, costs, x, y, left.shift) >= settings->min_support);
     shifts[i] = is_reported ? left.shift : depth_unknown;
     confidences[i] = is_reported ? confidence : 0;
