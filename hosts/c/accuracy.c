@@ -26,7 +26,7 @@ static int by_size(const void *a, const void *b) {
 
 // The cameras see `drift` pixels more shift than there truly is, and the scene's shifts include it.
 static Survey survey_with(Scene scene, double drift, depth_Settings settings, depth_DistanceSettings more) {
-  static uint8_t left[PIXELS], right[PIXELS], workspace[20000000];
+  static uint8_t left[PIXELS], right[PIXELS], workspace[40000000];
   static uint16_t shifts[PIXELS], confidences[PIXELS], distances[PIXELS];
   static double errors[PIXELS], readings[PIXELS];
   capture(&scene, LEFT, left);
@@ -134,6 +134,34 @@ static void check_corrections(void) {
   expect(too_little.percent > 96.5 && too_little.median < 60 && too_little.most <= 160, "a positive one undoes too little");
 }
 
+typedef struct { int focal_length, baseline, shift_count; } Rig;
+static const Rig DEMO = {FOCAL_LENGTH, BASELINE, SHIFT_COUNT};
+
+typedef struct { bool is_trusted; long correction; } Calibration;
+
+// Follows README.md's steps for finding a correction, at a wall that's truly `distance` millimeters away.
+static Calibration calibrate(Rig rig, double distance, double drift) {
+  double scale = 16.0 * rig.focal_length * rig.baseline / 1e6;
+  Surface wall = wall_at(scale / 16 / distance + drift);
+  Survey found = survey_with((Scene){WIDTH, HEIGHT, &wall, 1, 4}, drift, depth_default_settings(rig.shift_count),
+    depth_default_distance_settings(rig.focal_length, rig.baseline));
+  if (found.measured == 0 || found.reading == depth_far_distance) return (Calibration){0};
+  return (Calibration){true, lround(scale * (1 / distance - 1 / found.reading))};
+}
+
+static bool is_at_most_one_off(Calibration found, double drift) { return labs(found.correction - lround(-16 * drift)) <= 1; }
+
+static void check_calibration(void) {
+  const double drifts[] = {2.5, 4, 6};
+  for (int i = 0; i < 3; i++) expect(!calibrate(DEMO, 1000, drifts[i]).is_trusted, "a wall at 1 m is turned down");
+
+  // These steps land on every sixteenth of a pixel.
+  for (double drift = -6; drift <= 6; drift += 3.0 / 16) {
+    Calibration found = calibrate(DEMO, 2000, drift);
+    expect(found.is_trusted && is_at_most_one_off(found, drift), "a wall at 2 m gives the correction");
+  }
+}
+
 // These are README.md's worked example, and the limits of what a correction can do.
 static void check_drift_figures(void) {
   Survey before = survey_drifted(7.3, 1, 0), exact = survey_drifted(7.3, 1, -16);
@@ -152,6 +180,7 @@ int main(void) {
   check_errors();
   check_neighbors();
   check_corrections();
+  check_calibration();
   check_drift_figures();
   return failures > 0;
 }
