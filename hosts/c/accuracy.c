@@ -162,6 +162,21 @@ static void check_calibration(void) {
   }
 }
 
+// Whatever the cameras, the shifts, the wall and the drift, the steps give the right correction or none.
+static void check_any_calibration(void) {
+  enum { TRIALS = 100 };
+  int trusted = 0, wrong = 0;
+  for (int i = 0; i < TRIALS; i++) {
+    Rig rig = {(int)drawn(i, 0, 200000, 1000000), (int)drawn(i, 1, 20000, 200000), 8 << i % 5};
+    double shift = drawn(i, 2, 0.03, i % 2 ? 1.2 : 0.5) * rig.shift_count, drift = drawn(i, 3, -8, 8);
+    Calibration found = calibrate(rig, 1e-6 * rig.focal_length * rig.baseline / shift, drift);
+    trusted += found.is_trusted;
+    wrong += found.is_trusted && !is_at_most_one_off(found, drift);
+  }
+  printf("Of %d calibrations, %d are trusted, and %d of those are wrong\n", TRIALS, trusted, wrong);
+  expect(wrong == 0 && trusted > TRIALS / 4, "a correction that's trusted is right");
+}
+
 // These are README.md's worked example, and the limits of what a correction can do.
 static void check_drift_figures(void) {
   Survey before = survey_drifted(7.3, 1, 0), exact = survey_drifted(7.3, 1, -16);
@@ -181,6 +196,7 @@ int main(void) {
   check_neighbors();
   check_corrections();
   check_calibration();
+  check_any_calibration();
   check_drift_figures();
   return failures > 0;
 }

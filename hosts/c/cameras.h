@@ -33,6 +33,9 @@ static inline double scatter(int x, int y, unsigned seed) {
   return ((n ^ n >> 16) & 0xffff) / 65535.0;
 }
 
+// A number from `low` to `high` for one of a test's cases.
+static inline double drawn(int trial, int part, double low, double high) { return low + (high - low) * scatter(trial, part, 26); }
+
 // Smooth blotches that are about `size` pixels across, from -0.5 to 0.5.
 static inline double blotches(double x, double y, int size, unsigned seed) {
   int column = (int)floor(x / size), row = (int)floor(y / size);

@@ -78,9 +78,6 @@ static void check_packs(void) {
   expect(few < 3, "a few packs in front of a wall don't read as 6 m");
 }
 
-// A number from `low` to `high` for one of a test's cases.
-static double drawn(int trial, int part, double low, double high) { return low + (high - low) * scatter(trial, part, 26); }
-
 // However a wall repeats, if its true shift is among those tried, it's right or unknown.
 static void check_any_repeats(void) {
   double worst = 0, worst_midway = 0;
