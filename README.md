@@ -77,15 +77,19 @@ These are the best times for hosts/c/bench.c's scene, on one core of a shared Xe
 ### Correcting for drift
 A knock can turn one camera a little, and then every shift in the frame is off by the same amount. `shift_correction` takes that out of the distances. It's negative for cameras that see too much shift, and so read things as too near, and positive for those that see too little. The shifts that you're given aren't corrected.
 
-To find it, face a flat, textured wall squarely, and measure it with a correction of 0. Take the median of the wall's distances, leaving out the unknown ones. If that's far, move closer. With both distances in millimeters, round this to the nearest whole number:
+To find it, let K be `16 * focal_length * baseline / 1,000,000`, and keep all distances in millimeters.
+1. Face a flat wall squarely, so that it fills the view. Its texture mustn't repeat, or have a grain.
+2. **Stand at least `K / (8 * shift_count)` from it, and at least `2 * sqrt(K)`.** The first keeps the wall in the lower half of the shifts, which leaves room for the drift. The second keeps a millimeter from mattering much.
+3. Measure it with a correction of 0. Of the pixels whose distance isn't unknown, take the median distance and the median shift.
+4. **Don't trust the reading** in any of these cases.
+   - Fewer than half of the frame's pixels got a distance. The wall may have drifted out of the shifts that are tried, and then those that are left are chance matches. Try another distance, or more light.
+   - The median shift is over `shift_count - 3`. Move farther away.
+   - The median shift is under 2, or the median distance is far. Move closer, or try more shifts if step 2 doesn't let you.
+5. Otherwise the correction is `K / true distance - K / median distance`, rounded to the nearest whole number.
 
-    16 * focal_length * baseline / 1,000,000 * (1 / true distance - 1 / distance read)
+With the cameras above and 64 shifts, K is 960,000, so the wall has to be at least 1,875 mm and 1,960 mm away. At 2,000 mm, the answer is at most one off for any drift of up to 6 pixels either way. Measure the true distance with care, since 4 mm there changes the answer by one.
 
-For example, with the cameras above, a wall that's truly 8,219 mm away reads as 7,273 mm.
-1. `16 * 500,000 * 120,000 / 1,000,000` is 960,000.
-2. The wall's fine shift should be `960,000 / 8,219`, which is 116.8.
-3. The cameras see `960,000 / 7,273`, which is 132.0.
-4. `116.8 - 132.0` is -15.2, so set `distance_settings.shift_correction = -15`. The wall then reads as 8,205 mm.
+For example, a wall that's truly 8,219 mm away reads as 7,273 mm, with a median shift of 8. Its fine shift should be `960,000 / 8,219`, which is 116.8, and the cameras see `960,000 / 7,273`, which is 132.0. The difference is -15.2, so set `distance_settings.shift_correction = -15`. The wall then reads as 8,205 mm.
 
 Fine shifts are whole sixteenths, so the answer can be one off. These simulated cameras had drifted by exactly a pixel, which is -16. The median error is 57 mm with either value, and 946 mm with none.
 
@@ -250,6 +254,6 @@ That the workspace and the outputs don't overlap each other or an image. The hea
 - **That threads can call it at the same time,** each with its own buffers (hosts/c/sharing.c).
 - **How often the shifts are the real ones.** hosts/c/check.c uses the default settings on simulated scenes. It finds over 98% of a scene of upright things and 88% of a steep floor. It also has the [table of noisy images](#support), and a case of each [wrong shift](#where-a-shift-can-be-wrong) above.
 - **How much of a repeating texture or a rope is unknown.** hosts/c/hazards.c has the figures for [repeats](#repeating-textures) and for [contrast](#contrast).
-- **How near the distances are to the real ones.** hosts/c/accuracy.c has both tables of [measured figures](#how-accurate-they-are), and the figures for [drifted cameras](#correcting-for-drift).
+- **How near the distances are to the real ones.** hosts/c/accuracy.c has both tables of [measured figures](#how-accurate-they-are), and the figures for [drifted cameras](#correcting-for-drift). It follows the steps for drift with 100 random cameras, walls and numbers of shifts.
 
 No real camera's images have been tried, so check the default settings against yours.

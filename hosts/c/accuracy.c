@@ -18,6 +18,7 @@ typedef struct {
   double percent;         // The share of the frame that's measured.
   double median, most;    // The errors in millimeters that half and 95% of the measured pixels are within.
   double reading;         // The median of their distances.
+  double shift;           // The median of their shifts.
 } Survey;
 
 static int by_size(const void *a, const void *b) {
@@ -28,7 +29,7 @@ static int by_size(const void *a, const void *b) {
 static Survey survey_with(Scene scene, double drift, depth_Settings settings, depth_DistanceSettings more) {
   static uint8_t left[PIXELS], right[PIXELS], workspace[40000000];
   static uint16_t shifts[PIXELS], confidences[PIXELS], distances[PIXELS];
-  static double errors[PIXELS], readings[PIXELS];
+  static double errors[PIXELS], readings[PIXELS], whole_shifts[PIXELS];
   capture(&scene, LEFT, left);
   capture(&scene, RIGHT, right);
   depth_Frame frame = {WIDTH, HEIGHT, {{left, PIXELS}, WIDTH}, {{right, PIXELS}, WIDTH}};
@@ -43,16 +44,19 @@ static Survey survey_with(Scene scene, double drift, depth_Settings settings, de
     double truth = shift_at(surface_at(&scene, LEFT, i % WIDTH, i / WIDTH), i / WIDTH);
     found.wrong += fabs(shifts[i] - truth) > 1;
     readings[found.measured] = distances[i];
+    whole_shifts[found.measured] = shifts[i];
     errors[found.measured++] = fabs(distances[i] - millimeters(truth - drift));
   }
   if (found.measured == 0) return found;
 
   qsort(errors, (size_t)found.measured, sizeof *errors, by_size);
   qsort(readings, (size_t)found.measured, sizeof *readings, by_size);
+  qsort(whole_shifts, (size_t)found.measured, sizeof *whole_shifts, by_size);
   found.percent = 100.0 * found.measured / PIXELS;
   found.median = errors[found.measured / 2];
   found.most = errors[found.measured * 95 / 100];
   found.reading = readings[found.measured / 2];
+  found.shift = whole_shifts[found.measured / 2];
   return found;
 }
 
@@ -139,21 +143,33 @@ static const Rig DEMO = {FOCAL_LENGTH, BASELINE, SHIFT_COUNT};
 
 typedef struct { bool is_trusted; long correction; } Calibration;
 
-// Follows README.md's steps for finding a correction, at a wall that's truly `distance` millimeters away.
-static Calibration calibrate(Rig rig, double distance, double drift) {
-  double scale = 16.0 * rig.focal_length * rig.baseline / 1e6;
+static double scale_of(Rig rig) { return 16.0 * rig.focal_length * rig.baseline / 1e6; }
+
+// Follows README.md's steps for finding a correction, at a wall that's truly `distance` millimeters away,
+// even if that's too near.
+static Calibration calibrate_anywhere(Rig rig, double distance, double drift) {
+  double scale = scale_of(rig);
   Surface wall = wall_at(scale / 16 / distance + drift);
   Survey found = survey_with((Scene){WIDTH, HEIGHT, &wall, 1, 4}, drift, depth_default_settings(rig.shift_count),
     depth_default_distance_settings(rig.focal_length, rig.baseline));
-  if (found.measured == 0 || found.reading == depth_far_distance) return (Calibration){0};
+  bool is_near_an_end = found.shift < 2 || found.shift > rig.shift_count - 3;
+  if (found.percent < 50 || is_near_an_end || found.reading == depth_far_distance) return (Calibration){0};
   return (Calibration){true, lround(scale * (1 / distance - 1 / found.reading))};
+}
+
+static Calibration calibrate(Rig rig, double distance, double drift) {
+  double nearest = fmax(scale_of(rig) / (8 * rig.shift_count), 2 * sqrt(scale_of(rig)));
+  return distance < nearest ? (Calibration){0} : calibrate_anywhere(rig, distance, drift);
 }
 
 static bool is_at_most_one_off(Calibration found, double drift) { return labs(found.correction - lround(-16 * drift)) <= 1; }
 
 static void check_calibration(void) {
   const double drifts[] = {2.5, 4, 6};
-  for (int i = 0; i < 3; i++) expect(!calibrate(DEMO, 1000, drifts[i]).is_trusted, "a wall at 1 m is turned down");
+  for (int i = 0; i < 3; i++) {
+    expect(!calibrate(DEMO, 1000, drifts[i]).is_trusted, "a wall at 1 m is turned down");
+    expect(!calibrate_anywhere(DEMO, 1000, drifts[i]).is_trusted, "its reading alone shows that it can't be trusted");
+  }
 
   // These steps land on every sixteenth of a pixel.
   for (double drift = -6; drift <= 6; drift += 3.0 / 16) {
@@ -180,9 +196,9 @@ static void check_any_calibration(void) {
 // These are README.md's worked example, and the limits of what a correction can do.
 static void check_drift_figures(void) {
   Survey before = survey_drifted(7.3, 1, 0), exact = survey_drifted(7.3, 1, -16);
-  int correction = (int)lround(16.0 * FOCAL_LENGTH * BASELINE / 1e6 * (1.0 / 8219 - 1 / before.reading));
+  int correction = (int)calibrate(DEMO, millimeters(7.3), 1).correction;
   Survey after = survey_drifted(7.3, 1, correction);
-  expect(correction == -15 && after.reading == 8205, "README.md's formula finds the correction");
+  expect(before.shift == 8 && correction == -15 && after.reading == 8205, "README.md's formula finds the correction");
   expect(lround(before.median) == 946 && lround(after.median) == 57 && lround(exact.median) == 57, "it helps as much as README.md says");
 
   expect(survey_drifted(60.3, 6, -96).percent < 0.05, "a wall that has drifted past the largest shift is unknown");
