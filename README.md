@@ -1,5 +1,5 @@
 # Depth from two cameras
-A library for C that matches aligned left and right grayscale images, and writes each left pixel's shift, confidence and [distance in millimeters](#distances) into your buffers. It allocates nothing, starts no threads and keeps nothing between calls.
+A library for C that matches [aligned](#aligning-the-rows) left and right grayscale images, and writes each left pixel's shift, confidence and [distance in millimeters](#distances) into your buffers. It allocates nothing, starts no threads and keeps nothing between calls.
 
 Most hidden and ambiguous pixels are marked unknown, but [some get a confident wrong shift](#where-a-shift-can-be-wrong), and **that can be nearly all of a surface.** A [repeating texture](#repeating-textures) reads as farther than it is when it's too near for the shifts that are tried, or at the image's left edge, and [some ropes](#what-still-gets-through) read as the wall behind them.
 
@@ -78,7 +78,7 @@ These are the best times for hosts/c/bench.c's scene, on one core of a shared Xe
 A knock can turn one camera a little, and then every shift in the frame is off by the same amount. `shift_correction` takes that out of the distances. It's negative for cameras that see too much shift, and so read things as too near, and positive for those that see too little. The shifts that you're given aren't corrected.
 
 To find it, let K be `16 * focal_length * baseline / 1,000,000`, and keep all distances in millimeters.
-1. Face a flat wall squarely, so that it fills the view. Its texture mustn't repeat, or have a grain.
+1. Face a flat wall squarely, so that it fills the view. Its texture mustn't repeat, or have [a grain](#aligning-the-rows).
 2. **Stand at least `K / (8 * shift_count)` from it, and at least `2 * sqrt(K)`.** The first keeps the wall in the lower half of the shifts, which leaves room for the drift. The second keeps a millimeter from mattering much.
 3. Measure it with a correction of 0. Of the pixels whose distance isn't unknown, take the median distance and the median shift.
 4. **Don't trust the reading** in any of these cases.
@@ -96,6 +96,21 @@ Fine shifts are whole sixteenths, so the answer can be one off. These simulated 
 **A correction doesn't change which shifts are tried, so it can't bring back what has drifted out of their range.** With the cameras above, 64 shifts and the default `max_distance`:
 - Cameras that see too much shift lose the nearest things. With 6 pixels too much, a wall at 1.0 m is unknown.
 - Those that see too little lose the farthest. A positive correction gives a shift of 0 a distance, nothing reads as farther than that, and so from 48 up nothing is far. With 4 pixels too little and a correction of 64, a wall at 17 m reads as 15 m, and one at 30 m is unknown.
+
+### Aligning the rows
+**Each point has to be on the same row in both images, to within a twentieth of a row, all over the frame.** A slanted grain that's moved down looks just like one that's moved sideways, so the images can't show a tilt. If a grain rises one row in n columns, its shift is wrong by n times the tilt. It reads as too far or too near, by which way each leans, and as confidently as ever.
+
+These are the median distances of two walls at 8,219 mm, with a noise of 4, and the shares of the frame that get one.
+
+| The right image is low by | A straight grain that rises one row in four columns | An ordinary texture |
+|-|-|-|
+| Nothing | 8,276 mm, 41% | 8,276 mm, 97% |
+| A twentieth of a row | 8,421 mm, 48% | 8,276 mm, 97% |
+| A tenth | 8,727 mm, 48% | 8,276 mm, 97% |
+| Half a row | 11,429 mm, 42% | 8,205 mm, 90% |
+| A whole row | 18,462 mm, 41% | 8,276 mm, 24% |
+
+**The steps for drift neither find a tilt nor correct it.** An ordinary wall still reads correctly, and a correction that suited one grain would be wrong for everything else. So after a knock, calibrate the cameras again, with a target such as a checkerboard, and align the images before you pass them in.
 
 ### How accurate they are
 These figures are for simulated 640 by 480 frames, with 64 shifts, the cameras above and the default settings. Each cell has the share of the frame that gets a distance, the median error, and the error that 95% are within. The noise is the most gray levels that the sensor adds or takes.
@@ -254,6 +269,6 @@ That the workspace and the outputs don't overlap each other or an image. The hea
 - **That threads can call it at the same time,** each with its own buffers (hosts/c/sharing.c).
 - **How often the shifts are the real ones.** hosts/c/check.c uses the default settings on simulated scenes. It finds over 98% of a scene of upright things and 88% of a steep floor. It also has the [table of noisy images](#support), and a case of each [wrong shift](#where-a-shift-can-be-wrong) above.
 - **How much of a repeating texture or a rope is unknown.** hosts/c/hazards.c has the figures for [repeats](#repeating-textures) and for [contrast](#contrast).
-- **How near the distances are to the real ones.** hosts/c/accuracy.c has both tables of [measured figures](#how-accurate-they-are), and the figures for [drifted cameras](#correcting-for-drift). It follows the steps for drift with 100 random cameras, walls and numbers of shifts.
+- **How near the distances are to the real ones.** hosts/c/accuracy.c has both tables of [measured figures](#how-accurate-they-are), and the figures for [drifted](#correcting-for-drift) and [tilted](#aligning-the-rows) cameras. It follows the steps for drift with 100 random cameras, walls and numbers of shifts.
 
 No real camera's images have been tried, so check the default settings against yours.

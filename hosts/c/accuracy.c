@@ -206,6 +206,30 @@ static void check_drift_figures(void) {
   expect(survey_drifted(2, -4, 64).percent < 0.05, "one that has drifted well below it is unknown");
 }
 
+static Survey survey_tilted(Surface surface, double tilt) {
+  surface.tilt = tilt;
+  return survey(surface, 4);
+}
+
+// This is README.md's table of rows that aren't aligned.
+static void check_tilt(void) {
+  Surface grained = {.width = 800, .height = HEIGHT, .shift = 7.3, .finish = GRAINED, .run = 4};
+  struct { double tilt; struct { int reading, percent; } grained, ordinary; } table[] = {
+    {0, {8276, 41}, {8276, 97}},
+    {0.05, {8421, 48}, {8276, 97}},
+    {0.1, {8727, 48}, {8276, 97}},
+    {0.5, {11429, 42}, {8205, 90}},
+    {1, {18462, 41}, {8276, 24}},
+  };
+  for (size_t i = 0; i < sizeof table / sizeof *table; i++) {
+    Survey of_grain = survey_tilted(grained, table[i].tilt), of_wall = survey_tilted(wall_at(7.3), table[i].tilt);
+    expect(of_grain.reading == table[i].grained.reading && lround(of_grain.percent) == table[i].grained.percent,
+      "a tilt moves a grained wall as README.md says");
+    expect(of_wall.reading == table[i].ordinary.reading && lround(of_wall.percent) == table[i].ordinary.percent,
+      "it doesn't move an ordinary one");
+  }
+}
+
 int main(void) {
   check_requirements();
   check_errors();
@@ -214,5 +238,6 @@ int main(void) {
   check_calibration();
   check_any_calibration();
   check_drift_figures();
+  check_tilt();
   return failures > 0;
 }

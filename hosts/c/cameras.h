@@ -6,7 +6,7 @@
 #include <stdbool.h>
 #include <stdint.h>
 
-typedef enum { TEXTURED, BLANK, STRIPED, SPECKLED } Finish;
+typedef enum { TEXTURED, BLANK, STRIPED, SPECKLED, GRAINED } Finish;
 
 // A flat rectangle, placed as the left camera sees it. Its shift grows by `slope` with each row, as
 // a floor's does.
@@ -15,6 +15,8 @@ typedef struct {
   double shift, slope;
   Finish finish;
   double period;  // The pixels from one stripe to the next. A texture that has one repeats.
+  double run;     // The columns in which a grain rises by one row.
+  double tilt;    // The rows by which the right camera sees its texture too low.
 } Surface;
 
 typedef struct {
@@ -71,8 +73,13 @@ static inline double brightness(const Scene *scene, Camera camera, int x, int y)
 
   unsigned seed = (unsigned)(surface - scene->surfaces);
   if (surface->period > 0) across = fmod(across, surface->period);
-  if (surface->finish == SPECKLED) return 128 + 140 * blotches(across, y, 1, seed);
-  return 128 + 70 * (blotches(across, y, 2, seed) + blotches(across, y, 5, seed) + blotches(across, y, 13, seed));
+  double down = y - (camera == RIGHT ? surface->tilt : 0);
+  if (surface->finish == SPECKLED) return 128 + 140 * blotches(across, down, 1, seed);
+  if (surface->finish == GRAINED) {
+    down += across / surface->run;
+    across = 0;
+  }
+  return 128 + 70 * (blotches(across, down, 2, seed) + blotches(across, down, 5, seed) + blotches(across, down, 13, seed));
 }
 
 // Fills width * height pixels. The right camera is a little darker, as real pairs are never alike.
