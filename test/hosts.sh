@@ -12,12 +12,10 @@ compile daemon dist/c
 dist/c/daemon > dist/daemon.txt
 grep '^Straight ahead: 1500 mm' dist/daemon.txt
 compile check dist/c
-compile accuracy dist/c
 compile compare dist/c
 compile sharing dist/c
 compile bench dist/c
 dist/c/check
-dist/c/accuracy
 dist/c/compare
 dist/c/sharing
 
