@@ -50,14 +50,14 @@ int main(void) {
 - An undersized workspace is refused with `depth_Problem_workspace_too_small`, and `result.failed.workspace_too_small` has the bytes needed. For a camera's frame, that's about one for each pixel and shift. Exactly, it's `(r + min(r, 5) + 1)*c*n + 3*(c + r)*(n + 32) + 14*c + 24*n + 32`, where c and r are the width and height less 4, and n is the smaller of c and the number of shifts, rounded up to a multiple of 32. It's 0 if c or r is under 1.
 - The workspace and the outputs mustn't overlap each other or an image. That's checked on every call, and aborts the process.
 
-These are the best times for hosts/c/bench.c's scene, on one core of a shared Xeon. **When that machine was busy, a frame took up to twice as long,** and 30 frames a second allow 33 ms, so time it on yours.
+These are the best times for hosts/c/bench.c's scene, on one core of a shared EPYC. **On a busy machine, a frame has taken up to twice as long,** and 30 frames a second allow 33 ms, so time it on yours.
 
 | Frame | Workspace | Call | With AVX-512 | With AVX2 only | Those two with `min_support` 0 |
 |-|-|-|-|-|-|
-| 640 by 480, 64 shifts | 20 MB | Match | 23 ms | 27 ms | 19 and 22 ms |
-| | | Measure | 25 ms | 30 ms | 23 and 26 ms |
-| 1280 by 720, 128 shifts | 119 MB | Match | 113 ms | 143 ms | 94 and 111 ms |
-| | | Measure | 121 ms | 151 ms | 112 and 131 ms |
+| 640 by 480, 64 shifts | 20 MB | Match | 22 ms | 24 ms | 19 and 20 ms |
+| | | Measure | 24 ms | 27 ms | 22 and 24 ms |
+| 1280 by 720, 128 shifts | 119 MB | Match | 104 ms | 125 ms | 81 and 93 ms |
+| | | Measure | 111 ms | 133 ms | 98 and 108 ms |
 
 ## Distances
 | Setting | Range | Default | Refused as |
