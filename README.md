@@ -181,7 +181,7 @@ So a blank patch is unknown, but for the seven pixels at each end of its rows, w
 **Contrast doesn't tell whose it is, so a thin thing can still read as the wall behind it.** These are shares of that rope, with a noise of 4 and the default settings.
 - A lens that blurs the wall's texture into the rope's rows: 93%, if each row is a quarter the one above and a quarter the one below.
 - A rope that slopes, so that the wall is within seven pixels along the row: 57%, if it drops one row in five columns.
-- An upright rope, 2 pixels wide: 42%. The same goes for the ends of a level one.
+- An upright rope, 2 pixels wide: 42%. The last seven pixels at each end of a level one can get through too.
 - A rope with a texture of its own: 41%.
 
 ## Where a shift can be wrong

@@ -234,6 +234,7 @@ inline fn local_lead(grid: Grid, x: Position, winner: u16, sums: [u8]) -> Int {
       }
     }
 
+    // Shift 0 has none below it, so its `lower` is from another column, and isn't used.
     at = block * block_size
     for k in 0..block_size {
       (shift, lower) = (u16(at) + u16(k), local_cost(grid, x, at + k - 1, sums))
