@@ -3,7 +3,7 @@
 #include "depth.h"
 #include "testing.h"
 
-enum { WIDTH = 640, HEIGHT = 480, PIXELS = WIDTH * HEIGHT, SHIFT_COUNT = 64, FOCAL_LENGTH = 500000, BASELINE = 120000 };
+enum { WIDTH = 640, HEIGHT = 480, PIXELS = WIDTH * HEIGHT, SHIFT_COUNT = 64 };
 
 static const Surface FLOOR = {.width = 800, .height = HEIGHT, .shift = 5, .slope = 0.1};
 static const Surface STRIPES = {.width = 800, .height = HEIGHT, .shift = 30.6, .finish = STRIPED, .period = 9.4};

@@ -36,7 +36,7 @@ int main(int argc, char **argv) {
   depth_MutableBytes workspace = {allocate((size_t)size.ok), (size_t)size.ok};
   depth_MutableU16Slice shifts = {allocate(2 * pixels), pixels}, confidences = {allocate(2 * pixels), pixels};
   depth_MutableU16Slice distances = {allocate(2 * pixels), pixels};
-  depth_DistanceSettings more = depth_default_distance_settings(500000, 120000);
+  depth_DistanceSettings more = depth_default_distance_settings(FOCAL_LENGTH, BASELINE);
   Surface floor = {.width = 2 * width, .height = height, .slope = (settings.shift_count - 1.0) / height};
   Scene scene = {width, height, &floor, 1, .noise = 4};
   capture(&scene, LEFT, left);

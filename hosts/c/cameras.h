@@ -6,6 +6,11 @@
 #include <stdbool.h>
 #include <stdint.h>
 
+enum {
+  FOCAL_LENGTH = 500000,  // In thousandths of a pixel.
+  BASELINE = 120000,      // The micrometers between the cameras.
+};
+
 typedef enum { TEXTURED, BLANK, STRIPED, SPECKLED, GRAINED } Finish;
 
 // A flat rectangle, placed as the left camera sees it. Its shift grows by `slope` with each row, as

@@ -1,5 +1,6 @@
 // Compares the built library with the plain matcher, pixel for pixel, on generated frames. Stet's own
 // tests run vector code a lane at a time, so they can't show what the real instructions do.
+#include "cameras.h"
 #include "depth.h"
 #include "plain.h"
 #include "testing.h"
@@ -124,7 +125,7 @@ int main(void) {
     compare(width, 5 + width % 11, any_settings(ONE_OF(1, 2, 3, 15, 16, 17, 31, 32, 33, 63, 64, 65, 128, 65535)));
   }
   compare(640, 480, depth_default_settings(64));
-  compare_with(640, 480, depth_default_settings(64), depth_default_distance_settings(500000, 120000));
+  compare_with(640, 480, depth_default_settings(64), depth_default_distance_settings(FOCAL_LENGTH, BASELINE));
   compare(1100, 8, any_settings(65535));
   compare(65535, 6, any_settings(33));
   compare(12, 65535, any_settings(8));

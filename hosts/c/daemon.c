@@ -7,9 +7,6 @@
 
 enum { WIDTH = 640, HEIGHT = 480, PIXELS = WIDTH * HEIGHT, SHIFT_COUNT = 64 };
 
-static const int FOCAL_LENGTH = 500000;  // In thousandths of a pixel.
-static const int BASELINE = 120000;      // The micrometers between the cameras.
-
 static const Surface aisle[] = {
   {.x = 0, .y = 0, .width = 800, .height = 480, .shift = 7},                      // The far wall.
   {.x = 0, .y = 260, .width = 800, .height = 220, .shift = 7, .slope = 0.2},      // The floor.

@@ -24,7 +24,7 @@ static Outcome outcome_in(Area area, const Scene *scene, depth_Settings settings
   static uint8_t workspace[20000000];
   static uint16_t shifts[PIXELS], confidences[PIXELS], distances[PIXELS];
   depth_Frame frame = {WIDTH, HEIGHT, {{left, PIXELS}, WIDTH}, {{right, PIXELS}, WIDTH}};
-  depth_DistanceSettings more = depth_default_distance_settings(500000, 120000);
+  depth_DistanceSettings more = depth_default_distance_settings(FOCAL_LENGTH, BASELINE);
   depth_NothingOrProblem result = depth_measure_frame(&frame, &settings, &more, (depth_MutableBytes){workspace, sizeof workspace},
     (depth_MutableU16Slice){shifts, PIXELS}, (depth_MutableU16Slice){confidences, PIXELS}, (depth_MutableU16Slice){distances, PIXELS});
   expect(result.kind == depth_NothingOrProblem_ok, "a valid frame is measured");

@@ -32,7 +32,7 @@ static bool is_accepted(Job job, Call call) {
   void **at = call.buffers;
   depth_Frame frame = {WIDTH, HEIGHT, {{at[LEFT_IMAGE], PIXELS}, WIDTH}, {{at[RIGHT_IMAGE], PIXELS}, WIDTH}};
   depth_Settings settings = depth_default_settings(SHIFT_COUNT);
-  depth_DistanceSettings more = depth_default_distance_settings(500000, 120000);
+  depth_DistanceSettings more = depth_default_distance_settings(FOCAL_LENGTH, BASELINE);
   depth_MutableBytes workspace = {at[WORKSPACE], workspace_size()};
   depth_MutableU16Slice shifts = {at[SHIFTS], PIXELS}, confidences = {at[CONFIDENCES], PIXELS}, distances = {at[DISTANCES], PIXELS};
   depth_NothingOrProblem result = job == MATCH
