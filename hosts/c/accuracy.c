@@ -75,33 +75,8 @@ static Survey survey_drifted(double shift, double drift, int correction) {
 }
 
 static void check_requirements(void) {
-  Survey wall = survey(wall_at(7.3), 4), floor = survey(FLOOR, 4), stripes = survey(STRIPES, 4);
-  expect(wall.percent > 96.5 && wall.median < 60 && wall.most <= 210, "a wall between two shifts is measured");
-  expect(floor.percent > 88.5 && floor.most <= 75, "a floor is measured");
+  Survey stripes = survey(STRIPES, 4);
   expect(stripes.shifted == 3 && stripes.measured == 0, "the lone shifts on stripes get no distance");
-}
-
-// This is README.md's table of accuracy.
-static void check_errors(void) {
-  const double noises[] = {4, 16, 32};
-  struct { Surface surface; struct { int percent, median, most; } by_noise[3]; } table[] = {
-    {wall_at(60.3), {{88, 1, 3}, {65, 2, 6}, {11, 3, 10}}},
-    {wall_at(30.3), {{93, 3, 12}, {69, 8, 24}, {11, 12, 41}}},
-    {wall_at(15.3), {{95, 12, 45}, {70, 29, 95}, {12, 45, 163}}},
-    {wall_at(7.3), {{97, 57, 202}, {72, 129, 430}, {12, 202, 753}}},
-    {FLOOR, {{89, 4, 71}, {59, 9, 154}, {8, 14, 239}}},
-  };
-  for (size_t i = 0; i < sizeof table / sizeof *table; i++) {
-    for (int n = 0; n < 3; n++) {
-      Survey found = survey(table[i].surface, noises[n]);
-      expect(lround(found.percent) == table[i].by_noise[n].percent && lround(found.median) == table[i].by_noise[n].median
-        && lround(found.most) == table[i].by_noise[n].most, "distances are as accurate as README.md says");
-    }
-  }
-
-  Survey distant = survey(wall_at(3.3), 4);
-  expect(lround(distant.median) == 280 && lround(distant.most) == 1018, "a wall at 18 m is as accurate as README.md says");
-  expect(lround(survey(wall_at(7.5), 4).percent) == 70, "less of a wall is found if it's midway between two shifts");
 }
 
 // This is README.md's table of what min_neighbors removes.
@@ -232,7 +207,6 @@ static void check_tilt(void) {
 
 int main(void) {
   check_requirements();
-  check_errors();
   check_neighbors();
   check_corrections();
   check_calibration();

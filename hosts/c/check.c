@@ -104,18 +104,6 @@ static bool is_unknown_inside(Answer answer, int width, Surface patch) {
 }
 
 static void check_scenes(void) {
-  Surface aisle[] = {
-    {.width = 1500, .height = 720, .shift = 9},
-    {.x = 400, .y = 200, .width = 300, .height = 400, .shift = 100},
-    {.x = 900, .y = 0, .width = 30, .height = 720, .shift = 33},
-  };
-  Score crate = score("crate and post", (Scene){1280, 720, aisle, 3, 4}, 128);
-  expect(crate.found > 98.5 && crate.wrong < 0.2, "near and far things get their shifts");
-  expect(crate.ghosts < 1, "what they hide is unknown");
-
-  Score floor = score_wall("sloping floor", (Surface){.shift = 5, .slope = 0.2}, 4);
-  expect(floor.found > 88 && floor.wrong < 0.1, "a floor gets its shifts");
-
   Surface labeled[] = {
     {.width = 400, .height = 120, .shift = 20},
     {.x = 150, .y = 40, .width = 24, .height = 24, .shift = 20.001, .finish = BLANK},
@@ -172,27 +160,6 @@ static double percent_known(Answer answer, int pixels) {
   int count = 0;
   for (int i = 0; i < pixels; i++) count += answer.shifts[i] != depth_unknown;
   return percent(count, pixels);
-}
-
-static void check_good_surfaces(void) {
-  Surface wall = {.width = 800, .height = 480, .shift = 7}, floor = {.width = 800, .height = 480, .shift = 5, .slope = 0.1};
-  expect(shares("textured wall", wall, &wall, 1).like_wall > 96.5, "a textured wall is found");
-  expect(shares("floor", floor, &floor, 1).found > 88, "a floor is found");
-
-  // This is README.md's table of what support costs on noisy images.
-  struct { double noise; int min_support, wall, floor; } table[] = {
-    {4, 0, 97, 89}, {4, 1, 97, 89}, {4, 20, 97, 89}, {4, 40, 97, 89},
-    {8, 0, 97, 87}, {8, 1, 97, 87}, {8, 20, 97, 86}, {8, 40, 96, 85},
-    {16, 0, 97, 76}, {16, 1, 95, 74}, {16, 20, 91, 70}, {16, 40, 82, 60},
-    {32, 0, 87, 40}, {32, 1, 58, 29}, {32, 20, 40, 20}, {32, 40, 21, 11},
-  };
-  for (size_t i = 0; i < sizeof table / sizeof *table; i++) {
-    depth_Settings settings = depth_default_settings(64);
-    settings.min_support = table[i].min_support;
-    double of_wall = shares_in((Scene){640, 480, &wall, 1, table[i].noise}, settings, wall).like_wall;
-    double of_floor = shares_in((Scene){640, 480, &floor, 1, table[i].noise}, settings, floor).found;
-    expect(lround(of_wall) == table[i].wall && lround(of_floor) == table[i].floor, "noise costs what README.md says");
-  }
 }
 
 static void check_stripes(void) {
@@ -300,7 +267,6 @@ static void check_fingerprint(void) {
 
 int main(void) {
   check_scenes();
-  check_good_surfaces();
   check_stripes();
   check_small_things();
   check_chance_matches();

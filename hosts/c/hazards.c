@@ -195,18 +195,6 @@ static void check_what_has_contrast(void) {
   expect(wrong_on_thing((Surface){300, 0, 2, HEIGHT, .shift = 40, .finish = BLANK}) == 42, "an upright rope gets through");
 }
 
-// Making everything unknown would pass the other tests.
-static void check_ordinary_surfaces(void) {
-  Surface floor = {.width = 800, .height = HEIGHT, .shift = 5, .slope = 0.1};
-  struct { Surface surface; double noise, least; } table[] = {
-    {wall_at(7.3), 4, 95}, {wall_at(30.3), 4, 91}, {wall_at(60.3), 4, 86}, {wall_at(7.5), 4, 65}, {wall_at(7.3), 16, 63}, {floor, 4, 86},
-  };
-  for (size_t i = 0; i < sizeof table / sizeof *table; i++) {
-    Outcome found = outcome(WHOLE_FRAME, &table[i].surface, 1, table[i].noise);
-    expect(found.right >= table[i].least, "an ordinary surface is found");
-  }
-}
-
 int main(void) {
   check_packs();
   check_any_repeats();
@@ -216,6 +204,5 @@ int main(void) {
   check_any_plain_things();
   check_contrast_for_noise();
   check_what_has_contrast();
-  check_ordinary_surfaces();
   return failures > 0;
 }

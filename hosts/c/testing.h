@@ -10,6 +10,10 @@
 #include <sys/mman.h>
 #include <unistd.h>
 
+#define COUNT(array) ((int)(sizeof(array) / sizeof *(array)))
+
+enum { JUNK = 0xa5 };
+
 static int failures;
 
 static void expect(bool is_true, const char *what) {
@@ -26,7 +30,7 @@ static inline void *allocate(size_t size) {
     perror("check");
     exit(1);
   }
-  return memset(memory + room - size, 0xa5, size);
+  return memset(memory + room - size, JUNK, size);
 }
 
 #endif
