@@ -114,9 +114,7 @@ static void check_scenes(void) {
   // These can't be matched, so even a right answer would be a guess.
   struct { const char *name; Surface wall; double noise, allowed; } hopeless[] = {
     {"blank wall", {.shift = 17, .finish = BLANK}, 0, 0},
-    {"stripes", {.shift = 17, .finish = STRIPED, .period = 12}, 0, 0},
     {"noisy blank wall", {.shift = 17, .finish = BLANK}, 4, 0.01},
-    {"noisy stripes", {.shift = 17, .finish = STRIPED, .period = 12}, 4, 0.1},
     {"wall that's too near", {.shift = 90}, 4, 0.12},
   };
   for (size_t i = 0; i < sizeof hopeless / sizeof *hopeless; i++) {
@@ -160,17 +158,6 @@ static double percent_known(Answer answer, int pixels) {
   int count = 0;
   for (int i = 0; i < pixels; i++) count += answer.shifts[i] != depth_unknown;
   return percent(count, pixels);
-}
-
-static void check_stripes(void) {
-  // The true shift is between two whole pixels, and the next stripe's is exactly 40.
-  Surface shutter = {.width = 800, .height = 480, .shift = 30.6, .finish = STRIPED, .period = 9.4};
-  expect(shares("striped wall", shutter, &shutter, 1).wrong < 0.1, "stripes seldom match the wrong stripe");
-
-  // The wall's shift is three stripes from the crate's.
-  Surface crate = {.x = 200, .y = 150, .width = 240, .height = 150, .shift = 40, .finish = STRIPED, .period = 12};
-  Surface aisle[] = {{.width = 800, .height = 480, .shift = 4}, crate};
-  expect(shares("striped crate", crate, aisle, 2).wrong < 1.5, "stripes seldom take the shift around them");
 }
 
 static void check_small_things(void) {
@@ -267,7 +254,6 @@ static void check_fingerprint(void) {
 
 int main(void) {
   check_scenes();
-  check_stripes();
   check_small_things();
   check_chance_matches();
   check_overexposed_doorway(240, 150);

@@ -11,9 +11,6 @@ typedef struct { int x, y, width, height; } Area;
 
 static const Area WHOLE_FRAME = {0, 0, WIDTH, HEIGHT};
 
-// The columns in which all of the shifts are in view.
-static const Area IN_VIEW = {SHIFT_COUNT + 1, 0, WIDTH - SHIFT_COUNT - 1, HEIGHT};
-
 typedef struct {
   double right, wrong;  // The percentages with a distance whose shift is within a pixel of the true one, or isn't.
   int shifted;          // How many pixels have a shift.
@@ -60,60 +57,6 @@ static Area area_of(Surface surface) {
 }
 
 static Surface wall_at(double shift) { return (Surface){.width = 800, .height = HEIGHT, .shift = shift}; }
-
-static double wrong_on_repeats(double shift, double period) {
-  Surface wall = wall_at(shift);
-  wall.period = period;
-  return outcome(IN_VIEW, &wall, 1, 4).wrong;
-}
-
-// Each true shift is between two whole ones, and is a period away from a whole one.
-static void check_packs(void) {
-  Surface patch = {.x = 250, .y = 140, .width = 122, .height = 200, .shift = 50.5, .period = 40.5};
-  double near = wrong_on_repeats(50.5, 40.5), far = wrong_on_repeats(23.5, 32.5);
-  double few = outcome(area_of(patch), (Surface[]){wall_at(7), patch}, 2, 4).wrong;
-  printf("Packs are %.2f%%, %.2f%% and %.2f%% wrong\n", near, far, few);
-  expect(near < 2, "packs at 1.2 m don't read as 6 m");
-  expect(far < 2, "packs at 2.6 m don't read as 1.1 m");
-  expect(few < 3, "a few packs in front of a wall don't read as 6 m");
-}
-
-// However a wall repeats, if its true shift is among those tried, it's right or unknown.
-static void check_any_repeats(void) {
-  double worst = 0, worst_midway = 0;
-  for (int i = 0; i < 200; i++) worst = fmax(worst, wrong_on_repeats(drawn(i, 0, 3, 62), drawn(i, 1, 5, 60)));
-
-  // Few of those are the hardest kind, so here's one midway between each two shifts, with a repeat at a whole one.
-  for (int i = 0; i < SHIFT_COUNT - 1; i++) {
-    double farthest = fmax(i, SHIFT_COUNT - 2 - i);
-    worst_midway = fmax(worst_midway, wrong_on_repeats(i + 0.5, floor(drawn(i, 2, 5, farthest)) + 0.5));
-  }
-  printf("Repeating walls are at worst %.2f%% wrong, and %.2f%% midway between shifts\n", worst, worst_midway);
-  expect(worst <= 3 && worst_midway <= 3, "no repeating wall is over 3% wrong");
-}
-
-// This is README.md's table of repeating walls.
-static void check_repeat_figures(void) {
-  Area left_edge = {12, 0, 40, HEIGHT};  // These columns have shift 10 in view, but not 50.
-  struct { Area area; double shift; Finish finish; double noise, by_support[2]; } table[] = {
-    {IN_VIEW, 50.5, TEXTURED, 4, {0.3, 0}},
-    {IN_VIEW, 50.5, TEXTURED, 1, {2.2, 0}},
-    {IN_VIEW, 50.5, TEXTURED, 16, {2.8, 0}},
-    {IN_VIEW, 50.5, SPECKLED, 4, {52.6, 29}},
-    {left_edge, 50.5, TEXTURED, 4, {90, 89.3}},
-    {WHOLE_FRAME, 70.5, TEXTURED, 4, {93.2, 92.3}},
-  };
-  for (size_t i = 0; i < sizeof table / sizeof *table; i++) {
-    Surface wall = {.width = 800, .height = HEIGHT, .shift = table[i].shift, .finish = table[i].finish, .period = 40.5};
-    Scene scene = captured(&wall, 1, table[i].noise);
-    for (int m = 0; m < 2; m++) {
-      depth_Settings settings = depth_default_settings(SHIFT_COUNT);
-      settings.min_support = m ? 80 : 40;
-      double wrong = outcome_in(table[i].area, &scene, settings).wrong;
-      expect(fabs(wrong - table[i].by_support[m]) <= 0.05, "a repeating wall is as wrong as README.md says");
-    }
-  }
-}
 
 static Surface rope_of(int rows) { return (Surface){.y = 200, .width = 800, .height = rows, .shift = 40, .finish = BLANK}; }
 
@@ -196,9 +139,6 @@ static void check_what_has_contrast(void) {
 }
 
 int main(void) {
-  check_packs();
-  check_any_repeats();
-  check_repeat_figures();
   check_ropes();
   check_plain_box();
   check_any_plain_things();

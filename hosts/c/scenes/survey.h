@@ -38,6 +38,16 @@ static inline Surface floor_with(double slope) {
 
 static inline Surface usual_floor(void) { return floor_with(0.1); }
 
+// Its true shift is between two whole pixels, and the next stripe's is exactly 40.
+static inline Surface striped_wall(void) { return wall_of(STRIPED, 30.6, 9.4); }
+
+// The wall's shift is three stripes from the crate's.
+static inline Surface wall_behind_crate(void) { return wall_at(4); }
+
+static inline Surface striped_crate(void) {
+  return (Surface){.x = 200, .y = 150, .width = 240, .height = 150, .shift = 40, .finish = STRIPED, .period = 12};
+}
+
 // ---- Capturing and calling ----
 
 // Memory that's used again for each frame, so a Shot or an Answer only lasts until the next one.
@@ -137,6 +147,10 @@ typedef struct { int x, y, width, height; Part part; } Area;
 
 static const Area WHOLE_FRAME = {0, 0, WIDTH, HEIGHT, ALL};
 
+static inline Area area_of(Surface surface) {
+  return (Area){surface.x, surface.y, (int)fmin(surface.width, WIDTH - surface.x), surface.height, ALL};
+}
+
 static inline Area inside_border(Scene scene, Part part) { return (Area){2, 2, scene.width - 4, scene.height - 4, part}; }
 
 // A number of pixels, and what percentage that is of their area.
@@ -183,6 +197,14 @@ static inline Score score(Answer answer, Area area) {
     }
   }
   return (Score){tally_of(shifts, right_shifts, pixels), tally_of(distances, right_distances, pixels), share_of(like_wall, pixels)};
+}
+
+// Where a scene can't be matched, even a right shift is a guess. This is the percentage of its seen
+// pixels or of its hidden ones that get a shift, whichever is higher.
+static inline double percent_guessed(Scene scene) {
+  Answer answer = look_at(scene);
+  Score seen = score(answer, inside_border(scene, SEEN)), hidden = score(answer, inside_border(scene, HIDDEN));
+  return fmax(seen.shifts.known.percent, hidden.shifts.known.percent);
 }
 
 // What a frame of the usual size reads as, over the pixels that have a distance. It's all 0 if none has.
