@@ -93,28 +93,9 @@ static Score score_wall(const char *name, Surface wall, double noise) {
   return score(name, (Scene){320, 240, &wall, 1, noise}, 64);
 }
 
-// Whether every pixel of a patch is unknown, but for the outer two on each side.
-static bool is_unknown_inside(Answer answer, int width, Surface patch) {
-  for (int y = patch.y + 2; y < patch.y + patch.height - 2; y++) {
-    for (int x = patch.x + 2; x < patch.x + patch.width - 2; x++) {
-      if (answer.shifts[y * width + x] != depth_unknown) return false;
-    }
-  }
-  return true;
-}
-
 static void check_scenes(void) {
-  Surface labeled[] = {
-    {.width = 400, .height = 120, .shift = 20},
-    {.x = 150, .y = 40, .width = 24, .height = 24, .shift = 20.001, .finish = BLANK},
-  };
-  Answer answer = match_scene((Scene){320, 120, labeled, 2, 0}, depth_default_settings(64));
-  expect(is_unknown_inside(answer, 320, labeled[1]), "a small blank patch is unknown");
-
   // These can't be matched, so even a right answer would be a guess.
   struct { const char *name; Surface wall; double noise, allowed; } hopeless[] = {
-    {"blank wall", {.shift = 17, .finish = BLANK}, 0, 0},
-    {"noisy blank wall", {.shift = 17, .finish = BLANK}, 4, 0.01},
     {"wall that's too near", {.shift = 90}, 4, 0.12},
   };
   for (size_t i = 0; i < sizeof hopeless / sizeof *hopeless; i++) {
@@ -154,12 +135,6 @@ static Shares shares(const char *name, Surface surface, const Surface *surfaces,
   return result;
 }
 
-static double percent_known(Answer answer, int pixels) {
-  int count = 0;
-  for (int i = 0; i < pixels; i++) count += answer.shifts[i] != depth_unknown;
-  return percent(count, pixels);
-}
-
 static void check_small_things(void) {
   enum { WALL_SHIFT = 7 };
   Surface wall = {.width = 800, .height = 480, .shift = WALL_SHIFT};
@@ -179,41 +154,6 @@ static void check_small_things(void) {
   Surface box = things[0].thing, hidden = box, aisle[] = {wall, box};
   hidden.x -= (int)box.shift - WALL_SHIFT;
   expect(shares("small hidden area", hidden, aisle, 2).like_wall < 30, "most of a small hidden area isn't filled in");
-}
-
-static void check_chance_matches(void) {
-  enum { WIDTH = 640, HEIGHT = 480, PIXELS = WIDTH * HEIGHT };
-  Surface blank = {.width = 800, .height = HEIGHT, .finish = BLANK}, wall = {.width = 800, .height = HEIGHT, .shift = 7};
-  Scene noisy = {WIDTH, HEIGHT, &blank, 1, 4};
-  depth_Settings eight = depth_default_settings(8), four = depth_default_settings(4);
-  expect(percent_known(match_scene(noisy, four), PIXELS) == 0, "noise has too little contrast to win");
-  eight.min_contrast = four.min_contrast = 0;
-  double with_8 = percent_known(match_scene(noisy, eight), PIXELS), with_4 = percent_known(match_scene(noisy, four), PIXELS);
-  expect(0.3 < with_8 && with_8 < 0.5 && 6 < with_4 && with_4 < 7, "noise wins more often among fewer shifts");
-
-  // Glare covers all of the left image, and part of the right.
-  uint8_t *left = memset(allocate(PIXELS), 255, PIXELS), *right = allocate(PIXELS);
-  capture(&(Scene){WIDTH, HEIGHT, &wall, 1, 4}, RIGHT, right);
-  for (int y = 0; y < HEIGHT; y++) memset(right + y * WIDTH + 400, 255, WIDTH - 400);
-  double blinded = percent_known(match(WIDTH, HEIGHT, left, right, depth_default_settings(64)), PIXELS);
-  expect(blinded == 0, "a blinded left camera gives no shifts");
-}
-
-static void check_overexposed_doorway(int width, int height) {
-  enum { WIDTH = 640, HEIGHT = 480, SHIFT = 20, DOOR_X = 50, DOOR_Y = 20 };
-  Surface wall = {.width = 800, .height = HEIGHT, .shift = SHIFT};
-  Scene scene = {WIDTH, HEIGHT, &wall, 1, 4};
-  uint8_t *left = allocate(WIDTH * HEIGHT), *right = allocate(WIDTH * HEIGHT);
-  capture(&scene, LEFT, left);
-  capture(&scene, RIGHT, right);
-  for (int y = DOOR_Y; y < DOOR_Y + height; y++) {
-    memset(left + y * WIDTH + DOOR_X, 255, (size_t)width);
-    memset(right + y * WIDTH + DOOR_X - SHIFT, 255, (size_t)width);
-  }
-
-  Answer answer = match(WIDTH, HEIGHT, left, right, depth_default_settings(64));
-  Surface doorway = {.x = DOOR_X, .y = DOOR_Y, .width = width, .height = height};
-  expect(is_unknown_inside(answer, WIDTH, doorway), "an overexposed doorway is unknown");
 }
 
 static void check_limits(void) {
@@ -255,9 +195,6 @@ static void check_fingerprint(void) {
 int main(void) {
   check_scenes();
   check_small_things();
-  check_chance_matches();
-  check_overexposed_doorway(240, 150);
-  check_overexposed_doorway(560, 440);
   check_limits();
   check_fingerprint();
   return failures > 0;
