@@ -48,6 +48,8 @@ static inline Surface striped_crate(void) {
   return (Surface){.x = 200, .y = 150, .width = 240, .height = 150, .shift = 40, .finish = STRIPED, .period = 12};
 }
 
+static inline Surface too_near_wall(void) { return wall_at(90); }
+
 // ---- Capturing and calling ----
 
 // Memory that's used again for each frame, so a Shot or an Answer only lasts until the next one.
