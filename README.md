@@ -267,8 +267,8 @@ That the workspace and the outputs don't overlap each other or an image. The hea
 - **That the model is ordinary semi-global matching.** Stet's tests also compare the library with the plain matcher in tests/plain.tests.
 - **That the workspace has no idle bytes,** in that a call with `min_support` above 0 writes all of those that it asks for.
 - **That threads can call it at the same time,** each with its own buffers (hosts/c/sharing.c).
-- **How often the shifts are the real ones.** hosts/c/check.c uses the default settings on simulated scenes. It finds over 98% of a scene of upright things and 88% of a steep floor. It also has the [table of noisy images](#support), and a case of each [wrong shift](#where-a-shift-can-be-wrong) above.
-- **How much of a repeating texture or a rope is unknown.** hosts/c/hazards.c has the figures for [repeats](#repeating-textures) and for [contrast](#contrast).
-- **How near the distances are to the real ones.** hosts/c/accuracy.c has both tables of [measured figures](#how-accurate-they-are), and the figures for [drifted](#correcting-for-drift) and [tilted](#aligning-the-rows) cameras. It follows the steps for drift with 100 random cameras, walls and numbers of shifts.
+- **How often the shifts are the real ones.** hosts/c/scenes/ uses the default settings on simulated scenes. It finds over 98% of a scene of upright things and 88% of a steep floor. It also has the [table of noisy images](#support), and a case of each [wrong shift](#where-a-shift-can-be-wrong) above.
+- **How much of a repeating texture or a rope is unknown.** hosts/c/scenes/ has the figures for [repeats](#repeating-textures) and for [contrast](#contrast).
+- **How near the distances are to the real ones.** hosts/c/scenes/ has both tables of [measured figures](#how-accurate-they-are), and the figures for [drifted](#correcting-for-drift) and [tilted](#aligning-the-rows) cameras. It follows the steps for drift with 100 random cameras, walls and numbers of shifts.
 
 No real camera's images have been tried, so check the default settings against yours.

@@ -9,7 +9,7 @@ stet build --lib c --no-avx512 depth.stet -o dist/scenes-narrow
 
 jobs=
 for build in dist/scenes dist/scenes-narrow; do
-  for source in hosts/c/scenes/*.c hosts/c/accuracy.c; do
+  for source in hosts/c/scenes/*.c; do
     program=$build/$(basename "$source" .c)
     {
       cc -O2 -Wall -Wextra -Werror -iquote "$build" "$source" "$build/libdepth.a" -lm -o "$program"
