@@ -1,4 +1,5 @@
-// Tests the built library from C: the numbers of its refusals, its size limits and its fingerprint.
+// Tests the built library from C: the numbers of its refusals, its size limits, two images in one
+// buffer and its fingerprint.
 #include "plain.h"
 #include "scenes/survey.h"
 
@@ -16,6 +17,26 @@ static void check_limits(void) {
   expect(percent_found(65535, 12, 5, 32) > 95, "the widest frame is matched");
   expect(percent_found(40, 65535, 5, 32) > 85, "the tallest frame is matched");
   expect(percent_found(4000, 16, 3000, 65535) > 90, "a large shift is found");
+}
+
+static uint16_t *copy_of(const uint16_t *output) { return memcpy(allocate(2 * PIXELS), output, 2 * PIXELS); }
+
+// The images interleave, which is allowed since neither is written.
+static void check_side_by_side(void) {
+  Shot apart = shoot(SCENE(NOISE, wall_at(40)));
+  Answer answer = measure(apart, defaults(SHIFT_COUNT));
+  uint16_t *shifts = copy_of(answer.shifts), *confidences = copy_of(answer.confidences), *distances = copy_of(answer.distances);
+
+  uint8_t *both = allocate(2 * PIXELS);
+  Shot together = {apart.scene, both, both + WIDTH, 2 * WIDTH};
+  for (int y = 0; y < HEIGHT; y++) {
+    memcpy(together.left + y * together.stride, apart.left + y * apart.stride, WIDTH);
+    memcpy(together.right + y * together.stride, apart.right + y * apart.stride, WIDTH);
+  }
+  answer = measure(together, defaults(SHIFT_COUNT));
+  expect(memcmp(answer.shifts, shifts, 2 * PIXELS) == 0 && memcmp(answer.confidences, confidences, 2 * PIXELS) == 0
+    && memcmp(answer.distances, distances, 2 * PIXELS) == 0, "images in one buffer get the answers that they get in two");
+  expect(score(answer, WHOLE_FRAME).distances.known.count == 281346 && reading_of(answer, 0).distance == 1500, "their wall is measured");
 }
 
 static uint64_t fingerprint(const uint16_t *shifts, const uint16_t *confidences, int pixels) {
@@ -50,6 +71,7 @@ static void check_fingerprint(void) {
 
 int main(void) {
   check_limits();
+  check_side_by_side();
   check_fingerprint();
   return failures > 0;
 }

@@ -32,6 +32,21 @@ static void check_limits_of_corrections(void) {
   expect(percent_measured(drifted(2, -4, 64)) < 0.05, "one that has drifted well below it is unknown");
 }
 
+static void check_corrections_that_read_as_far(void) {
+  Score mistaken = score(drifted(60, 0, -1024), WHOLE_FRAME);
+  expect(mistaken.distances.known.count == 271867 && mistaken.far.count == 271867, "a mistaken correction makes a wall at 1 m far");
+
+  // Each of these is the true correction, at a wall that's within max_distance.
+  for (int correction = 42; correction <= 48; correction++) {
+    double drift = -correction / 16.0;
+    Answer answer = drifted(60.0 / 19, drift, correction);
+    double far = score(answer, WHOLE_FRAME).far.percent;
+    if (correction == 42) expect(far < 1 && reading_of(answer, drift).distance == 18824, "a wall at 19 m is measured with 42");
+    else if (correction == 48) expect(far < 1 && reading_of(answer, drift).distance == 20000, "and with 48");
+    else expect(far > 90, "but it's far with those between");
+  }
+}
+
 typedef struct { int focal_length, baseline, shift_count; } Rig;
 static const Rig DEMO = {FOCAL_LENGTH, BASELINE, SHIFT_COUNT};
 
@@ -121,12 +136,25 @@ static void check_tilt(void) {
   }
 }
 
+static void check_mixed_up_cameras(void) {
+  Shot shot = shoot(SCENE(NOISE, wall_at(40))), doubled = shot, swapped = shot;
+  doubled.right = shot.left;
+  Score clear = score(measure(doubled, defaults(SHIFT_COUNT)), WHOLE_FRAME);
+  expect(clear.far.count == 300826 && clear.distances.known.count == 300826, "one image for both cameras reads as all clear");
+
+  swapped.left = shot.right;
+  swapped.right = shot.left;
+  expect(score(measure(swapped, defaults(SHIFT_COUNT)), WHOLE_FRAME).distances.known.count == 10, "swapped images are nearly all unknown");
+}
+
 int main(void) {
   check_corrections();
   check_limits_of_corrections();
+  check_corrections_that_read_as_far();
   check_calibration();
   check_any_calibration();
   check_worked_example();
   check_tilt();
+  check_mixed_up_cameras();
   return failures > 0;
 }

@@ -43,6 +43,21 @@ static void check_floors(void) {
   expect(steep.right.percent > 88 && steep.wrong.percent < 0.1, "a steep floor gets its shifts");
 }
 
+// This is the table of how much of a floor low cameras see.
+static void check_low_cameras(void) {
+  const Area top_rows = {0, 0, WIDTH, 90, ALL};
+  Setup lenient = defaults(SHIFT_COUNT);
+  lenient.settings.min_confidence = 50;
+  struct { double slope; int by_default, when_lenient; } table[] = {{0.2, 86, 90}, {0.3, 53, 81}, {0.4, 8, 58}, {0.6, 0, 14}};
+  for (int i = 0; i < COUNT(table); i++) {
+    Shot shot = shoot(SCENE(NOISE, floor_with(table[i].slope)));
+    expect(lround(score(measure(shot, defaults(SHIFT_COUNT)), top_rows).distances.right.percent) == table[i].by_default,
+      "low cameras see as little of a floor as their table says");
+    expect(lround(score(measure(shot, lenient), top_rows).distances.right.percent) == table[i].when_lenient,
+      "a lower min_confidence finds more of it");
+  }
+}
+
 // This is the table of what support costs on noisy images.
 static void check_cost_of_support(void) {
   struct { double noise; int min_support, wall, floor; } table[] = {
@@ -89,6 +104,7 @@ int main(void) {
   check_aisle();
   check_walls();
   check_floors();
+  check_low_cameras();
   check_cost_of_support();
   check_errors();
   return failures > 0;

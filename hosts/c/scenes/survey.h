@@ -164,6 +164,7 @@ typedef struct { Share known, right, wrong; } Tally;
 typedef struct {
   Tally shifts;
   Tally distances;  // Far counts as a distance.
+  Share far;
   Share like_wall;  // Those that have exactly the shift of the scene's first surface.
 } Score;
 
@@ -184,7 +185,7 @@ static inline Part part_at(const Scene *scene, int x, int y) {
 
 static inline Score score(Answer answer, Area area) {
   const Scene *scene = &answer.scene;
-  int pixels = 0, shifts = 0, right_shifts = 0, distances = 0, right_distances = 0, like_wall = 0;
+  int pixels = 0, shifts = 0, right_shifts = 0, distances = 0, right_distances = 0, far = 0, like_wall = 0;
   for (int y = area.y; y < area.y + area.height; y++) {
     for (int x = area.x; x < area.x + area.width; x++) {
       if (area.part != ALL && area.part != part_at(scene, x, y)) continue;
@@ -195,10 +196,13 @@ static inline Score score(Answer answer, Area area) {
       right_shifts += shift != depth_unknown && is_right;
       distances += distance != depth_unknown_distance;
       right_distances += distance != depth_unknown_distance && is_right;
+      far += distance == depth_far_distance;
       like_wall += shift == scene->surfaces[0].shift;
     }
   }
-  return (Score){tally_of(shifts, right_shifts, pixels), tally_of(distances, right_distances, pixels), share_of(like_wall, pixels)};
+  return (Score){
+    tally_of(shifts, right_shifts, pixels), tally_of(distances, right_distances, pixels), share_of(far, pixels), share_of(like_wall, pixels),
+  };
 }
 
 // Where a scene can't be matched, even a right shift is a guess. This is the percentage of its seen
