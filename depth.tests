@@ -75,6 +75,27 @@ test "a shift stays, with its confidence, until more support is asked for than i
   }
 }
 
+test "a lead in a pair can decide whether a shift stays" {
+  left =
+    scenes.digits(["820134244518", "252342800251", "273961585825", "617334363421", "045292209857"])
+  right =
+    scenes.digits(["137673313954", "954362172111", "844967053371", "350089744758", "566664774444"])
+
+  // In row 2, column 5 leads by 75 alone and by 30 in a pair, and column 9 by 80 and by 95.
+  costs = plain.costs(left, right, 5)
+  shifts = [0, 1, 2, 3, 4]
+  expect shifts.filter_map(d => plain.local_cost(left, costs, 5, 2, d)) == [310, 310, 355, 235]
+  expect shifts.filter_map(d => plain.local_cost(left, costs, 9, 2, d)) == [340, 400, 170, 415, 250]
+
+  for min_support in 0..=600 {
+    var expected = List.filled(12 * 5, (Int(unknown), 0))
+    if min_support <= 30 { expected[2 * 12 + 5] = (3, 27) }
+    if min_support <= 80 { expected[2 * 12 + 9] = (2, 33) }
+    found = Call(left, right, Settings { ..worked.lenient, min_support }).answers()
+    expect List.filled_by(12 * 5, i => (found.shifts[i], found.confidences[i])) == expected
+  }
+}
+
 fn contrast(pixel: Pixel) -> Int {
   if pixel.at == (11, 2) { 7 } else if pixel.at.1 == 2 { 8 } else { 9 }
 }
@@ -92,6 +113,20 @@ test "a pixel keeps its answers until more contrast is asked for than it has" {
   }
 
   expect call.answers() == expected
+}
+
+test "padding gives no contrast" {
+  var call = worked.call()
+  var expected = call.answers().shifts
+  (call.left, call.right) = (padded(worked.left, 6, 255), padded(worked.right, 6, 255))
+
+  call.settings.min_contrast = 8
+  expected[worked.index(11, 2)] = unknown
+  expect call.answers().shifts == expected
+  expect expected.count(shift => shift != unknown) == 11
+
+  call.settings.min_contrast = 10
+  expect call.answers().shifts.all(shift => shift == unknown)
 }
 
 // README.md's figures were measured with these, and callers filter by the confidences they give.

@@ -1,7 +1,7 @@
 // Tests the distances of the frame in worked.tests.
 
 import /depth { DistanceSettings }
-import ./calls
+import ./calls { Answers }
 import ./plain { DistanceRules, Rules }
 import ./worked { distances_by, index, left, pixels, right }
 
@@ -147,6 +147,41 @@ test "a correction doesn't change which distances are unknown" {
   were_unknown = call.answers().distances.map(distance => distance == 0)
   call.distance_settings.shift_correction = each(-1024, -28, -1, 1, 1024)
   expect call.answers().distances.map(distance => distance == 0) == were_unknown
+}
+
+test "all of the rules apply at once" {
+  var call = worked.call()
+  (call.settings.min_support, call.settings.min_contrast) = (40, 8)
+  call.distance_settings = DistanceSettings {
+    ..call.distance_settings,
+    min_neighbors: 6,
+    shift_correction: 7,
+    max_distance: 2400,
+  }
+
+  zeros = List.filled(left.pixels.size, 0)
+  var expected = Answers {
+    shifts: zeros.map(_ => Int(depth.unknown)),
+    confidences: zeros,
+    distances: zeros,
+  }
+
+  for (x, y, confidence, distance) in [
+    (4, 2, 95, 0),
+    (5, 2, 81, 2286),
+    (6, 2, 60, 2286),
+    (7, 2, 35, 2286),
+    (8, 2, 19, 0),
+    (5, 3, 42, far),
+    (6, 3, 26, 2353),
+    (7, 3, 30, 2353),
+  ] {
+    at = index(x, y)
+    (expected.shifts[at], expected.confidences[at], expected.distances[at]) =
+      (2, confidence, distance)
+  }
+
+  expect call.answers() == expected
 }
 
 test "a frame that's all border has no distances" {
