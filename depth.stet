@@ -135,17 +135,11 @@ export fn match_frame(
   claim never allocates
 
   // A call is refused exactly when it has a problem, and is told the first that it has.
-  claim if first_problem(frame, settings, min(shifts.size, confidences.size)) is some(first) {
+  claim if first_problem(frame, settings, none, workspace.size, min(shifts.size, confidences.size))
+      is some(first) {
     fails first
   } else {
-    size = bytes_needed(frame.width, frame.height, settings.shift_count)
-    if workspace.size < size {
-      fails Problem.workspace_too_small(size)
-    } else if not 0 <= settings.min_contrast <= 255 {
-      fails Problem.bad_min_contrast
-    } else {
-      succeeds
-    }
+    succeeds
   }
 
   claim if fails {
@@ -183,8 +177,8 @@ export fn match_frame(
     }
   }
 
-  accepted = checked_job(frame, settings, workspace.size, min(shifts.size, confidences.size))
-  min_contrast = u8.of(settings.min_contrast) else fail :bad_min_contrast
+  output_size = min(shifts.size, confidences.size)
+  accepted = checked_job(frame, settings, none, workspace.size, output_size)
 
   pixel_count = frame.width * frame.height
   shifts[..pixel_count].fill(unknown)
@@ -192,7 +186,7 @@ export fn match_frame(
   job = accepted else return
   var no_distances: [u16; 0] = []
   matcher.run(
-    Job { ..job, min_contrast },
+    job,
     edit workspace,
     edit shifts[..pixel_count],
     edit confidences[..pixel_count],
@@ -216,20 +210,16 @@ export fn measure_frame(
   claim never allocates
 
   // A call is refused exactly when it has a problem, and is told the first that it has.
-  claim if first_problem(frame, settings, min(min(shifts.size, confidences.size), distances.size))
-      is some(first) {
+  claim if first_problem(
+    frame,
+    settings,
+    distance_settings,
+    workspace.size,
+    min(min(shifts.size, confidences.size), distances.size),
+  ) is some(first) {
     fails first
   } else {
-    size = bytes_needed(frame.width, frame.height, settings.shift_count)
-    if workspace.size < size {
-      fails Problem.workspace_too_small(size)
-    } else if distance_problem(distance_settings) is some(later) {
-      fails later
-    } else if not 0 <= settings.min_contrast <= 255 {
-      fails Problem.bad_min_contrast
-    } else {
-      succeeds
-    }
+    succeeds
   }
 
   claim if fails {
@@ -273,21 +263,13 @@ export fn measure_frame(
   }
 
   output_size = min(min(shifts.size, confidences.size), distances.size)
-  accepted = checked_job(frame, settings, workspace.size, output_size)
-  focal_length = FocalLength.of(distance_settings.focal_length) else fail :bad_cameras
-  baseline = Baseline.of(distance_settings.baseline) else fail :bad_cameras
-  max_distance = Millimeters.of(distance_settings.max_distance) else fail :bad_max_distance
-  min_neighbors = NeighborCount.of(distance_settings.min_neighbors) else fail :bad_min_neighbors
-  shift_correction =
-    Correction.of(distance_settings.shift_correction) else fail :bad_shift_correction
-  min_contrast = u8.of(settings.min_contrast) else fail :bad_min_contrast
+  accepted = checked_job(frame, settings, distance_settings, workspace.size, output_size)
 
   pixel_count = frame.width * frame.height
   shifts[..pixel_count].fill(unknown)
   confidences[..pixel_count].fill(0)
   distances[..pixel_count].fill(unknown_distance)
-  given = Ruler { focal_length, baseline, max_distance, shift_correction }
-  job = Job { ..(accepted else return), min_contrast, ruler: given }
+  job = accepted else return
   matcher.run(
     job,
     edit workspace,
@@ -307,17 +289,22 @@ export fn measure_frame(
 
   neighbors.drop_lone(
     frame.width,
-    min_neighbors,
+    NeighborCount(distance_settings.min_neighbors),
     shifts[..pixel_count],
     edit distances[..pixel_count],
   )
 }
 
-// Refuses a call that can't be matched, given the sizes of its workspace and its smallest output.
-// Returns none if the frame is all border. The caller fills in the minimum contrast and any ruler,
-// whose problems come later.
-fn checked_job(frame: Frame, settings: Settings, room: Size, output_size: Size) -> Job?
-    fails Problem {
+// Makes all of a call's checks, in the order of their Problems, given the sizes of its workspace
+// and its smallest output. A call that only matches has no `distance_settings`. Returns none if the
+// frame is all border.
+fn checked_job(
+  frame: Frame,
+  settings: Settings,
+  distance_settings: DistanceSettings?,
+  room: Size,
+  output_size: Size,
+) -> Job? fails Problem {
   needed = workspace_size(frame.width, frame.height, settings.shift_count)
   (step, jump) = (settings.step_penalty, settings.jump_penalty)
   if not 0 <= step <= jump <= paths.max_penalty { fail :bad_penalties }
@@ -327,6 +314,8 @@ fn checked_job(frame: Frame, settings: Settings, room: Size, output_size: Size) 
   if not frame.right.holds(frame.width, frame.height) { fail :bad_image }
   if output_size < frame.width * frame.height { fail :output_too_small }
   if room < needed { fail :workspace_too_small(needed) }
+  given: Ruler? = if distance_settings is some(unchecked) { checked_ruler(unchecked) } else { none }
+  min_contrast = u8.of(settings.min_contrast) else fail :bad_min_contrast
 
   Job {
     grid: try inner_grid(frame.width, frame.height, settings.shift_count),
@@ -335,9 +324,29 @@ fn checked_job(frame: Frame, settings: Settings, room: Size, output_size: Size) 
     penalties: Penalties { step: u8(step), jump: u8(jump) },
     min_confidence: u16(settings.min_confidence),
     min_support: u16(settings.min_support),
-    min_contrast: 0,
-    ruler: none,
+    min_contrast,
+    ruler: given,
   }
+}
+
+fn checked_ruler(settings: DistanceSettings) -> Ruler fails Problem {
+  focal_length = FocalLength.of(settings.focal_length) else fail :bad_cameras
+  baseline = Baseline.of(settings.baseline) else fail :bad_cameras
+  max_distance = Millimeters.of(settings.max_distance) else fail :bad_max_distance
+  if NeighborCount.of(settings.min_neighbors) is none { fail :bad_min_neighbors }
+  shift_correction = Correction.of(settings.shift_correction) else fail :bad_shift_correction
+  Ruler { focal_length, baseline, max_distance, shift_correction }
+}
+
+// Returns the pixels that have a pattern, or none if the frame is all border.
+fn inner_grid(width: Int, height: Int, shift_count: Int) -> Grid? fails Problem {
+  if Side.of(width) is none or Side.of(height) is none { fail :bad_size }
+  count = Side.of(shift_count) else fail :bad_shift_count
+  Grid(try Side.of(width - 2 * border), try Side.of(height - 2 * border), count)
+}
+
+fn Image.holds(self, width: Side, height: Side) -> Bool {
+  @stride >= width and i128(height - 1) * i128(@stride) + i128(width) <= i128(@pixels.size)
 }
 
 // The model leaves out the two pixels at each edge, and the shifts that can't fit between them.
@@ -384,8 +393,14 @@ spec fn size_problem(width: Int, height: Int, shift_count: Int) -> Problem? {
   none
 }
 
-// Looks for each Problem before workspace_too_small, in the order that they're declared.
-spec fn first_problem(frame: Frame, settings: Settings, output_size: Int) -> Problem? {
+// Looks for each Problem, in the order that they're declared.
+spec fn first_problem(
+  frame: Frame,
+  settings: Settings,
+  distance_settings: DistanceSettings?,
+  room: Int,
+  output_size: Int,
+) -> Problem? {
   (width, height) = (frame.width, frame.height)
   if size_problem(width, height, settings.shift_count) is some(problem) { return problem }
   if not 0 <= settings.step_penalty <= settings.jump_penalty <= 63 { return :bad_penalties }
@@ -394,30 +409,20 @@ spec fn first_problem(frame: Frame, settings: Settings, output_size: Int) -> Pro
   if not is_whole(frame.left, width, height) { return :bad_image }
   if not is_whole(frame.right, width, height) { return :bad_image }
   if output_size < width * height { return :output_too_small }
-  none
-}
+  needed = bytes_needed(width, height, settings.shift_count)
+  if room < needed { return :workspace_too_small(needed) }
+  if distance_settings is some(given) {
+    if not 1 <= given.focal_length <= 100_000_000 { return :bad_cameras }
+    if not 1 <= given.baseline <= 10_000_000 { return :bad_cameras }
+    if not 1 <= given.max_distance <= 65_534 { return :bad_max_distance }
+    if not 0 <= given.min_neighbors <= 24 { return :bad_min_neighbors }
+    if not -1024 <= given.shift_correction <= 1024 { return :bad_shift_correction }
+  }
 
-// The same for the Problems of the settings for distances.
-spec fn distance_problem(settings: DistanceSettings) -> Problem? {
-  if not 1 <= settings.focal_length <= 100_000_000 { return :bad_cameras }
-  if not 1 <= settings.baseline <= 10_000_000 { return :bad_cameras }
-  if not 1 <= settings.max_distance <= 65_534 { return :bad_max_distance }
-  if not 0 <= settings.min_neighbors <= 24 { return :bad_min_neighbors }
-  if not -1024 <= settings.shift_correction <= 1024 { return :bad_shift_correction }
+  if not 0 <= settings.min_contrast <= 255 { return :bad_min_contrast }
   none
 }
 
 spec fn is_whole(image: Image, width: Int, height: Int) -> Bool {
   image.stride >= width and image.pixels.size >= (height - 1) * image.stride + width
-}
-
-// Returns the pixels that have a pattern, or none if the frame is all border.
-fn inner_grid(width: Int, height: Int, shift_count: Int) -> Grid? fails Problem {
-  if Side.of(width) is none or Side.of(height) is none { fail :bad_size }
-  count = Side.of(shift_count) else fail :bad_shift_count
-  Grid(try Side.of(width - 2 * border), try Side.of(height - 2 * border), count)
-}
-
-fn Image.holds(self, width: Side, height: Side) -> Bool {
-  @stride >= width and i128(height - 1) * i128(@stride) + i128(width) <= i128(@pixels.size)
 }
