@@ -167,14 +167,10 @@ export fn match_frame(
   // No match points outside the right image, and none has less than the minimum confidence.
   claim if succeeds {
     every i in 0..frame.width * frame.height {
-      if shifts[i] == unknown {
-        confidences[i] == 0
-      } else {
-        shifts[i] <= i % frame.width
-          and shifts[i] < settings.shift_count
-          and confidences[i] >= settings.min_confidence
-      }
+      is_sound(shifts[i], confidences[i], i % frame.width, settings)
     }
+  } by {
+    answer_is_sound(frame, settings, i, shifts[i], confidences[i])
   }
 
   output_size = min(shifts.size, confidences.size)
@@ -244,6 +240,15 @@ export fn measure_frame(
     every i in 0..frame.width * frame.height {
       model_of(frame, settings).is_answer_at(i, shifts[i], confidences[i])
     }
+  }
+
+  // No match points outside the right image, and none has less than the minimum confidence.
+  claim if succeeds {
+    every i in 0..frame.width * frame.height {
+      is_sound(shifts[i], confidences[i], i % frame.width, settings)
+    }
+  } by {
+    answer_is_sound(frame, settings, i, shifts[i], confidences[i])
   }
 
   // A distance is unknown exactly when its pixel has no shift or too few neighbors. Any other is
@@ -363,6 +368,24 @@ spec fn model_of(frame: Frame, settings: Settings) -> Model {
     min_support: settings.min_support,
     min_contrast: settings.min_contrast,
   }
+}
+
+// Whether a pixel in column x is unknown, or has a confident match inside the right image. The
+// model's answer implies this, but a reader can check it without reading the model.
+spec fn is_sound(shift: Int, confidence: Int, x: Int, settings: Settings) -> Bool {
+  if shift == 65_535 { return confidence == 0 }
+  shift <= x and shift < settings.shift_count and confidence >= settings.min_confidence
+}
+
+proof fn answer_is_sound(
+  frame: Frame,
+  settings: Settings,
+  index: Int,
+  shift: Int,
+  confidence: Int,
+) {
+  require model_of(frame, settings).is_answer_at(index, shift, confidence)
+  claim is_sound(shift, confidence, index % frame.width, settings)
 }
 
 spec fn scale_of(settings: DistanceSettings) -> Scale {

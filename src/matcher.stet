@@ -59,15 +59,6 @@ pub spec fn pixel_count(grid: Grid) -> Int {
   (grid.columns + 2 * border) * (grid.rows + 2 * border)
 }
 
-// Whether each pixel of the frame is unknown, or has a confident match inside the right image.
-pub spec fn is_sound(job: Job, shifts: [u16], confidences: [u16]) -> Bool {
-  width = job.grid.columns + 2 * border
-  shifts.size == confidences.size and every i in 0..shifts.size {
-    limit = min(i % width + 1, job.grid.shift_count)
-    views.is_sound(shifts[i], confidences[i], limit, job.min_confidence)
-  }
-}
-
 // The workspace has every row's saved penalties, a sweep's state, one row's patterns and tally, and
 // the recent rows' costs and their sums.
 pub fn workspace_size(grid: Grid) -> Int {
@@ -102,7 +93,6 @@ pub fn run(
   proved require job.ruler is none or distances.size == shifts.size
   proved require every i in 0..shifts.size { shifts[i] == views.unknown and confidences[i] == 0 }
   proved require every i in 0..distances.size { distances[i] == ruler.unknown }
-  claim is_sound(job, shifts, confidences)
   claim every i in 0..shifts.size { job.model().is_answer_at(i, shifts[i], confidences[i]) }
   claim if job.ruler is some(given) {
     every i in 0..shifts.size {
@@ -208,7 +198,6 @@ simd fn sweep_up(
   proved require job.ruler is none or distances.size == shifts.size
   proved require every i in 0..shifts.size { shifts[i] == views.unknown and confidences[i] == 0 }
   proved require every i in 0..distances.size { distances[i] == ruler.unknown }
-  claim is_sound(job, shifts, confidences)
   claim every i in 0..shifts.size { job.model().is_answer_at(i, shifts[i], confidences[i]) }
   claim if job.ruler is some(given) {
     every i in 0..shifts.size {
@@ -271,14 +260,6 @@ simd fn sweep_up(
 
     check_and_measure(job, y, recent, edit sums, edit shifts, edit confidences, edit distances)
   }
-
-  prove every i in 0..shifts.size {
-    limit = min(i % (grid.columns + 2 * border) + 1, grid.shift_count)
-    model.is_answer_at(i, shifts[i], confidences[i])
-      and views.is_sound(shifts[i], confidences[i], limit, job.min_confidence)
-  } by {
-    last_stage_is_answer(model, i, shifts[i], confidences[i])
-  }
 }
 
 // Takes row y of the sweep up, and writes its patterns' costs, and the shifts and confidences that
@@ -303,7 +284,6 @@ inline fn finish_row(
   proved require paths.is_ready(job.model(), job.grid, :up, job.grid.columns - 1, y, state)
   claim paths.is_ready(job.model(), job.grid, :up, job.grid.columns - 1, y - 1, state)
   claim support.has_costs(job.model(), job.grid, 0, y, row_costs)
-  claim views.is_sound_row(job.grid, job.min_confidence, shifts, confidences)
   claim every x in 0..job.grid.columns { job.model().is_pick(x, y, shifts[x], confidences[x]) }
 
   grid = job.grid

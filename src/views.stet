@@ -296,22 +296,6 @@ inline fn store_totals(totals: Lanes, at: Size, edit tally: [u8]) {
   for k in 0..half_block { tally.store_le16(at + 2 * k, totals[k]) }
 }
 
-// Whether a pixel is marked unknown, or has a confident shift that's below `limit`.
-pub spec fn is_sound(shift: u16, confidence: u16, limit: Int, min_confidence: Confidence) -> Bool {
-  if shift == unknown { confidence == 0 } else { shift < limit and confidence >= min_confidence }
-}
-
-pub spec fn is_sound_row(
-  grid: Grid,
-  min_confidence: Confidence,
-  shifts: [u16],
-  confidences: [u16],
-) -> Bool {
-  shifts.size == confidences.size and every x in 0..shifts.size {
-    is_sound(shifts[x], confidences[x], min(x + 1, grid.shift_count), min_confidence)
-  }
-}
-
 // Finishes a row whose pixels have all been observed, leaving each with its shift and confidence.
 pub fn cross_check(
   grid: Grid,
@@ -323,7 +307,6 @@ pub fn cross_check(
   require tally.size == tally_size(grid)
   require shifts.size == grid.columns, confidences.size == grid.columns
   proved require every x in 0..grid.columns { shifts[x] < grid.shifts_in_view(x) }
-  claim is_sound_row(grid, min_confidence, shifts, confidences)
 
   // A row that was shown the model's totals gets the model's picks.
   spec row = Row { tally, shifts: old shifts, rivals: old confidences }

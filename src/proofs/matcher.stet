@@ -120,15 +120,3 @@ proof fn finds_index(grid: Grid, y: Position, index: Int) {
     == (index / width - border == y and 0 <= index % width - border < grid.columns)
   claim if 0 <= x < grid.columns { index % width - border == x }
 }
-
-proof fn last_stage_is_answer(model: Model, index: Int, shift: Int, confidence: Int) {
-  require is_at_stage(model, 0, 0, index, shift, confidence), model.columns > 0
-  claim model.is_answer_at(index, shift, confidence)
-  claim if shift == views.unknown {
-    confidence == 0
-  } else {
-    shift <= index % (model.columns + 2 * border)
-      and shift < model.shift_count
-      and confidence >= model.min_confidence
-  }
-}

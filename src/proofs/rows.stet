@@ -33,12 +33,6 @@ pub spec fn Row.is_observed(self, model: Model, grid: Grid, from: Int, y: Int) -
   }
 }
 
-pub proof fn row_starts_unobserved(model: Model, grid: Grid, y: Int, row: Row) {
-  require row.fits(model, grid, y), row.tally.size == tally_size(grid)
-  require every byte in row.tally { byte == 0xff }
-  claim row.is_observed(model, grid, grid.columns, y)
-}
-
 proof fn observes_another_pixel(model: Model, grid: Grid, x: Int, y: Int, before: Row, after: Row) {
   spec totals = model.left_totals(x, y)
 
