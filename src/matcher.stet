@@ -221,7 +221,7 @@ simd fn sweep_up(
     end = start + grid.columns
     spec before = recent
     spec checked = min(y + 1 + support.reach, grid.rows)
-    finish_row(
+    pick_row(
       job,
       y,
       saved,
@@ -240,7 +240,7 @@ simd fn sweep_up(
     }
 
     if y + support.reach < grid.rows {
-      check_and_measure(
+      finish_row(
         job,
         y + support.reach,
         recent,
@@ -258,13 +258,13 @@ simd fn sweep_up(
     invariant are_at_stage(model, 0, y, shifts, confidences),
       are_measured(job, y, shifts, distances)
 
-    check_and_measure(job, y, recent, edit sums, edit shifts, edit confidences, edit distances)
+    finish_row(job, y, recent, edit sums, edit shifts, edit confidences, edit distances)
   }
 }
 
 // Takes row y of the sweep up, and writes its patterns' costs, and the shifts and confidences that
 // both views pick.
-inline fn finish_row(
+inline fn pick_row(
   job: Job,
   y: Position,
   saved: [u8],
@@ -318,9 +318,8 @@ inline fn finish_row(
   views.cross_check(grid, job.min_confidence, tally, edit shifts, edit confidences)
 }
 
-// Makes the pixels of row y unknown if they lack the contrast or the support that's asked for, and
-// then writes their distances if the job has a ruler.
-fn check_and_measure(
+// Turns row y's picks into its answers, once `recent` has the costs on both sides of it.
+fn finish_row(
   job: Job,
   y: Position,
   recent: [u8],
@@ -348,7 +347,7 @@ fn check_and_measure(
       finds_index(job.grid, y, i)
       x = i - output_start(job.grid, y)
       if 0 <= x < job.grid.columns {
-        support_gives_answer(model, x, y, (old shifts)[i], (old confidences)[i])
+        checks_give_answer(model, x, y, (old shifts)[i], (old confidences)[i])
       }
     }
   }
@@ -362,33 +361,54 @@ fn check_and_measure(
     finds_index(grid, y, start + x)
   }
 
-  if job.min_contrast > 0 {
-    row = job.left.pixels[(y + border) * job.left.stride..][..grid.columns + 2 * border]
-    contrast.drop_plain(
-      job.min_contrast,
-      row,
-      edit shifts[start..end],
-      edit confidences[start..end],
-    )
+  // Support and distances both come from local costs.
+  if job.min_support > 0 or job.ruler is not none {
+    support.sum_columns(grid, y, recent, edit sums)
   }
 
-  if job.min_support == 0 and job.ruler is none { return }
-  support.sum_columns(grid, y, recent, edit sums)
-  if job.min_support > 0 {
-    support.drop_unsupported(
-      grid,
-      job.min_support,
-      job.left.pixels[y * job.left.stride..],
-      job.left.stride,
-      sums,
-      edit shifts[start..end],
-      edit confidences[start..end],
-    )
-  }
-
+  check_contrast(job, y, edit shifts[start..end], edit confidences[start..end])
+  check_support(job, y, sums, edit shifts[start..end], edit confidences[start..end])
   if job.ruler is some(given) {
     given.measure_row(grid, sums, shifts[start..end], edit distances[start..end])
   }
+}
+
+// Makes the pixels of row y unknown if they lack the contrast that's asked for.
+inline fn check_contrast(job: Job, y: Position, edit shifts: [u16], edit confidences: [u16]) {
+  require y < job.grid.rows, shifts.size == job.grid.columns, confidences.size == shifts.size
+  proved require job.has_pixels()
+
+  if job.min_contrast == 0 { return }
+  row = job.left.pixels[(y + border) * job.left.stride..][..job.grid.columns + 2 * border]
+  contrast.drop_plain(job.min_contrast, row, edit shifts, edit confidences)
+}
+
+// Makes the pixels of row y unknown if they lack the support that's asked for.
+inline fn check_support(
+  job: Job,
+  y: Position,
+  sums: [u8],
+  edit shifts: [u16],
+  edit confidences: [u16],
+) {
+  require y < job.grid.rows, shifts.size == job.grid.columns, confidences.size == shifts.size
+  require sums.size == support.sums_size(job.grid)
+  proved require job.has_pixels()
+  proved require every x in 0..job.grid.columns {
+    shifts[x] == views.unknown or shifts[x] < job.grid.shifts_in_view(x)
+  }
+
+  if job.min_support == 0 { return }
+  pixels = job.left.pixels[y * job.left.stride..]
+  support.drop_unsupported(
+    job.grid,
+    job.min_support,
+    pixels,
+    job.left.stride,
+    sums,
+    edit shifts,
+    edit confidences,
+  )
 }
 
 // Writes the patterns of the left image's row y, and then those of the right's, mirrored.

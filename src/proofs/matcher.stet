@@ -100,7 +100,7 @@ spec fn are_measured(job: Job, from: Int, shifts: [u16], distances: [u16]) -> Bo
 
 // A pick is the answer if it has support and contrast, and otherwise no other shift takes its
 // place.
-proof fn support_gives_answer(model: Model, x: Int, y: Int, shift: Int, confidence: Int) {
+proof fn checks_give_answer(model: Model, x: Int, y: Int, shift: Int, confidence: Int) {
   require model.min_confidence >= 1, model.is_pick(x, y, shift, confidence)
   claim shift == views.unknown or shift < model.shifts_in_view(x)
   claim if shift == views.unknown or (model.has_support(x, y, shift) and model.has_contrast(x, y)) {
