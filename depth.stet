@@ -6,8 +6,9 @@
 
 must not panic
 
+import ./src/census { radius }
 import ./src/grid { Grid, Side }
-import ./src/matcher { Job, Rows, border }
+import ./src/matcher { Job, Rows }
 import ./src/model { Model, Photo, Scale, neighbor_count }
 import ./src/neighbors { NeighborCount }
 import ./src/paths { Penalties }
@@ -284,12 +285,13 @@ export fn measure_frame(
   )
 
   // Each pixel that has a shift has its whole neighborhood inside the frame.
-  spec margin = 2 * frame.width + 2
+  spec margin = neighbors.margin(frame.width)
   prove every i in 0..pixel_count {
     shifts[i] == unknown or margin <= i < pixel_count - margin
   } by {
     prove job.model().is_answer_at(i, shifts[i], confidences[i])
-    prove shifts[i] == unknown or job.model().has_pixel(i % frame.width - 2, i / frame.width - 2)
+    prove shifts[i] == unknown
+      or job.model().has_pixel(i % frame.width - radius, i / frame.width - radius)
   }
 
   neighbors.drop_lone(
@@ -347,7 +349,7 @@ fn checked_ruler(settings: DistanceSettings) -> Ruler fails Problem {
 fn inner_grid(width: Int, height: Int, shift_count: Int) -> Grid? fails Problem {
   if Side.of(width) is none or Side.of(height) is none { fail :bad_size }
   count = Side.of(shift_count) else fail :bad_shift_count
-  Grid(try Side.of(width - 2 * border), try Side.of(height - 2 * border), count)
+  Grid(try Side.of(width - 2 * radius), try Side.of(height - 2 * radius), count)
 }
 
 fn Image.holds(self, width: Side, height: Side) -> Bool {

@@ -5,10 +5,13 @@ part proofs/census
 
 import ./model { Model, Photo }
 
-// How far a window reaches from its center. A pixel that's nearer than this to an edge of the image
-// has no pattern.
+// How far a pattern's window reaches from its center. The pixels that are nearer than this to an
+// edge of the image have no pattern, and are its border.
 pub const radius = 2
-const window_size = 2 * radius + 1
+pub const diameter = 2 * radius + 1
+
+// The center's place in its window, in reading order.
+const center_place = diameter * diameter / 2
 
 // A row of patterns is stored as three planes, one after another, each with one byte of every
 // pattern. That lets a vector compare 32 patterns at a time.
@@ -41,8 +44,8 @@ pub simd fn describe_row(pixels: [u8], stride: Size, columns: Size, edit pattern
         == (8 * plane + b < bit and photo.is_darker(x, 0, 8 * plane + b))
     }
 
-    place = if bit < 12 { bit } else { bit + 1 }  // The center isn't its own neighbor.
-    neighbors = pixels[place / window_size * stride + place % window_size..]
+    place = if bit < center_place { bit } else { bit + 1 }  // The center isn't its own neighbor.
+    neighbors = pixels[place / diameter * stride + place % diameter..]
     start = bit / 8 * plane_size
     mark_darker(neighbors, centers, u8(1) << (bit % 8), edit patterns[start..start + columns])
   }

@@ -5,7 +5,7 @@
 
 part proofs/matcher
 
-import ./census
+import ./census { radius }
 import ./contrast
 import ./grid { Grid, Position, block_size, load_block, store_block }
 import ./model { Model, Photo }
@@ -14,14 +14,11 @@ import ./ruler { Ruler }
 import ./support { Support }
 import ./views { Confidence, Row }
 
-// The pixels on each side of the grid that have no pattern.
-pub const border = census.radius
-
 // An image's pixels, whose rows start `stride` bytes apart.
 pub data Rows { pixels: [u8], stride: Size }
 
 spec fn Rows.covers(self, grid: Grid) -> Bool {
-  (grid.rows + 2 * border - 1) * @stride + grid.columns + 2 * border <= @pixels.size
+  (grid.rows + 2 * radius - 1) * @stride + grid.columns + 2 * radius <= @pixels.size
 }
 
 // Two images that are as large as the grid with its border, and the settings to match them by.
@@ -56,7 +53,7 @@ pub spec fn Job.model(self) -> Model {
 
 // The number of pixels in the grid with its border.
 pub spec fn pixel_count(grid: Grid) -> Int {
-  (grid.columns + 2 * border) * (grid.rows + 2 * border)
+  (grid.columns + 2 * radius) * (grid.rows + 2 * radius)
 }
 
 // The workspace has every row's saved penalties, a sweep's state, one row's patterns and tally, and
@@ -76,7 +73,7 @@ inline fn patterns_size(grid: Grid) -> Int { 2 * census.plane_count * grid.plane
 
 // Where the grid's row y starts in the outputs, which count the border too.
 inline fn output_start(grid: Grid, y: Position) -> Int {
-  (y + border) * (grid.columns + 2 * border) + border
+  (y + radius) * (grid.columns + 2 * radius) + radius
 }
 
 // Writes the outputs of each pixel in the grid, and leaves the border as it is.
@@ -379,7 +376,7 @@ inline fn check_contrast(job: Job, y: Position, edit shifts: [u16], edit confide
   proved require job.has_pixels()
 
   if job.min_contrast == 0 { return }
-  row = job.left.pixels[(y + border) * job.left.stride..][..job.grid.columns + 2 * border]
+  row = job.left.pixels[(y + radius) * job.left.stride..][..job.grid.columns + 2 * radius]
   contrast.drop_plain(job.min_contrast, row, edit shifts, edit confidences)
 }
 

@@ -9,7 +9,13 @@ import ./views
 const reach = 2
 const window_size = 2 * reach + 1
 
+// The center's place in its neighborhood, in reading order.
+const center_place = window_size * window_size / 2
+
 pub type NeighborCount = u16 where it < window_size * window_size
+
+// The pixels at each end of a frame whose neighborhoods would run off it.
+pub inline fn margin(width: Size) -> Int { reach * width + reach }
 
 // Makes a pixel's distance unknown if it has too few neighbors. The frame is taken as one long row.
 // That only miscounts for pixels within two of an edge, which have no distance to lose.
@@ -21,13 +27,12 @@ pub simd fn drop_lone(
 ) {
   require distances.size == shifts.size
   claim every i in 0..shifts.size {
-    is_inside = reach * width + reach <= i < shifts.size - reach * width - reach
+    is_inside = margin(width) <= i < shifts.size - margin(width)
     is_lone = is_inside and neighbor_count(shifts, width, i) < min_neighbors
     distances[i] == if is_lone { ruler.unknown } else { (old distances)[i] }
   }
 
-  margin = reach * width + reach
-  for i in margin..shifts.size - margin {
+  for i in margin(width)..shifts.size - margin(width) {
     distances[i] = if count(shifts, width, i) < min_neighbors {
       ruler.unknown
     } else {
@@ -38,7 +43,7 @@ pub simd fn drop_lone(
 
 // Counts the other pixels of a neighborhood whose shift is within 1 of its center's.
 inline fn count(shifts: [u16], width: Size, center: Size) -> u16 {
-  require reach * width + reach <= center < shifts.size - reach * width - reach
+  require margin(width) <= center < shifts.size - margin(width)
   claim result == neighbor_count(shifts, width, center)
 
   own = shifts[center]
@@ -46,7 +51,7 @@ inline fn count(shifts: [u16], width: Size, center: Size) -> u16 {
   for place in 0..window_size * window_size {
     other = shifts[center + (place / window_size - reach) * width + place % window_size - reach]
     is_near = max(own, other) - min(own, other) <= 1
-    found += u16((place != 12) & (other != views.unknown) & is_near)
+    found += u16((place != center_place) & (other != views.unknown) & is_near)
   }
 
   found

@@ -4,6 +4,7 @@
 
 part proofs/support
 
+import ./census { diameter, radius }
 import ./grid { Grid, Position, block_size }
 import ./model { Model, Photo }
 import ./views { absent, unknown }
@@ -60,7 +61,7 @@ inline fn add_rows(grid: Grid, y: Position, recent: [u8], edit sums: [u8]) {
     }
   } by {
     prove 0 <= x * grid.lanes() + d < grid.row_size()
-    prove every v in y - 2..y + 3 {
+    prove every v in y - reach..y + reach + 1 {
       nearest_row(grid, v, recent)[x * grid.lanes() + d] == model.nearest_cost(x, v, d)
     } by {
       prove has_row(model, grid, v.clamp(0, grid.rows - 1), recent)
@@ -69,14 +70,14 @@ inline fn add_rows(grid: Grid, y: Position, recent: [u8], edit sums: [u8]) {
     }
   }
 
-  (top, above) = (nearest_row(grid, y - 2, recent), nearest_row(grid, y - 1, recent))
-  middle = nearest_row(grid, y, recent)
-  (below, bottom) = (nearest_row(grid, y + 1, recent), nearest_row(grid, y + 2, recent))
   for i in 0..sums.size {
     // Five real costs fit in a byte. Only the lanes that are out of view saturate.
-    upper = top[i].saturating_add(above[i])
-    lower = below[i].saturating_add(bottom[i])
-    sums[i] = upper.saturating_add(middle[i]).saturating_add(lower)
+    var sum: u8 = 0
+    for k in 0..window_size {
+      sum = sum.saturating_add(nearest_row(grid, y - reach + k, recent)[i])
+    }
+
+    sums[i] = sum
   }
 }
 
@@ -143,7 +144,7 @@ pub simd fn drop_unsupported(
   edit confidences: [u16],
 ) {
   require min_support > 0, sums.size == sums_size(grid)
-  require pixels.size >= 2 * reach * stride + grid.columns + 2 * reach
+  require pixels.size >= 2 * radius * stride + grid.columns + 2 * radius
   require shifts.size == grid.columns, confidences.size == grid.columns
   proved require every x in 0..grid.columns {
     shifts[x] == unknown or shifts[x] < grid.shifts_in_view(x)
@@ -186,13 +187,14 @@ pub simd fn drop_unsupported(
   }
 }
 
+// Whether all of a pixel's pattern window is one shade.
 inline fn is_blank(pixels: [u8], stride: Size, x: Position) -> Bool {
-  require 2 * reach * stride + x + 2 * reach < pixels.size
+  require 2 * radius * stride + x + 2 * radius < pixels.size
   claim result == Photo { pixels, stride }.is_blank(x, 0)
 
-  shade = pixels[reach * stride + x + reach]
-  for dy in 0..window_size {
-    for dx in 0..window_size {
+  shade = pixels[radius * stride + x + radius]
+  for dy in 0..diameter {
+    for dx in 0..diameter {
       if pixels[dy * stride + x + dx] != shade { return false }
     }
   }
@@ -253,9 +255,7 @@ inline fn local_lead(grid: Grid, x: Position, winner: u16, sums: [u8]) -> Int {
 pub inline fn local_cost(grid: Grid, x: Position, shift: Int, sums: [u8]) -> u16 {
   claim result == window_sum(grid, sums, x, shift)
 
-  u16(sums[place(grid, x - 2, shift)])
-    + u16(sums[place(grid, x - 1, shift)])
-    + u16(sums[place(grid, x, shift)])
-    + u16(sums[place(grid, x + 1, shift)])
-    + u16(sums[place(grid, x + 2, shift)])
+  var cost: u16 = 0
+  for k in 0..window_size { cost += u16(sums[place(grid, x - reach + k, shift)]) }
+  cost
 }

@@ -60,9 +60,9 @@ spec fn is_at_stage(
 ) -> Bool {
   opaque
 
-  width = model.columns + 2 * border
+  width = model.columns + 2 * radius
   if width < 1 { return false }
-  (x, y) = (index % width - border, index / width - border)
+  (x, y) = (index % width - radius, index / width - radius)
   if not model.has_pixel(x, y) or y < picked { return shift == views.unknown and confidence == 0 }
   if y < checked {
     model.is_pick(x, y, shift, confidence)
@@ -91,10 +91,10 @@ spec fn are_measured(job: Job, from: Int, shifts: [u16], distances: [u16]) -> Bo
   opaque
 
   scale = job.ruler?.scale() else return true
-  width = job.grid.columns + 2 * border
+  width = job.grid.columns + 2 * radius
   shifts.size == distances.size and every i in 0..shifts.size {
     distances[i]
-      == if i / width - border < from { 0 } else { job.model().distance_at(scale, i, shifts[i]) }
+      == if i / width - radius < from { 0 } else { job.model().distance_at(scale, i, shifts[i]) }
   }
 }
 
@@ -111,12 +111,12 @@ proof fn checks_give_answer(model: Model, x: Int, y: Int, shift: Int, confidence
 }
 
 proof fn finds_index(grid: Grid, y: Position, index: Int) {
-  spec width = grid.columns + 2 * border
+  spec width = grid.columns + 2 * radius
   spec x = index - output_start(grid, y)
 
   require index >= 0
 
   claim (0 <= x < grid.columns)
-    == (index / width - border == y and 0 <= index % width - border < grid.columns)
-  claim if 0 <= x < grid.columns { index % width - border == x }
+    == (index / width - radius == y and 0 <= index % width - radius < grid.columns)
+  claim if 0 <= x < grid.columns { index % width - radius == x }
 }
