@@ -9,7 +9,7 @@ import ./census { radius }
 import ./contrast
 import ./grid { Grid, Position, block_size, load_block, store_block }
 import ./model { Model, Photo }
-import ./paths { Penalties }
+import ./paths { Penalties, patterns_size }
 import ./ruler { Ruler }
 import ./support { Support }
 import ./views { Confidence, Row }
@@ -68,8 +68,6 @@ pub fn workspace_size(grid: Grid) -> Int {
 }
 
 inline fn saved_size(grid: Grid) -> Int { grid.rows * grid.row_size() }
-
-inline fn patterns_size(grid: Grid) -> Int { 2 * census.plane_count * grid.plane_size() }
 
 // Where the grid's row y starts in the outputs, which count the border too.
 inline fn output_start(grid: Grid, y: Position) -> Int {

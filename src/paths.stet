@@ -6,6 +6,7 @@
 
 part proofs/paths, proofs/sweeps
 
+import ./census { plane_count }
 import ./grid { Block, BlockCount, Grid, Position, block_size, load_block, store_block }
 import ./model { Model, lowest_of }
 
@@ -53,6 +54,9 @@ inline fn scratch_size(grid: Grid) -> Int { sums_start(grid) + grid.lanes() }
 
 pub inline fn state_size(grid: Grid) -> Int { slots_size(grid) + scratch_size(grid) }
 
+// The patterns have the left row's planes, and then the right row's, mirrored.
+pub inline fn patterns_size(grid: Grid) -> Int { 2 * plane_count * grid.plane_size() }
+
 // For each shift of the latest pixel, the number of bits in which its patterns differ.
 pub inline fn costs(grid: Grid, state: [u8]) -> [u8] {
   require state.size == state_size(grid)
@@ -90,8 +94,7 @@ pub fn begin_sweep(grid: Grid, edit state: [u8]) {
   }
 }
 
-// Moves the four paths of a sweep on to the pixel (x, y). `patterns` has those of the left row, and
-// then those of the right row, mirrored.
+// Moves the four paths of a sweep on to the pixel (x, y).
 pub inline fn advance(
   grid: Grid,
   penalties: Penalties,
@@ -102,7 +105,7 @@ pub inline fn advance(
   edit state: [u8],
 ) {
   require x < grid.columns, y < grid.rows
-  require patterns.size == 6 * grid.plane_size(), state.size == state_size(grid)
+  require patterns.size == patterns_size(grid), state.size == state_size(grid)
 
   // A sweep that has followed the model's paths so far goes on doing so.
   claim every model: Model {
@@ -134,7 +137,7 @@ inline fn move_slots(
   edit state: [u8],
 ) {
   require x < grid.columns, y < grid.rows
-  require patterns.size == 6 * grid.plane_size(), state.size == state_size(grid)
+  require patterns.size == patterns_size(grid), state.size == state_size(grid)
 
   spec before = (old state)[..slots_size(grid)]
   claim is_advanced(grid, penalties, sweep, x, y, patterns, before, state[..slots_size(grid)])
@@ -183,7 +186,7 @@ inline fn extend_paths(
   edit scratch: [u8],
 ) -> Floors {
   require scratch.size == scratch_size(grid)
-  proved require patterns.size == 6 * grid.plane_size(), x < grid.columns
+  proved require patterns.size == patterns_size(grid), x < grid.columns
   proved require are_apart(starts, grid.lanes(), slots.size)
   claim are_floors(result, scratch, grid.blocks)
 
@@ -317,7 +320,7 @@ inline fn save_paths(
 
 // The number of bits in which the left pattern at x differs from the right one at a shift.
 pub spec fn differences(grid: Grid, patterns: [u8], x: Int, shift: Int) -> Int {
-  require patterns.size == 6 * grid.plane_size(), 0 <= shift <= x < grid.columns
+  require has_both_rows(grid, patterns), 0 <= shift <= x < grid.columns
 
   (size, mirrored) = (grid.plane_size(), grid.columns - 1 - x + shift)
   (patterns[x] ^ patterns[3 * size + mirrored]).count_ones()
@@ -327,18 +330,18 @@ pub spec fn differences(grid: Grid, patterns: [u8], x: Int, shift: Int) -> Int {
 
 // Whether comparing these patterns gives the model's costs for row y.
 pub spec fn gives_costs(model: Model, grid: Grid, y: Int, patterns: [u8]) -> Bool {
-  patterns.size == 6 * grid.plane_size() and every x in 0..grid.columns, shift in 0..x + 1 {
+  has_both_rows(grid, patterns) and every x in 0..grid.columns, shift in 0..x + 1 {
     differences(grid, patterns, x, shift) == model.cost(x, y, shift)
   }
 }
 
 // For the block of shifts that starts at `at`, counts the bits in which the patterns differ.
 inline fn block_costs(grid: Grid, x: Position, at: Size, patterns: [u8]) -> Block {
-  proved require patterns.size == 6 * grid.plane_size(), x < grid.columns
+  proved require patterns.size == patterns_size(grid), x < grid.columns
   claim every k in 0..block_size { result[k] == lane_cost(grid, patterns, x, at + k) }
 
   size = grid.plane_size()
-  (left, right) = (patterns[..3 * size], patterns[3 * size..])
+  (left, right) = (patterns[..plane_count * size], patterns[plane_count * size..])
   mirrored = grid.columns - 1 - x + at
   in_view = u8((grid.shifts_in_view(x) - at).clamp(0, block_size))
   (low, middle, high) = (left[x], left[size + x], left[2 * size + x])

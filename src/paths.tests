@@ -11,7 +11,7 @@ fn add_sweep(
   right: Picture,
   edit totals: Volume,
 ) {
-  size = 3 * grid.plane_size()
+  size = patterns_size(grid) / 2
   var state = List.filled(state_size(grid), u8(7)), patterns = List.filled(2 * size, u8(7))
   begin_sweep(grid, edit state)
   for row in 0..grid.rows {

@@ -40,10 +40,13 @@ spec fn heading(sweep: Sweep, line: Int) -> (Int, Int) {
   }
 }
 
+// Whether the patterns have three planes for the left row, and three for the right.
+spec fn has_both_rows(grid: Grid, patterns: [u8]) -> Bool { patterns.size == 6 * grid.plane_size() }
+
 spec fn lane_cost(grid: Grid, patterns: [u8], x: Int, shift: Int) -> Int {
   opaque
 
-  require patterns.size == 6 * grid.plane_size(), x < grid.columns, shift >= 0
+  require has_both_rows(grid, patterns), x < grid.columns, shift >= 0
 
   if shift > x or shift >= grid.shift_count { return out_of_view_cost }
   differences(grid, patterns, x, shift)
@@ -65,7 +68,7 @@ spec fn new_costs(
   slots: [u8],
   start: Int,
 ) -> List<Int> {
-  require patterns.size == 6 * grid.plane_size(), x < grid.columns
+  require has_both_rows(grid, patterns), x < grid.columns
   require 0 < start < slots.size - grid.lanes()
 
   range_list(0, grid.lanes())
@@ -101,7 +104,7 @@ spec fn is_advanced(
   before: [u8],
   after: [u8],
 ) -> Bool {
-  require 0 <= x < grid.columns, 0 <= y < grid.rows, patterns.size == 6 * grid.plane_size()
+  require 0 <= x < grid.columns, 0 <= y < grid.rows, has_both_rows(grid, patterns)
   require before.size == slots_size(grid), after.size >= before.size
 
   starts = slot_starts(grid, x, y)
