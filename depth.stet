@@ -18,13 +18,13 @@ import ./src/views
 
 // The shift of a pixel that's hidden, ambiguous, plain or within two pixels of an edge. Its
 // confidence is 0.
-export const unknown: u16 = views.unknown
+export const unknown: u16 = views.unknown_shift
 
 // The distance of a pixel that has no shift, or too few neighbors.
-export const unknown_distance: u16 = ruler.unknown
+export const unknown_distance: u16 = ruler.unknown_distance
 
 // The distance of a pixel that's beyond max_distance, or whose corrected fine shift is 0 or less.
-export const far_distance: u16 = ruler.far
+export const far_distance: u16 = ruler.far_distance
 
 // An 8-bit grayscale image, whose rows start `stride` bytes apart. The last row needs no padding.
 pub data Image { pixels: [u8], stride: Int }

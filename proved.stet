@@ -2,7 +2,7 @@
 // these hold for them too. They'd also catch a mistake that the code and the model share.
 
 import ./src/model { Model, Photo, Scale, neighbor_count }
-import ./src/views { unknown }
+import ./src/views { unknown_shift }
 
 pub spec data Answer { shift: Int, confidence: Int }
 
@@ -17,14 +17,14 @@ pub proof fn has_one_answer(model: Model, index: Int, a: Answer, b: Answer) {
 // One point is never seen in two places: no two left pixels match the same right pixel.
 pub proof fn no_right_pixel_is_shared(model: Model, right_x: Int, y: Int, a: Answer, b: Answer) {
   require model.min_confidence >= 1
-  require a.shift != unknown, model.is_answer(right_x + a.shift, y, a.shift, a.confidence)
-  require b.shift != unknown, model.is_answer(right_x + b.shift, y, b.shift, b.confidence)
+  require a.shift != unknown_shift, model.is_answer(right_x + a.shift, y, a.shift, a.confidence)
+  require b.shift != unknown_shift, model.is_answer(right_x + b.shift, y, b.shift, b.confidence)
   claim a.shift == b.shift
 }
 
 // Both ends of a match have their whole neighborhoods inside the images.
 pub proof fn matches_stay_inside(model: Model, x: Int, y: Int, shift: Int, confidence: Int) {
-  require shift != unknown, model.is_answer(x, y, shift, confidence)
+  require shift != unknown_shift, model.is_answer(x, y, shift, confidence)
   claim model.has_pixel(x, y) and model.has_pixel(x - shift, y)
 }
 
@@ -46,14 +46,14 @@ pub proof fn asking_more_only_removes(
   require model.is_answer(x, y, before.shift, before.confidence)
   require strict.is_answer(x, y, after.shift, after.confidence)
 
-  claim after == before or after == Answer { shift: unknown, confidence: 0 }
+  claim after == before or after == Answer { shift: unknown_shift, confidence: 0 }
   claim strict.fine_shift(x, y, after.shift) == model.fine_shift(x, y, after.shift)
 
   prove every u: Int, v: Int, d: Int { strict.cost(u, v, d) == model.cost(u, v, d) }
   prove every u: Int, d: Int { strict.column_cost(u, y, d) == model.column_cost(u, y, d) }
   prove every d: Int { strict.local_cost(x, y, d) == model.local_cost(x, y, d) }
   prove every d: Int { strict.pair_cost(x, y, d) == model.pair_cost(x, y, d) }
-  if after.shift != unknown {
+  if after.shift != unknown_shift {
     prove model.has_support(x, y, after.shift)
     prove model.has_contrast(x, y)
     prove model.is_answer(x, y, after.shift, after.confidence)
@@ -63,7 +63,7 @@ pub proof fn asking_more_only_removes(
 // A pixel that keeps its shift gains no neighbors when others lose theirs, so it gains no distance.
 pub proof fn fewer_shifts_add_no_neighbors(before: [u16], after: [u16], width: Int, center: Int) {
   require after.size == before.size, after.get(center) == before.get(center)
-  require every i in 0..after.size { after[i] == before[i] or after[i] == unknown }
+  require every i in 0..after.size { after[i] == before[i] or after[i] == unknown_shift }
   claim neighbor_count(after, width, center) <= neighbor_count(before, width, center)
 }
 
@@ -90,7 +90,7 @@ pub proof fn plain_row_is_unknown(
     if (u - x).abs() <= 7 { (Int(model.left.at(u, y)) - shade).abs() <= noise }
   }
 
-  claim answer.shift == unknown
+  claim answer.shift == unknown_shift
 }
 
 // If any support is asked for, a pixel whose neighborhood in the left image is all one shade, as in
@@ -98,14 +98,14 @@ pub proof fn plain_row_is_unknown(
 pub proof fn blank_patch_is_unknown(model: Model, shade: u8, x: Int, y: Int, answer: Answer) {
   require model.min_support > 0, model.is_answer(x, y, answer.shift, answer.confidence)
   require every u in x..x + 5, v in y..y + 5 { model.left.at(u, v) == shade }
-  claim answer.shift == unknown
+  claim answer.shift == unknown_shift
 }
 
 // So a left camera that's covered or blinded, and sees one shade, then gives no depth at all.
 pub proof fn blind_left_camera_matches_nothing(model: Model, x: Int, y: Int, answer: Answer) {
   require model.min_support > 0, model.is_answer(x, y, answer.shift, answer.confidence)
   require is_one_shade(model, model.left)
-  claim answer.shift == unknown
+  claim answer.shift == unknown_shift
 }
 
 // A right camera that's covered or blinded, and sees one shade, gives no depth at all.
@@ -119,9 +119,9 @@ pub proof fn blind_camera_matches_nothing(
   require has_valid_settings(model),
     is_one_shade(model, model.right),
     model.is_answer(x, y, shift, confidence)
-  claim shift == unknown
+  claim shift == unknown_shift
 
-  if shift != unknown {
+  if shift != unknown_shift {
     matches_stay_inside(model, x, y, shift, confidence)
     prove every dx in -1..2, dy in -1..2 {
       if dx != 0 or dy != 0 { is_flat(model.path(x, y, dx, dy), model.cost(x, y, 0)) }
@@ -138,7 +138,7 @@ pub proof fn confidence_is_limited(model: Model, x: Int, y: Int, shift: Int, con
   require has_valid_settings(model), model.is_answer(x, y, shift, confidence)
   claim confidence <= 696
 
-  if shift != unknown {
+  if shift != unknown_shift {
     matches_stay_inside(model, x, y, shift, confidence)
     prove every d in 0..model.shifts_in_view(x) { 0 <= model.total(x, y, d) <= 696 } by {
       prove every dx in -1..2, dy in -1..2 {
@@ -151,7 +151,7 @@ pub proof fn confidence_is_limited(model: Model, x: Int, y: Int, shift: Int, con
 // A fine shift is within half a pixel of its shift, and among the shifts that its pixel chooses
 // from, so it doesn't point outside the right image either.
 pub proof fn fine_shift_stays_close(model: Model, x: Int, y: Int, shift: Int, confidence: Int) {
-  require shift != unknown, model.is_answer(x, y, shift, confidence)
+  require shift != unknown_shift, model.is_answer(x, y, shift, confidence)
 
   spec fine = model.fine_shift(x, y, shift)
   claim (fine - 16 * shift).abs() <= 8

@@ -3,7 +3,7 @@
 
 import ./census { radius }
 import ./model { spans }
-import ./views { unknown }
+import ./views { unknown_shift }
 
 // How far a pixel's stretch of its row reaches to each side.
 const reach = 7
@@ -19,7 +19,7 @@ pub simd fn drop_plain(min_contrast: u8, row: [u8], edit shifts: [u16], edit con
     if spans(row[max(x - cut_short, 0)..min(x + radius + reach + 1, row.size)], min_contrast) {
       shifts[x] == (old shifts)[x] and confidences[x] == (old confidences)[x]
     } else {
-      shifts[x] == unknown and confidences[x] == 0
+      shifts[x] == unknown_shift and confidences[x] == 0
     }
   }
 
@@ -46,7 +46,7 @@ inline fn drop_if_plain(stretch: [u8], min_contrast: u8, edit shift: u16, edit c
   claim if spans(stretch, min_contrast) {
     shift == old shift and confidence == old confidence
   } else {
-    shift == unknown and confidence == 0
+    shift == unknown_shift and confidence == 0
   }
 
   var darkest = stretch[0], brightest = stretch[0]
@@ -58,6 +58,6 @@ inline fn drop_if_plain(stretch: [u8], min_contrast: u8, edit shift: u16, edit c
   }
 
   is_plain = brightest - darkest < min_contrast
-  shift = if is_plain { unknown } else { shift }
+  shift = if is_plain { unknown_shift } else { shift }
   confidence = if is_plain { 0 } else { confidence }
 }

@@ -14,6 +14,6 @@ test "a row keeps the shifts that have the plain contrast" (width: Width, seed: 
   drop_plain(u8(min_contrast), left.pixels, edit shifts, edit confidences)
   for x, shift in shifts {
     is_kept = plain.contrast(left, x + 2, 0) >= min_contrast
-    expect (shift, confidences[x]) == if is_kept { (3, 7) } else { (unknown, 0) }
+    expect (shift, confidences[x]) == if is_kept { (3, 7) } else { (unknown_shift, 0) }
   }
 }

@@ -10,9 +10,9 @@ import ./contrast
 import ./grid { Grid, Position, block_size, load_block, store_block }
 import ./model { Model, Photo }
 import ./paths { Penalties, patterns_size }
-import ./ruler { Ruler }
+import ./ruler { Ruler, unknown_distance }
 import ./support { Support }
-import ./views { Confidence, Row }
+import ./views { Confidence, Row, unknown_shift }
 
 // An image's pixels, whose rows start `stride` bytes apart.
 pub data Rows { pixels: [u8], stride: Size }
@@ -86,8 +86,8 @@ pub fn run(
   proved require job.has_pixels()
   proved require shifts.size == pixel_count(job.grid), confidences.size == shifts.size
   proved require job.ruler is none or distances.size == shifts.size
-  proved require every i in 0..shifts.size { shifts[i] == views.unknown and confidences[i] == 0 }
-  proved require every i in 0..distances.size { distances[i] == ruler.unknown }
+  proved require every i in 0..shifts.size { shifts[i] == unknown_shift and confidences[i] == 0 }
+  proved require every i in 0..distances.size { distances[i] == unknown_distance }
   claim every i in 0..shifts.size { job.model().is_answer_at(i, shifts[i], confidences[i]) }
   claim if job.ruler is some(given) {
     every i in 0..shifts.size {
@@ -191,8 +191,8 @@ simd fn sweep_up(
   proved require job.has_pixels(), has_saved_rows(job.model(), job.grid, job.grid.rows, saved)
   proved require shifts.size == pixel_count(job.grid), confidences.size == shifts.size
   proved require job.ruler is none or distances.size == shifts.size
-  proved require every i in 0..shifts.size { shifts[i] == views.unknown and confidences[i] == 0 }
-  proved require every i in 0..distances.size { distances[i] == ruler.unknown }
+  proved require every i in 0..shifts.size { shifts[i] == unknown_shift and confidences[i] == 0 }
+  proved require every i in 0..distances.size { distances[i] == unknown_distance }
   claim every i in 0..shifts.size { job.model().is_answer_at(i, shifts[i], confidences[i]) }
   claim if job.ruler is some(given) {
     every i in 0..shifts.size {
@@ -351,7 +351,7 @@ fn finish_row(
   start = output_start(grid, y)
   end = start + grid.columns
   prove every x in 0..grid.columns {
-    shifts[start + x] == views.unknown or shifts[start + x] < grid.shifts_in_view(x)
+    shifts[start + x] == unknown_shift or shifts[start + x] < grid.shifts_in_view(x)
   } by {
     finds_index(grid, y, start + x)
   }
@@ -390,7 +390,7 @@ inline fn check_support(
   require sums.size == support.sums_size(job.grid)
   proved require job.has_pixels()
   proved require every x in 0..job.grid.columns {
-    shifts[x] == views.unknown or shifts[x] < job.grid.shifts_in_view(x)
+    shifts[x] == unknown_shift or shifts[x] < job.grid.shifts_in_view(x)
   }
 
   if job.min_support == 0 { return }

@@ -18,11 +18,11 @@ fn outputs(left: Picture, right: Picture, rules: Rules, ruler: Ruler? = none) ->
 
   size = left.pixels.size
   var workspace = scenes.dots(workspace_size(job.grid), 1, 9).pixels
-  var shifts = List.filled(size, views.unknown), confidences = List.filled(size, u16(0))
+  var shifts = List.filled(size, unknown_shift), confidences = List.filled(size, u16(0))
   var distances = List.filled(if ruler is none { 0 } else { size }, u16(0))
   run(job, edit workspace, edit shifts, edit confidences, edit distances)
   matches = List.filled_by(size, i => {
-    if shifts[i] == views.unknown { return none }
+    if shifts[i] == unknown_shift { return none }
     Match { shift: shifts[i], confidence: confidences[i] }
   })
 

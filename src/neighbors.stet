@@ -2,8 +2,8 @@
 // pixel is likely to be wrong.
 
 import ./model { neighbor_count }
-import ./ruler
-import ./views
+import ./ruler { unknown_distance }
+import ./views { unknown_shift }
 
 // How far a neighborhood reaches from its center.
 const reach = 2
@@ -29,12 +29,12 @@ pub simd fn drop_lone(
   claim every i in 0..shifts.size {
     is_inside = margin(width) <= i < shifts.size - margin(width)
     is_lone = is_inside and neighbor_count(shifts, width, i) < min_neighbors
-    distances[i] == if is_lone { ruler.unknown } else { (old distances)[i] }
+    distances[i] == if is_lone { unknown_distance } else { (old distances)[i] }
   }
 
   for i in margin(width)..shifts.size - margin(width) {
     distances[i] = if count(shifts, width, i) < min_neighbors {
-      ruler.unknown
+      unknown_distance
     } else {
       distances[i]
     }
@@ -51,7 +51,7 @@ inline fn count(shifts: [u16], width: Size, center: Size) -> u16 {
   for place in 0..window_size * window_size {
     other = shifts[center + (place / window_size - reach) * width + place % window_size - reach]
     is_near = max(own, other) - min(own, other) <= 1
-    found += u16((place != center_place) & (other != views.unknown) & is_near)
+    found += u16((place != center_place) & (other != unknown_shift) & is_near)
   }
 
   found

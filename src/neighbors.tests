@@ -16,7 +16,7 @@ test "a frame keeps the distances of the pixels that have the plain count of nei
     }
   }
 
-  var distances = found.map(shift => if shift is none { ruler.unknown } else { 7 })
+  var distances = found.map(shift => if shift is none { unknown_distance } else { 7 })
   drop_lone(width, min_neighbors, found.map(shift => u16(shift else 65_535)), edit distances)
   for i, distance in distances {
     has_enough = plain.neighbors(found, width, i % width, i / width) >= min_neighbors
@@ -30,6 +30,6 @@ test "each of the 24 neighbors counts, if its shift is within 1" {
   var shifts = List.filled(25, u16(0))
   shifts[place] = 1
   expect count(shifts, 5, 12) == 24
-  shifts[place] = each(2, views.unknown)
+  shifts[place] = each(2, unknown_shift)
   expect count(shifts, 5, 12) == 23
 }

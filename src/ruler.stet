@@ -4,15 +4,15 @@
 import ./grid { Grid, Position }
 import ./model { Model, Scale, offset_of }
 import ./support
-import ./views
+import ./views { unknown_shift }
 
 // The distance of a pixel that has none, and that of one which is beyond the largest asked for.
-pub const unknown: u16 = 0
-pub const far: u16 = 65_535
+pub const unknown_distance: u16 = 0
+pub const far_distance: u16 = 65_535
 
 pub type FocalLength = Int where 1 <= it <= 100_000_000  // In thousandths of a pixel.
 pub type Baseline = Int where 1 <= it <= 10_000_000      // In micrometers.
-pub type Millimeters = Int where unknown < it < far
+pub type Millimeters = Int where unknown_distance < it < far_distance
 pub type Correction = Int where -1024 <= it <= 1024  // In sixteenths of a pixel.
 
 // A fine shift is in sixteenths of a pixel, and so is its offset from the whole shift.
@@ -46,7 +46,7 @@ pub fn Ruler.measure_row(self, grid: Grid, sums: [u8], shifts: [u16], edit dista
   claim every model: Model, x: Position, y: Int {
     if x < grid.columns and support.are_sums(model, grid, y, sums) {
       distances[x]
-        == if shifts[x] == views.unknown {
+        == if shifts[x] == unknown_shift {
           0
         } else {
           @scale().distance(model.fine_shift(x, y, shifts[x]))
@@ -55,8 +55,8 @@ pub fn Ruler.measure_row(self, grid: Grid, sums: [u8], shifts: [u16], edit dista
   }
 
   for x, shift in shifts {
-    distances[x] = if shift == views.unknown {
-      unknown
+    distances[x] = if shift == unknown_shift {
+      unknown_distance
     } else {
       @distance(fine_shift(grid, x, shift, sums))
     }
@@ -82,14 +82,14 @@ inline fn Ruler.distance(self, fine: FineShift) -> u16 {
 
   // A negative correction can take the shift of a very distant thing below 0.
   corrected = fine + @shift_correction
-  if corrected <= 0 { return far }
+  if corrected <= 0 { return far_distance }
 
   // This is twice the distance, rounded down, which is enough to round its halves up exactly.
   doubled = 2 * steps_per_pixel * @focal_length * @baseline / 1_000_000 / corrected
   spec divisor = 1_000_000 * corrected
   prove (doubled + 1) / 2 == (32 * @focal_length * @baseline + divisor) / (2 * divisor)
   rounded = max((doubled + 1) / 2, 1)
-  if rounded > @max_distance { far } else { u16(rounded) }
+  if rounded > @max_distance { far_distance } else { u16(rounded) }
 }
 
 // Finds the tip of the V that passes through the local costs of three shifts in a row.

@@ -48,5 +48,5 @@ test "a distance is rounded before it's compared with the largest" {
   }
 
   expect ruler.distance(16) == 65_534
-  expect Ruler { ..ruler, baseline: each(655_345, 655_360, 655_370) }.distance(16) == far
+  expect Ruler { ..ruler, baseline: each(655_345, 655_360, 655_370) }.distance(16) == far_distance
 }

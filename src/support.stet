@@ -7,7 +7,7 @@ part proofs/support
 import ./census { diameter, radius }
 import ./grid { Grid, Position, block_size }
 import ./model { Model, Photo }
-import ./views { absent, unknown }
+import ./views { absent, unknown_shift }
 
 // How far a local cost's window reaches from its center.
 pub const reach = 2
@@ -147,7 +147,7 @@ pub simd fn drop_unsupported(
   require pixels.size >= 2 * radius * stride + grid.columns + 2 * radius
   require shifts.size == grid.columns, confidences.size == grid.columns
   proved require every x in 0..grid.columns {
-    shifts[x] == unknown or shifts[x] < grid.shifts_in_view(x)
+    shifts[x] == unknown_shift or shifts[x] < grid.shifts_in_view(x)
   }
 
   // Given the model's sums, a shift stays exactly when the model says that it has support.
@@ -156,15 +156,17 @@ pub simd fn drop_unsupported(
         and are_sums(model, grid, y, sums)
         and starts_at_row(model, y, pixels, stride)
         and model.min_support == min_support {
-      if (old shifts)[x] == unknown or model.has_support(x, y, (old shifts)[x]) {
+      if (old shifts)[x] == unknown_shift or model.has_support(x, y, (old shifts)[x]) {
         shifts[x] == (old shifts)[x] and confidences[x] == (old confidences)[x]
       } else {
-        shifts[x] == unknown and confidences[x] == 0
+        shifts[x] == unknown_shift and confidences[x] == 0
       }
     }
   } by {
     blank_from_any_row(model, x, y, pixels, stride)
-    if (old shifts)[x] != unknown { sums_give_support(model, grid, x, y, (old shifts)[x], sums) }
+    if (old shifts)[x] != unknown_shift {
+      sums_give_support(model, grid, x, y, (old shifts)[x], sums)
+    }
   }
 
   spec photo = Photo { pixels, stride }
@@ -172,17 +174,17 @@ pub simd fn drop_unsupported(
     invariant every u in 0..grid.columns {
       was = (old shifts)[u]
       if u >= x
-          or was == unknown
+          or was == unknown_shift
           or (not photo.is_blank(u, 0) and leads_by(grid, sums, u, was, min_support)) {
         shifts[u] == was and confidences[u] == (old confidences)[u]
       } else {
-        shifts[u] == unknown and confidences[u] == 0
+        shifts[u] == unknown_shift and confidences[u] == 0
       }
     }
 
-    if shifts[x] == unknown { continue }
+    if shifts[x] == unknown_shift { continue }
     if is_blank(pixels, stride, x) or local_lead(grid, x, shifts[x], sums) < min_support {
-      (shifts[x], confidences[x]) = (unknown, 0)
+      (shifts[x], confidences[x]) = (unknown_shift, 0)
     }
   }
 }

@@ -25,10 +25,11 @@ fn kept(
   sum_columns(grid, y, recent, edit sums)
   drop_unsupported(grid, min_support, pixels, left.width, sums, edit shifts, edit confidences)
   for x, shift in shifts {
-    expect (shift, confidences[x]) == (winners[x], 7) or (shift, confidences[x]) == (unknown, 0)
+    expect (shift, confidences[x]) == (winners[x], 7)
+      or (shift, confidences[x]) == (unknown_shift, 0)
   }
 
-  shifts.map(shift => shift != unknown)
+  shifts.map(shift => shift != unknown_shift)
 }
 
 fn costs_by(grid: Grid, cost: fn(Int) -> Int) -> Volume {
@@ -85,7 +86,7 @@ test "a match between two shifts counts against a winner at a whole one" {
   })
 
   // Each local cost is 25 of those, so the winner leads by 175 alone and by 350 - 300 in a pair.
-  (left, winners) = (scenes.dots(44, 5, 1), List.filled(39, unknown) + [u16(winner)])
+  (left, winners) = (scenes.dots(44, 5, 1), List.filled(39, unknown_shift) + [u16(winner)])
   expect kept(grid, left, costs, 0, winners, 50)[39]
   expect not kept(grid, left, costs, 0, winners, 51)[39]
 }

@@ -8,7 +8,7 @@ import ./grid { Grid, Position, block_size }
 import ./model { Model, beats_all }
 
 // The shift of a pixel that has none. No real shift is this large.
-pub const unknown: u16 = 65_535
+pub const unknown_shift: u16 = 65_535
 
 // With a minimum of 0, a tie would be reported.
 pub type Confidence = u16 where it >= 1
@@ -225,7 +225,7 @@ inline fn Leaders.choice(self) -> (u16, Choice) {
   best = least(@lowest)
   var winners = [u16(0); half_block], rivals = [u16(0); half_block]
   for k in 0..half_block {
-    winners[k] = if @lowest[k] == best { @shift[k] } else { unknown }
+    winners[k] = if @lowest[k] == best { @shift[k] } else { unknown_shift }
   }
 
   winner = least(winners)
@@ -333,7 +333,7 @@ pub fn cross_check(
     right = right_choice(grid, x - shifts[x], tally)
     match verdict(left, right, min_confidence) {
       some(confidence) => confidences[x] = confidence
-      none => (shifts[x], confidences[x]) = (unknown, 0)
+      none => (shifts[x], confidences[x]) = (unknown_shift, 0)
     }
   }
 }

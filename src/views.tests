@@ -16,7 +16,7 @@ fn judge_row(totals: [List<u8>], min_confidence: Confidence) -> List<Match?> {
 
   cross_check(grid, min_confidence, tally, edit shifts, edit confidences)
   List.filled_by(grid.columns, x => {
-    if shifts[x] == unknown { return none }
+    if shifts[x] == unknown_shift { return none }
     Match { shift: shifts[x], confidence: confidences[x] }
   })
 }

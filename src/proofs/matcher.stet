@@ -63,7 +63,7 @@ spec fn is_at_stage(
   width = model.columns + 2 * radius
   if width < 1 { return false }
   (x, y) = (index % width - radius, index / width - radius)
-  if not model.has_pixel(x, y) or y < picked { return shift == views.unknown and confidence == 0 }
+  if not model.has_pixel(x, y) or y < picked { return shift == unknown_shift and confidence == 0 }
   if y < checked {
     model.is_pick(x, y, shift, confidence)
   } else {
@@ -102,11 +102,11 @@ spec fn are_measured(job: Job, from: Int, shifts: [u16], distances: [u16]) -> Bo
 // place.
 proof fn checks_give_answer(model: Model, x: Int, y: Int, shift: Int, confidence: Int) {
   require model.min_confidence >= 1, model.is_pick(x, y, shift, confidence)
-  claim shift == views.unknown or shift < model.shifts_in_view(x)
-  claim if shift == views.unknown or (model.has_support(x, y, shift) and model.has_contrast(x, y)) {
+  claim shift == unknown_shift or shift < model.shifts_in_view(x)
+  claim if shift == unknown_shift or (model.has_support(x, y, shift) and model.has_contrast(x, y)) {
     model.is_answer(x, y, shift, confidence)
   } else {
-    model.is_answer(x, y, views.unknown, 0)
+    model.is_answer(x, y, unknown_shift, 0)
   }
 }
 

@@ -69,7 +69,7 @@ spec fn Row.is_verdict(
   if best == right.best() and @rivals[x] != absent and right.rival != absent and lead >= minimum {
     shift == @shifts[x] and confidence == lead
   } else {
-    shift == unknown and confidence == 0
+    shift == unknown_shift and confidence == 0
   }
 }
 
@@ -127,7 +127,7 @@ proof fn verdict_is_pick(
     row.is_verdict(grid, x, model.min_confidence, shift, confidence)
   claim model.is_pick(x, y, shift, confidence)
 
-  if shift == unknown {
+  if shift == unknown_shift {
     prove every other in 0..model.shift_count {
       not model.both_views_pick(x, y, other, model.min_confidence)
     } by {
