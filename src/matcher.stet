@@ -57,14 +57,14 @@ pub spec fn pixel_count(grid: Grid) -> Int {
 }
 
 // The workspace has every row's saved penalties, a sweep's state, one row's patterns and tally, and
-// the recent rows' costs and their sums.
+// the recent rows' costs and their column costs.
 pub fn workspace_size(grid: Grid) -> Int {
   saved_size(grid)
     + paths.state_size(grid)
     + patterns_size(grid)
     + views.tally_size(grid)
     + support.recent_size(grid)
-    + support.sums_size(grid)
+    + support.column_costs_size(grid)
 }
 
 inline fn saved_size(grid: Grid) -> Int { grid.rows * grid.row_size() }
@@ -99,8 +99,8 @@ pub fn run(
   patterns = state + paths.state_size(job.grid)
   tally = patterns + patterns_size(job.grid)
   recent = tally + views.tally_size(job.grid)
-  sums = recent + support.recent_size(job.grid)
-  end = sums + support.sums_size(job.grid)
+  column_costs = recent + support.recent_size(job.grid)
+  end = column_costs + support.column_costs_size(job.grid)
   sweep_down(
     job,
     edit workspace[..state],
@@ -113,8 +113,8 @@ pub fn run(
     edit workspace[state..patterns],
     edit workspace[patterns..tally],
     edit workspace[tally..recent],
-    edit workspace[recent..sums],
-    edit workspace[sums..end],
+    edit workspace[recent..column_costs],
+    edit workspace[column_costs..end],
     edit shifts,
     edit confidences,
     edit distances,
@@ -159,7 +159,7 @@ inline fn save_row(job: Job, y: Position, patterns: [u8], edit state: [u8], edit
 
     paths.advance(grid, job.penalties, :down, x, y, patterns, edit state)
     spec before = row
-    copy_lanes(grid, paths.sums(grid, state), edit row[x * grid.lanes()..][..grid.lanes()])
+    copy_lanes(grid, paths.penalty_sums(grid, state), edit row[x * grid.lanes()..][..grid.lanes()])
     proof saves_another_pixel(model, grid, x, y, before, row)
   }
 }
@@ -180,14 +180,15 @@ simd fn sweep_up(
   edit patterns: [u8],
   edit tally: [u8],
   edit recent: [u8],
-  edit sums: [u8],
+  edit column_costs: [u8],
   edit shifts: [u16],
   edit confidences: [u16],
   edit distances: [u16],
 ) {
   require saved.size == saved_size(job.grid), state.size == paths.state_size(job.grid)
   require patterns.size == patterns_size(job.grid), tally.size == views.tally_size(job.grid)
-  require recent.size == support.recent_size(job.grid), sums.size == support.sums_size(job.grid)
+  require recent.size == support.recent_size(job.grid),
+    column_costs.size == support.column_costs_size(job.grid)
   proved require job.has_pixels(), has_saved_rows(job.model(), job.grid, job.grid.rows, saved)
   proved require shifts.size == pixel_count(job.grid), confidences.size == shifts.size
   proved require job.ruler is none or distances.size == shifts.size
@@ -239,7 +240,7 @@ simd fn sweep_up(
         job,
         y + support.reach,
         recent,
-        edit sums,
+        edit column_costs,
         edit shifts,
         edit confidences,
         edit distances,
@@ -253,7 +254,7 @@ simd fn sweep_up(
     invariant are_at_stage(model, 0, y, shifts, confidences),
       are_measured(job, y, shifts, distances)
 
-    finish_row(job, y, recent, edit sums, edit shifts, edit confidences, edit distances)
+    finish_row(job, y, recent, edit column_costs, edit shifts, edit confidences, edit distances)
   }
 }
 
@@ -299,7 +300,7 @@ inline fn pick_row(
 
     paths.advance(grid, job.penalties, :up, x, y, patterns, edit state)
     down = row[x * grid.lanes()..][..grid.lanes()]
-    (costs, up) = (paths.costs(grid, state), paths.sums(grid, state))
+    (costs, up) = (paths.costs(grid, state), paths.penalty_sums(grid, state))
     prove down == chunk(row, grid.lanes(), x)
     proof paths.sweeps_give_totals(model, x, y, costs, down, up)
     prove views.totals_in_view(grid, x, costs, down, up) == model.left_totals(x, y)
@@ -318,13 +319,14 @@ fn finish_row(
   job: Job,
   y: Position,
   recent: [u8],
-  edit sums: [u8],
+  edit column_costs: [u8],
   edit shifts: [u16],
   edit confidences: [u16],
   edit distances: [u16],
 ) {
   require y < job.grid.rows
-  require recent.size == support.recent_size(job.grid), sums.size == support.sums_size(job.grid)
+  require recent.size == support.recent_size(job.grid),
+    column_costs.size == support.column_costs_size(job.grid)
   proved require job.has_pixels()
   proved require shifts.size == pixel_count(job.grid), confidences.size == shifts.size
   proved require job.ruler is none or distances.size == shifts.size
@@ -358,13 +360,13 @@ fn finish_row(
 
   // Support and distances both come from local costs.
   if job.min_support > 0 or job.ruler is not none {
-    support.sum_columns(grid, y, recent, edit sums)
+    support.sum_columns(grid, y, recent, edit column_costs)
   }
 
   check_contrast(job, y, edit shifts[start..end], edit confidences[start..end])
-  check_support(job, y, sums, edit shifts[start..end], edit confidences[start..end])
+  check_support(job, y, column_costs, edit shifts[start..end], edit confidences[start..end])
   if job.ruler is some(given) {
-    given.measure_row(grid, sums, shifts[start..end], edit distances[start..end])
+    given.measure_row(grid, column_costs, shifts[start..end], edit distances[start..end])
   }
 }
 
@@ -382,12 +384,12 @@ inline fn check_contrast(job: Job, y: Position, edit shifts: [u16], edit confide
 inline fn check_support(
   job: Job,
   y: Position,
-  sums: [u8],
+  column_costs: [u8],
   edit shifts: [u16],
   edit confidences: [u16],
 ) {
   require y < job.grid.rows, shifts.size == job.grid.columns, confidences.size == shifts.size
-  require sums.size == support.sums_size(job.grid)
+  require column_costs.size == support.column_costs_size(job.grid)
   proved require job.has_pixels()
   proved require every x in 0..job.grid.columns {
     shifts[x] == unknown_shift or shifts[x] < job.grid.shifts_in_view(x)
@@ -400,7 +402,7 @@ inline fn check_support(
     job.min_support,
     pixels,
     job.left.stride,
-    sums,
+    column_costs,
     edit shifts,
     edit confidences,
   )

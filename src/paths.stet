@@ -48,9 +48,9 @@ inline fn new_costs_start(block: Position, line: Position) -> Int {
 
 inline fn costs_start(grid: Grid) -> Int { lines_per_pixel * grid.lanes() }
 
-inline fn sums_start(grid: Grid) -> Int { costs_start(grid) + grid.lanes() }
+inline fn penalty_sums_start(grid: Grid) -> Int { costs_start(grid) + grid.lanes() }
 
-inline fn scratch_size(grid: Grid) -> Int { sums_start(grid) + grid.lanes() }
+inline fn scratch_size(grid: Grid) -> Int { penalty_sums_start(grid) + grid.lanes() }
 
 pub inline fn state_size(grid: Grid) -> Int { slots_size(grid) + scratch_size(grid) }
 
@@ -65,10 +65,10 @@ pub inline fn costs(grid: Grid, state: [u8]) -> [u8] {
 }
 
 // For each shift of the latest pixel, the sum of its penalties on the sweep's four paths.
-pub inline fn sums(grid: Grid, state: [u8]) -> [u8] {
+pub inline fn penalty_sums(grid: Grid, state: [u8]) -> [u8] {
   require state.size == state_size(grid)
 
-  state[slots_size(grid) + sums_start(grid)..][..grid.lanes()]
+  state[slots_size(grid) + penalty_sums_start(grid)..][..grid.lanes()]
 }
 
 // Gets ready for a sweep. A path starts with no preference among the shifts.
@@ -114,13 +114,13 @@ pub inline fn advance(
         and is_ready(model, grid, sweep, x, y, old state) {
       is_ready(model, grid, sweep, x + heading(sweep, 0).0, y, state)
         and are_costs(model, x, y, costs(grid, state))
-        and are_sums(model, sweep, x, y, sums(grid, state))
+        and are_penalty_sums(model, sweep, x, y, penalty_sums(grid, state))
     }
   } by {
     (before, after) = ((old state)[..slots_size(grid)], state[..slots_size(grid)])
     move = Move { model, grid, penalties, sweep, x, y, patterns, before, after }
     move_is_right(move)
-    sums_are_right(move, sums(grid, state))
+    penalty_sums_are_right(move, penalty_sums(grid, state))
   }
 
   move_slots(grid, penalties, sweep, x, y, patterns, edit state)
@@ -143,7 +143,7 @@ inline fn move_slots(
   claim is_advanced(grid, penalties, sweep, x, y, patterns, before, state[..slots_size(grid)])
   claim every d in 0..grid.lanes() {
     costs(grid, state)[d] == lane_cost(grid, patterns, x, d)
-      and sums(grid, state)[d] == penalty_sum(before, slot_starts(grid, x, y), d, penalties)
+      and penalty_sums(grid, state)[d] == penalty_sum(before, slot_starts(grid, x, y), d, penalties)
   }
 
   span = grid.columns + grid.rows
@@ -199,14 +199,14 @@ inline fn extend_paths(
 
   claim every d in 0..grid.lanes() {
     scratch[costs_start(grid) + d] == lane_cost(grid, patterns, x, d)
-      and scratch[sums_start(grid) + d] == penalty_sum(slots, starts, d, penalties)
+      and scratch[penalty_sums_start(grid) + d] == penalty_sum(slots, starts, d, penalties)
   }
 
   var lowest = [[u8(255); block_size]; lines_per_pixel]
   for block in 0..grid.blocks {
     invariant every d in 0..block * block_size {
       scratch[costs_start(grid) + d] == lane_cost(grid, patterns, x, d)
-        and scratch[sums_start(grid) + d] == penalty_sum(slots, starts, d, penalties)
+        and scratch[penalty_sums_start(grid) + d] == penalty_sum(slots, starts, d, penalties)
     }
 
     at = block * block_size
@@ -240,7 +240,7 @@ inline fn extend_paths(
     var sum = [u8(0); block_size]
     for k in 0..block_size { sum[k] = paid[0][k] + paid[1][k] + paid[2][k] + paid[3][k] }
     store_block(cost, costs_start(grid) + at, edit scratch)
-    store_block(sum, sums_start(grid) + at, edit scratch)
+    store_block(sum, penalty_sums_start(grid) + at, edit scratch)
   }
 
   prove every l in 0..lines_per_pixel, d in 0..grid.lanes() { floor(lowest[l]) <= paths[l][d] }

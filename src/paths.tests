@@ -25,7 +25,7 @@ fn add_sweep(
       advance(grid, penalties, sweep, x, y, patterns, edit state)
       edit total = totals.get_or_insert((x + 2, y + 2), List.filled(grid.shifts_in_view(x), 0))
       for shift in 0..total.size {
-        total[shift] += 4 * Int(costs(grid, state)[shift]) + Int(sums(grid, state)[shift])
+        total[shift] += 4 * Int(costs(grid, state)[shift]) + Int(penalty_sums(grid, state)[shift])
       }
     }
   }

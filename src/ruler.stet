@@ -37,14 +37,20 @@ pub spec fn Ruler.scale(self) -> Scale {
   }
 }
 
-// Writes the distance of each pixel in a row, given the row's sums from `support.sum_columns`.
-pub fn Ruler.measure_row(self, grid: Grid, sums: [u8], shifts: [u16], edit distances: [u16]) {
-  require sums.size == support.sums_size(grid)
+// Writes the distance of each pixel in a row, given the row's column costs.
+pub fn Ruler.measure_row(
+  self,
+  grid: Grid,
+  column_costs: [u8],
+  shifts: [u16],
+  edit distances: [u16],
+) {
+  require column_costs.size == support.column_costs_size(grid)
   require shifts.size == grid.columns, distances.size == grid.columns
 
-  // Given the model's sums, each pixel gets the model's distance.
+  // Given the model's column costs, each pixel gets the model's distance.
   claim every model: Model, x: Position, y: Int {
-    if x < grid.columns and support.are_sums(model, grid, y, sums) {
+    if x < grid.columns and support.are_column_costs(model, grid, y, column_costs) {
       distances[x]
         == if shifts[x] == unknown_shift {
           0
@@ -58,22 +64,24 @@ pub fn Ruler.measure_row(self, grid: Grid, sums: [u8], shifts: [u16], edit dista
     distances[x] = if shift == unknown_shift {
       unknown_distance
     } else {
-      @distance(fine_shift(grid, x, shift, sums))
+      @distance(fine_shift(grid, x, shift, column_costs))
     }
   }
 }
 
-inline fn fine_shift(grid: Grid, x: Position, shift: Position, sums: [u8]) -> FineShift {
-  require x < grid.columns, sums.size == support.sums_size(grid)
+inline fn fine_shift(grid: Grid, x: Position, shift: Position, column_costs: [u8]) -> FineShift {
+  require x < grid.columns, column_costs.size == support.column_costs_size(grid)
   claim every model: Model, y: Int {
-    if support.are_sums(model, grid, y, sums) { result == model.fine_shift(x, y, shift) }
+    if support.are_column_costs(model, grid, y, column_costs) {
+      result == model.fine_shift(x, y, shift)
+    }
   }
 
   whole = steps_per_pixel * shift
   if shift == 0 or shift + 1 >= grid.shifts_in_view(x) { return whole }
-  below = support.local_cost(grid, x, shift - 1, sums)
-  own = support.local_cost(grid, x, shift, sums)
-  above = support.local_cost(grid, x, shift + 1, sums)
+  below = support.local_cost(grid, x, shift - 1, column_costs)
+  own = support.local_cost(grid, x, shift, column_costs)
+  above = support.local_cost(grid, x, shift + 1, column_costs)
   whole + offset(below, own, above)
 }
 

@@ -22,42 +22,48 @@ pub inline fn recent_size(grid: Grid) -> Int { min(grid.rows, window_size) * gri
 
 pub inline fn row_start(grid: Grid, y: Position) -> Int { y % window_size * grid.row_size() }
 
-// The sums have the lanes of each column that a window can reach, from column -2 on.
-pub inline fn sums_size(grid: Grid) -> Int { (grid.columns + 2 * reach) * grid.lanes() }
+// A column's cost is the sum of its five rows' pattern costs. These have the lanes of each column
+// that a window can reach, from column -2 on.
+pub inline fn column_costs_size(grid: Grid) -> Int { (grid.columns + 2 * reach) * grid.lanes() }
 
 inline fn place(grid: Grid, x: Int, shift: Int) -> Int { (x + reach) * grid.lanes() + shift }
 
 // Adds up each column's costs at each shift, over the five rows that are centered on row y.
-pub simd fn sum_columns(grid: Grid, y: Position, recent: [u8], edit sums: [u8]) {
-  require y < grid.rows, recent.size == recent_size(grid), sums.size == sums_size(grid)
+pub simd fn sum_columns(grid: Grid, y: Position, recent: [u8], edit column_costs: [u8]) {
+  require y < grid.rows,
+    recent.size == recent_size(grid),
+    column_costs.size == column_costs_size(grid)
   claim every model: Model {
-    if has_rows(model, grid, max(y - reach, 0), recent) { are_sums(model, grid, y, sums) }
+    if has_rows(model, grid, max(y - reach, 0), recent) {
+      are_column_costs(model, grid, y, column_costs)
+    }
   } by {
     prove every d in 0..grid.shift_count, x in d - reach..grid.columns + reach {
-      sum_at(grid, sums, x, d) == model.column_cost(x, y, d)
+      column_cost_at(grid, column_costs, x, d) == model.column_cost(x, y, d)
     } by {
-      prove sum_at(grid, sums, x, d) == model.column_cost(x.clamp(d, grid.columns - 1), y, d)
+      prove column_cost_at(grid, column_costs, x, d)
+        == model.column_cost(x.clamp(d, grid.columns - 1), y, d)
     }
   }
 
-  add_rows(grid, y, recent, edit sums[place(grid, 0, 0)..][..grid.row_size()])
-  spec inner = sums[place(grid, 0, 0)..][..grid.row_size()]
+  add_rows(grid, y, recent, edit column_costs[place(grid, 0, 0)..][..grid.row_size()])
+  spec inner = column_costs[place(grid, 0, 0)..][..grid.row_size()]
   prove every x in 0..grid.columns, d in 0..grid.lanes() {
-    sum_at(grid, sums, x, d) == lane_at(grid, inner, x, d)
+    column_cost_at(grid, column_costs, x, d) == lane_at(grid, inner, x, d)
   }
 
-  repeat_edges(grid, edit sums)
+  repeat_edges(grid, edit column_costs)
 }
 
-inline fn add_rows(grid: Grid, y: Position, recent: [u8], edit sums: [u8]) {
-  require recent.size == recent_size(grid), sums.size == grid.row_size(), y < grid.rows
+inline fn add_rows(grid: Grid, y: Position, recent: [u8], edit column_costs: [u8]) {
+  require recent.size == recent_size(grid), column_costs.size == grid.row_size(), y < grid.rows
 
-  // The sums of the shifts that are in view are exact.
+  // The costs of the shifts that are in view are exact.
   claim every model: Model, x: Position, d: Position {
     if x < grid.columns
         and d < grid.shifts_in_view(x)
         and has_rows(model, grid, max(y - reach, 0), recent) {
-      lane_at(grid, sums, x, d) == model.column_cost(x, y, d)
+      lane_at(grid, column_costs, x, d) == model.column_cost(x, y, d)
     }
   } by {
     prove 0 <= x * grid.lanes() + d < grid.row_size()
@@ -70,14 +76,14 @@ inline fn add_rows(grid: Grid, y: Position, recent: [u8], edit sums: [u8]) {
     }
   }
 
-  for i in 0..sums.size {
+  for i in 0..column_costs.size {
     // Five real costs fit in a byte. Only the lanes that are out of view saturate.
-    var sum: u8 = 0
+    var cost: u8 = 0
     for k in 0..window_size {
-      sum = sum.saturating_add(nearest_row(grid, y - reach + k, recent)[i])
+      cost = cost.saturating_add(nearest_row(grid, y - reach + k, recent)[i])
     }
 
-    sums[i] = sum
+    column_costs[i] = cost
   }
 }
 
@@ -88,48 +94,49 @@ inline fn nearest_row(grid: Grid, y: Int, recent: [u8]) -> [u8] {
 }
 
 // A shift has costs from the column where it comes into view to the last. This gives the two
-// columns beyond each of those ends the sum of the nearest.
-fn repeat_edges(grid: Grid, edit sums: [u8]) {
-  require sums.size == sums_size(grid)
+// columns beyond each of those ends the cost of the nearest.
+fn repeat_edges(grid: Grid, edit column_costs: [u8]) {
+  require column_costs.size == column_costs_size(grid)
   claim every d in 0..grid.shift_count, x in d - reach..grid.columns + reach {
-    sum_at(grid, sums, x, d) == sum_at(grid, old sums, x.clamp(d, grid.columns - 1), d)
+    column_cost_at(grid, column_costs, x, d)
+      == column_cost_at(grid, old column_costs, x.clamp(d, grid.columns - 1), d)
   }
 
   // First fill the columns that lie outside the grid.
   last = grid.columns - 1
   for lane in 0..grid.lanes() {
     invariant every d in 0..grid.lanes(), x in -reach..grid.columns + reach {
-      sum_at(grid, sums, x, d)
-        == sum_at(grid, old sums, if d < lane { x.clamp(0, last) } else { x }, d)
+      column_cost_at(grid, column_costs, x, d)
+        == column_cost_at(grid, old column_costs, if d < lane { x.clamp(0, last) } else { x }, d)
     }
 
-    repeat_sum(grid, lane, 0, -reach, edit sums)
-    repeat_sum(grid, lane, last, last + 1, edit sums)
+    repeat_cost(grid, lane, 0, -reach, edit column_costs)
+    repeat_cost(grid, lane, last, last + 1, edit column_costs)
   }
 
   // Every shift but 0 comes into view farther in.
   for shift in 1..grid.shift_count {
     invariant every d in 0..grid.shift_count, x in d - reach..grid.columns + reach {
-      sum_at(grid, sums, x, d)
-        == sum_at(grid, old sums, x.clamp(if d < shift { d } else { 0 }, last), d)
+      column_cost_at(grid, column_costs, x, d)
+        == column_cost_at(grid, old column_costs, x.clamp(if d < shift { d } else { 0 }, last), d)
     }
 
-    repeat_sum(grid, shift, shift, shift - reach, edit sums)
+    repeat_cost(grid, shift, shift, shift - reach, edit column_costs)
   }
 }
 
-// Copies a lane's sum from the column `from` to the column `to` and the one after it.
-inline fn repeat_sum(grid: Grid, lane: Size, from: Position, to: Int, edit sums: [u8]) {
-  require sums.size == sums_size(grid), lane < grid.lanes()
+// Copies a lane's cost from the column `from` to the column `to` and the one after it.
+inline fn repeat_cost(grid: Grid, lane: Size, from: Position, to: Int, edit column_costs: [u8]) {
+  require column_costs.size == column_costs_size(grid), lane < grid.lanes()
   require from < grid.columns, -reach <= to <= grid.columns
   claim every d in 0..grid.lanes(), x in -reach..grid.columns + reach {
     source = if d == lane and to <= x <= to + 1 { from } else { x }
-    sum_at(grid, sums, x, d) == sum_at(grid, old sums, source, d)
+    column_cost_at(grid, column_costs, x, d) == column_cost_at(grid, old column_costs, source, d)
   }
 
-  sum = sums[place(grid, from, lane)]
-  sums[place(grid, to, lane)] = sum
-  sums[place(grid, to + 1, lane)] = sum
+  cost = column_costs[place(grid, from, lane)]
+  column_costs[place(grid, to, lane)] = cost
+  column_costs[place(grid, to + 1, lane)] = cost
 }
 
 // Makes each pixel of a row unknown if its shift has less than the minimum support. `pixels` has
@@ -139,21 +146,21 @@ pub simd fn drop_unsupported(
   min_support: Support,
   pixels: [u8],
   stride: Size,
-  sums: [u8],
+  column_costs: [u8],
   edit shifts: [u16],
   edit confidences: [u16],
 ) {
-  require min_support > 0, sums.size == sums_size(grid)
+  require min_support > 0, column_costs.size == column_costs_size(grid)
   require pixels.size >= 2 * radius * stride + grid.columns + 2 * radius
   require shifts.size == grid.columns, confidences.size == grid.columns
   proved require every x in 0..grid.columns {
     shifts[x] == unknown_shift or shifts[x] < grid.shifts_in_view(x)
   }
 
-  // Given the model's sums, a shift stays exactly when the model says that it has support.
+  // Given the model's column costs, a shift stays exactly when the model says that it has support.
   claim every model: Model, x: Position, y: Int {
     if x < grid.columns
-        and are_sums(model, grid, y, sums)
+        and are_column_costs(model, grid, y, column_costs)
         and starts_at_row(model, y, pixels, stride)
         and model.min_support == min_support {
       if (old shifts)[x] == unknown_shift or model.has_support(x, y, (old shifts)[x]) {
@@ -165,7 +172,7 @@ pub simd fn drop_unsupported(
   } by {
     blank_from_any_row(model, x, y, pixels, stride)
     if (old shifts)[x] != unknown_shift {
-      sums_give_support(model, grid, x, y, (old shifts)[x], sums)
+      column_costs_give_support(model, grid, x, y, (old shifts)[x], column_costs)
     }
   }
 
@@ -175,7 +182,7 @@ pub simd fn drop_unsupported(
       was = (old shifts)[u]
       if u >= x
           or was == unknown_shift
-          or (not photo.is_blank(u, 0) and leads_by(grid, sums, u, was, min_support)) {
+          or (not photo.is_blank(u, 0) and leads_by(grid, column_costs, u, was, min_support)) {
         shifts[u] == was and confidences[u] == (old confidences)[u]
       } else {
         shifts[u] == unknown_shift and confidences[u] == 0
@@ -183,7 +190,7 @@ pub simd fn drop_unsupported(
     }
 
     if shifts[x] == unknown_shift { continue }
-    if is_blank(pixels, stride, x) or local_lead(grid, x, shifts[x], sums) < min_support {
+    if is_blank(pixels, stride, x) or local_lead(grid, x, shifts[x], column_costs) < min_support {
       (shifts[x], confidences[x]) = (unknown_shift, 0)
     }
   }
@@ -207,10 +214,12 @@ inline fn is_blank(pixels: [u8], stride: Size, x: Position) -> Bool {
 // The smaller of the winner's two leads: alone over the shifts more than a pixel from it, and in a
 // pair over the other pairs of adjacent shifts. A match that lies between two shifts makes neither
 // of them very cheap, but a pair costs about the same wherever in it the match lies.
-inline fn local_lead(grid: Grid, x: Position, winner: u16, sums: [u8]) -> Int {
-  require x < grid.columns, winner < grid.shifts_in_view(x), sums.size == sums_size(grid)
+inline fn local_lead(grid: Grid, x: Position, winner: u16, column_costs: [u8]) -> Int {
+  require x < grid.columns,
+    winner < grid.shifts_in_view(x),
+    column_costs.size == column_costs_size(grid)
   claim every margin: Support {
-    (result >= margin) == leads_by(grid, sums, x, winner, margin)
+    (result >= margin) == leads_by(grid, column_costs, x, winner, margin)
   }
 
   in_view = u16(grid.shifts_in_view(x))
@@ -219,8 +228,9 @@ inline fn local_lead(grid: Grid, x: Position, winner: u16, sums: [u8]) -> Int {
   // The winner's partner is the cheaper shift beside it. Each rival is paired with that partner,
   // which then cancels out, or with the shift below its own if that's cheaper. So one pass finds
   // both leads.
-  below = local_cost(grid, x, if winner > 0 { winner - 1 } else { winner + 1 }, sums)
-  above = local_cost(grid, x, if winner + 1 < in_view { winner + 1 } else { winner - 1 }, sums)
+  below = local_cost(grid, x, if winner > 0 { winner - 1 } else { winner + 1 }, column_costs)
+  above =
+    local_cost(grid, x, if winner + 1 < in_view { winner + 1 } else { winner - 1 }, column_costs)
   partner = min(below, above)
 
   (first_near, last_near) = (max(winner, 1) - 1, winner + 1)
@@ -228,21 +238,21 @@ inline fn local_lead(grid: Grid, x: Position, winner: u16, sums: [u8]) -> Int {
   for block in 0..grid.blocks {
     invariant every d in 0..min(block * block_size, in_view) {
       if (d - winner).abs() > 1 {
-        rivals[d % block_size] <= paired_sum(grid, sums, x, d, partner)
+        rivals[d % block_size] <= paired_cost(grid, column_costs, x, d, partner)
       }
     }
 
     invariant every k in 0..block_size {
       rivals[k] == absent or any d in 0..Int(in_view) {
-        (d - winner).abs() > 1 and rivals[k] == paired_sum(grid, sums, x, d, partner)
+        (d - winner).abs() > 1 and rivals[k] == paired_cost(grid, column_costs, x, d, partner)
       }
     }
 
     // Shift 0 has none below it, so its `lower` is from another column, and isn't used.
     at = block * block_size
     for k in 0..block_size {
-      (shift, lower) = (u16(at) + u16(k), local_cost(grid, x, at + k - 1, sums))
-      cost = local_cost(grid, x, at + k, sums)
+      (shift, lower) = (u16(at) + u16(k), local_cost(grid, x, at + k - 1, column_costs))
+      cost = local_cost(grid, x, at + k, column_costs)
         + if shift > 0 { min(lower, partner) } else { partner }
       is_rival = (shift < first_near) | ((shift > last_near) & (shift < in_view))
       rivals[k] = if is_rival { min(rivals[k], cost) } else { rivals[k] }
@@ -251,13 +261,13 @@ inline fn local_lead(grid: Grid, x: Position, winner: u16, sums: [u8]) -> Int {
 
   var rival = absent
   for k in 0..block_size { rival = min(rival, rivals[k]) }
-  Int(rival) - Int(local_cost(grid, x, winner, sums) + partner)
+  Int(rival) - Int(local_cost(grid, x, winner, column_costs) + partner)
 }
 
-pub inline fn local_cost(grid: Grid, x: Position, shift: Int, sums: [u8]) -> u16 {
-  claim result == window_sum(grid, sums, x, shift)
+pub inline fn local_cost(grid: Grid, x: Position, shift: Int, column_costs: [u8]) -> u16 {
+  claim result == local_cost_at(grid, column_costs, x, shift)
 
   var cost: u16 = 0
-  for k in 0..window_size { cost += u16(sums[place(grid, x - reach + k, shift)]) }
+  for k in 0..window_size { cost += u16(column_costs[place(grid, x - reach + k, shift)]) }
   cost
 }

@@ -13,7 +13,8 @@ fn kept(
   min_support: Support,
 ) -> List<Bool> {
   // The lanes that are out of view get the most tempting cost.
-  var recent = List.filled(recent_size(grid), u8(0)), sums = List.filled(sums_size(grid), u8(0))
+  var recent = List.filled(recent_size(grid), u8(0))
+  var column_costs = List.filled(column_costs_size(grid), u8(0))
   for (u, v), by_shift in costs {
     if (v - 2 - y).abs() > reach { continue }
     start = row_start(grid, v - 2) + (u - 2) * grid.lanes()
@@ -22,8 +23,16 @@ fn kept(
 
   var shifts = copy winners, confidences = List.filled(grid.columns, u16(7))
   pixels = left.pixels[y * left.width..]
-  sum_columns(grid, y, recent, edit sums)
-  drop_unsupported(grid, min_support, pixels, left.width, sums, edit shifts, edit confidences)
+  sum_columns(grid, y, recent, edit column_costs)
+  drop_unsupported(
+    grid,
+    min_support,
+    pixels,
+    left.width,
+    column_costs,
+    edit shifts,
+    edit confidences,
+  )
   for x, shift in shifts {
     expect (shift, confidences[x]) == (winners[x], 7)
       or (shift, confidences[x]) == (unknown_shift, 0)

@@ -24,8 +24,8 @@ type Lanes = [u16; half_block]
 // winner or is more than a pixel from it, and its total is `absent` if there's none.
 data Choice { total: u16, rival: u16 }
 
-spec fn is_rival(shift: Int, sum: Int, winner: Int, winning_sum: Int) -> Bool {
-  (shift - winner).abs() > 1 or (shift != winner and sum == winning_sum)
+spec fn is_rival(shift: Int, own: Int, winner: Int, best: Int) -> Bool {
+  (shift - winner).abs() > 1 or (shift != winner and own == best)
 }
 
 // How clearly a choice won. A winner that had no rival hasn't beaten anything.
@@ -134,10 +134,10 @@ inline fn choose(
 
   // The winner is the cheapest shift, and the rival is the cheapest that ties with it or is more
   // than a pixel from it.
-  spec sums = totals_in_view(grid, x, costs, down, up)
+  spec pixel_totals = totals_in_view(grid, x, costs, down, up)
   claim result.0 < grid.shifts_in_view(x)
-  claim is_choice(sums, result.0, result.1.total, result.1.rival)
-  claim is_shown(grid, grid.columns - 1 - x, grid.lanes(), sums, old tally, tally)
+  claim is_choice(pixel_totals, result.0, result.1.total, result.1.rival)
+  claim is_shown(grid, grid.columns - 1 - x, grid.lanes(), pixel_totals, old tally, tally)
 
   var leaders = Leaders {}
   in_view = u16(grid.shifts_in_view(x))
@@ -149,34 +149,42 @@ inline fn choose(
         and (leaders.lowest[k] == absent
           or (shift < half * half_block
             and shift % half_block == k
-            and sums[shift] == leaders.lowest[k]))
+            and pixel_totals[shift] == leaders.lowest[k]))
     }
 
     invariant every d in 0..min(half * half_block, in_view) {
       k = d % half_block
-      leaders.lowest[k] <= sums[d] and (leaders.shift[k] == d or leaders.second[k] <= sums[d])
+      leaders.lowest[k] <= pixel_totals[d]
+        and (leaders.shift[k] == d or leaders.second[k] <= pixel_totals[d])
     }
 
     invariant every k in 0..half_block {
-      leaders.second[k] == absent or any d in 0..sums.size {
+      leaders.second[k] == absent or any d in 0..pixel_totals.size {
         d % half_block == k
           and d != leaders.shift[k]
           and d < half * half_block
-          and sums[d] == leaders.second[k]
+          and pixel_totals[d] == leaders.second[k]
       }
     }
 
-    invariant is_shown(grid, grid.columns - 1 - x, half * half_block, sums, old tally, tally)
+    invariant is_shown(
+      grid,
+      grid.columns - 1 - x,
+      half * half_block,
+      pixel_totals,
+      old tally,
+      tally,
+    )
 
     at = half * half_block
     var shifts = [u16(0); half_block], totals = [u16(0); half_block]
     for k in 0..half_block { shifts[k] = u16(at) + u16(k) }
     for k in 0..half_block {
-      sum = total(costs[at + k], down[at + k], up[at + k])
-      totals[k] = if shifts[k] < in_view { sum } else { absent }
+      total = total_of(costs[at + k], down[at + k], up[at + k])
+      totals[k] = if shifts[k] < in_view { total } else { absent }
     }
 
-    prove every k in 0..half_block { totals[k] == (sums.get(at + k) else Int(absent)) }
+    prove every k in 0..half_block { totals[k] == (pixel_totals.get(at + k) else Int(absent)) }
     leaders.add(shifts, totals)
     show_right_view(grid, grid.columns - 1 - x + at, totals, edit tally)
   }
@@ -254,12 +262,12 @@ inline fn least(numbers: Lanes) -> u16 {
 }
 
 // A shift's cost on all eight paths. Each path has the patterns' cost and a penalty of its own.
-inline fn total(cost: u8, down: u8, up: u8) -> u16 { 8 * u16(cost) + u16(down) + u16(up) }
+inline fn total_of(cost: u8, down: u8, up: u8) -> u16 { 8 * u16(cost) + u16(down) + u16(up) }
 
 // Gives the next total to each of the right pixels that start at `mirrored`.
 inline fn show_right_view(grid: Grid, mirrored: Size, totals: Lanes, edit tally: [u8]) {
   proved require tally.size == tally_size(grid), mirrored + half_block <= grid.plane_size()
-  claim is_shown(grid, mirrored, half_block, totals[..].map(sum => Int(sum)), old tally, tally)
+  claim is_shown(grid, mirrored, half_block, totals[..].map(total => Int(total)), old tally, tally)
 
   latest = load_totals(tally, place(grid, latest_plane, mirrored))
   var earlier = load_totals(tally, place(grid, earlier_plane, mirrored))

@@ -7,7 +7,7 @@ spec fn has_saved_pixels(model: Model, grid: Grid, y: Int, count: Int, row: [u8]
   opaque
 
   every x in 0..count {
-    paths.are_sums(model, :down, x, y, chunk(row, grid.lanes(), x))
+    paths.are_penalty_sums(model, :down, x, y, chunk(row, grid.lanes(), x))
   }
 }
 
@@ -32,7 +32,7 @@ proof fn saves_another_pixel(model: Model, grid: Grid, x: Int, y: Int, before: [
   require x >= 0, start + grid.lanes() <= after.size, before.size == after.size
   require every i in 0..start { after[i] == before[i] }
   require has_saved_pixels(model, grid, y, x, before)
-  require paths.are_sums(model, :down, x, y, after[start..][..grid.lanes()])
+  require paths.are_penalty_sums(model, :down, x, y, after[start..][..grid.lanes()])
 
   claim has_saved_pixels(model, grid, y, x + 1, after)
 }

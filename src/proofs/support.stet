@@ -1,4 +1,4 @@
-// Describes what the recent rows and their sums hold.
+// Describes what the recent rows and their column costs hold.
 
 part of support
 
@@ -14,10 +14,10 @@ spec fn lane_at(grid: Grid, row: [u8], x: Int, shift: Int) -> Int {
   row.get(x * grid.lanes() + shift) else 0
 }
 
-spec fn sum_at(grid: Grid, sums: [u8], x: Int, shift: Int) -> Int {
+spec fn column_cost_at(grid: Grid, column_costs: [u8], x: Int, shift: Int) -> Int {
   opaque
 
-  sums.get((x + reach) * grid.lanes() + shift) else 0
+  column_costs.get((x + reach) * grid.lanes() + shift) else 0
 }
 
 // Whether a row has the model's costs for the pixels from column `from` on.
@@ -43,42 +43,46 @@ pub spec fn has_rows(model: Model, grid: Grid, from: Int, recent: [u8]) -> Bool 
     and every y in from..min(from + window_size, grid.rows) { has_row(model, grid, y, recent) }
 }
 
-// Whether the sums are the model's for row y, as far as the windows of each shift can reach.
-pub spec fn are_sums(model: Model, grid: Grid, y: Int, sums: [u8]) -> Bool {
+// Whether the column costs are the model's for row y, as far as the windows of each shift can
+// reach.
+pub spec fn are_column_costs(model: Model, grid: Grid, y: Int, column_costs: [u8]) -> Bool {
   opaque
 
   is_model_of(model, grid)
     and every d in 0..grid.shift_count, x in d - reach..grid.columns + reach {
-      sum_at(grid, sums, x, d) == model.column_cost(x, y, d)
+      column_cost_at(grid, column_costs, x, d) == model.column_cost(x, y, d)
     }
 }
 
-spec fn window_sum(grid: Grid, sums: [u8], x: Int, shift: Int) -> Int {
+spec fn local_cost_at(grid: Grid, column_costs: [u8], x: Int, shift: Int) -> Int {
   opaque
 
-  sum_at(grid, sums, x - 2, shift)
-    + sum_at(grid, sums, x - 1, shift)
-    + sum_at(grid, sums, x, shift)
-    + sum_at(grid, sums, x + 1, shift)
-    + sum_at(grid, sums, x + 2, shift)
+  column_cost_at(grid, column_costs, x - 2, shift)
+    + column_cost_at(grid, column_costs, x - 1, shift)
+    + column_cost_at(grid, column_costs, x, shift)
+    + column_cost_at(grid, column_costs, x + 1, shift)
+    + column_cost_at(grid, column_costs, x + 2, shift)
 }
 
-spec fn paired_sum(grid: Grid, sums: [u8], x: Int, shift: Int, partner: Int) -> Int {
+spec fn paired_cost(grid: Grid, column_costs: [u8], x: Int, shift: Int, partner: Int) -> Int {
   opaque
 
-  lower = window_sum(grid, sums, x, shift - 1)
-  window_sum(grid, sums, x, shift) + if shift > 0 { min(lower, partner) } else { partner }
+  lower = local_cost_at(grid, column_costs, x, shift - 1)
+  local_cost_at(grid, column_costs, x, shift)
+    + if shift > 0 { min(lower, partner) } else { partner }
 }
 
-spec fn leads_by(grid: Grid, sums: [u8], x: Int, winner: Int, margin: Int) -> Bool {
+spec fn leads_by(grid: Grid, column_costs: [u8], x: Int, winner: Int, margin: Int) -> Bool {
   opaque
 
   count = min(x + 1, grid.shift_count)
-  below = window_sum(grid, sums, x, if winner > 0 { winner - 1 } else { winner + 1 })
-  above = window_sum(grid, sums, x, if winner + 1 < count { winner + 1 } else { winner - 1 })
+  below = local_cost_at(grid, column_costs, x, if winner > 0 { winner - 1 } else { winner + 1 })
+  above =
+    local_cost_at(grid, column_costs, x, if winner + 1 < count { winner + 1 } else { winner - 1 })
   partner = min(below, above)
   every d in 0..count {
-    lead = paired_sum(grid, sums, x, d, partner) - (window_sum(grid, sums, x, winner) + partner)
+    lead = paired_cost(grid, column_costs, x, d, partner)
+      - (local_cost_at(grid, column_costs, x, winner) + partner)
     if (d - winner).abs() > 1 { lead >= margin }
   }
 }
@@ -90,11 +94,18 @@ spec fn starts_at_row(model: Model, y: Int, pixels: [u8], stride: Int) -> Bool {
     and pixels == model.left.pixels[y * stride..]
 }
 
-proof fn sums_give_support(model: Model, grid: Grid, x: Int, y: Int, shift: Int, sums: [u8]) {
-  require are_sums(model, grid, y, sums), model.min_support > 0
+proof fn column_costs_give_support(
+  model: Model,
+  grid: Grid,
+  x: Int,
+  y: Int,
+  shift: Int,
+  column_costs: [u8],
+) {
+  require are_column_costs(model, grid, y, column_costs), model.min_support > 0
   require x < grid.columns, 0 <= shift < min(x + 1, grid.shift_count)
   claim model.has_support(x, y, shift)
-    == (not model.left.is_blank(x, y) and leads_by(grid, sums, x, shift, model.min_support))
+    == (not model.left.is_blank(x, y) and leads_by(grid, column_costs, x, shift, model.min_support))
 }
 
 proof fn blank_from_any_row(model: Model, x: Int, y: Int, pixels: [u8], stride: Int) {

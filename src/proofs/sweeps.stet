@@ -87,12 +87,18 @@ pub spec fn are_costs(model: Model, x: Int, y: Int, costs: [u8]) -> Bool {
     and every d in 0..model.shifts_in_view(x) { costs[d] == model.cost(x, y, d) }
 }
 
-// Whether `sums` has the model's penalties for a pixel, added up over a sweep's four paths.
-pub spec fn are_sums(model: Model, sweep: Sweep, x: Int, y: Int, sums: [u8]) -> Bool {
+// Whether these are the model's penalties for a pixel, added up over a sweep's four paths.
+pub spec fn are_penalty_sums(
+  model: Model,
+  sweep: Sweep,
+  x: Int,
+  y: Int,
+  penalty_sums: [u8],
+) -> Bool {
   opaque
 
-  model.shifts_in_view(x) <= sums.size and every d in 0..model.shifts_in_view(x) {
-    sums[d]
+  model.shifts_in_view(x) <= penalty_sums.size and every d in 0..model.shifts_in_view(x) {
+    penalty_sums[d]
       == model.penalty(arriving(model, sweep, 0, x, y), x, d)
         + model.penalty(arriving(model, sweep, 1, x, y), x, d)
         + model.penalty(arriving(model, sweep, 2, x, y), x, d)
@@ -234,7 +240,7 @@ proof fn next_is_awaited(m: Move, line: Int, u: Int, v: Int) {
   claim awaits(m.model, m.grid, m.sweep, line, u, v, m.before)
 }
 
-proof fn sums_are_right(m: Move, found: [u8]) {
+proof fn penalty_sums_are_right(m: Move, found: [u8]) {
   require m.is_valid(), all_await(m.model, m.grid, m.sweep, m.x, m.y, m.before)
 
   spec starts = slot_starts(m.grid, m.x, m.y)
@@ -242,7 +248,7 @@ proof fn sums_are_right(m: Move, found: [u8]) {
   require found.size == m.grid.lanes()
   require every d in 0..found.size { found[d] == penalty_sum(m.before, starts, d, m.penalties) }
 
-  claim are_sums(m.model, m.sweep, m.x, m.y, found)
+  claim are_penalty_sums(m.model, m.sweep, m.x, m.y, found)
 
   prove every line in 0..lines_per_pixel, d in 0..m.model.shifts_in_view(m.x) {
     arrival_penalty(m.before, starts[line] + d, m.penalties)
@@ -302,7 +308,7 @@ proof fn paths_add_penalties(model: Model, sweep: Sweep, x: Int, y: Int, d: Int)
 // Each of the eight paths has the pattern's cost, and one of the two sweeps has its penalty.
 pub proof fn sweeps_give_totals(model: Model, x: Int, y: Int, costs: [u8], down: [u8], up: [u8]) {
   require model.has_pixel(x, y), are_costs(model, x, y, costs)
-  require are_sums(model, :down, x, y, down), are_sums(model, :up, x, y, up)
+  require are_penalty_sums(model, :down, x, y, down), are_penalty_sums(model, :up, x, y, up)
   claim every d in 0..model.shifts_in_view(x) {
     8 * costs[d] + down[d] + up[d] == model.total(x, y, d)
   } by {

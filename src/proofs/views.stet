@@ -38,12 +38,12 @@ spec fn left_total_at(grid: Grid, tally: [u8], x: Int) -> Int {
 
 spec fn Track.best(self) -> Int { min(@earlier, @latest) }
 
-spec fn Track.next(self, sum: Int) -> Track {
+spec fn Track.next(self, total: Int) -> Track {
   opaque
 
-  challenger = if @latest < @earlier and @latest < sum { Int(absent) } else { sum }
-  rival = if sum < @best() { @earlier } else { min(@rival, challenger) }
-  Track { latest: sum, earlier: @best(), rival }
+  challenger = if @latest < @earlier and @latest < total { Int(absent) } else { total }
+  rival = if total < @best() { @earlier } else { min(@rival, challenger) }
+  Track { latest: total, earlier: @best(), rival }
 }
 
 // Whether the `count` right pixels from `start` have each been shown their total, or `absent` if
