@@ -2,9 +2,19 @@
 // these hold for them too. They'd also catch a mistake that the code and the model share.
 
 import ./src/model { Model, Photo, Scale, neighbor_count }
-import ./src/views { unknown_shift }
 
+const unknown_shift = 65_535
+const far_distance = 65_535
+
+// What's written for one pixel.
 pub spec data Answer { shift: Int, confidence: Int }
+
+// Whether this is the model's answer for its pixel (x, y), which is an image's (x + 2, y + 2).
+spec fn Answer.is_given_by(self, model: Model, x: Int, y: Int) -> Bool {
+  model.is_answer(x, y, @shift, @confidence)
+}
+
+// ---- Shifts and confidences ----
 
 // The images and settings allow just one answer, so what the buffers held can't affect it.
 pub proof fn has_one_answer(model: Model, index: Int, a: Answer, b: Answer) {
@@ -14,19 +24,36 @@ pub proof fn has_one_answer(model: Model, index: Int, a: Answer, b: Answer) {
   claim a == b
 }
 
+// Both ends of a match have their whole neighborhoods inside the images.
+pub proof fn matches_stay_inside(model: Model, x: Int, y: Int, answer: Answer) {
+  require answer.shift != unknown_shift, answer.is_given_by(model, x, y)
+  claim model.has_pixel(x, y) and model.has_pixel(x - answer.shift, y)
+}
+
 // One point is never seen in two places: no two left pixels match the same right pixel.
 pub proof fn no_right_pixel_is_shared(model: Model, right_x: Int, y: Int, a: Answer, b: Answer) {
   require model.min_confidence >= 1
-  require a.shift != unknown_shift, model.is_answer(right_x + a.shift, y, a.shift, a.confidence)
-  require b.shift != unknown_shift, model.is_answer(right_x + b.shift, y, b.shift, b.confidence)
+  require a.shift != unknown_shift, a.is_given_by(model, right_x + a.shift, y)
+  require b.shift != unknown_shift, b.is_given_by(model, right_x + b.shift, y)
   claim a.shift == b.shift
 }
 
-// Both ends of a match have their whole neighborhoods inside the images.
-pub proof fn matches_stay_inside(model: Model, x: Int, y: Int, shift: Int, confidence: Int) {
-  require shift != unknown_shift, model.is_answer(x, y, shift, confidence)
-  claim model.has_pixel(x, y) and model.has_pixel(x - shift, y)
+// A confidence is never over 696.
+pub proof fn confidence_is_limited(model: Model, x: Int, y: Int, answer: Answer) {
+  require has_valid_settings(model), answer.is_given_by(model, x, y)
+  claim answer.confidence <= 696
+
+  if answer.shift != unknown_shift {
+    matches_stay_inside(model, x, y, answer)
+    prove every d in 0..model.shifts_in_view(x) { 0 <= model.total(x, y, d) <= 696 } by {
+      prove every dx in -1..2, dy in -1..2 {
+        if dx != 0 or dy != 0 { 0 <= model.path(x, y, dx, dy)[d] <= 24 + 63 }
+      }
+    }
+  }
 }
+
+// ---- Asking for more or less ----
 
 // Asking for more support or more contrast only turns pixels unknown. It never adds or changes a
 // shift, or changes the confidence or the fine shift of one that stays.
@@ -43,8 +70,8 @@ pub proof fn asking_more_only_removes(
 
   require model.min_confidence >= 1, 0 <= model.min_support <= min_support
   require model.min_contrast <= min_contrast
-  require model.is_answer(x, y, before.shift, before.confidence)
-  require strict.is_answer(x, y, after.shift, after.confidence)
+  require before.is_given_by(model, x, y)
+  require after.is_given_by(strict, x, y)
 
   claim after == before or after == Answer { shift: unknown_shift, confidence: 0 }
   claim strict.fine_shift(x, y, after.shift) == model.fine_shift(x, y, after.shift)
@@ -56,7 +83,7 @@ pub proof fn asking_more_only_removes(
   if after.shift != unknown_shift {
     prove model.has_support(x, y, after.shift)
     prove model.has_contrast(x, y)
-    prove model.is_answer(x, y, after.shift, after.confidence)
+    prove after.is_given_by(model, x, y)
   }
 }
 
@@ -70,9 +97,10 @@ pub proof fn fewer_shifts_add_no_neighbors(before: [u16], after: [u16], width: I
 // With neither support nor contrast asked for, a pixel's answer is just what the views make of it.
 pub proof fn asking_nothing_removes_nothing(model: Model, x: Int, y: Int, answer: Answer) {
   require model.min_support == 0, model.min_contrast == 0
-  claim model.is_answer(x, y, answer.shift, answer.confidence)
-    == model.is_pick(x, y, answer.shift, answer.confidence)
+  claim answer.is_given_by(model, x, y) == model.is_pick(x, y, answer.shift, answer.confidence)
 }
+
+// ---- Blank patches and blinded cameras ----
 
 // Where a row is one shade but for the sensor's noise, for seven pixels on each side of the image's
 // pixel (x, y), that pixel is unknown. Nothing in the rows around it can lend it a shift.
@@ -84,8 +112,7 @@ pub proof fn plain_row_is_unknown(
   y: Int,
   answer: Answer,
 ) {
-  require model.min_contrast > 2 * noise,
-    model.is_answer(x - 2, y - 2, answer.shift, answer.confidence)
+  require model.min_contrast > 2 * noise, answer.is_given_by(model, x - 2, y - 2)
   require every u in 0..model.columns + 4 {
     if (u - x).abs() <= 7 { (Int(model.left.at(u, y)) - shade).abs() <= noise }
   }
@@ -96,33 +123,27 @@ pub proof fn plain_row_is_unknown(
 // If any support is asked for, a pixel whose neighborhood in the left image is all one shade, as in
 // an overexposed doorway, is unknown.
 pub proof fn blank_patch_is_unknown(model: Model, shade: u8, x: Int, y: Int, answer: Answer) {
-  require model.min_support > 0, model.is_answer(x, y, answer.shift, answer.confidence)
+  require model.min_support > 0, answer.is_given_by(model, x, y)
   require every u in x..x + 5, v in y..y + 5 { model.left.at(u, v) == shade }
   claim answer.shift == unknown_shift
 }
 
 // So a left camera that's covered or blinded, and sees one shade, then gives no depth at all.
 pub proof fn blind_left_camera_matches_nothing(model: Model, x: Int, y: Int, answer: Answer) {
-  require model.min_support > 0, model.is_answer(x, y, answer.shift, answer.confidence)
+  require model.min_support > 0, answer.is_given_by(model, x, y)
   require is_one_shade(model, model.left)
   claim answer.shift == unknown_shift
 }
 
-// A right camera that's covered or blinded, and sees one shade, gives no depth at all.
-pub proof fn blind_camera_matches_nothing(
-  model: Model,
-  x: Int,
-  y: Int,
-  shift: Int,
-  confidence: Int,
-) {
+// So does a right camera that sees one shade, whatever support is asked for.
+pub proof fn blind_right_camera_matches_nothing(model: Model, x: Int, y: Int, answer: Answer) {
   require has_valid_settings(model),
     is_one_shade(model, model.right),
-    model.is_answer(x, y, shift, confidence)
-  claim shift == unknown_shift
+    answer.is_given_by(model, x, y)
+  claim answer.shift == unknown_shift
 
-  if shift != unknown_shift {
-    matches_stay_inside(model, x, y, shift, confidence)
+  if answer.shift != unknown_shift {
+    matches_stay_inside(model, x, y, answer)
     prove every dx in -1..2, dy in -1..2 {
       if dx != 0 or dy != 0 { is_flat(model.path(x, y, dx, dy), model.cost(x, y, 0)) }
     } by {
@@ -133,28 +154,15 @@ pub proof fn blind_camera_matches_nothing(
   }
 }
 
-// A confidence is never over 696.
-pub proof fn confidence_is_limited(model: Model, x: Int, y: Int, shift: Int, confidence: Int) {
-  require has_valid_settings(model), model.is_answer(x, y, shift, confidence)
-  claim confidence <= 696
-
-  if shift != unknown_shift {
-    matches_stay_inside(model, x, y, shift, confidence)
-    prove every d in 0..model.shifts_in_view(x) { 0 <= model.total(x, y, d) <= 696 } by {
-      prove every dx in -1..2, dy in -1..2 {
-        if dx != 0 or dy != 0 { 0 <= model.path(x, y, dx, dy)[d] <= 24 + 63 }
-      }
-    }
-  }
-}
+// ---- Distances ----
 
 // A fine shift is within half a pixel of its shift, and among the shifts that its pixel chooses
 // from, so it doesn't point outside the right image either.
-pub proof fn fine_shift_stays_close(model: Model, x: Int, y: Int, shift: Int, confidence: Int) {
-  require shift != unknown_shift, model.is_answer(x, y, shift, confidence)
+pub proof fn fine_shift_stays_close(model: Model, x: Int, y: Int, answer: Answer) {
+  require answer.shift != unknown_shift, answer.is_given_by(model, x, y)
 
-  spec fine = model.fine_shift(x, y, shift)
-  claim (fine - 16 * shift).abs() <= 8
+  spec fine = model.fine_shift(x, y, answer.shift)
+  claim (fine - 16 * answer.shift).abs() <= 8
   claim 0 <= fine <= 16 * min(x, model.shift_count - 1)
 }
 
@@ -167,7 +175,7 @@ pub proof fn distance_is_true(scale: Scale, fine: Int) {
   spec dividend = 16 * scale.focal_length * scale.baseline
   spec divisor = 1_000_000 * (fine + scale.shift_correction)
   spec distance = scale.distance(fine)
-  claim if distance == 65_535 {
+  claim if distance == far_distance {
     dividend > scale.max_distance * divisor
   } else {
     1 <= distance <= scale.max_distance
@@ -182,14 +190,17 @@ pub proof fn farther_never_reads_nearer(scale: Scale, smaller: Int, larger: Int)
   claim scale.distance(smaller) >= scale.distance(larger)
 }
 
+// ---- Corrections for drift ----
+
 // With no correction, a distance is that of the fine shift alone.
 pub proof fn no_correction_changes_nothing(scale: Scale, fine: Int) {
   require is_valid_scale(scale), scale.shift_correction == 0, fine >= 0
   claim if fine == 0 {
-    scale.distance(fine) == 65_535
+    scale.distance(fine) == far_distance
   } else {
     rounded = (16 * scale.focal_length * scale.baseline + 500_000 * fine) / (1_000_000 * fine)
-    scale.distance(fine) == if rounded > scale.max_distance { 65_535 } else { max(rounded, 1) }
+    scale.distance(fine)
+      == if rounded > scale.max_distance { far_distance } else { max(rounded, 1) }
   }
 }
 
@@ -200,12 +211,14 @@ pub proof fn lower_correction_never_reads_nearer(scale: Scale, lower: Int, fine:
   claim Scale { ..scale, shift_correction: lower }.distance(fine) >= scale.distance(fine)
 }
 
-spec fn is_valid_scale(scale: Scale) -> Bool {
-  scale.focal_length >= 1 and scale.baseline >= 1 and 1 <= scale.max_distance <= 65_534
-}
+// ---- Terms and a lemma for the claims above ----
 
 spec fn has_valid_settings(model: Model) -> Bool {
   0 <= model.step_penalty <= model.jump_penalty <= 63 and model.min_confidence >= 1
+}
+
+spec fn is_valid_scale(scale: Scale) -> Bool {
+  scale.focal_length >= 1 and scale.baseline >= 1 and 1 <= scale.max_distance <= 65_534
 }
 
 spec fn is_one_shade(model: Model, photo: Photo) -> Bool {
