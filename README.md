@@ -5,31 +5,48 @@ Most hidden and ambiguous pixels are marked unknown, but [some get a confident w
 
 It compares 5 by 5 neighborhood patterns at each shift, sums those costs along eight directions (semi-global matching), and picks the cheapest shift in each view. It reports a shift that clearly wins in both, if the patterns near its own pixel [support](#support) it and its row has some [contrast](#contrast).
 
-## Build it and run the demo
-    stet release --lib c depth.stet -o dist/c
-    cc -O2 -iquote dist/c hosts/c/daemon.c dist/c/libdepth.a -lm -o dist/daemon
-    dist/daemon
+## Measure a frame
+This program measures a wall of random dots that's 1.5 m away. Save it as example.c, in this folder.
 
-The demo, hosts/c/daemon.c, draws a simulated aisle's distances as text. dist/c/depth.h describes each call and each reason for a refusal.
-
-## Call it
 ```c
+#include <stdio.h>
 #include <stdlib.h>
 #include "depth.h"
 
 enum { WIDTH = 640, HEIGHT = 480, PIXELS = WIDTH * HEIGHT };
-static uint8_t left[PIXELS], right[PIXELS];  // Filled by your cameras.
+static uint8_t left[PIXELS], right[PIXELS];
 static uint16_t shifts[PIXELS], confidences[PIXELS], distances[PIXELS];
+
+// Stands in for your cameras. Each dot is 40 pixels farther left in the right image.
+static void capture(void) {
+  uint32_t noise = 1;
+  for (int i = 0; i < PIXELS; i++) {
+    noise = noise * 1664525 + 1013904223;
+    left[i] = noise >> 24;
+  }
+  for (int i = 0; i < PIXELS; i++) right[i] = left[(i + 40) % PIXELS];
+}
+
+static void report(int x, int y) {
+  int i = y * WIDTH + x;
+  printf("(%d, %d) is ", x, y);
+  if (distances[i] == depth_unknown_distance) puts("unknown");
+  else if (distances[i] == depth_far_distance) puts("far");
+  else printf("%d mm away, with shift %d and confidence %d\n", distances[i], shifts[i], confidences[i]);
+}
 
 int main(void) {
   depth_Settings settings = depth_default_settings(64);  // Tries shifts 0 to 63.
   // A focal length of 500 pixels, in thousandths, and cameras 12 cm apart, in micrometers.
   depth_DistanceSettings distance_settings = depth_default_distance_settings(500000, 120000);
+
+  // One workspace serves for every frame of this size.
   depth_IntOrProblem size = depth_workspace_size(WIDTH, HEIGHT, settings.shift_count);
   if (size.kind != depth_IntOrProblem_ok) return 1;
   depth_MutableBytes workspace = {malloc(size.ok), size.ok};
   if (!workspace.data) return 1;
 
+  capture();
   depth_Frame frame = {
     .width = WIDTH,
     .height = HEIGHT,
@@ -40,9 +57,33 @@ int main(void) {
     (depth_MutableU16Slice){shifts, PIXELS}, (depth_MutableU16Slice){confidences, PIXELS},
     (depth_MutableU16Slice){distances, PIXELS});
   free(workspace.data);
-  return result.kind != depth_NothingOrProblem_ok;
+  if (result.kind != depth_NothingOrProblem_ok) {
+    fprintf(stderr, "The frame was refused, with problem %d.\n", result.failed.kind);
+    return 1;
+  }
+
+  report(320, 240);
+  report(20, 240);  // The right camera can't see this part of the wall.
 }
 ```
+
+Build the library and the program, and run it.
+
+```sh
+stet release --lib c depth.stet -o dist/c
+cc -O2 -iquote dist/c example.c dist/c/libdepth.a -lm -o dist/example
+dist/example
+```
+
+It prints this.
+
+```text
+(320, 240) is 1500 mm away, with shift 40 and confidence 490
+(20, 240) is unknown
+```
+
+hosts/c/daemon.c is a larger demo, which builds in the same way. dist/c/depth.h describes each call and each reason for a refusal.
+
 - `distances[y * WIDTH + x]` is in millimeters, or is `depth_unknown_distance` (0) or `depth_far_distance` (65,535). **Don't compare a distance with `depth_unknown`,** which is for shifts, and is the same number as far.
 - `depth_match_frame` is the same call without the distances and their settings.
 - `shifts[y * WIDTH + x]` is `depth_unknown`, or says that the left pixel (x, y) matches the right pixel (x - shift, y). A shift of 0 is too far away to measure, unless the cameras have [drifted](#correcting-for-drift). **Unknown doesn't mean empty.**
@@ -253,7 +294,7 @@ The rules are written out in src/model.stet, the *model*, in exact arithmetic an
 
 **Calls**
 - Summed costs and distances never wrap around. A call never panics, reads or writes outside its buffers, allocates or loops forever.
-- A call is refused exactly when it has one of the problems that depth.h lists, and is told the first of them. An undersized workspace is refused with the size in [the formula above](#call-it), which is also what `depth_workspace_size` returns.
+- A call is refused exactly when it has one of the problems that depth.h lists, and is told the first of them. An undersized workspace is refused with the size in [the formula above](#measure-a-frame), which is also what `depth_workspace_size` returns.
 - A refused call leaves the buffers as they were, and an accepted one leaves their spare room as it was.
 - What the workspace and the outputs held before a call can't affect its answer.
 

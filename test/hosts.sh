@@ -11,6 +11,14 @@ stet build --lib c depth.stet -o dist/c
 compile daemon dist/c
 dist/c/daemon > dist/daemon.txt
 grep '^Straight ahead: 1500 mm' dist/daemon.txt
+
+# README.md's example has to print what README.md says.
+readme_block() { sed -n "/^\`\`\`$1\$/,/^\`\`\`\$/p" README.md | sed '1d;$d'; }
+readme_block c > dist/example.c
+cc -O2 -Wall -Wextra -Werror -iquote dist/c dist/example.c dist/c/libdepth.a -lm -o dist/example
+dist/example > dist/example.txt
+readme_block text | diff - dist/example.txt
+
 compile check dist/c
 compile compare dist/c
 compile sharing dist/c
