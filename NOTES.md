@@ -12,9 +12,8 @@
 9. No frame crashes or hangs the daemon, and no call allocates.
 
 ## Other rules
-- The width, the height and the number of shifts are each at most 65,535.
 - The number of shifts may be more than the width. Those that can't fit are ignored.
 - A frame that's under 5 pixels wide or high is accepted, and is all unknown.
 - The summed costs that both views choose from are made along paths through the left image.
 - A shift that comes into view partway along a path starts level with the best, so the image's left edge doesn't favor small shifts on a blank or striped wall.
-- Support is judged in the left view alone, after the cross-check. No other shift takes the place of one that lacks it, and no other pixel's shift changes.
+- Support is judged in the left view alone, after the cross-check. A pixel that lacks it changes no other pixel's shift.

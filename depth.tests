@@ -129,7 +129,8 @@ test "padding gives no contrast" {
   expect call.answers().shifts.all(shift => shift == unknown)
 }
 
-// README.md's figures were measured with these, and callers filter by the confidences they give.
+// The figures in README.md and FIGURES.md were measured with these, and callers filter by the
+// confidences they give.
 expect default_settings(64) == Settings {
   shift_count: 64,
   step_penalty: 20,
