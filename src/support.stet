@@ -66,12 +66,10 @@ inline fn add_rows(grid: Grid, y: Position, recent: [u8], edit column_costs: [u8
       lane_at(grid, column_costs, x, d) == model.column_cost(x, y, d)
     }
   } by {
-    prove 0 <= x * grid.lanes() + d < grid.row_size()
     prove every v in y - reach..y + reach + 1 {
       nearest_row(grid, v, recent)[x * grid.lanes() + d] == model.nearest_cost(x, v, d)
     } by {
       prove has_row(model, grid, v.clamp(0, grid.rows - 1), recent)
-      prove has_costs(model, grid, 0, v.clamp(0, grid.rows - 1), nearest_row(grid, v, recent))
       prove lane_at(grid, nearest_row(grid, v, recent), x, d) == model.nearest_cost(x, v, d)
     }
   }

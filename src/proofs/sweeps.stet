@@ -171,12 +171,15 @@ proof fn costs_are_right(m: Move, line: Int) {
 
   before = arriving(m.model, m.sweep, line, m.x, m.y)
   penalties_are_right(m.model, m.penalties, m.before, m.start(line), m.grid.lanes(), before, m.x)
+
+  // A path's cost is its pattern's cost plus that penalty.
   prove every d in 0..path.size {
     path[d] == m.model.cost(m.x, m.y, d) + m.model.penalty(before, m.x, d)
   } by {
     unfold m.model.path(m.x, m.y, way.0, way.1)
   }
 
+  // The lanes have the same patterns' costs.
   prove every d in 0..path.size {
     lane_cost(m.grid, m.patterns, m.x, d) == m.model.cost(m.x, m.y, d)
   }
